@@ -1,0 +1,159 @@
+// The record of one trip: where each grocery is, what holds each bag, and the state of its plastic.
+// It knows nothing of positions. The physics reports to it, and it keeps the rules.
+import ./bag { Bag, strand_count }
+import ./goods { Kind }
+import ./plastic { Length }
+
+pub const bags_per_finger = 2
+
+pub table Finger | label: Str {
+  index          | "Index"
+  middle         | "Middle"
+  ring           | "Ring"
+  little         | "Pinky"
+}
+
+// A grocery has one place, so it can't be in two bags, or in a bag and on the ground.
+pub type Place = bag(Int) | air | ground
+pub data Grocery { kind: Kind, place: Place }
+
+// What a bag's handles are on. A bag that's `lifted` is being moved by the player.
+pub type Grip = rack | finger(Finger) | lifted | loose
+
+// Groceries and bags are known by their positions in these lists, which only ever grow.
+pub type Haul {
+  pub readonly groceries: List<Grocery> = [],
+  pub readonly bags: List<Bag> = [],
+  pub readonly grips: List<Grip> = [],
+}
+  claim @grips.size == @bags.size
+  claim every grocery in @groceries { @has_place(grocery.place) }
+
+  // Nothing hangs by two snapped handles, and no finger has more bags than it has room for.
+  claim every i, grip in @grips { grip == :loose or @bags[i].can_hang() }
+  claim every finger: Finger {
+    @grips.count(grip => grip == :finger(finger)) <= bags_per_finger
+  }
+  claim every method { @follows(old self) }
+
+pub fn Haul.new() -> Haul {
+  claim result.groceries.is_empty() and result.bags.is_empty()
+
+  Haul {}
+}
+
+// Whether this could be the same trip later on. No grocery has gone or turned into another, no bag
+// has gone, and no plastic has shrunk or mended.
+pub spec fn Haul.follows(self, earlier: Haul) -> Bool {
+  @groceries.size >= earlier.groceries.size
+    and @bags.size >= earlier.bags.size
+    and every i, grocery in earlier.groceries { @groceries[i].kind == grocery.kind }
+    and every i, was in earlier.bags { @bags[i].follows(was) }
+}
+
+spec fn Haul.has_place(self, place: Place) -> Bool {
+  if place is :bag(bag) { 0 <= bag < @bags.size }
+}
+
+pub fn Haul.add_grocery(edit self, kind: Kind) {
+  claim @groceries == old @groceries + [Grocery { kind, place: :air }]
+  claim @bags == old @bags
+
+  @groceries.push(Grocery { kind, place: :air })
+}
+
+pub fn Haul.add_bag(edit self) {
+  claim @bags == old @bags + [Bag()] and @grips == old @grips + [Grip.rack]
+
+  @bags.push(Bag())
+  @grips.push(:rack)
+}
+
+pub fn Haul.move(edit self, grocery: Int, place: Place) {
+  require 0 <= grocery < @groceries.size
+  require if place is :bag(bag) { 0 <= bag < @bags.size } else { true }
+  claim @groceries.size == old @groceries.size and @bags == old @bags
+  claim every i, was in old @groceries {
+    @groceries[i].place == if i == grocery { place } else { was.place }
+  }
+
+  @groceries[grocery].place = place
+}
+
+pub fn Haul.has_room(self, finger: Finger) -> Bool {
+  @grips.count(grip => grip == :finger(finger)) < bags_per_finger
+}
+
+pub fn Haul.can_grip(self, bag: Int, grip: Grip) -> Bool {
+  match grip {
+    :loose => true
+    :finger(finger) => @bags[bag].can_hang() and @has_room(finger)
+    :rack | :lifted => @bags[bag].can_hang()
+  }
+}
+
+// Returns false, and changes nothing, if the bag has no handle left or the finger is full.
+pub fn Haul.grip(edit self, bag: Int, grip: Grip) -> Bool {
+  require 0 <= bag < @bags.size
+  claim result == old @can_grip(bag, grip)
+  claim if result { @grips[bag] == grip } else { identical(self, old self) }
+  claim @bags == old @bags and @groceries == old @groceries
+
+  if not @can_grip(bag, grip) { return false }
+  @grips[bag] = grip
+  true
+}
+
+// Holds each strand of a bag at its length for one tick. The bag falls if its last handle snaps.
+pub fn Haul.pull(edit self, bag: Int, lengths: [Length]) {
+  require 0 <= bag < @bags.size and lengths.size == strand_count
+  claim @bags.size == old @bags.size and @groceries == old @groceries
+  claim @bags[bag].tore_by(old @bags[bag], lengths)
+  claim every i, was in old @bags { i == bag or @bags[i] == was }
+  claim @grips[bag] == if @bags[bag].can_hang() { old @grips[bag] } else { :loose }
+
+  @bags[bag].pull(lengths)
+  if not @bags[bag].can_hang() { @grips[bag] = :loose }
+}
+
+pub fn Haul.count_at(self, place: Place) -> Int {
+  @groceries.count(grocery => grocery.place == place)
+}
+
+pub fn Haul.grams_in(self, bag: Int) -> Int {
+  @groceries.sum(grocery => if grocery.place == :bag(bag) { Int(grocery.kind.grams) } else { 0 })
+}
+
+pub fn Haul.bags_on(self, finger: Finger) -> List<Int> {
+  var found = List<Int>()
+  for bag, grip in @grips {
+    if grip == :finger(finger) { found.push(bag) }
+  }
+
+  found
+}
+
+pub fn Haul.grams_on(self, finger: Finger) -> Int { @bags_on(finger).sum(bag => @grams_in(bag)) }
+
+// The groceries that are in bags on the fingers.
+pub fn Haul.carried(self) -> List<Grocery> {
+  @groceries.filter(grocery => grocery.place is :bag(bag) and @grips[bag] is :finger(_))
+}
+
+pub data Tally { bagged: Int, in_air: Int, on_ground: Int }
+
+pub fn Haul.tally(self) -> Tally {
+  claim result.bagged + result.in_air + result.on_ground == @groceries.size
+  claim result.in_air == @count_at(:air) and result.on_ground == @count_at(:ground)
+
+  var tally = Tally { bagged: 0, in_air: 0, on_ground: 0 }
+  for grocery in @groceries {
+    match grocery.place {
+      :bag(_) => tally.bagged += 1
+      :air => tally.in_air += 1
+      :ground => tally.on_ground += 1
+    }
+  }
+
+  tally
+}
