@@ -54,6 +54,9 @@ fn signs_of(local: Vec) -> Vec {
   vec(if local.x < 0.0 { -1.0 } else { 1.0 }, if local.y < 0.0 { -1.0 } else { 1.0 })
 }
 
+// The corner of its core that's nearest to `point`.
+pub fn Body.corner_near(self, point: Vec) -> Vec { @corner(signs_of(@to_local(point))) }
+
 pub fn Body.gap(self, point: Vec) -> Gap {
   local = @to_local(point)
   gap = corner_gap(local.abs() - @core)

@@ -25,6 +25,20 @@ pub fn corner_gap(beyond: Vec) -> Gap {
   Gap { distance: beyond.y, normal: vec(0.0, 1.0) }
 }
 
+// A point is inside a polygon if a line from it to the right crosses an odd number of edges.
+pub fn is_inside(point: Vec, polygon: [Vec]) -> Bool {
+  var crossings = 0
+  for i, start in polygon {
+    end = polygon[(i + 1) % polygon.size]
+    if (start.y > point.y) == (end.y > point.y) { continue }
+    if point.x < start.x + (end.x - start.x) * (point.y - start.y) / (end.y - start.y) {
+      crossings += 1
+    }
+  }
+
+  crossings % 2 == 1
+}
+
 // Rises smoothly from 0 to 1 as `progress` does, and starts and ends at rest.
 pub fn eased(progress: F64) -> F64 {
   share = progress.clamp(0.0, 1.0)

@@ -1,0 +1,126 @@
+// A bag in motion: knots round its outline, and a spring for each of its strands.
+import random { Rng }
+import ./bag { Bag, Side, outline_end, skin_end, skin_start, skin_strands, strands_per_panel }
+import ./geometry { Vec, at_most, vec }
+import ./path
+import ./physics { gravity, step_seconds, top_speed }
+import ./plastic { Length }
+import ./spring { Knot, Spring }
+
+const handle_strand_length = 2.8
+const skin_strand_length = 3.1
+const strands_per_side = skin_strands / 3
+
+pub const width = skin_strand_length * F64(strands_per_side)
+pub const height = width + handle_strand_length * F64(skin_start)
+
+// These are the weights, in kilograms, that new strands hold without stretching for good.
+const handle_holds = 3.0
+const skin_holds = 4.4
+const panel_holds = 3.6
+
+// The sides spring apart to this width, which keeps a hanging bag open.
+const open_width = 21.0
+
+// The knots are too heavy for plastic, so they feel less gravity, and the air holds them back.
+const knot_gravity = 0.3 * gravity
+const air_drag = 2.2
+const bending = 900.0
+
+pub type Net { pub knots: List<Knot>, pub springs: List<Spring> }
+
+// A new bag stands open, with the middle of its bottom at `base`. No two strands are quite as
+// strong as each other, so its handles go one at a time.
+pub fn Net.new(base: Vec, edit rng: Rng) -> Net {
+  knots = List.filled_by(outline_end + 1, i => Knot { position: base + standing_place(i) })
+  var springs = List<Spring>()
+  for i in 0..outline_end {
+    holds = if bag.part_of(i) == :handle { handle_holds } else { skin_holds }
+    length = (standing_place(i + 1) - standing_place(i)).length()
+    springs.push(Spring(i, i + 1, length, holds * gravity * (0.96 + 0.08 * rng.float()), 400.0))
+  }
+
+  panel_length = 1.2 * skin_strand_length * F64(strands_per_panel)
+  for i in skin_start..skin_end by strands_per_panel {
+    springs.push(Spring(i, i + strands_per_panel, panel_length, panel_holds * gravity, 0.0))
+  }
+
+  springs.push(Spring(skin_start, skin_end, 1.1 * width, skin_holds * gravity, 0.0))
+  Net { knots, springs }
+}
+
+fn standing_place(knot: Int) -> Vec {
+  if knot > outline_end / 2 {
+    return standing_place(outline_end - knot).times(vec(-1.0, 1.0))
+  }
+
+  if knot < skin_start {
+    return vec(-width / 2.0, F64(knot) * handle_strand_length - height)
+  }
+
+  along = F64(knot - skin_start) * skin_strand_length
+  vec(max(along - width, 0.0) - width / 2.0, min(along - width, 0.0))
+}
+
+// The knot at the top of a handle.
+pub fn tip_of(side: Side) -> Int {
+  if side == :left { 0 } else { outline_end }
+}
+
+pub fn Net.at(self, knot: Int) -> Vec { @knots[knot].position }
+
+pub fn Net.lengths(self) -> List<Length> { @springs.map(spring => spring.length(@knots)) }
+
+// Takes on the plastic's state, and clears the dents for the next tick.
+pub fn Net.match_bag(edit self, plastic: Bag) {
+  for i, edit spring in @springs {
+    spring.match_strand(plastic.strands[i])
+    spring.dent = 0.0
+  }
+}
+
+pub fn Net.tug(edit self) {
+  for edit spring in @springs { spring.tug(edit @knots) }
+  @resist_creases()
+  @hold_open()
+}
+
+fn Net.resist_creases(edit self) {
+  for i in 1..outline_end {
+    if @springs[i - 1].is_torn or @springs[i].is_torn { continue }
+    bend = (@at(i - 1) + @at(i + 1)) * 0.5 - @at(i)
+    change = at_most(bend, 2.0) * (bending * step_seconds)
+    @knots[i].velocity += change
+    @knots[i - 1].velocity -= change * 0.5
+    @knots[i + 1].velocity -= change * 0.5
+  }
+}
+
+fn Net.hold_open(edit self) {
+  across = @at(skin_end) - @at(skin_start)
+  squeeze = open_width - across.length()
+  if squeeze <= 0.0 or @springs[bag.mouth].is_torn { return }
+  change = across.normalize_or_zero() * (squeeze * 8000.0 * step_seconds)
+  @knots[skin_start].velocity -= change
+  @knots[skin_end].velocity += change
+}
+
+pub fn Net.hit_ground(edit self) {
+  for edit knot in @knots {
+    ground = path.gap(knot.position)
+    if ground.distance >= 0.0 { continue }
+    knot.position -= ground.normal * ground.distance
+    sinking = max(-knot.velocity.dot(ground.normal), 0.0)
+    sliding = knot.velocity + ground.normal * sinking
+    knot.velocity = sliding - at_most(sliding, 0.7 * sinking)
+  }
+}
+
+// Moves it for one step, and then lets gravity and the air act.
+pub fn Net.fly(edit self) {
+  for edit knot in @knots {
+    knot.position += knot.velocity * step_seconds
+    knot.velocity = at_most(knot.velocity, 2.0 * top_speed) * (1.0 - air_drag * step_seconds)
+    knot.velocity.y += knot_gravity * step_seconds
+  }
+}

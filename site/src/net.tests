@@ -1,0 +1,49 @@
+import ./body { Body }
+import ./goods { Kind }
+import ./lining
+import ./physics { steps_per_tick, ticks_per_second }
+
+// One bag, hung by its tips high above the ground, with one grocery in it.
+data Rig { plastic: Bag, net: Net, body: Body }
+
+fn hung_with(kind: Kind) -> Rig {
+  var rng = random.new(1)
+  body = Body(kind, vec(0.0, -300.5 - kind.height / 2.0))
+  Rig { plastic: Bag(), net: Net(vec(0.0, -300.0), edit rng), body }
+}
+
+fn Rig.run(edit self, seconds: Int) {
+  for _ in 0..seconds * ticks_per_second {
+    near = lining.strands_near(@net, @body)
+    for _ in 0..steps_per_tick {
+      @net.tug()
+      for strand in near { lining.press(edit @net, strand, edit @body) }
+      for side in Side.all { @net.knots[tip_of(side)].velocity = vec(0.0, 0.0) }
+      @net.fly()
+      @body.fly()
+    }
+
+    @plastic.pull(@net.lengths())
+    @net.match_bag(@plastic)
+  }
+}
+
+test "a new bag has a spring for each strand, and none is stretched" {
+  lengths = hung_with(:can).net.lengths()
+  expect lengths.size == bag.strand_count and lengths.all(length => length <= plastic.whole)
+}
+
+test "a bag holds any one grocery, which comes to rest in it" {
+  var rig = hung_with(each(Kind.all))
+  rig.run(5)
+  expect lining.holds(rig.net, rig.body.position) and rig.body.velocity.length() < 8.0
+  expect rig.plastic.strands.all(strand => not strand.is_torn)
+}
+
+test "a bag catches what drops in at its mouth, and nothing that falls past or flies out" {
+  rig = hung_with(:can)
+  falling = Body { ..Body(:can, vec(0.0, -332.0)), velocity: vec(0.0, 100.0) }
+  expect lining.catches(rig.net, falling)
+  expect not lining.catches(rig.net, Body { ..falling, position: vec(16.0, -332.0) })
+  expect not lining.catches(rig.net, Body { ..falling, velocity: vec(0.0, -100.0) })
+}
