@@ -26,9 +26,9 @@ pub fn part_of(strand: Int) -> Part {
 // The panel that's behind a strand of skin.
 pub fn panel_behind(strand: Int) -> Int { outline_end + (strand - skin_start) / strands_per_panel }
 
-pub table Side | first_strand: u8 {
-  left         | 0
-  right        | 32
+pub table Side | first_strand: u8 | sign: F64 {
+  left         | 0                | -1.0
+  right        | 32               | 1.0
 }
 
 expect Side.right.first_strand == skin_end

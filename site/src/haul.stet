@@ -140,6 +140,8 @@ pub fn Haul.carried(self) -> List<Grocery> {
   @groceries.filter(grocery => grocery.place is :bag(bag) and @grips[bag] is :finger(_))
 }
 
+pub fn Haul.carried_grams(self) -> Int { @carried().sum(grocery => Int(grocery.kind.grams)) }
+
 pub data Tally { bagged: Int, in_air: Int, on_ground: Int }
 
 pub fn Haul.tally(self) -> Tally {

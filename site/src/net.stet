@@ -3,11 +3,11 @@ import random { Rng }
 import ./bag { Bag, Side, outline_end, skin_end, skin_start, skin_strands, strands_per_panel }
 import ./geometry { Vec, at_most, vec }
 import ./path
-import ./physics { gravity, step_seconds, top_speed }
+import ./physics { gravity, step_seconds, tick_seconds, top_speed }
 import ./plastic { Length }
 import ./spring { Knot, Spring }
 
-const handle_strand_length = 2.8
+const handle_strand_length = 3.1
 const skin_strand_length = 3.1
 const strands_per_side = skin_strands / 3
 
@@ -15,7 +15,7 @@ pub const width = skin_strand_length * F64(strands_per_side)
 pub const height = width + handle_strand_length * F64(skin_start)
 
 // These are the weights, in kilograms, that new strands hold without stretching for good.
-const handle_holds = 3.0
+const handle_holds = 3.1
 const skin_holds = 4.4
 const panel_holds = 3.6
 
@@ -33,11 +33,13 @@ pub type Net { pub knots: List<Knot>, pub springs: List<Spring> }
 // strong as each other, so its handles go one at a time.
 pub fn Net.new(base: Vec, edit rng: Rng) -> Net {
   knots = List.filled_by(outline_end + 1, i => Knot { position: base + standing_place(i) })
+  lean = 0.08 * (rng.float() - 0.5)
   var springs = List<Spring>()
   for i in 0..outline_end {
-    holds = if bag.part_of(i) == :handle { handle_holds } else { skin_holds }
+    lopsided = if i < skin_start { 1.0 + lean } else { 1.0 - lean }
+    holds = if bag.part_of(i) == :handle { handle_holds * lopsided } else { skin_holds }
     length = (standing_place(i + 1) - standing_place(i)).length()
-    springs.push(Spring(i, i + 1, length, holds * gravity * (0.96 + 0.08 * rng.float()), 400.0))
+    springs.push(Spring(i, i + 1, length, holds * gravity * (0.995 + 0.01 * rng.float()), 400.0))
   }
 
   panel_length = 1.2 * skin_strand_length * F64(strands_per_panel)
@@ -100,9 +102,13 @@ fn Net.hold_open(edit self) {
   across = @at(skin_end) - @at(skin_start)
   squeeze = open_width - across.length()
   if squeeze <= 0.0 or @springs[bag.mouth].is_torn { return }
-  change = across.normalize_or_zero() * (squeeze * 8000.0 * step_seconds)
+  change = across.normalize_or_zero() * (squeeze * 5500.0 * step_seconds)
   @knots[skin_start].velocity -= change
   @knots[skin_end].velocity += change
+}
+
+pub fn Net.may_land(self) -> Bool {
+  @knots.any(knot => path.gap(knot.position).distance < 2.0 + knot.velocity.length() * tick_seconds)
 }
 
 pub fn Net.hit_ground(edit self) {

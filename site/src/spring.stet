@@ -8,8 +8,8 @@ pub const knot_mass = 0.02
 
 // Plastic pulls harder against a quick stretch than a slow one, which is what stills a bouncing
 // bag. These are how much harder, and how fast that fades.
-const quick_share = 0.6
-const fading_per_second = 28.0
+const quick_share = 1.2
+const fading_per_second = 36.0
 
 pub data Knot { position: Vec, velocity: Vec = vec(0.0, 0.0) }
 
@@ -36,7 +36,7 @@ pub fn Spring.new(from: Int, to: Int, length: F64, strength: F64, buckling: F64)
 // whole handle draws out, and not just its weakest strand.
 pub fn Spring.match_strand(edit self, strand: Strand) {
   thickness = F64(strand.thickness()) / F64(whole)
-  yield_force = @strength * (0.8 + 0.2 * thickness)
+  yield_force = @strength * (0.98 + 0.02 * thickness)
   @rest = @new_length * F64(strand.rest) / F64(whole)
   @stiffness = yield_force / (@rest * F64(yield_point) / F64(whole))
   @is_torn = strand.is_torn

@@ -1,0 +1,33 @@
+// The person who has the bags. Only their hand is ever seen.
+import ./geometry { Vec, vec }
+import ./hand { Chaser, Hand }
+import ./path
+
+pub const start_x = 66.0
+const hand_height = 86.0
+
+// How far the hand can go from where it rests.
+const reach_least = vec(-95.0, -26.0)
+const reach_most = vec(95.0, 62.0)
+
+// The arm gives this many centimeters for each kilogram on it.
+const sag = 0.2
+
+pub type Carrier {
+  pub readonly x: F64 = start_x,
+  pub readonly aim: Vec = vec(0.0, 0.0),  // This is where the hand should be, from where it rests.
+  swing: Chaser = Chaser { position: vec(0.0, 0.0) },
+}
+
+pub fn Carrier.new() -> Carrier { Carrier {} }
+
+pub fn Carrier.aim_at(edit self, offset: Vec) { @aim = offset.max(reach_least).min(reach_most) }
+
+pub fn Carrier.tick(edit self, grams: Int) {
+  @swing.chase(@aim + vec(0.0, sag * F64(grams) / 1000.0))
+}
+
+pub fn Carrier.hand(self) -> Hand {
+  rest = vec(@x, path.ground_y(@x) - hand_height)
+  Hand { position: rest + @swing.position, tilt: -@swing.position.x * 0.004 }
+}

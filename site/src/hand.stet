@@ -1,0 +1,32 @@
+// The hand, which chases wherever the player aims it.
+import ./geometry { Vec, at_most, vec }
+import ./haul { Finger }
+import ./physics { gravity, tick_seconds }
+
+pub const finger_spacing = 6.2
+
+// Something that goes after a target as fast as an arm could, and doesn't overshoot. A pointer can
+// jump across the screen, and plastic that jumped with it would tear at once.
+pub data Chaser { position: Vec, velocity: Vec = vec(0.0, 0.0) }
+
+pub fn Chaser.chase(edit self, target: Vec) {
+  wanted = at_most((target - @position) * 9.0, 380.0)
+  @velocity += at_most((wanted - @velocity) * 30.0, 2.6 * gravity) * tick_seconds
+  @position += @velocity * tick_seconds
+}
+
+// `position` is between the crooks of the middle and ring fingers. `tilt` is in radians, clockwise.
+pub data Hand { position: Vec, tilt: F64 = 0.0 }
+
+// Where a finger's crook is on a hand that's at the origin and isn't tilted.
+pub table crook_offset(finger: Finger) -> Vec {
+  :index  => vec(-1.5 * finger_spacing, -0.8)
+  :middle => vec(-0.5 * finger_spacing, 0.6)
+  :ring   => vec(0.5 * finger_spacing, 0.0)
+  :little => vec(1.5 * finger_spacing - 0.3, -2.2)
+}
+
+// The place on a finger where handles hang.
+pub fn Hand.crook(self, finger: Finger) -> Vec {
+  @position + crook_offset(finger).rotate(vec(@tilt.cos(), @tilt.sin()))
+}

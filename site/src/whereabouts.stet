@@ -1,0 +1,48 @@
+// Works out each grocery's place from where its body has got to.
+import ./haul { Haul, Place }
+import ./lining
+import ./motion { Motion }
+
+// Things that are closer than this are touching.
+const touching = 0.4
+
+// The place of each grocery in turn. The one that the player is holding is in the air.
+pub fn places(haul: Haul, motion: Motion, held: Int?) -> List<Place> {
+  var found = List.filled_by(haul.groceries.size, grocery => {
+    if held == grocery { return Place.air }
+    if bag_of(haul, motion, grocery) is some(bag) { return Place.bag(bag) }
+    if motion.bodies[grocery].height_above_ground() < touching { Place.ground } else { Place.air }
+  })
+
+  ground_piles(edit found, haul, motion, held)
+  found
+}
+
+// A grocery stays in its bag for as long as it's inside it, and only gets into one by the mouth.
+fn bag_of(haul: Haul, motion: Motion, grocery: Int) -> Int? {
+  body = motion.bodies[grocery]
+  if haul.groceries[grocery].place is :bag(bag) {
+    return if lining.holds(motion.nets[bag], body.position) { bag } else { none }
+  }
+
+  motion.nets.find_last_where(net => lining.catches(net, body))
+}
+
+// Whatever lies on something that's on the ground is on the ground too.
+fn ground_piles(edit places: [Place], haul: Haul, motion: Motion, held: Int?) {
+  var is_grounded = motion.bodies.map(body => body.height_above_ground() < touching)
+  var unsupported = List<(Int, Int)>()
+  for (a, b) in motion.neighbors(haul) {
+    if places[a] != :air and places[b] != :air { continue }
+    if motion.bodies[a].distance_to(motion.bodies[b]) < touching {
+      unsupported.extend([(a, b), (b, a)])
+    }
+  }
+
+  while unsupported.find_where(((top, under)) => is_grounded[under] and not is_grounded[top])
+      is some(at) {
+    (top, _) = unsupported.swap_remove(at)
+    is_grounded[top] = true
+    if places[top] == :air and held != top { places[top] = :ground }
+  }
+}

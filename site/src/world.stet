@@ -1,0 +1,91 @@
+// One trip from the car. It joins the record that keeps the rules to the physics that drives it.
+import random { Rng }
+import ./bag { Side }
+import ./body { Body }
+import ./carrier { Carrier }
+import ./geometry { Vec, vec }
+import ./glide { Glide }
+import ./goods { Kind }
+import ./haul { Finger, Grip, Haul }
+import ./motion { Motion, Pin }
+import ./net { Net, tip_of }
+import ./whereabouts
+
+// The rack holds a new bag open, with its bottom just on the ground.
+pub const rack_base = vec(0.0, -0.6)
+
+pub type World {
+  pub readonly haul: Haul = Haul(),
+  pub readonly motion: Motion = Motion {},
+  pub carrier: Carrier = Carrier(),
+  pub readonly ticks: Int = 0,
+  glides: List<Glide> = [],
+  rng: Rng,
+}
+  claim every method { @haul.follows(old @haul) }
+
+pub fn World.new(seed: Int) -> World { World { rng: random.new(seed) } }
+
+// Returns the new bag's number.
+pub fn World.add_bag(edit self) -> Int {
+  @haul.add_bag()
+  @motion.nets.push(Net(rack_base, edit @rng))
+  @glides.push(Glide())
+  @glides.size - 1
+}
+
+pub fn World.add_grocery(edit self, kind: Kind, position: Vec) {
+  @haul.add_grocery(kind)
+  @motion.bodies.push(Body(kind, position))
+}
+
+// Returns false if the bag has no handle left, or the finger is full.
+pub fn World.grip(edit self, bag: Int, grip: Grip) -> Bool {
+  if not @haul.grip(bag, grip) { return false }
+  @glides[bag] = Glide(@way_to_go(bag, :left), @way_to_go(bag, :right))
+  true
+}
+
+fn World.way_to_go(self, bag: Int, side: Side) -> Vec {
+  anchor = @anchor(bag, side) else return vec(0.0, 0.0)
+  @motion.nets[bag].at(tip_of(side)) - anchor
+}
+
+pub fn peg(side: Side) -> Vec { rack_base + vec(side.sign * net.width / 2.0, -net.height) }
+
+// Where a handle is held. A snapped one slips off whatever held it.
+fn World.anchor(self, bag: Int, side: Side) -> Vec? {
+  if not @haul.bags[bag].has_handle(side) { return none }
+  match @haul.grips[bag] {
+    :rack => peg(side)
+    :finger(finger) => @carrier.hand().crook(finger) + vec(side.sign * 1.3, 0.0)
+    :lifted | :loose => none
+  }
+}
+
+fn World.pins(self) -> List<Pin> {
+  var pins = List<Pin>()
+  for bag, glide in @glides {
+    for side in Side.all {
+      anchor = @anchor(bag, side) else continue
+      pins.push(Pin { bag, knot: tip_of(side), target: anchor + glide.remaining(side) })
+    }
+  }
+
+  pins
+}
+
+pub fn World.tick(edit self) {
+  @ticks += 1
+  @carrier.tick(@haul.carried_grams())
+  for edit glide in @glides { glide.tick() }
+  @motion.tick(@haul, @pins())
+  for bag in 0..@haul.bags.size { @wear(bag) }
+  for grocery, place in whereabouts.places(@haul, @motion, none) { @haul.move(grocery, place) }
+}
+
+// The plastic is pulled to the lengths that its springs have reached, and they take on the result.
+fn World.wear(edit self, bag: Int) {
+  @haul.pull(bag, @motion.nets[bag].lengths())
+  @motion.nets[bag].match_bag(@haul.bags[bag])
+}

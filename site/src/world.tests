@@ -1,0 +1,83 @@
+import ./physics { ticks_per_second }
+
+pub fn run(edit world: World, seconds: F64) {
+  for _ in 0..(seconds * F64(ticks_per_second)).to_int_clamped() { world.tick() }
+}
+
+// Drops groceries into a new bag one by one, and returns the bag's number.
+pub fn pack(edit world: World, kinds: [Kind]) -> Int {
+  bag = world.add_bag()
+  for i, kind in kinds {
+    world.add_grocery(
+      kind,
+      vec(if kind == :melon { 0.0 } else { F64((i + 1) % 3 - 1) * -7.0 }, -45.0),
+    )
+    run(edit world, 0.4)
+  }
+
+  bag
+}
+
+pub fn hanging(kinds: [Kind], seed: Int = 1) -> World {
+  var world = World(seed)
+  expect world.grip(pack(edit world, kinds), :finger(:middle))
+  run(edit world, 2.0)
+  world
+}
+
+// Shakes the hand up and down by `height`, three times a second.
+pub fn shake(edit world: World, height: F64, seconds: F64) {
+  for i in 0..(seconds * 6.0).to_int_clamped() {
+    world.carrier.aim_at(vec(0.0, if i % 2 == 0 { -height } else { 0.0 }))
+    run(edit world, 1.0 / 6.0)
+  }
+}
+
+test "a light bag springs back from a gentle jiggle" {
+  var world = hanging([:can, :orange, :orange])
+  shake(edit world, 4.0, 5.0)
+  expect world.haul.bags[0] == bag.Bag() and world.haul.carried_grams() == 1600
+}
+
+fn bag_bottom(world: World) -> F64 {
+  world.motion.nets[0].knots.map(knot => knot.position.y).max() else panic("a net has knots")
+}
+
+test "a hard shake leaves a bag hanging lower, by thinner handles" {
+  var world = hanging([:milk, :can])
+  before = bag_bottom(world)
+  shake(edit world, 20.0, 1.0)
+  run(edit world, 4.0)
+  expect bag_bottom(world) > before + 1.0
+  for side in Side.all {
+    expect world.haul.bags[0].handle_percent(side) is some(30..=95)
+  }
+}
+
+test "an overloaded bag lets go one handle at a time, and falls" {
+  var world = hanging([:melon, :milk])
+  while world.haul.bags[0].snapped_handles() == 0 and world.ticks < 5000 {
+    shake(edit world, 5.0, 0.34)
+  }
+
+  expect world.haul.bags[0].snapped_handles() == 1 and world.haul.grips[0] == :finger(:middle)
+  shake(edit world, 25.0, 15.0)
+  expect world.haul.carried_grams() == 0
+}
+
+test "a grocery is in the air until it lands in a bag or on the ground" {
+  var world = World(1)
+  bag = world.add_bag()
+  for x in [0.0, 60.0] { world.add_grocery(:can, vec(x, -90.0)) }
+  run(edit world, 0.2)
+  expect world.haul.count_at(:air) == 2
+  run(edit world, 2.0)
+  expect world.haul.groceries.map(grocery => grocery.place) == [:bag(bag), :ground]
+}
+
+test "a stack of boxes is on the ground, all the way up" {
+  var world = World(1)
+  for y in [-9.4, -27.5, -45.6] { world.add_grocery(:box, vec(0.0, y)) }
+  run(edit world, 3.0)
+  expect world.haul.count_at(:ground) == 3 and world.motion.bodies[2].position.y < -40.0
+}
