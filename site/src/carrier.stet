@@ -4,7 +4,7 @@ import ./hand { Chaser, Hand }
 import ./path
 
 pub const start_x = 66.0
-const hand_height = 86.0
+const hand_height = 92.0
 
 // How far the hand can go from where it rests.
 const reach_least = vec(-95.0, -26.0)
@@ -31,3 +31,6 @@ pub fn Carrier.hand(self) -> Hand {
   rest = vec(@x, path.ground_y(@x) - hand_height)
   Hand { position: rest + @swing.position, tilt: -@swing.position.x * 0.004 }
 }
+
+// The spot on the ground that the camera looks at.
+pub fn Carrier.outlook(self) -> Vec { vec(@x - 22.0, path.ground_y(@x)) }

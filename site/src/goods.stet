@@ -1,3 +1,5 @@
+import ./geometry { Vec, vec }
+
 // What the shop sells. Each thing is a rectangle with rounded corners, measured in centimeters.
 // `bounce` is the share of its speed that survives a hit, and `sharpness` is how deeply its corners
 // dent plastic.
@@ -10,7 +12,19 @@ pub table Kind | label: Str | plural: Str | grams: u16 | width: F64 | height: F6
   melon  | "Melon"  | "Melons"  | 4000 | 19.0 | 19.0 | 9.5 | 0.3  | 0.0
 }
 
-pub fn Kind.is_round(self) -> Bool { self is :orange | :melon }
+// Where the middle of each one goes, from the middle of a floor of this width, to pack them in
+// rows.
+pub fn in_rows(kinds: [Kind], width: F64) -> List<Vec> {
+  var places = List<Vec>(), used = 0.0, floor = -0.4, tallest = 0.0
+  for kind in kinds {
+    if used + kind.width > width { (used, floor, tallest) = (0.0, floor - tallest, 0.0) }
+    places.push(vec(used + (kind.width - width) / 2.0, floor - kind.height / 2.0))
+    used += kind.width
+    tallest = max(tallest, kind.height)
+  }
+
+  places
+}
 
 // A weight as the page shows it, such as "2.1 kg". Every grocery weighs a multiple of 100 grams.
 pub fn kilos(grams: Int) -> Text { "{grams / 1000}.{grams % 1000 / 100} kg" }

@@ -26,8 +26,14 @@ fn heap(net: Net) -> List<Vec> {
   [net.at(skin_end), net.at(skin_end) + rise, net.at(skin_start) + rise, net.at(skin_start)]
 }
 
-pub fn outline(net: Net) -> List<Vec> {
+fn outline(net: Net) -> List<Vec> {
   net.knots[skin_start..skin_end + 1].map(knot => knot.position)
+}
+
+pub fn middle(net: Net) -> Vec {
+  var sum = vec(0.0, 0.0)
+  for point in outline(net) { sum += point }
+  sum / F64(skin_end + 1 - skin_start)
 }
 
 pub fn holds(net: Net, point: Vec) -> Bool { geometry.is_inside(point, outline(net) + heap(net)) }

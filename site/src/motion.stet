@@ -9,7 +9,7 @@ import ./physics { steps_per_tick, tick_seconds }
 
 // Hanging bags are at different depths, so they overlap. They only nudge each other aside, when
 // their loads are closer than this.
-const elbow_room = 29.0
+const elbow_room = 31.0
 
 // A knot that has to be at `target` by the end of the tick.
 pub data Pin { bag: Int, knot: Int, target: Vec }

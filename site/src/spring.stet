@@ -22,6 +22,7 @@ pub type Spring {
   pub readonly rest: F64,
   pub readonly is_torn: Bool = false,
   stiffness: F64 = 0.0,
+  last_extension: F64 = 0.0,
   settled: F64 = 0.0,   // This is the part of its extension that it has got used to.
   pub dent: F64 = 0.0,  // This is the length that sharp corners have added in this tick.
 }
@@ -62,8 +63,9 @@ pub fn Spring.tug(edit self, edit knots: [Knot]) {
   }
 
   // A little of the speed between them is lost too, or the knots would ring.
-  opening = (knots[@to].velocity - knots[@from].velocity).dot(between) / length
-  change = force * step_seconds / knot_mass + if extension > 0.0 { opening * 0.1 } else { 0.0 }
+  opening = (extension - @last_extension) / step_seconds
+  @last_extension = extension
+  change = force * step_seconds / knot_mass + opening * 0.08
   knots[@from].velocity += between * (change / length)
   knots[@to].velocity -= between * (change / length)
 }

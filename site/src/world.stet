@@ -27,11 +27,23 @@ pub type World {
 pub fn World.new(seed: Int) -> World { World { rng: random.new(seed) } }
 
 // Returns the new bag's number.
-pub fn World.add_bag(edit self) -> Int {
+pub fn World.add_bag(edit self, base: Vec = rack_base) -> Int {
   @haul.add_bag()
-  @motion.nets.push(Net(rack_base, edit @rng))
+  @motion.nets.push(Net(base, edit @rng))
   @glides.push(Glide())
   @glides.size - 1
+}
+
+// Hangs a new bag on a finger that has room, with its groceries laid in it in rows.
+pub fn World.add_hanging_bag(edit self, finger: Finger, kinds: [Kind]) {
+  crook = @carrier.hand().crook(finger)
+  base = crook + vec((crook.x - @carrier.x) * 1.5, net.height - 1.0)
+  bag = @add_bag(base: base)
+  if not @grip(bag, :finger(finger)) { panic("the finger has room") }
+  for i, offset in goods.in_rows(kinds, net.width - 1.0) {
+    @add_grocery(kinds[i], base + offset)
+    @haul.move(@haul.groceries.size - 1, :bag(bag))
+  }
 }
 
 pub fn World.add_grocery(edit self, kind: Kind, position: Vec) {

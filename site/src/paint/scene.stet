@@ -1,0 +1,82 @@
+// Paints one frame, from back to front.
+import browser
+import ../bag { Side }
+import ../camera { Camera }
+import ../geometry { vec }
+import ../haul { Place }
+import ../path
+import ../world { World, peg }
+import ./arm
+import ./bags
+import ./groceries
+import ./pen { Pen, disc, line, oval, polygon, slab }
+
+// `density` is how many of the canvas's pixels there are across each of the page's.
+pub fn paint(pen: Pen, world: World, camera: Camera, density: F64) {
+  scale = camera.scale * density
+  pen.set_transform(scale, 0, 0, scale, -camera.corner.x * scale, -camera.corner.y * scale)
+  pen.line_cap = :round
+  pen.line_join = :round
+  seen = camera.size / camera.scale
+  slab(pen, "#2b3558", camera.corner.x, camera.corner.y, seen.x, seen.y)
+  line(pen, "#888", 0.5, [vec(-200.0, path.ground_y(-200.0)), vec(280.0, path.ground_y(280.0))])
+
+  paint_rack(pen)
+  paint_shadows(pen, world)
+  for bag, grip in world.haul.grips {
+    if grip is :rack | :loose { paint_bag(pen, world, bag) }
+  }
+
+  paint_groceries(pen, world, :ground)
+  hand = world.carrier.hand()
+  arm.paint_back(pen, hand)
+  for bag, grip in world.haul.grips {
+    if grip is :finger(_) | :lifted { paint_bag(pen, world, bag) }
+  }
+
+  arm.paint_fingertips(pen, hand, world.haul)
+  paint_groceries(pen, world, :air)
+}
+
+fn paint_bag(pen: Pen, world: World, bag: Int) {
+  bags.paint_back(pen, world.motion.nets[bag], bag)
+  paint_groceries(pen, world, :bag(bag))
+  bags.paint_front(pen, world.motion.nets[bag], world.haul.bags[bag], bag)
+}
+
+fn paint_groceries(pen: Pen, world: World, place: Place) {
+  for i, grocery in world.haul.groceries {
+    if grocery.place == place { groceries.paint(pen, world.motion.bodies[i], i) }
+  }
+}
+
+fn paint_shadows(pen: Pen, world: World) {
+  for body in world.motion.bodies {
+    x = body.position.x
+    nearness = 1.0 / (1.0 + max(body.height_above_ground(), 0.0) / 18.0)
+    color = "rgb(20 12 35 / {0.4 * nearness})"
+    oval(
+      pen,
+      color,
+      x,
+      path.ground_y(x) + 0.6,
+      body.radius * (1.6 - 0.6 * nearness),
+      1.1,
+      angle: -path.slope,
+    )
+  }
+}
+
+fn paint_rack(pen: Pen) {
+  for side in Side.all {
+    top = peg(side)
+    foot = vec(top.x + 4.0 * side.sign, path.ground_y(top.x))
+    line(pen, "#9aa6b8", 0.9, [
+      top,
+      vec(foot.x, top.y + 2.0),
+      foot,
+      foot + vec(2.5 * side.sign, 0.0),
+    ])
+    disc(pen, "#d7dee8", top.x, top.y, 1.1)
+  }
+}

@@ -1,0 +1,40 @@
+// The canvas, and the loop that runs the world and paints it.
+import browser
+import ./camera { Camera }
+import ./geometry { Vec, vec }
+import ./paint/scene
+import ./trip
+
+fn animate(canvas: HTMLCanvasElement) {
+  pen = canvas.get_context("2d") else return
+  var last_frame = await Window.next_frame()
+  loop {
+    now = await Window.next_frame()
+
+    // A hidden tab gets no frames, so a long gap counts as a short one.
+    trip.pass_time(min(now - last_frame, 50.0) / 1000.0)
+    last_frame = now
+    density = fit(canvas)
+    size = vec(F64(canvas.client_width), F64(canvas.client_height))
+    scene.paint(pen, trip.world, Camera(size, trip.world.carrier.outlook()), density)
+  }
+}
+
+// Gives the canvas a pixel for each of the screen's, up to a limit, and returns that density.
+fn fit(canvas: HTMLCanvasElement) -> F64 {
+  density = min(window.device_pixel_ratio, 2.0)
+  width = (F64(canvas.client_width) * density).round().to_int_clamped()
+  height = (F64(canvas.client_height) * density).round().to_int_clamped()
+  if canvas.width != width { canvas.width = width }
+  if canvas.height != height { canvas.height = height }
+  density
+}
+
+pub view Stage() {
+  <canvas
+    class="stage"
+    role="img"
+    aria-label="A hand with grocery bags on its fingers"
+    on.mount={await animate(element)}
+  ></canvas>
+}

@@ -1,0 +1,16 @@
+// The trip that's under way, and everything that the player can do to it.
+import ./loads
+import ./physics { tick_seconds }
+
+pub var world = loads.packed(:usual, Random.below(1_000_000))
+
+// This is time that has passed but is too short for a tick.
+var spare_seconds = 0.0
+
+pub fn pass_time(seconds: F64) {
+  @spare_seconds += seconds
+  while @spare_seconds >= tick_seconds {
+    @spare_seconds -= tick_seconds
+    @world.tick()
+  }
+}
