@@ -12,8 +12,8 @@ const surface = Surface { bounce: 0.0, friction: 0.25 }
 // Groceries can be heaped this far above the mouth of an upright bag, between its handles.
 const heap_height = 9.0
 
-// The sharpest corner adds this many centimeters to a strand for each kilogram that presses on it.
-const dent_per_kilogram = 0.2
+// The sharpest corner stretches a strand this much more for each kilogram that presses on it.
+const dent_per_kilogram = 0.046
 
 // The direction in which the mouth opens.
 fn opening(net: Net) -> Vec {

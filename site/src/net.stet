@@ -17,7 +17,7 @@ pub const height = width + handle_strand_length * F64(skin_start)
 // These are the weights, in kilograms, that new strands hold without stretching for good.
 const handle_holds = 3.1
 const skin_holds = 4.4
-const panel_holds = 3.6
+const panel_holds = 2.7
 
 // The sides spring apart to this width, which keeps a hanging bag open.
 const open_width = 21.0

@@ -24,7 +24,7 @@ pub type Spring {
   stiffness: F64 = 0.0,
   last_extension: F64 = 0.0,
   settled: F64 = 0.0,   // This is the part of its extension that it has got used to.
-  pub dent: F64 = 0.0,  // This is the length that sharp corners have added in this tick.
+  pub dent: F64 = 0.0,  // This is the stretch that sharp corners have added in this tick.
 }
 
 pub fn Spring.new(from: Int, to: Int, length: F64, strength: F64, buckling: F64) -> Spring {
@@ -45,7 +45,7 @@ pub fn Spring.match_strand(edit self, strand: Strand) {
 
 // How long the plastic is now, counting the way round any corner that's digging into it.
 pub fn Spring.length(self, knots: [Knot]) -> Length {
-  span = (knots[@to].position - knots[@from].position).length() + @dent
+  span = (knots[@to].position - knots[@from].position).length() + @dent * @rest
   (span / @new_length * F64(whole)).to_int_clamped(0, 1000 * whole)
 }
 

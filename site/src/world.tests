@@ -1,4 +1,5 @@
 import ./physics { ticks_per_second }
+import ./plastic
 
 pub fn run(edit world: World, seconds: F64) {
   for _ in 0..(seconds * F64(ticks_per_second)).to_int_clamped() { world.tick() }
@@ -80,4 +81,23 @@ test "a stack of boxes is on the ground, all the way up" {
   for y in [-9.4, -27.5, -45.6] { world.add_grocery(:box, vec(0.0, y)) }
   run(edit world, 3.0)
   expect world.haul.count_at(:ground) == 3 and world.motion.bodies[2].position.y < -40.0
+}
+
+test "a box's corner pokes a hole where the same weight of oranges doesn't" {
+  var pointy = hanging([:box, :box]), round = hanging(List.filled(8, Kind.orange))
+  shake(edit pointy, 15.0, 6.0)
+  shake(edit round, 15.0, 6.0)
+  expect pointy.haul.bags[0].holes() > 0 and pointy.haul.bags[0].snapped_handles() == 0
+  expect round.haul.bags[0].holes() == 0
+}
+
+test "a handle draws out to twice its length before it lets go" {
+  var world = hanging([:can, :can, :can, :can, :can])
+  while world.haul.bags[0].snapped_handles() == 0 and world.ticks < 5000 {
+    shake(edit world, 8.0, 0.34)
+  }
+
+  bag = world.haul.bags[0]
+  side = Side.all.first_where(side => not bag.has_handle(side)) else panic("no handle snapped")
+  expect bag.handle(side).sum(strand => Int(strand.rest)) > 2 * 5 * plastic.whole
 }
