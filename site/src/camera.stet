@@ -7,14 +7,14 @@ const least_height = 150.0
 
 // `size` is the canvas's size in pixels, `scale` is pixels per centimeter, and `corner` is the
 // point of the world that's at the top left.
-pub data Camera { size: Vec, scale: F64, corner: Vec }
+pub data Camera { size: Vec, scale: F64, spot: Vec, corner: Vec }
 
 // A camera that looks at `spot`, which is on the ground.
 pub fn Camera.new(size: Vec, spot: Vec) -> Camera {
   scale = max(min(size.x / least_width, size.y / least_height), 0.01)
   seen = size / scale
   below = 14.0 + 0.12 * (seen.y - least_height)
-  Camera { size, scale, corner: spot + vec(-seen.x / 2.0, below - seen.y) }
+  Camera { size, scale, spot, corner: spot + vec(-seen.x / 2.0, below - seen.y) }
 }
 
 pub fn Camera.to_world(self, pixel: Vec) -> Vec { @corner + pixel / @scale }

@@ -10,6 +10,7 @@ import ./arm
 import ./bags
 import ./groceries
 import ./pen { Pen, disc, line, oval, polygon, slab }
+import ./scenery
 
 // `density` is how many of the canvas's pixels there are across each of the page's.
 pub fn paint(pen: Pen, world: World, camera: Camera, density: F64) {
@@ -17,10 +18,8 @@ pub fn paint(pen: Pen, world: World, camera: Camera, density: F64) {
   pen.set_transform(scale, 0, 0, scale, -camera.corner.x * scale, -camera.corner.y * scale)
   pen.line_cap = :round
   pen.line_join = :round
-  seen = camera.size / camera.scale
-  slab(pen, "#2b3558", camera.corner.x, camera.corner.y, seen.x, seen.y)
-  line(pen, "#888", 0.5, [vec(-200.0, path.ground_y(-200.0)), vec(280.0, path.ground_y(280.0))])
 
+  scenery.paint(pen, camera)
   paint_rack(pen)
   paint_shadows(pen, world)
   for bag, grip in world.haul.grips {
