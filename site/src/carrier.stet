@@ -1,7 +1,9 @@
 // The person who has the bags. Only their hand is ever seen.
+import math { tau }
 import ./geometry { Vec, vec }
 import ./hand { Chaser, Hand }
 import ./path
+import ./physics { tick_seconds }
 
 pub const start_x = 66.0
 const hand_height = 92.0
@@ -13,18 +15,26 @@ const reach_most = vec(95.0, 62.0)
 // The arm gives this many centimeters for each kilogram on it.
 const sag = 0.2
 
+const jiggle_seconds = 1.4
+
 pub type Carrier {
   pub readonly x: F64 = start_x,
   pub readonly aim: Vec = vec(0.0, 0.0),  // This is where the hand should be, from where it rests.
   swing: Chaser = Chaser { position: vec(0.0, 0.0) },
+  jiggle_left: F64 = 0.0,
 }
 
 pub fn Carrier.new() -> Carrier { Carrier {} }
 
 pub fn Carrier.aim_at(edit self, offset: Vec) { @aim = offset.max(reach_least).min(reach_most) }
 
+pub fn Carrier.jiggle(edit self) { @jiggle_left = jiggle_seconds }
+
 pub fn Carrier.tick(edit self, grams: Int) {
-  @swing.chase(@aim + vec(0.0, sag * F64(grams) / 1000.0))
+  @jiggle_left = max(@jiggle_left - tick_seconds, 0.0)
+  turn = tau * @jiggle_left / jiggle_seconds
+  shake = vec(12.0 * (2.0 * turn).sin(), -13.0 * (4.0 * turn).sin())
+  @swing.chase(@aim + shake + vec(0.0, sag * F64(grams) / 1000.0))
 }
 
 pub fn Carrier.hand(self) -> Hand {

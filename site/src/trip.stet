@@ -1,4 +1,5 @@
 // The trip that's under way, and everything that the player can do to it.
+import ./geometry { Vec }
 import ./loads
 import ./physics { tick_seconds }
 
@@ -14,3 +15,8 @@ pub fn pass_time(seconds: F64) {
     @world.tick()
   }
 }
+
+// Sends the hand this far from where it rests.
+pub fn aim_hand(offset: Vec) { @world.carrier.aim_at(offset) }
+
+pub fn jiggle() { @world.carrier.jiggle() }

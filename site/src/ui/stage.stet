@@ -1,9 +1,10 @@
 // The canvas, and the loop that runs the world and paints it.
 import browser
-import ./camera { Camera }
-import ./geometry { Vec, vec }
-import ./paint/scene
-import ./trip
+import ../camera { Camera }
+import ../geometry { Vec, vec }
+import ../paint/scene
+import ../pointer
+import ../trip
 
 fn animate(canvas: HTMLCanvasElement) {
   pen = canvas.get_context("2d") else return
@@ -30,11 +31,21 @@ fn fit(canvas: HTMLCanvasElement) -> F64 {
   density
 }
 
+// Where a pointer is, in centimeters from the spot that the camera looks at.
+fn place_of(event: PointerEvent) -> Vec {
+  Camera(vec(event.width, event.height), vec(0.0, 0.0)).to_world(vec(event.x, event.y))
+}
+
 pub view Stage() {
   <canvas
     class="stage"
     role="img"
     aria-label="A hand with grocery bags on its fingers"
+    class.dragging={pointer.is_dragging}
+    on.pointerdown={if event.button == 0 { pointer.press(event.id, place_of(event)) }}
+    on.pointermove={pointer.move(event.id, place_of(event))}
+    on.pointerup={pointer.release(event.id)}
+    on.pointercancel={pointer.release(event.id)}
     on.mount={await animate(element)}
   ></canvas>
 }

@@ -1,0 +1,38 @@
+// Helpers for page tests, which read the canvas in the world's centimeters.
+import test_tabs { BrowserTab, TestColor, css, open_tab, wait }
+
+pub fn stage() -> Text { css(".stage") }
+
+// Software painting is slow, so the window is small and has few frames.
+pub fn opened() -> BrowserTab {
+  tab = open_tab("/")
+  tab.resize(1100, 600)
+  tab.set_frame_rate(20)
+  wait(100ms)
+  tab
+}
+
+// Before anyone walks, a wide canvas shows 150 cm from top to bottom, and is centered on x = 44.
+pub fn pixel(tab: BrowserTab, x: F64, y: F64) -> (F64, F64) {
+  box = tab.bounding_box(stage())
+  scale = box.height / 150.0
+  (box.width / 2.0 + (x - 44.0) * scale, (y + 138.64) * scale)
+}
+
+pub fn point_at(tab: BrowserTab, x: F64, y: F64) {
+  (across, down) = pixel(tab, x, y)
+  tab.point_at(stage(), across, down)
+}
+
+pub fn color_at(tab: BrowserTab, x: F64, y: F64) -> TestColor {
+  (across, down) = pixel(tab, x, y)
+  tab.color_at(stage(), across, down)
+}
+
+// Whether the middle of the palm is this far from where it rests.
+pub fn has_hand_at(tab: BrowserTab, across: F64, down: F64) -> Bool {
+  color_at(tab, 70.0 + across, -113.0 + down) == TestColor { r: 224, g: 160, b: 118, a: 255 }
+}
+
+// The weight that's carried, and how many groceries are in bags, in the air and on the ground.
+pub fn tally(tab: BrowserTab) -> List<Text> { tab.texts(css(".tally dd")) }

@@ -1,0 +1,50 @@
+.heading {
+  position: absolute;
+  inset: 0 0 auto;
+  display: grid;
+  grid-template: "title tools" auto "advice tally" auto / 1fr auto;
+  gap: 0.5rem 1rem;
+  align-items: start;
+  padding: 1.1rem 1.4rem;
+  pointer-events: none;
+  user-select: none;
+}
+
+h1 {
+  grid-area: title;
+  margin: 0;
+  font-size: clamp(1.05rem, 3vw, 2.3rem);
+  font-weight: 900;
+  line-height: 1.1;
+  letter-spacing: -0.02em;
+  align-self: center;
+  text-shadow: 0 2px 0 rgb(20 14 45 / 0.6);
+}
+
+h1 em { color: var(--gold); font-style: normal; }
+
+.advice {
+  grid-area: advice;
+  max-width: min(25rem, 36vw);
+  margin: 0;
+  font-size: 1.05rem;
+  line-height: 1.35;
+  text-shadow: 0 1px 3px rgb(20 14 45);
+}
+
+.tally {
+  grid-area: tally;
+  display: flex;
+  justify-self: end;
+  gap: 1.1rem;
+  margin: 0;
+  padding: 0.5rem 0.9rem;
+  border-radius: var(--radius);
+  background: rgb(27 23 48 / 0.72);
+}
+
+.tally div { display: flex; flex-direction: column-reverse; align-items: center; }
+.tally dt { color: var(--faint); font-size: 0.72rem; white-space: nowrap; }
+.tally dd { margin: 0; font-size: 1.3rem; font-weight: 800; font-variant-numeric: tabular-nums; }
+.carried dd { color: var(--gold); white-space: nowrap; }
+.spilled dd { color: var(--alarm); }
