@@ -5,7 +5,7 @@ with test_tabs
 
 test "the page opens with three bags on the hand" {
   tab = opened()
-  expect tally(tab) == ["10.4 kg", "14", "0", "0"] and has_hand_at(tab, 0.0, 0.0)
+  expect tally(tab) == ["10.3 kg", "16", "0", "0"] and has_hand_at(tab, 0.0, 0.0)
 }
 
 test "the hand follows a drag, and goes back when it's let go" {
@@ -51,7 +51,7 @@ test "enough jiggling spills the groceries, and every one is still counted" {
   for _ in 0..8 {
     tab.click("Jiggle")
     wait(1.4s)
-    expect tally(tab)[1..].sum(count => count.to_int() else panic("a count is a number")) == 14
+    expect tally(tab)[1..].sum(count => count.to_int() else panic("a count is a number")) == 16
   }
 
   expect tally(tab)[3] != "0"

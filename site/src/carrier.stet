@@ -6,11 +6,11 @@ import ./path
 import ./physics { tick_seconds }
 
 pub const start_x = 66.0
-const hand_height = 92.0
+const hand_height = 100.0
 
 // How far the hand can go from where it rests.
-const reach_least = vec(-95.0, -26.0)
-const reach_most = vec(95.0, 62.0)
+const reach_least = vec(-95.0, -24.0)
+const reach_most = vec(95.0, 70.0)
 
 // The arm gives this many centimeters for each kilogram on it.
 const sag = 0.2
@@ -28,12 +28,15 @@ pub fn Carrier.new() -> Carrier { Carrier {} }
 
 pub fn Carrier.aim_at(edit self, offset: Vec) { @aim = offset.max(reach_least).min(reach_most) }
 
-pub fn Carrier.jiggle(edit self) { @jiggle_left = jiggle_seconds }
+// A jiggle that's under way is made longer by whole shakes, so that the hand doesn't jerk.
+pub fn Carrier.jiggle(edit self) {
+  @jiggle_left = @jiggle_left.floor_mod(jiggle_seconds / 2.0) + jiggle_seconds
+}
 
 pub fn Carrier.tick(edit self, grams: Int) {
   @jiggle_left = max(@jiggle_left - tick_seconds, 0.0)
   turn = tau * @jiggle_left / jiggle_seconds
-  shake = vec(12.0 * (2.0 * turn).sin(), -13.0 * (4.0 * turn).sin())
+  shake = vec(8.0 * (2.0 * turn).sin(), -7.0 * (4.0 * turn).sin())
   @swing.chase(@aim + shake + vec(0.0, sag * F64(grams) / 1000.0))
 }
 

@@ -38,6 +38,10 @@ pub fn middle(net: Net) -> Vec {
 
 pub fn holds(net: Net, point: Vec) -> Bool { geometry.is_inside(point, outline(net) + heap(net)) }
 
+pub fn is_over_mouth(net: Net, point: Vec) -> Bool {
+  opening(net).y < -0.5 and (point - net.at(skin_start)).dot(opening(net)) > 0.0
+}
+
 // Whether a grocery is dropping in at the mouth.
 pub fn catches(net: Net, body: Body) -> Bool {
   is_near = (body.position - net.at(skin_start)).length() < 2.0 * width

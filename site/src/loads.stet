@@ -15,9 +15,9 @@ pub table Load | label: Str {
 fn bags_of(load: Load) -> List<List<Kind>> {
   match load {
     :usual => [
-      [:milk, :can, :orange, :orange],
+      [:milk, :orange, :orange, :orange, :orange],
       [:box, :orange, :orange, :orange, :orange],
-      [:can, :can, :can, :can, :orange],
+      [:can, :can, :can, :can, :orange, :orange],
     ]
     :oranges => List.filled(4, List.filled(9, Kind.orange))
     :corners => [[:box, :box], [:box, :can, :can], [:box, :orange, :orange, :orange], [:box, :milk]]

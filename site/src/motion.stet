@@ -67,12 +67,12 @@ fn reach(body: Body) -> F64 {
 
 fn may_land(body: Body) -> Bool { body.height_above_ground() < 2.0 + reach(body) }
 
-// The pairs of groceries that may touch. Those in different bags never do.
+// The pairs of groceries that may touch.
 pub fn Motion.neighbors(self, haul: Haul) -> List<(Int, Int)> {
   var pairs = List<(Int, Int)>()
   for second, b in @bodies {
     for first, a in @bodies[..second] {
-      if are_kept_apart(haul.groceries[first].place, haul.groceries[second].place) { continue }
+      if not @are_level(haul, first, second) { continue }
       margin = reach(a) + reach(b)
       if (a.position - b.position).length() > a.radius + b.radius + margin { continue }
       if a.distance_to(b) < margin { pairs.push((first, second)) }
@@ -82,7 +82,16 @@ pub fn Motion.neighbors(self, haul: Haul) -> List<(Int, Int)> {
   pairs
 }
 
-fn are_kept_apart(a: Place, b: Place) -> Bool { a is :bag(_) and b is :bag(_) and a != b }
+// Each bag is at its own depth, and loose groceries pass in front of them all. They only meet a
+// bag's groceries by landing on its heap.
+fn Motion.are_level(self, haul: Haul, first: Int, second: Int) -> Bool {
+  match (haul.groceries[first].place, haul.groceries[second].place) {
+    (:bag(one), :bag(other)) => one == other
+    (:bag(bag), _) => lining.is_over_mouth(@nets[bag], @bodies[second].position)
+    (_, :bag(bag)) => lining.is_over_mouth(@nets[bag], @bodies[first].position)
+    else => true
+  }
+}
 
 fn Motion.linings(self, haul: Haul) -> List<Lining> {
   var linings = List<Lining>()

@@ -26,6 +26,7 @@ const open_width = 21.0
 const knot_gravity = 0.3 * gravity
 const air_drag = 2.2
 const bending = 900.0
+const air_pressure = 26.0
 
 pub type Net { pub knots: List<Knot>, pub springs: List<Spring> }
 
@@ -85,6 +86,7 @@ pub fn Net.tug(edit self) {
   for edit spring in @springs { spring.tug(edit @knots) }
   @resist_creases()
   @hold_open()
+  @billow()
 }
 
 fn Net.resist_creases(edit self) {
@@ -95,6 +97,15 @@ fn Net.resist_creases(edit self) {
     @knots[i].velocity += change
     @knots[i - 1].velocity -= change * 0.5
     @knots[i + 1].velocity -= change * 0.5
+  }
+}
+
+// The air in a bag keeps it from folding inside out.
+fn Net.billow(edit self) {
+  for i in skin_start + 1..skin_end {
+    if @springs[i - 1].is_torn or @springs[i].is_torn { continue }
+    along = at_most(@at(i + 1) - @at(i - 1), 2.0 * skin_strand_length)
+    @knots[i].velocity += along.perpendicular() * (air_pressure * step_seconds)
   }
 }
 

@@ -7,7 +7,7 @@ pub const whole = 1_000_000
 pub const yield_point = 120_000
 
 // A strand that's this thin is a thread. It has no give left, and tears at the yield point.
-pub const thread_thickness = 250_000
+pub const thread_thickness = 300_000
 
 // Even the slightest overload adds this much length in a tick, so a heavy bag creeps.
 const least_growth = 50
@@ -57,7 +57,7 @@ pub fn Strand.stretch_at(self, length: Length) -> Int {
 pub fn limit(thickness: Thickness) -> Int {
   claim yield_point <= result <= 620_000
 
-  yield_point + max(thickness - thread_thickness, 0) * 2 / 3
+  yield_point + max(thickness - thread_thickness, 0) * 5 / 7
 }
 
 pub fn Strand.gives_way_at(self, length: Length) -> Bool {

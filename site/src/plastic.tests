@@ -20,14 +20,14 @@ test "new plastic survives 62%, and tears just past that" {
 
 test "a stretch that new plastic survives tears plastic that's half as thick" {
   worn = Strand { rest: 2 * whole }
-  expect limit(worn.thickness()) == 286_666
+  expect limit(worn.thickness()) == 262_857
   expect worn.gives_way_at(2_600_000) and not Strand().gives_way_at(1_300_000)
 }
 
 test "a steady overload draws it into a thread before it tears" {
   var strand = Strand()
   while not strand.is_torn { strand.pull(strand.rest * 115 / 100) }
-  expect 3_300_000 < strand.rest < 3_500_000
+  expect 2_900_000 < strand.rest < 2_950_000
 }
 
 test "no run of pulls shortens or mends a strand" (lengths: List<Length>) {

@@ -31,7 +31,7 @@ pub fn color_at(tab: BrowserTab, x: F64, y: F64) -> TestColor {
 
 // Whether the middle of the palm is this far from where it rests.
 pub fn has_hand_at(tab: BrowserTab, across: F64, down: F64) -> Bool {
-  color_at(tab, 70.0 + across, -113.0 + down) == TestColor { r: 224, g: 160, b: 118, a: 255 }
+  color_at(tab, 70.0 + across, -121.0 + down) == TestColor { r: 224, g: 160, b: 118, a: 255 }
 }
 
 // The weight that's carried, and how many groceries are in bags, in the air and on the ground.

@@ -101,3 +101,11 @@ test "a handle draws out to twice its length before it lets go" {
   side = Side.all.first_where(side => not bag.has_handle(side)) else panic("no handle snapped")
   expect bag.handle(side).sum(strand => Int(strand.rest)) > 2 * 5 * plastic.whole
 }
+
+test "an orange rolls past a bag of cans, and away down the path" {
+  var world = World(1)
+  _ = pack(edit world, [:can, :can, :can])
+  world.add_grocery(:orange, vec(40.0, -10.0))
+  run(edit world, 5.0)
+  expect world.motion.bodies[3].position.x < -50.0 and world.haul.groceries[3].place == :ground
+}
