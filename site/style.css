@@ -35,3 +35,26 @@ main {
 }
 
 .stage.dragging { cursor: grabbing; }
+
+/* A tile is one of the large buttons in the dock. */
+.tile {
+  display: flex;
+  flex-direction: column;
+  gap: 0.1rem;
+  height: auto;
+  min-width: 0;
+  min-height: 0;
+  padding: 0.2rem;
+  border: 0;
+  color: var(--cream);
+  background: var(--panel);
+  font-size: 0.85rem;
+  font-weight: 700;
+  line-height: 1.1;
+  touch-action: manipulation;
+}
+
+.tile:hover:enabled { background: var(--panel-lit); }
+.tile small { color: var(--faint); font-size: 0.72rem; font-weight: 400; }
+.tile svg { width: 1.7rem; height: 1.7rem; margin-bottom: 0.25rem; }
+.tile canvas { width: 2.5rem; height: 2.5rem; }

@@ -100,11 +100,14 @@ pub fn Body.height_above_ground(self) -> F64 {
   lowest - @rounding - clearance
 }
 
-pub fn Body.hit_ground(edit self) {
+pub fn Body.hit_ground(edit self) { @hit(point => path.gap(point), 0.6) }
+
+// Bounces it off something that doesn't move, whose shape is given by the gap from it to any point.
+pub fn Body.hit(edit self, gap_to: fn(Vec) -> Gap, friction: F64) {
   for i in 0..@corner_count() {
     corner = @corner(corner_signs[i])
-    ground = path.gap(corner)
-    gap = Gap { distance: ground.distance - @rounding - clearance, normal: ground.normal }
+    solid = gap_to(corner)
+    gap = Gap { distance: solid.distance - @rounding - clearance, normal: solid.normal }
     if gap.distance >= 0.0 { continue }
 
     point = corner - gap.normal * @rounding
@@ -115,7 +118,7 @@ pub fn Body.hit_ground(edit self) {
       give_across: @give(point, gap.normal.perpendicular()),
     }
 
-    @push(point, touch.impulse(Surface { bounce: @kind.bounce, friction: 0.6 }))
+    @push(point, touch.impulse(Surface { bounce: @kind.bounce, friction }))
   }
 }
 

@@ -124,6 +124,8 @@ pub fn Haul.grams_in(self, bag: Int) -> Int {
   @groceries.sum(grocery => if grocery.place == :bag(bag) { Int(grocery.kind.grams) } else { 0 })
 }
 
+pub fn Haul.find_bag(self, grip: Grip) -> Int? { @grips.find(grip) }
+
 pub fn Haul.bags_on(self, finger: Finger) -> List<Int> {
   var found = List<Int>()
   for bag, grip in @grips {

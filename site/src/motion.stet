@@ -6,6 +6,7 @@ import ./haul { Haul, Place }
 import ./lining
 import ./net { Net }
 import ./physics { steps_per_tick, tick_seconds }
+import ./rack
 
 // Hanging bags are at different depths, so they overlap. They only nudge each other aside, when
 // their loads are closer than this.
@@ -29,6 +30,9 @@ pub fn Motion.tick(edit self, haul: Haul, pins: [Pin]) {
   linings = @linings(haul)
   low_bodies = positions_where(@bodies.map(body => may_land(body)))
   low_nets = positions_where(@nets.map(net => net.may_land()))
+  racked = positions_where(
+    haul.groceries.map(item => item.place is :bag(bag) and haul.grips[bag] == :rack)
+  )
   speeds = pins.map(pin => (pin.target - @nets[pin.bag].at(pin.knot)) / tick_seconds)
 
   for _ in 0..steps_per_tick {
@@ -44,6 +48,7 @@ pub fn Motion.tick(edit self, haul: Haul, pins: [Pin]) {
     }
 
     for i in low_bodies { @bodies[i].hit_ground() }
+    for i in racked { @bodies[i].hit(point => rack.gap(point), 0.0) }
     for i in low_nets { @nets[i].hit_ground() }
     for i, pin in pins { @nets[pin.bag].knots[pin.knot].velocity = speeds[i] }
     for edit net in @nets { net.fly() }

@@ -1,22 +1,49 @@
 // The trip that's under way, and everything that the player can do to it.
 import ./geometry { Vec }
 import ./loads
+import ./packer { Order, Packer }
 import ./physics { tick_seconds }
+import ./words
 
 pub var world = loads.packed(:usual, Random.below(1_000_000))
+var packing = Packer()
+var has_swung = false
+var notice: Text? = none
 
 // This is time that has passed but is too short for a tick.
 var spare_seconds = 0.0
+
+pub live message: Text = @notice else words.advice(@world, @has_swung)
 
 pub fn pass_time(seconds: F64) {
   @spare_seconds += seconds
   while @spare_seconds >= tick_seconds {
     @spare_seconds -= tick_seconds
+    if @packing.tick(edit @world) is some(refusal) { announce(words.of_refusal(refusal)) }
     @world.tick()
   }
 }
 
-// Sends the hand this far from where it rests.
-pub fn aim_hand(offset: Vec) { @world.carrier.aim_at(offset) }
+// Shows a sentence for a while, in place of the advice.
+action announce(sentence: Text) {
+  restart if running
 
-pub fn jiggle() { @world.carrier.jiggle() }
+  @notice = sentence
+  await sleep(4s)
+  @notice = none
+}
+
+// Sends the hand this far from where it rests.
+pub fn aim_hand(offset: Vec) {
+  @world.carrier.aim_at(offset)
+  if offset.length() > 10.0 { @has_swung = true }
+}
+
+pub fn jiggle() {
+  @world.carrier.jiggle()
+  @has_swung = true
+}
+
+pub fn order(wanted: Order) { @packing.order(wanted) }
+
+pub fn drop_bag(bag: Int) { _ = @world.grip(bag, :loose) }

@@ -9,10 +9,11 @@ import ./goods { Kind }
 import ./haul { Finger, Grip, Haul }
 import ./motion { Motion, Pin }
 import ./net { Net, tip_of }
+import ./rack
 import ./whereabouts
 
-// The rack holds a new bag open, with its bottom just on the ground.
-pub const rack_base = vec(0.0, -0.6)
+// The page stays smooth with this many.
+pub const most_groceries = 64
 
 pub type World {
   pub readonly haul: Haul = Haul(),
@@ -27,7 +28,7 @@ pub type World {
 pub fn World.new(seed: Int) -> World { World { rng: random.new(seed) } }
 
 // Returns the new bag's number.
-pub fn World.add_bag(edit self, base: Vec = rack_base) -> Int {
+pub fn World.add_bag(edit self, base: Vec = rack.base) -> Int {
   @haul.add_bag()
   @motion.nets.push(Net(base, edit @rng))
   @glides.push(Glide())
@@ -46,6 +47,8 @@ pub fn World.add_hanging_bag(edit self, finger: Finger, kinds: [Kind]) {
   }
 }
 
+pub fn World.is_sold_out(self) -> Bool { @haul.groceries.size >= most_groceries }
+
 pub fn World.add_grocery(edit self, kind: Kind, position: Vec) {
   @haul.add_grocery(kind)
   @motion.bodies.push(Body(kind, position))
@@ -63,13 +66,11 @@ fn World.way_to_go(self, bag: Int, side: Side) -> Vec {
   @motion.nets[bag].at(tip_of(side)) - anchor
 }
 
-pub fn peg(side: Side) -> Vec { rack_base + vec(side.sign * net.width / 2.0, -net.height) }
-
 // Where a handle is held. A snapped one slips off whatever held it.
 fn World.anchor(self, bag: Int, side: Side) -> Vec? {
   if not @haul.bags[bag].has_handle(side) { return none }
   match @haul.grips[bag] {
-    :rack => peg(side)
+    :rack => rack.peg(side)
     :finger(finger) => @carrier.hand().crook(finger) + vec(side.sign * 1.3, 0.0)
     :lifted | :loose => none
   }

@@ -5,7 +5,8 @@ import ../camera { Camera }
 import ../geometry { vec }
 import ../haul { Place }
 import ../path
-import ../world { World, peg }
+import ../rack
+import ../world { World }
 import ./arm
 import ./bags
 import ./groceries
@@ -68,8 +69,8 @@ fn paint_shadows(pen: Pen, world: World) {
 
 fn paint_rack(pen: Pen) {
   for side in Side.all {
-    top = peg(side)
-    foot = vec(top.x + 4.0 * side.sign, path.ground_y(top.x))
+    top = rack.peg(side)
+    foot = vec(rack.base.x + (rack.half_width + 0.6) * side.sign, path.ground_y(top.x))
     line(pen, "#9aa6b8", 0.9, [
       top,
       vec(foot.x, top.y + 2.0),

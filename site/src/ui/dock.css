@@ -9,7 +9,7 @@
 
 section {
   display: grid;
-  grid-template-rows: auto 1fr;
+  grid-template-rows: auto 5.2rem;
   grid-template-columns: repeat(var(--across), var(--tile-width, 4.4rem));
   gap: 0.35rem;
 }
@@ -24,24 +24,8 @@ h2 {
   text-transform: uppercase;
 }
 
-button {
-  display: flex;
-  flex-direction: column;
-  gap: 0.15rem;
-  height: auto;
-  min-width: 0;
-  min-height: 4.9rem;
-  padding: 0.3rem;
-  border: 0;
-  color: var(--cream);
-  background: var(--panel);
-  font-size: 0.85rem;
-  font-weight: 700;
-  line-height: 1.1;
-  touch-action: manipulation;
-}
+h2 small { float: right; font-size: inherit; font-weight: 400; letter-spacing: 0; text-transform: none; }
 
-button:hover:enabled { background: var(--panel-lit); }
-button :global(svg) { width: 1.6rem; height: 1.6rem; }
-
+.pack { --across: 5; }
+.hook { --across: 4; --tile-width: 4.9rem; }
 .go { --across: 3; }

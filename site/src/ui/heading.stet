@@ -5,7 +5,7 @@ import ../trip
 pub view Heading() {
   <header class="heading">
     <h1>"All the Bags " <em>"at Once"</em></h1>
-    <p class="advice" role="status">"Drag the hand around, and see what the plastic can take."</p>
+    <p class="advice" role="status">{trip.message}</p>
     <Tally/>
   </header>
 }

@@ -1,0 +1,91 @@
+// Works the rack by the car. It drops groceries into the open bag, hangs that on a finger, and
+// opens another. Orders wait their turn, so the player can press buttons as fast as they like.
+import ./geometry { Vec, vec }
+import ./goods { Kind }
+import ./haul { Finger }
+import ./net
+import ./rack
+import ./world { World }
+
+pub const bags_on_roll = 14
+
+const ticks_between_drops = 32
+
+// A grocery has landed by this time, so its bag can be lifted.
+const ticks_to_land = 60
+
+pub type Order = pack(Kind) | hook(Finger)
+pub type Refusal = out_of_bags | sold_out | bag_is_empty | finger_is_full(Finger)
+
+pub type Packer { orders: Deque<Order> = Deque(), ticks_since_drop: Int = ticks_to_land }
+
+pub fn Packer.new() -> Packer { Packer {} }
+
+pub fn Packer.order(edit self, order: Order) { @orders.push_back(order) }
+
+// Carries out the next order if it can. One that can never be carried out is dropped, and this says
+// why.
+pub fn Packer.tick(edit self, edit world: World) -> Refusal? {
+  @ticks_since_drop += 1
+  restock(edit world)
+  order = try @orders.first()
+  if @ticks_since_drop < (if order is :pack(_) { ticks_between_drops } else { ticks_to_land }) {
+    return none
+  }
+
+  bag = world.haul.find_bag(:rack) else {
+    if bags_left(world) > 0 or world.haul.find_bag(:lifted) is not none { return none }
+    @orders.clear()
+    return :out_of_bags
+  }
+
+  match try @orders.pop_front() {
+    :pack(kind) => @drop(edit world, bag, kind)
+    :hook(_) if world.haul.grams_in(bag) == 0 => :bag_is_empty
+    :hook(finger) => if world.grip(bag, :finger(finger)) { none } else { :finger_is_full(finger) }
+  }
+}
+
+fn Packer.drop(edit self, edit world: World, bag: Int, kind: Kind) -> Refusal? {
+  if world.is_sold_out() { return :sold_out }
+  world.add_grocery(kind, drop_point(world, bag, kind))
+  @ticks_since_drop = 0
+  none
+}
+
+// A grocery is let go just above the mouth, over whichever part of the bag is emptiest.
+fn drop_point(world: World, bag: Int, kind: Kind) -> Vec {
+  room = 13.2 - kind.width / 2.0
+  columns = [-room, room, 0.0].map(across => {
+    x = rack.base.x + across
+    vec(x, heap_top(world, bag, x, kind.width))
+  })
+
+  lowest = columns.max_by(column => column.y) else panic("there are three columns")
+  vec(lowest.x, min(lowest.y - kind.height / 2.0 - 1.0, rack.base.y - net.height))
+}
+
+fn heap_top(world: World, bag: Int, x: F64, width: F64) -> F64 {
+  var top = rack.base.y
+  for i, body in world.motion.bodies {
+    is_under = (body.position.x - x).abs() < (width + body.kind.width) / 2.0 - 0.5
+    if is_under and world.haul.groceries[i].place == :bag(bag) {
+      top = min(top, body.position.y - body.radius)
+    }
+  }
+
+  top
+}
+
+pub fn bags_left(world: World) -> Int { bags_on_roll - world.haul.bags.size }
+
+// A new bag opens once the last one has been taken clear of the rack.
+fn restock(edit world: World) {
+  if bags_left(world) <= 0 { return }
+  for bag, grip in world.haul.grips {
+    is_near = (world.motion.nets[bag].at(0).x - rack.base.x).abs() < 26.0
+    if grip is :rack | :lifted or (grip != :loose and is_near) { return }
+  }
+
+  _ = world.add_bag()
+}

@@ -1,0 +1,51 @@
+import ./world { most_groceries }
+
+// Gives all the orders at once, and returns the refusals of the next `seconds`.
+fn carry_out(edit world: World, orders: [Order], seconds: Int) -> List<Refusal> {
+  var packer = Packer(), refusals = List<Refusal>()
+  for order in orders { packer.order(order) }
+  for _ in 0..seconds * 120 {
+    if packer.tick(edit world) is some(refusal) { refusals.push(refusal) }
+    world.tick()
+  }
+
+  refusals
+}
+
+test "orders that are given all at once fill two bags in turn" {
+  var world = World(1)
+  orders: List<Order> = [:pack(:can), :pack(:milk), :hook(:ring), :pack(:melon), :hook(:index)]
+  expect carry_out(edit world, orders, 6) == []
+  expect world.haul.grams_on(:ring) == 3100 and world.haul.grams_on(:index) == 4000
+  expect world.haul.grips == [:finger(:ring), :finger(:index), :rack]
+}
+
+test "an empty bag isn't hooked, and nor is a third bag on one finger" {
+  var world = World(1)
+  pair: List<Order> = [:pack(:orange), :hook(:ring)]
+  orders = pair + [Order.hook(:ring)] + pair + pair
+  expect carry_out(edit world, orders, 8) == [:bag_is_empty, :finger_is_full(:ring)]
+  expect world.haul.grips == [:finger(:ring), :finger(:ring), :rack]
+}
+
+test "the roll of bags runs out" {
+  var world = World(1)
+  for _ in 0..bags_on_roll { expect world.grip(world.add_bag(), :loose) }
+  expect carry_out(edit world, [:pack(:can), :pack(:can)], 1) == [:out_of_bags]
+  expect world.haul.bags.size == 14 and world.haul.groceries.is_empty()
+}
+
+test "the shop sells out" {
+  var world = World(1)
+  for i in 1..most_groceries { world.add_grocery(:can, vec(100.0 + 10.0 * F64(i), -90.0)) }
+  expect carry_out(edit world, [:pack(:can), :pack(:can)], 1) == [:sold_out]
+  expect world.haul.groceries.size == 64
+}
+
+test "what's dropped into a bag that has room stays in it" {
+  kinds: List<Kind> = [each(Kind.all), each(Kind.orange, :can, :box, :milk)]
+  var world = World(1)
+  expect carry_out(edit world, (kinds + [Kind.orange]).map(kind => Order.pack(kind)), 3) == []
+  expect world.haul.count_at(:bag(0)) == 3
+  expect world.haul.bags[0].strands.all(strand => not strand.is_torn)
+}

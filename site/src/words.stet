@@ -1,0 +1,27 @@
+// What the page says to the player.
+import ./packer { Refusal }
+import ./world { World }
+
+pub fn of_refusal(refusal: Refusal) -> Text {
+  match refusal {
+    :out_of_bags => "That was the last bag on the roll."
+    :sold_out => "The car is empty. That really is everything."
+    :bag_is_empty => "Put something in the open bag first."
+    :finger_is_full(finger) => "Your {finger.label.lower_ascii()} finger has two bags already."
+  }
+}
+
+// The next thing to try.
+pub fn advice(world: World, has_swung: Bool) -> Str {
+  is_packed = world.haul.find_bag(:rack) is some(bag) and world.haul.grams_in(bag) > 0
+  if is_packed {
+    return "Hook that bag on a finger. Past 5 kg or so, its handles won't last."
+  }
+
+  if world.haul.carried_grams() == 0 { return "Drop some groceries into the open bag." }
+  if not has_swung {
+    return "Drag the hand around, and see what the plastic can take."
+  }
+
+  "Amber plastic is stretching for good, and red is about to go."
+}
