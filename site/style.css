@@ -58,3 +58,4 @@ main {
 .tile small { color: var(--faint); font-size: 0.72rem; font-weight: 400; }
 .tile svg { width: 1.7rem; height: 1.7rem; margin-bottom: 0.25rem; }
 .tile canvas { width: 2.5rem; height: 2.5rem; }
+.tile.shelf { touch-action: none; }

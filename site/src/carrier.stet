@@ -37,7 +37,7 @@ pub fn Carrier.tick(edit self, grams: Int) {
   @jiggle_left = max(@jiggle_left - tick_seconds, 0.0)
   turn = tau * @jiggle_left / jiggle_seconds
   shake = vec(8.0 * (2.0 * turn).sin(), -7.0 * (4.0 * turn).sin())
-  @swing.chase(@aim + shake + vec(0.0, sag * F64(grams) / 1000.0))
+  @swing.chase(@aim + shake + vec(0.0, sag * F64(grams) / 1000.0), 2.6)
 }
 
 pub fn Carrier.hand(self) -> Hand {

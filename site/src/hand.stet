@@ -9,9 +9,12 @@ pub const finger_spacing = 6.2
 // jump across the screen, and plastic that jumped with it would tear at once.
 pub data Chaser { position: Vec, velocity: Vec = vec(0.0, 0.0) }
 
-pub fn Chaser.chase(edit self, target: Vec) {
-  wanted = at_most((target - @position) * 9.0, 380.0)
-  @velocity += at_most((wanted - @velocity) * 30.0, 2.6 * gravity) * tick_seconds
+// `strength` is the most that it speeds up or slows down by, as a multiple of gravity.
+pub fn Chaser.chase(edit self, target: Vec, strength: F64) {
+  way = target - @position
+  stoppable_speed = (1.2 * strength * gravity * way.length()).sqrt()
+  wanted = at_most(way * 9.0, min(stoppable_speed, 380.0))
+  @velocity += at_most((wanted - @velocity) * 30.0, strength * gravity) * tick_seconds
   @position += @velocity * tick_seconds
 }
 

@@ -38,8 +38,10 @@ pub fn middle(net: Net) -> Vec {
 
 pub fn holds(net: Net, point: Vec) -> Bool { geometry.is_inside(point, outline(net) + heap(net)) }
 
+pub fn is_upright(net: Net) -> Bool { opening(net).y < -0.5 }
+
 pub fn is_over_mouth(net: Net, point: Vec) -> Bool {
-  opening(net).y < -0.5 and (point - net.at(skin_start)).dot(opening(net)) > 0.0
+  is_upright(net) and (point - net.at(skin_start)).dot(opening(net)) > 0.0
 }
 
 // Whether a grocery is dropping in at the mouth.

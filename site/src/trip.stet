@@ -1,5 +1,6 @@
 // The trip that's under way, and everything that the player can do to it.
 import ./geometry { Vec }
+import ./goods { Kind }
 import ./loads
 import ./packer { Order, Packer }
 import ./physics { tick_seconds }
@@ -47,3 +48,18 @@ pub fn jiggle() {
 pub fn order(wanted: Order) { @packing.order(wanted) }
 
 pub fn drop_bag(bag: Int) { _ = @world.grip(bag, :loose) }
+
+pub fn point_at(place: Vec) { @world.pointer = place }
+
+// Returns false if there's nothing under the pointer to pick up.
+pub fn pick_up() -> Bool { @world.pick_up() }
+
+pub fn pick_up_new(kind: Kind) {
+  if @world.is_sold_out() {
+    announce(words.of_refusal(:sold_out))
+  } else {
+    @world.pick_up_new(kind)
+  }
+}
+
+pub fn put_down() { @world.put_down() }

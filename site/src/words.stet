@@ -13,6 +13,7 @@ pub fn of_refusal(refusal: Refusal) -> Text {
 
 // The next thing to try.
 pub fn advice(world: World, has_swung: Bool) -> Str {
+  if world.lifted is some(:bag(_, _, _)) { return "Bring it up to a finger, and let go." }
   is_packed = world.haul.find_bag(:rack) is some(bag) and world.haul.grams_in(bag) > 0
   if is_packed {
     return "Hook that bag on a finger. Past 5 kg or so, its handles won't last."

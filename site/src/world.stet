@@ -7,8 +7,10 @@ import ./geometry { Vec, vec }
 import ./glide { Glide }
 import ./goods { Kind }
 import ./haul { Finger, Grip, Haul }
+import ./lift { Lift }
 import ./motion { Motion, Pin }
 import ./net { Net, tip_of }
+import ./path
 import ./rack
 import ./whereabouts
 
@@ -20,6 +22,10 @@ pub type World {
   pub readonly motion: Motion = Motion {},
   pub carrier: Carrier = Carrier(),
   pub readonly ticks: Int = 0,
+  pub readonly lifted: Lift? = none,
+
+  // This is measured from the carrier's outlook, so that it moves with the camera.
+  pub pointer: Vec = vec(0.0, 0.0),
   glides: List<Glide> = [],
   rng: Rng,
 }
@@ -31,7 +37,7 @@ pub fn World.new(seed: Int) -> World { World { rng: random.new(seed) } }
 pub fn World.add_bag(edit self, base: Vec = rack.base) -> Int {
   @haul.add_bag()
   @motion.nets.push(Net(base, edit @rng))
-  @glides.push(Glide())
+  @glides.push(Glide {})
   @glides.size - 1
 }
 
@@ -55,9 +61,9 @@ pub fn World.add_grocery(edit self, kind: Kind, position: Vec) {
 }
 
 // Returns false if the bag has no handle left, or the finger is full.
-pub fn World.grip(edit self, bag: Int, grip: Grip) -> Bool {
+pub fn World.grip(edit self, bag: Int, grip: Grip, velocity: Vec = vec(0.0, 0.0)) -> Bool {
   if not @haul.grip(bag, grip) { return false }
-  @glides[bag] = Glide(@way_to_go(bag, :left), @way_to_go(bag, :right))
+  @glides[bag] = Glide { left: @way_to_go(bag, :left), right: @way_to_go(bag, :right), velocity }
   true
 }
 
@@ -72,6 +78,7 @@ fn World.anchor(self, bag: Int, side: Side) -> Vec? {
   match @haul.grips[bag] {
     :rack => rack.peg(side)
     :finger(finger) => @carrier.hand().crook(finger) + vec(side.sign * 1.3, 0.0)
+    :lifted if @lifted is some(:bag(_, tips, _)) => tips.position + vec(side.sign * 1.3, 0.0)
     :lifted | :loose => none
   }
 }
@@ -91,14 +98,69 @@ fn World.pins(self) -> List<Pin> {
 pub fn World.tick(edit self) {
   @ticks += 1
   @carrier.tick(@haul.carried_grams())
+  @follow_pointer()
   for edit glide in @glides { glide.tick() }
   @motion.tick(@haul, @pins())
   for bag in 0..@haul.bags.size { @wear(bag) }
-  for grocery, place in whereabouts.places(@haul, @motion, none) { @haul.move(grocery, place) }
+  held = @lifted?.held_grocery()
+  for grocery, place in whereabouts.places(@haul, @motion, held) { @haul.move(grocery, place) }
 }
 
 // The plastic is pulled to the lengths that its springs have reached, and they take on the result.
 fn World.wear(edit self, bag: Int) {
   @haul.pull(bag, @motion.nets[bag].lengths())
   @motion.nets[bag].match_bag(@haul.bags[bag])
+}
+
+// Where the pointer is in the world. It can't drag anything underground.
+fn World.pointer_place(self) -> Vec {
+  point = @carrier.outlook() + @pointer
+  x = point.x.clamp(path.curb_x + 15.0, path.end_x - 15.0)
+  vec(x, min(point.y, path.ground_y(x) - 2.0))
+}
+
+// Picks up whatever is under the pointer, and returns false if there's nothing.
+pub fn World.pick_up(edit self) -> Bool {
+  @put_down()
+  picked = lift.pick(@haul, @motion, @pointer_place()) else return false
+  @lifted = copy picked
+  if picked is :bag(bag, _, _) { _ = @grip(bag, :lifted) }
+  true
+}
+
+// Puts a new grocery in the player's grasp.
+pub fn World.pick_up_new(edit self, kind: Kind) {
+  @put_down()
+  @add_grocery(kind, @pointer_place() - vec(0.0, kind.height / 2.0))
+  @lifted = :grocery(@haul.groceries.size - 1)
+}
+
+// What would take the bag that's being lifted, if it were let go now.
+pub fn World.landing(self) -> Grip? {
+  some(:bag(_, _, offset)) = @lifted else return none
+  lift.landing(@haul, @carrier.hand(), @pointer_place(), @pointer_place() + offset)
+}
+
+pub fn World.put_down(edit self) {
+  match copy @lifted {
+    some(:grocery(grocery)) => {
+      ends_at = @ticks + lift.toss_ticks
+      @lifted = lift.bag_at(@motion, @pointer_place()).map(bag => Lift.toss(grocery, bag, ends_at))
+    }
+    some(:bag(bag, tips, _)) => {
+      _ = @grip(bag, @landing() else :loose, velocity: tips.velocity)
+      @lifted = none
+    }
+    else => return
+  }
+}
+
+fn World.follow_pointer(edit self) {
+  point = @pointer_place()
+  if edit @lifted is some(:bag(_, tips, offset)) { tips.chase(point + offset, 0.45) }
+  if @lifted is some(:grocery(grocery)) { lift.steer(edit @motion.bodies[grocery], point) }
+  if @lifted is some(:toss(grocery, bag, ends_at)) {
+    lift.steer(edit @motion.bodies[grocery], lift.above_mouth(@motion.nets[bag]))
+    if @ticks >= ends_at { @lifted = none }
+  }
 }

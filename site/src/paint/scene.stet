@@ -2,7 +2,7 @@
 import browser
 import ../bag { Side }
 import ../camera { Camera }
-import ../geometry { vec }
+import ../geometry { Vec, vec }
 import ../haul { Place }
 import ../path
 import ../rack
@@ -10,7 +10,7 @@ import ../world { World }
 import ./arm
 import ./bags
 import ./groceries
-import ./pen { Pen, disc, line, oval, polygon, slab }
+import ./pen { Pen, disc, line, outline, oval, polygon, slab }
 import ./scenery
 
 // `density` is how many of the canvas's pixels there are across each of the page's.
@@ -36,6 +36,7 @@ pub fn paint(pen: Pen, world: World, camera: Camera, density: F64) {
 
   arm.paint_fingertips(pen, hand, world.haul)
   paint_groceries(pen, world, :air)
+  if world.landing() is some(:finger(finger)) { paint_target(pen, hand.crook(finger)) }
 }
 
 fn paint_bag(pen: Pen, world: World, bag: Int) {
@@ -79,4 +80,10 @@ fn paint_rack(pen: Pen) {
     ])
     disc(pen, "#d7dee8", top.x, top.y, 1.1)
   }
+}
+
+// Rings the finger that's about to take a bag.
+fn paint_target(pen: Pen, crook: Vec) {
+  disc(pen, "rgb(255 201 77 / 0.3)", crook.x, crook.y, 5.4)
+  outline(pen, "#fff4e2", 0.7)
 }

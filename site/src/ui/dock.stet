@@ -1,6 +1,6 @@
 // The controls along the bottom of the page.
 import icons { Icon }
-import ../goods { Kind }
+import ../goods { Kind, kilos }
 import ../haul { Finger }
 import ../packer
 import ../trip
@@ -9,6 +9,7 @@ import ./shelf { ShelfTile }
 
 pub view Dock() {
   live bags_left = packer.bags_left(trip.world)
+  live open_grams = trip.world.haul.find_bag(:rack).map(bag => trip.world.haul.grams_in(bag))
 
   <div class="dock">
     <section class="pack" aria-labelledby="pack">
@@ -16,7 +17,9 @@ pub view Dock() {
       for kind in Kind.all { <ShelfTile kind={kind}/> }
     </section>
     <section class="hook" aria-labelledby="hook">
-      <h2 id="hook">"Hook it on a finger"</h2>
+      <h2 id="hook">
+        "Hook " if @open_grams is some(grams) { <small>"{kilos(grams)} in the open bag"</small> }
+      </h2>
       for finger in Finger.all { <FingerTile finger={finger}/> }
     </section>
     <section class="go" aria-labelledby="go">

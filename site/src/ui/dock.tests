@@ -1,9 +1,7 @@
 import test_tabs { BrowserTab, css, role, wait }
-import ../screen { color_at, opened, tally }
+import ../screen { color_at, finger_loads, opened, tally }
 
 with test_tabs
-
-fn finger_loads(tab: BrowserTab) -> List<Text> { tab.texts(css(".finger small")) }
 
 test "a packed bag is carried only once it's hooked" {
   tab = opened()
@@ -12,7 +10,7 @@ test "a packed bag is carried only once it's hooked" {
   for button in ["Pack can", "Pack milk"] { tab.click(button) }
   wait(1s)
   expect tally(tab) == ["10.3 kg", "18", "0", "0"]
-  expect tab.has_text(role(:status), "Hook that bag")
+  expect tab.has_text(role(:status), "Hook that bag") and tab.is_visible("3.1 kg in the open bag")
   tab.click("Hook on pinky")
   wait(1.5s)
   expect finger_loads(tab) == ["3.3 kg", "2.4 kg", "4.6 kg", "3.1 kg"]

@@ -1,5 +1,6 @@
 // The canvas, and the loop that runs the world and paints it.
 import browser
+import page
 import ../camera { Camera }
 import ../geometry { Vec, vec }
 import ../paint/scene
@@ -32,12 +33,15 @@ fn fit(canvas: HTMLCanvasElement) -> F64 {
 }
 
 // Where a pointer is, in centimeters from the spot that the camera looks at.
-fn place_of(event: PointerEvent) -> Vec {
-  Camera(vec(event.width, event.height), vec(0.0, 0.0)).to_world(vec(event.x, event.y))
+pub fn place_of(event: PointerEvent) -> Vec {
+  box = page.rect("#stage") else panic("the stage is always drawn")
+  pixel = vec(event.client_x - box.x, event.client_y - box.y)
+  Camera(vec(box.width, box.height), vec(0.0, 0.0)).to_world(pixel)
 }
 
 pub view Stage() {
   <canvas
+    id="stage"
     class="stage"
     role="img"
     aria-label="A hand with grocery bags on its fingers"

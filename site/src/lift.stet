@@ -1,0 +1,86 @@
+// Picking things up with the pointer, and where they go when they're put down.
+import ./bag { outline_end, skin_end, skin_start }
+import ./body { Body }
+import ./geometry { Vec, at_most, vec }
+import ./hand { Chaser, Hand }
+import ./haul { Finger, Grip, Haul }
+import ./lining
+import ./motion { Motion }
+import ./net { Net }
+import ./physics { gravity, tick_seconds }
+import ./rack
+
+// A bag that's let go this close to the hand is hooked on it.
+const hooking_distance = 27.0
+
+pub const toss_ticks = 40
+
+pub type Lift =
+  | grocery(Int)
+  // The handles are at `tips`, which chases a point that's `offset` from the pointer.
+  | bag(bag: Int, tips: Chaser, offset: Vec)
+  // The grocery was let go in front of a bag, and is steered to its mouth until this tick.
+  | toss(grocery: Int, bag: Int, ends_at: Int)
+
+pub fn Lift.held_grocery(self) -> Int? {
+  match self {
+    :grocery(grocery) | :toss(grocery, _, _) => grocery
+    :bag(_, _, _) => none
+  }
+}
+
+// What a press at `point` picks up. Hanging bags and their groceries are left to swing with the
+// hand.
+pub fn pick(haul: Haul, motion: Motion, point: Vec) -> Lift? {
+  var nearest: Int? = none, least = 2.0
+  for grocery, body in motion.bodies {
+    if haul.groceries[grocery].place is :bag(bag) and haul.grips[bag] is :finger(_) { continue }
+    if body.gap(point).distance < least { (nearest, least) = (grocery, body.gap(point).distance) }
+  }
+
+  if nearest is some(grocery) { return :grocery(grocery) }
+  for bag, net in reverse motion.nets {
+    if haul.grips[bag] is :finger(_) or not haul.bags[bag].can_hang() { continue }
+    if not lining.holds(net, point) and not is_near_handles(net, point) { continue }
+    tips = if haul.bags[bag].has_handle(:left) { net.at(0) } else { net.at(outline_end) }
+    middle = vec(lining.middle(net).x, tips.y)
+    return :bag(bag, Chaser { position: middle }, middle - point)
+  }
+
+  none
+}
+
+fn is_near_handles(net: Net, point: Vec) -> Bool {
+  ends = [0, skin_start, skin_end, outline_end].map(knot => net.at(knot))
+  geometry.is_inside(point, ends) or net.knots.any(knot => (knot.position - point).length() < 5.0)
+}
+
+// Draws a grocery toward `target` for one tick, and turns it upright. It keeps its speed when it's
+// let go, so it can be thrown.
+pub fn steer(edit body: Body, target: Vec) {
+  wanted = at_most((target - body.position) * 22.0, 650.0)
+  body.velocity += at_most(wanted - body.velocity, 12.0 * gravity * tick_seconds)
+  body.spin = -body.facing.y.atan2(body.facing.x) * 9.0
+}
+
+// The upright bag that a grocery is meant for, if it's let go at `point`.
+pub fn bag_at(motion: Motion, point: Vec) -> Int? {
+  motion.nets.find_last_where(net => lining.is_upright(net) and lining.holds(net, point))
+}
+
+pub fn above_mouth(net: Net) -> Vec {
+  net.at(skin_start).mix(net.at(skin_end), 0.5) - vec(0.0, 11.0)
+}
+
+// What takes a bag that's let go with the pointer at `point`, and its handles heading for `tips`.
+pub fn landing(haul: Haul, hand: Hand, point: Vec, tips: Vec) -> Grip {
+  near = if (point - hand.position).length() < hooking_distance { point } else { tips }
+  if (near - hand.position).length() < hooking_distance {
+    free = Finger.all.filter(finger => haul.has_room(finger))
+    if free.min_by(finger => (hand.crook(finger) - near).length()) is some(finger) {
+      return :finger(finger)
+    }
+  }
+
+  if (tips.x - rack.base.x).abs() < 20.0 and haul.find_bag(:rack) is none { :rack } else { :loose }
+}

@@ -1,0 +1,40 @@
+import ./world { World, hanging, pack, run }
+
+fn drag(edit world: World, from: Vec, to: Vec, seconds: F64) {
+  world.pointer = from - world.carrier.outlook()
+  expect world.pick_up()
+  world.pointer = to - world.carrier.outlook()
+  run(edit world, seconds)
+  world.put_down()
+  run(edit world, 2.5)
+}
+
+test "a bag of 4 kg is hardly worn by being dragged to the hand, however soon it's let go" {
+  var world = World(1)
+  bag = pack(edit world, [:can, :can, :can, :can])
+  drag(edit world, vec(0.0, -42.0), world.carrier.hand().crook(:index), each(0.0, 0.3, 0.6, 2.0))
+  expect world.haul.grams_on(:index) == 4000
+  for side in bag.Side.all {
+    expect world.haul.bags[bag].handle_percent(side) is some(85..=100)
+  }
+}
+
+test "a dropped bag can be picked up again by its plastic" {
+  var world = hanging([:can, :can])
+  expect world.grip(0, :loose)
+  run(edit world, 3.0)
+  drag(edit world, world.motion.nets[0].at(0), world.carrier.hand().crook(:ring), 1.0)
+  expect world.haul.grips[0] == :finger(:ring)
+}
+
+test "a grocery that's let go in front of a hanging bag goes in by its mouth" {
+  var world = hanging([:can])
+  world.add_grocery(:orange, vec(120.0, -40.0))
+  drag(edit world, vec(120.0, -40.0), lining.middle(world.motion.nets[0]), 0.5)
+  expect world.haul.grams_on(:middle) == 1300
+}
+
+test "a press on a hanging bag picks nothing up" {
+  world = hanging([:melon])
+  expect pick(world.haul, world.motion, world.motion.bodies[0].position) is none
+}

@@ -1,0 +1,55 @@
+import test_tabs { BrowserTab, role, wait }
+import ./screen { finger_loads, opened, point_at, tally }
+
+with test_tabs
+
+fn drag_across(tab: BrowserTab, from: (F64, F64), to: (F64, F64)) {
+  point_at(tab, from.0, from.1)
+  tab.pointer_down()
+  point_at(tab, to.0, to.1)
+  wait(500ms)
+  tab.pointer_up()
+  wait(1s)
+}
+
+test "a grocery that's dragged from the dock is in the air until it's let go over the bag" {
+  tab = opened()
+  tab.hover("Pack milk")
+  tab.pointer_down()
+  point_at(tab, 0.0, -12.0)
+  wait(1s)
+  expect tally(tab)[1..] == ["16", "1", "0"]
+  tab.pointer_up()
+  wait(1.5s)
+  expect tally(tab)[1..] == ["17", "0", "0"] and tab.is_visible("2.1 kg in the open bag")
+  tab.press_in("Pack milk", "enter")
+  wait(1s)
+  expect tab.is_visible("4.2 kg in the open bag")
+}
+
+test "a grocery can be taken back out, and left on the ground" {
+  tab = opened()
+  tab.click("Pack box")
+  wait(1s)
+  drag_across(tab, (-7.0, -8.0), (120.0, -25.0))
+  expect tally(tab)[1..] == ["16", "0", "1"] and tab.is_visible("0.0 kg in the open bag")
+}
+
+test "a bag that's dragged by its handles goes on the finger that it's let go at" {
+  tab = opened()
+  tab.click("Pack can")
+  wait(1s)
+  point_at(tab, 0.0, -42.0)
+  tab.pointer_down()
+  expect tab.texts(role(:status)) == ["Bring it up to a finger, and let go."]
+  point_at(tab, 77.0, -100.0)
+  tab.pointer_up()
+  wait(2s)
+  expect finger_loads(tab) == ["3.3 kg", "2.4 kg", "4.6 kg", "1.0 kg"]
+}
+
+test "a bag that's only clicked stays on the rack" {
+  tab = opened()
+  drag_across(tab, (0.0, -20.0), (1.0, -20.0))
+  expect tab.is_visible("10 spare bags") and tab.is_visible("0.0 kg in the open bag")
+}
