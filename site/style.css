@@ -59,3 +59,4 @@ main {
 .tile svg { width: 1.7rem; height: 1.7rem; margin-bottom: 0.25rem; }
 .tile canvas { width: 2.5rem; height: 2.5rem; }
 .tile.shelf { touch-action: none; }
+.tile.on, .tile.on:hover:enabled { color: var(--night); background: var(--gold); }

@@ -1,7 +1,29 @@
 import ./keys
+import ./pointer
+import ./trip
 import ./ui/dock { Dock }
 import ./ui/heading { Heading }
 import ./ui/stage { Stage }
+import ./ui/till { Till }
+
+fn let_go() {
+  keys.release_all()
+  pointer.release_all()
+}
+
+// The page isn't told of a key or a button that comes up in another window, or behind a dialog.
+task let_go_on_blur {
+  loop {
+    await Window.wait_for(["blur"])
+    let_go()
+  }
+}
+
+task let_go_for_dialog {
+  run while trip.receipt is not none
+
+  let_go()
+}
 
 view Page() {
   <main class="dark" on.keydown={keys.press(event)} on.keyup={keys.release(event)}>
@@ -10,5 +32,6 @@ view Page() {
       <Heading/>
     </div>
     <Dock/>
+    if trip.receipt is some(receipt) { <Till receipt={receipt}/> }
   </main>
 }

@@ -1,6 +1,6 @@
-// The person who has the bags. Only their hand is ever seen.
+// The person who has the bags. Only their hand is ever seen, and they never walk back to the car.
 import math { tau }
-import ./geometry { Vec, vec }
+import ./geometry { Vec, eased, vec }
 import ./hand { Chaser, Hand }
 import ./path
 import ./physics { tick_seconds }
@@ -17,9 +17,22 @@ const sag = 0.2
 
 const jiggle_seconds = 1.4
 
+// Speeds are in centimeters a second.
+pub table Pace | speed: F64 {
+  stand        | 0.0
+  walk         | 58.0
+  run          | 150.0
+}
+
+const acceleration = 130.0
+
 pub type Carrier {
   pub readonly x: F64 = start_x,
-  pub readonly aim: Vec = vec(0.0, 0.0),  // This is where the hand should be, from where it rests.
+  pub pace: Pace = :stand,
+  speed: F64 = 0.0,
+  strides: F64 = 0.0,
+  pub readonly seconds_out: F64 = 0.0,  // This is the time from setting off to reaching the door.
+  aim: Vec = vec(0.0, 0.0),             // This is where the hand should be, from where it rests.
   swing: Chaser = Chaser { position: vec(0.0, 0.0) },
   jiggle_left: F64 = 0.0,
 }
@@ -33,17 +46,44 @@ pub fn Carrier.jiggle(edit self) {
   @jiggle_left = @jiggle_left.floor_mod(jiggle_seconds / 2.0) + jiggle_seconds
 }
 
+pub fn Carrier.is_at_car(self) -> Bool { @x < start_x + 25.0 }
+
+pub fn Carrier.is_at_door(self) -> Bool { @x >= path.door_x }
+
+pub fn Carrier.meters_to_go(self) -> Int { ((path.door_x - @x) / 100.0).ceil().to_int_clamped(0) }
+
 pub fn Carrier.tick(edit self, grams: Int) {
+  @step_forward()
   @jiggle_left = max(@jiggle_left - tick_seconds, 0.0)
   turn = tau * @jiggle_left / jiggle_seconds
   shake = vec(8.0 * (2.0 * turn).sin(), -7.0 * (4.0 * turn).sin())
   @swing.chase(@aim + shake + vec(0.0, sag * F64(grams) / 1000.0), 2.6)
 }
 
-pub fn Carrier.hand(self) -> Hand {
-  rest = vec(@x, path.ground_y(@x) - hand_height)
-  Hand { position: rest + @swing.position, tilt: -@swing.position.x * 0.004 }
+fn Carrier.step_forward(edit self) {
+  if @is_at_door() {
+    @pace = :stand
+    @speed *= 0.9
+    return
+  }
+
+  stoppable_speed = 4.0 + (1.6 * acceleration * (path.door_x - @x)).sqrt()
+  change = min(@pace.speed, stoppable_speed) - @speed
+  @speed += change.clamp(-acceleration * tick_seconds, acceleration * tick_seconds)
+  @x += @speed * tick_seconds
+  @strides += (1.3 + @speed / 110.0) * tick_seconds
+  if @x > start_x { @seconds_out += tick_seconds }
 }
 
-// The spot on the ground that the camera looks at.
-pub fn Carrier.outlook(self) -> Vec { vec(@x - 22.0, path.ground_y(@x)) }
+// The hand bobs at each stride, and more the faster they go.
+pub fn Carrier.hand(self) -> Hand {
+  turn = tau * @strides
+  bob = vec(1.2 * (turn / 2.0).sin(), turn.sin()) * (0.2 * @speed.sqrt() * eased(@speed / 40.0))
+  rest = vec(@x, path.ramp_y(@x, 34.0) - hand_height)
+  Hand { position: rest + bob + @swing.position, tilt: -@swing.position.x * 0.004 }
+}
+
+// The spot on the ground that the camera looks at. It starts near the car, and then looks ahead.
+pub fn Carrier.outlook(self) -> Vec {
+  vec(@x - 22.0 + 34.0 * eased((@x - start_x) / 250.0), path.ramp_y(@x, 150.0))
+}

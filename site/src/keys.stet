@@ -35,11 +35,3 @@ pub fn release_all() {
   @held = Set<Text>()
   aim()
 }
-
-// A key that's let go while another window has the focus is never reported.
-task release_on_blur {
-  loop {
-    await Window.wait_for(["blur"])
-    release_all()
-  }
-}

@@ -1,3 +1,4 @@
+import ./carrier
 import ./world { run }
 
 test "every load hangs for half a minute without losing anything" {
@@ -6,4 +7,17 @@ test "every load hangs for half a minute without losing anything" {
   run(edit world, 30.0)
   expect world.haul.carried().size == world.haul.groceries.size
   expect world.haul.bags.all(bag => bag.snapped_handles() == 0 and bag.holes() == 0)
+}
+
+fn carried_home(load: Load, pace: carrier.Pace) -> Int {
+  var world = packed(load, 1)
+  run(edit world, 2.0)
+  world.carrier.pace = pace
+  while not world.carrier.is_at_door() { world.tick() }
+  world.haul.carried_grams()
+}
+
+test "the big shop gets home at a walk, but not at a run" {
+  set_time_limit(120s)
+  expect carried_home(:big_shop, :walk) == 25_700 and carried_home(:big_shop, :run) < 20_000
 }

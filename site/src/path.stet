@@ -1,5 +1,5 @@
 // The ground, which climbs from the street, past the car at x = 0, to the front door.
-import ./geometry { Gap, Vec, corner_gap, vec }
+import ./geometry { Gap, Vec, corner_gap, eased, vec }
 
 pub const slope = 0.04
 pub const step_height = 8.0
@@ -14,6 +14,11 @@ const up_from_slope = vec(-slope, -1.0).normalize_or_zero()
 
 pub fn ground_y(x: F64) -> F64 {
   -x * slope - step_height * F64(steps.count(step => step <= x))
+}
+
+// The ground's height if each step were smoothed into a ramp of this length.
+pub fn ramp_y(x: F64, length: F64) -> F64 {
+  -x * slope - step_height * steps.sum(step => eased((x - step) / length + 0.5))
 }
 
 // The gap from the nearest piece of ground to `point`.

@@ -40,6 +40,10 @@ pub fn move(id: Int, at: Vec) {
   }
 }
 
+pub fn release_all() {
+  if @drag is some(drag) { release(drag.id) }
+}
+
 pub fn release(id: Int) {
   gesture = gesture_of(id) else return
   @drag = none

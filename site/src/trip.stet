@@ -1,12 +1,16 @@
 // The trip that's under way, and everything that the player can do to it.
+import storage
+import ./carrier { Pace }
 import ./geometry { Vec }
 import ./goods { Kind }
 import ./loads
 import ./packer { Order, Packer }
 import ./physics { tick_seconds }
+import ./receipt { Receipt }
 import ./words
+import ./world { World }
 
-pub var world = loads.packed(:usual, Random.below(1_000_000))
+pub var world = new_world()
 var packing = Packer()
 var has_swung = false
 var notice: Text? = none
@@ -14,15 +18,52 @@ var notice: Text? = none
 // This is time that has passed but is too short for a tick.
 var spare_seconds = 0.0
 
+// This is the receipt while it's being shown.
+pub var receipt: Receipt? = none
+pub var is_new_record = false
+
+live record = storage.slot("heaviest trip", 0)
+pub live record_grams = @record.value
+
 pub live message: Text = @notice else words.advice(@world, @has_swung)
+
+fn new_world() -> World { loads.packed(:usual, Random.below(1_000_000)) }
+
+pub fn start_over() {
+  @world = new_world()
+  @packing = Packer()
+  @receipt = none
+  @notice = none
+}
 
 pub fn pass_time(seconds: F64) {
   @spare_seconds += seconds
   while @spare_seconds >= tick_seconds {
     @spare_seconds -= tick_seconds
-    if @packing.tick(edit @world) is some(refusal) { announce(words.of_refusal(refusal)) }
-    @world.tick()
+    tick()
   }
+}
+
+fn tick() {
+  was_at_door = @world.carrier.is_at_door()
+  if @packing.tick(edit @world) is some(refusal) { announce(words.of_refusal(refusal)) }
+  @world.tick()
+  if @world.carrier.is_at_door() and not was_at_door { arrive() }
+}
+
+fn arrive() {
+  result = Receipt(@world.haul, @world.carrier.seconds_out)
+  @is_new_record = result.beats(@record_grams)
+  grams = result.grams
+  if @is_new_record { @record.change(it => it = max(it, grams)) }
+  @receipt = result
+}
+
+pub fn put_receipt_away() { @receipt = none }
+
+// Asking again for the present pace stops the carrier.
+pub fn toggle_pace(pace: Pace) {
+  @world.carrier.pace = if @world.carrier.pace == pace { :stand } else { pace }
 }
 
 // Shows a sentence for a while, in place of the advice.
@@ -45,7 +86,9 @@ pub fn jiggle() {
   @has_swung = true
 }
 
-pub fn order(wanted: Order) { @packing.order(wanted) }
+pub fn order(wanted: Order) {
+  if @world.carrier.is_at_car() { @packing.order(wanted) }
+}
 
 pub fn drop_bag(bag: Int) { _ = @world.grip(bag, :loose) }
 
@@ -55,6 +98,7 @@ pub fn point_at(place: Vec) { @world.pointer = place }
 pub fn pick_up() -> Bool { @world.pick_up() }
 
 pub fn pick_up_new(kind: Kind) {
+  if not @world.carrier.is_at_car() { return }
   if @world.is_sold_out() {
     announce(words.of_refusal(:sold_out))
   } else {

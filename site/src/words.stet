@@ -14,8 +14,16 @@ pub fn of_refusal(refusal: Refusal) -> Text {
 // The next thing to try.
 pub fn advice(world: World, has_swung: Bool) -> Str {
   if world.lifted is some(:bag(_, _, _)) { return "Bring it up to a finger, and let go." }
-  is_packed = world.haul.find_bag(:rack) is some(bag) and world.haul.grams_in(bag) > 0
-  if is_packed {
+  if world.carrier.is_at_door() { return "Home at last. Start over for another trip." }
+  if not world.carrier.is_at_car() {
+    if world.haul.count_at(:ground) > 0 {
+      return "Drag what you've dropped into a bag, if you can still reach it."
+    }
+
+    return "Amber plastic is stretching for good, and red is about to go."
+  }
+
+  if world.haul.find_bag(:rack) is some(bag) and world.haul.grams_in(bag) > 0 {
     return "Hook that bag on a finger. Past 5 kg or so, its handles won't last."
   }
 
@@ -24,5 +32,5 @@ pub fn advice(world: World, has_swung: Bool) -> Str {
     return "Drag the hand around, and see what the plastic can take."
   }
 
-  "Amber plastic is stretching for good, and red is about to go."
+  "Pack all that you dare, and walk it to the door in one trip."
 }

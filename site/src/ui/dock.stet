@@ -1,5 +1,6 @@
 // The controls along the bottom of the page.
 import icons { Icon }
+import ../carrier { Pace }
 import ../goods { Kind, kilos }
 import ../haul { Finger }
 import ../packer
@@ -8,23 +9,73 @@ import ./finger { FingerTile }
 import ./shelf { ShelfTile }
 
 pub view Dock() {
-  live bags_left = packer.bags_left(trip.world)
+  <div class="dock">
+    <Pack/>
+    <Hook/>
+    <Go/>
+  </div>
+}
+
+view Pack() {
+  live spare_bags = packer.bags_left(trip.world).with_noun("spare bag", "spare bags")
+
+  <section class="pack" aria-label="Pack">
+    <h2>
+      "Pack "
+      <small>
+        if trip.world.carrier.is_at_car() { {@spare_bags} } else { "No going back now" }
+      </small>
+    </h2>
+    for kind in Kind.all { <ShelfTile kind={kind}/> }
+  </section>
+}
+
+view Hook() {
   live open_grams = trip.world.haul.find_bag(:rack).map(bag => trip.world.haul.grams_in(bag))
 
-  <div class="dock">
-    <section class="pack" aria-labelledby="pack">
-      <h2 id="pack">"Pack " <small>"{@bags_left.with_noun("spare bag", "spare bags")}"</small></h2>
-      for kind in Kind.all { <ShelfTile kind={kind}/> }
-    </section>
-    <section class="hook" aria-labelledby="hook">
-      <h2 id="hook">
-        "Hook " if @open_grams is some(grams) { <small>"{kilos(grams)} in the open bag"</small> }
-      </h2>
-      for finger in Finger.all { <FingerTile finger={finger}/> }
-    </section>
-    <section class="go" aria-labelledby="go">
-      <h2 id="go">"Go"</h2>
-      <button class="tile" on.click={trip.jiggle()}><Icon name={icons.vibrate}/>"Jiggle"</button>
-    </section>
-  </div>
+  <section class="hook" aria-label="Hook">
+    <h2>
+      "Hook "
+      if trip.world.carrier.is_at_car() and @open_grams is some(grams) {
+        <small>"{kilos(grams)} in the open bag"</small>
+      }
+    </h2>
+    for finger in Finger.all { <FingerTile finger={finger}/> }
+  </section>
+}
+
+view Go() {
+  live meters = trip.world.carrier.meters_to_go()
+
+  <section class="go" aria-label="Go">
+    <h2>
+      "Go "
+      <small>
+        if @meters > 0 { "{@meters} m to the door" } else { "Home" }
+      </small>
+    </h2>
+    <button class="tile" on.click={trip.jiggle()}><Icon name={icons.vibrate}/>"Jiggle"</button>
+    <PaceTile pace={:walk} label="Walk"><Icon name={icons.footprints}/></PaceTile>
+    <PaceTile pace={:run} label="Run"><Icon name={icons.rabbit}/></PaceTile>
+  </section>
+}
+
+// The button for the present pace is the one that stops.
+view PaceTile(pace: Pace, label: Str, children: view()) {
+  live is_on = trip.world.carrier.pace == pace
+
+  <button
+    class="tile"
+    class.on={@is_on}
+    disabled={trip.world.carrier.is_at_door()}
+    on.click={trip.toggle_pace(pace)}
+  >
+    if @is_on {
+      <Icon name={icons.pause}/>
+      "Stop"
+    } else {
+      children()
+      {label}
+    }
+  </button>
 }

@@ -6,6 +6,9 @@
 
 .tile { grid-column: 1 / -1; }
 
+/* The weight is still worth reading once there's nothing left to hook. */
+.tile:disabled { opacity: 1; background: none; }
+
 .slot {
   display: flex;
   flex-direction: column;

@@ -11,6 +11,7 @@ pub view FingerTile(finger: Finger) {
     <button
       class="tile"
       aria-label="Hook on {finger.label.lower_ascii()}"
+      disabled={not trip.world.carrier.is_at_car()}
       on.click={trip.order(:hook(finger))}
     >
       {finger.label}
