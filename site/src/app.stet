@@ -1,3 +1,4 @@
+import ./audio
 import ./keys
 import ./pointer
 import ./trip
@@ -26,7 +27,15 @@ task let_go_for_dialog {
 }
 
 view Page() {
-  <main class="dark" on.keydown={keys.press(event)} on.keyup={keys.release(event)}>
+  <main
+    class="dark"
+    on.pointerdown={audio.wake()}
+    on.keydown={
+      audio.wake()
+      keys.press(event)
+    }
+    on.keyup={keys.release(event)}
+  >
     <div class="scene">
       <Stage/>
       <Heading/>

@@ -1,4 +1,4 @@
-import test_tabs { css, wait }
+import test_tabs { becomes_true, css, role, wait }
 import ./screen { has_hand_at, opened, pixel, point_at, stage, tally }
 
 with test_tabs
@@ -55,4 +55,13 @@ test "enough jiggling spills the groceries, and every one is still counted" {
   }
 
   expect tally(tab)[3] != "0"
+}
+
+test "a handle that snaps is announced, and its gauge shows it" {
+  set_time_limit(120s)
+  tab = opened()
+  tab.click("Run")
+  expect becomes_true(7s, () => tab.has_text(role(:status), "A handle has let go"))
+  expect tab.count(css(".snapped")) == 1
+  expect (tab.attribute(css("button.slot:has(.snapped)"), "aria-label") else "").contains("4.6 kg")
 }

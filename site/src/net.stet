@@ -72,6 +72,10 @@ pub fn tip_of(side: Side) -> Int {
 
 pub fn Net.at(self, knot: Int) -> Vec { @knots[knot].position }
 
+pub fn Net.middle_of(self, strand: Int) -> Vec {
+  @at(@springs[strand].from).mix(@at(@springs[strand].to), 0.5)
+}
+
 pub fn Net.lengths(self) -> List<Length> { @springs.map(spring => spring.length(@knots)) }
 
 // Takes on the plastic's state, and clears the dents for the next tick.

@@ -1,17 +1,22 @@
 // The trip that's under way, and everything that the player can do to it.
 import storage
+import ./audio
 import ./carrier { Pace }
 import ./geometry { Vec }
 import ./goods { Kind }
 import ./loads
 import ./packer { Order, Packer }
+import ./paint/bursts { Burst, burst_seconds }
 import ./physics { tick_seconds }
 import ./receipt { Receipt }
+import ./watcher { Happening, Watcher }
 import ./words
 import ./world { World }
 
 pub var world = new_world()
 var packing = Packer()
+var watching = Watcher()
+pub var tears: List<Burst> = []
 var has_swung = false
 var notice: Text? = none
 
@@ -32,11 +37,15 @@ fn new_world() -> World { loads.packed(:usual, Random.below(1_000_000)) }
 pub fn start_over() {
   @world = new_world()
   @packing = Packer()
+  @watching = Watcher()
+  @tears = []
   @receipt = none
   @notice = none
 }
 
 pub fn pass_time(seconds: F64) {
+  for edit tear in @tears { tear.age += seconds }
+  @tears.retain(tear => tear.age < burst_seconds)
   @spare_seconds += seconds
   while @spare_seconds >= tick_seconds {
     @spare_seconds -= tick_seconds
@@ -48,7 +57,15 @@ fn tick() {
   was_at_door = @world.carrier.is_at_door()
   if @packing.tick(edit @world) is some(refusal) { announce(words.of_refusal(refusal)) }
   @world.tick()
+  for happening in @watching.watch(@world) { react(happening) }
   if @world.carrier.is_at_door() and not was_at_door { arrive() }
+}
+
+fn react(happening: Happening) {
+  audio.play(happening)
+  if words.of_happening(happening) is some(sentence) { announce(sentence) }
+  if happening is :snap(at, _) { @tears.push(Burst { word: "SNAP!", at }) }
+  if happening is :rip(at) { @tears.push(Burst { word: "RRIP", at }) }
 }
 
 fn arrive() {

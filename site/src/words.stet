@@ -1,5 +1,6 @@
 // What the page says to the player.
 import ./packer { Refusal }
+import ./watcher { Happening }
 import ./world { World }
 
 pub fn of_refusal(refusal: Refusal) -> Text {
@@ -8,6 +9,15 @@ pub fn of_refusal(refusal: Refusal) -> Text {
     :sold_out => "The car is empty. That really is everything."
     :bag_is_empty => "Put something in the open bag first."
     :finger_is_full(finger) => "Your {finger.label.lower_ascii()} finger has two bags already."
+  }
+}
+
+pub fn of_happening(happening: Happening) -> Str? {
+  match happening {
+    :snap(_, false) => "A handle has let go. That bag is hanging by the other one."
+    :snap(_, true) => "That was its last handle."
+    :rip(_) => "A bag has torn. Keep an eye on the oranges."
+    :thud(_, _) | :rustle | :creak => none
   }
 }
 

@@ -3,6 +3,7 @@ import browser
 import page
 import ../camera { Camera }
 import ../geometry { Vec, vec }
+import ../paint/bursts
 import ../paint/scene
 import ../pointer
 import ../trip
@@ -19,6 +20,7 @@ fn animate(canvas: HTMLCanvasElement) {
     density = fit(canvas)
     size = vec(F64(canvas.client_width), F64(canvas.client_height))
     scene.paint(pen, trip.world, Camera(size, trip.world.carrier.outlook()), density)
+    for tear in trip.tears { bursts.paint(pen, tear) }
   }
 }
 

@@ -1,0 +1,32 @@
+import ./world { hanging }
+
+// What's seen in ten seconds of jiggling.
+fn while_jiggling(edit world: World) -> List<Happening> {
+  var watcher = Watcher(), seen = List<Happening>()
+  for _ in 0..1200 {
+    world.carrier.jiggle()
+    world.tick()
+    seen += watcher.watch(world)
+  }
+
+  seen
+}
+
+test "an overloaded bag creaks, and then each handle is heard to snap" {
+  var world = hanging([:melon, :milk])
+  seen = while_jiggling(edit world)
+  snaps = seen.filter_map(each => if each is :snap(_, was_last) { was_last } else { none })
+  expect seen.first() == :creak and snaps == [false, true]
+  expect seen.any(each => each is :thud(:melon, _))
+}
+
+test "a light bag is silent while it hangs, and doesn't tear when it's jiggled" {
+  var world = hanging([:orange])
+  var watcher = Watcher()
+  for _ in 0..240 {
+    world.tick()
+    expect watcher.watch(world) == []
+  }
+
+  expect while_jiggling(edit world).all(each => each is :thud(_, _) | :creak)
+}
