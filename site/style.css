@@ -17,7 +17,7 @@
 
 main {
   display: grid;
-  grid-template: minmax(16rem, 1fr) auto / minmax(0, 1fr);
+  grid-template: minmax(13rem, 1fr) auto / minmax(0, 1fr);
   height: 100dvh;
   color: var(--cream);
   background: var(--night);
@@ -29,6 +29,7 @@ main {
   position: absolute;
   width: 100%;
   height: 100%;
+  outline: none;
   cursor: grab;
   touch-action: none;
   user-select: none;

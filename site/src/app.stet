@@ -1,9 +1,11 @@
 import ./audio
+import ./commands
 import ./keys
 import ./pointer
 import ./trip
 import ./ui/dock { Dock }
 import ./ui/heading { Heading }
+import ./ui/help { Help }
 import ./ui/stage { Stage }
 import ./ui/till { Till }
 
@@ -21,7 +23,7 @@ task let_go_on_blur {
 }
 
 task let_go_for_dialog {
-  run while trip.receipt is not none
+  run while trip.receipt is not none or commands.shows_help
 
   let_go()
 }
@@ -33,6 +35,7 @@ view Page() {
     on.keydown={
       audio.wake()
       keys.press(event)
+      commands.press(event)
     }
     on.keyup={keys.release(event)}
   >
@@ -41,6 +44,7 @@ view Page() {
       <Heading/>
     </div>
     <Dock/>
+    if commands.shows_help { <Help/> }
     if trip.receipt is some(receipt) { <Till receipt={receipt}/> }
   </main>
 }

@@ -2,7 +2,7 @@
 import ./geometry { Vec, vec }
 
 // However the window is shaped, at least this many centimeters are in view.
-const least_width = 128.0
+const least_width = 144.0
 const least_height = 150.0
 
 // `size` is the canvas's size in pixels, `scale` is pixels per centimeter, and `corner` is the
@@ -24,4 +24,4 @@ pub fn Camera.to_pixel(self, point: Vec) -> Vec { (point - @corner) * @scale }
 pub fn Camera.far_corner(self) -> Vec { @to_world(@size) }
 
 expect Camera(vec(1200.0, 600.0), vec(50.0, 0.0)).to_pixel(vec(50.0, 0.0)) == vec(600.0, 544.0)
-expect Camera(vec(384.0, 900.0), vec(0.0, 0.0)).to_world(vec(0.0, 0.0)).x == -64.0
+expect Camera(vec(432.0, 900.0), vec(0.0, 0.0)).to_world(vec(0.0, 0.0)).x == -72.0

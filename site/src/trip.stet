@@ -4,7 +4,7 @@ import ./audio
 import ./carrier { Pace }
 import ./geometry { Vec }
 import ./goods { Kind }
-import ./loads
+import ./loads { Load }
 import ./packer { Order, Packer }
 import ./paint/bursts { Burst, burst_seconds }
 import ./physics { tick_seconds }
@@ -13,7 +13,11 @@ import ./watcher { Happening, Watcher }
 import ./words
 import ./world { World }
 
-pub var world = new_world()
+const slow_motion_rate = 0.25
+
+pub var load = Load.usual
+pub var is_slow = false
+pub var world = packed(:usual)
 var packing = Packer()
 var watching = Watcher()
 pub var tears: List<Burst> = []
@@ -32,10 +36,15 @@ pub live record_grams = @record.value
 
 pub live message: Text = @notice else words.advice(@world, @has_swung)
 
-fn new_world() -> World { loads.packed(:usual, Random.below(1_000_000)) }
+fn packed(chosen: Load) -> World { loads.packed(chosen, Random.below(1_000_000)) }
+
+pub fn start_with(chosen: Load) {
+  @load = chosen
+  start_over()
+}
 
 pub fn start_over() {
-  @world = new_world()
+  @world = packed(@load)
   @packing = Packer()
   @watching = Watcher()
   @tears = []
@@ -43,7 +52,10 @@ pub fn start_over() {
   @notice = none
 }
 
-pub fn pass_time(seconds: F64) {
+pub fn toggle_slow_motion() { @is_slow = not @is_slow }
+
+pub fn pass_time(real_seconds: F64) {
+  seconds = real_seconds * if @is_slow { slow_motion_rate } else { 1.0 }
   for edit tear in @tears { tear.age += seconds }
   @tears.retain(tear => tear.age < burst_seconds)
   @spare_seconds += seconds

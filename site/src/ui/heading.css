@@ -32,6 +32,13 @@ h1 em { color: var(--gold); font-style: normal; }
   text-shadow: 0 1px 3px rgb(20 14 45);
 }
 
+.tools { grid-area: tools; display: flex; justify-self: end; gap: 0.35rem; pointer-events: auto; }
+.tools > * { border: 0; color: var(--cream); background-color: rgb(27 23 48 / 0.86); }
+.tools select { width: 9.6rem; text-overflow: ellipsis; }
+.tools option { background: var(--night); }
+.tools > :hover { background-color: var(--panel-lit); }
+.tools [aria-pressed="true"] { color: var(--night); background: var(--gold); }
+
 .tally {
   grid-area: tally;
   display: flex;
@@ -40,7 +47,7 @@ h1 em { color: var(--gold); font-style: normal; }
   margin: 0;
   padding: 0.5rem 0.9rem;
   border-radius: var(--radius);
-  background: rgb(27 23 48 / 0.72);
+  background: rgb(27 23 48 / 0.86);
 }
 
 .tally div { display: flex; flex-direction: column-reverse; align-items: center; }
@@ -48,3 +55,30 @@ h1 em { color: var(--gold); font-style: normal; }
 .tally dd { margin: 0; font-size: 1.3rem; font-weight: 800; font-variant-numeric: tabular-nums; }
 .carried dd { color: var(--gold); white-space: nowrap; }
 .spilled dd { color: var(--alarm); }
+
+@media (max-width: 44rem) {
+  .heading {
+    grid-template: "title tools" auto "tally tally" auto "advice advice" auto / 1fr auto;
+    gap: 0.35rem;
+    padding: 0.5rem 0.6rem;
+  }
+
+  h1 { font-size: 0.95rem; }
+  h1 em { display: block; }
+  .tools { gap: 0.2rem; }
+  .tools > * { min-height: 2.25rem; }
+  .tools select { width: 6.6rem; padding-inline: 0.5rem 1.6rem; font-size: 0.8rem; }
+  .tools button { width: 2.25rem; min-width: 0; }
+  .tally { justify-self: stretch; justify-content: space-between; gap: 0; padding: 0.15rem 0.6rem; }
+  .tally div { flex-direction: row-reverse; align-items: baseline; gap: 0.25rem; }
+  .tally dt { font-size: 0.65rem; }
+  .tally dd { font-size: 0.9rem; }
+  .advice { max-width: 46vw; font-size: 0.85rem; }
+}
+
+@media (max-height: 32rem) {
+  .heading { padding: 0.5rem 0.8rem; }
+  h1 { font-size: 1.2rem; }
+  .advice { font-size: 0.85rem; }
+  .tally dd { font-size: 0.95rem; }
+}

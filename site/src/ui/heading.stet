@@ -1,13 +1,56 @@
 // What lies over the top of the scene: the title, a line of advice and the count of groceries.
+import icons { Icon }
+import ../audio
+import ../commands
 import ../goods { kilos }
+import ../loads { Load }
 import ../trip
 
 pub view Heading() {
   <header class="heading">
     <h1>"All the Bags " <em>"at Once"</em></h1>
     <p class="advice" role="status">{trip.message}</p>
+    <Tools/>
     <Tally/>
   </header>
+}
+
+view Tools() {
+  // A select keeps the keys while it has the focus, so the stage takes that back after a click.
+  var was_clicked = false
+
+  fn choose(load: Load) {
+    trip.start_with(load)
+    if @was_clicked { Window.focus("stage") }
+  }
+
+  <div class="tools">
+    <select
+      aria-label="Shopping"
+      value={trip.load}
+      on.pointerdown={@was_clicked = true}
+      on.blur={@was_clicked = false}
+      on.change={choose(value)}
+    >
+      for load in Load.all { <option value={load.name}>{load.label}</option> }
+    </select>
+    <Tool label="Start over" on.use={trip.start_over()}><Icon name={icons.rotate_ccw}/></Tool>
+    <Tool label="Slow motion" is_on={trip.is_slow} on.use={trip.toggle_slow_motion()}>
+      <Icon name={icons.snail}/>
+    </Tool>
+    <Tool label="Mute" is_on={audio.is_muted} on.use={audio.toggle()}>
+      <Icon name={if audio.is_muted { icons.volume_x } else { icons.volume_2 }}/>
+    </Tool>
+    <Tool label="How to play" on.use={commands.show_help(true)}>
+      <Icon name={icons.circle_help}/>
+    </Tool>
+  </div>
+}
+
+view Tool(label: Str, is_on: Bool? = none, on.use, children: view()) {
+  <button class="icon" aria-label={label} title={label} aria-pressed={is_on} on.click={on.use()}>
+    children()
+  </button>
 }
 
 view Tally() {

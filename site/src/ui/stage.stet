@@ -2,6 +2,7 @@
 import browser
 import page
 import ../camera { Camera }
+import ../commands
 import ../geometry { Vec, vec }
 import ../paint/bursts
 import ../paint/scene
@@ -15,7 +16,7 @@ fn animate(canvas: HTMLCanvasElement) {
     now = await Window.next_frame()
 
     // A hidden tab gets no frames, so a long gap counts as a short one.
-    trip.pass_time(min(now - last_frame, 50.0) / 1000.0)
+    if not commands.shows_help { trip.pass_time(min(now - last_frame, 50.0) / 1000.0) }
     last_frame = now
     density = fit(canvas)
     size = vec(F64(canvas.client_width), F64(canvas.client_height))
@@ -45,6 +46,7 @@ pub view Stage() {
   <canvas
     id="stage"
     class="stage"
+    tabindex="-1"
     role="img"
     aria-label="A hand with grocery bags on its fingers"
     class.dragging={pointer.is_dragging}

@@ -1,0 +1,64 @@
+import test_tabs { css, role, wait }
+import ./screen { finger_loads, opened, tally }
+
+with test_tabs
+
+test "an empty hand can be loaded from the keyboard alone, however fast the keys come" {
+  tab = opened()
+  tab.type("Shopping", "Empty-handed")
+  expect tally(tab) == ["0.0 kg", "0", "0", "0"]
+  expect tab.texts(role(:status)) == ["Drop some groceries into the open bag."]
+  tab.focus("Jiggle")
+  for key in ["o", "c", "1", "b", "2", "m", "3", "e", "4"] { tab.press(key) }
+  wait(7s)
+  expect finger_loads(tab) == ["1.3 kg", "1.2 kg", "2.1 kg", "4.0 kg"]
+}
+
+test "starting over brings back the chosen load, and forgets orders that were waiting" {
+  tab = opened()
+  tab.type("Shopping", "Oranges were on sale")
+  for button in ["Pack can", "Pack can", "Pack can", "Walk", "Start over"] { tab.click(button) }
+  wait(1s)
+  expect tally(tab) == ["10.8 kg", "36", "0", "0"] and tab.is_visible("Walk")
+}
+
+test "slow motion keeps a grocery in the air for longer" {
+  tab = opened()
+  tab.press("s")
+  expect tab.attribute("Slow motion", "aria-pressed") == "true"
+  tab.press("c")
+  wait(300ms)
+  expect tally(tab)[2] == "1"
+  tab.click("Slow motion")
+  wait(300ms)
+  expect tally(tab)[2] == "0"
+}
+
+test "the trip waits while the help is open" {
+  tab = opened()
+  tab.press("r")
+  tab.press("?")
+  wait(2s)
+  expect tab.has_text(role(:dialog), "Pack a melon")
+  tab.click("Got it")
+  expect tab.is_visible("10 m to the door")
+  wait(2s)
+  expect tab.is_visible("8 m to the door")
+}
+
+test "muting outlasts a reload" {
+  tab = opened()
+  expect tab.attribute("Mute", "aria-pressed") == "false"
+  tab.click("Mute")
+  tab.reload()
+  expect tab.attribute("Mute", "aria-pressed") == "true"
+}
+
+test "the page fits a phone, either way up" {
+  tab = opened()
+  (width, height) = each((360, 700), (800, 370))
+  tab.resize(width, height)
+  expect not tab.overflows_horizontally(css("html"))
+  run = tab.bounding_box("Run")
+  expect run.y + run.height <= F64(height) and run.width >= 36.0
+}
