@@ -94,7 +94,7 @@ pub fn Body.fly(edit self) {
 pub fn Body.height_above_ground(self) -> F64 {
   var lowest = F64.infinity()
   for i in 0..@corner_count() {
-    lowest = min(lowest, path.gap(@corner(corner_signs[i])).distance)
+    lowest = min(lowest, path.ground_gap(@corner(corner_signs[i])).distance)
   }
 
   lowest - @rounding - clearance

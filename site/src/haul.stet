@@ -126,6 +126,11 @@ pub fn Haul.grams_in(self, bag: Int) -> Int {
 
 pub fn Haul.find_bag(self, grip: Grip) -> Int? { @grips.find(grip) }
 
+// What holds the bag that a grocery is in, if it's in one.
+pub fn Haul.grip_of(self, grocery: Int) -> Grip? {
+  if @groceries[grocery].place is :bag(bag) { @grips[bag] } else { none }
+}
+
 pub fn Haul.bags_on(self, finger: Finger) -> List<Int> {
   var found = List<Int>()
   for bag, grip in @grips {

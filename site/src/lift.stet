@@ -34,7 +34,7 @@ pub fn Lift.held_grocery(self) -> Int? {
 pub fn pick(haul: Haul, motion: Motion, point: Vec) -> Lift? {
   var nearest: Int? = none, least = 2.0
   for grocery, body in motion.bodies {
-    if haul.groceries[grocery].place is :bag(bag) and haul.grips[bag] is :finger(_) { continue }
+    if haul.grip_of(grocery) is some(:finger(_)) { continue }
     if body.gap(point).distance < least { (nearest, least) = (grocery, body.gap(point).distance) }
   }
 

@@ -5,6 +5,7 @@ import ./geometry { Vec, vec }
 import ./haul { Haul, Place }
 import ./lining
 import ./net { Net }
+import ./path
 import ./physics { steps_per_tick, tick_seconds }
 import ./rack
 
@@ -28,11 +29,9 @@ pub fn Motion.tick(edit self, haul: Haul, pins: [Pin]) {
   @jostle(haul)
   pairs = @neighbors(haul)
   linings = @linings(haul)
-  low_bodies = positions_where(@bodies.map(body => may_land(body)))
-  low_nets = positions_where(@nets.map(net => net.may_land()))
-  racked = positions_where(
-    haul.groceries.map(item => item.place is :bag(bag) and haul.grips[bag] == :rack)
-  )
+  low_bodies = positions_where(@bodies.size, i => may_land(@bodies[i]))
+  low_nets = positions_where(@nets.size, i => @nets[i].may_land())
+  racked = positions_where(@bodies.size, i => haul.grip_of(i) == :rack)
   speeds = pins.map(pin => (pin.target - @nets[pin.bag].at(pin.knot)) / tick_seconds)
 
   for _ in 0..steps_per_tick {
@@ -56,10 +55,10 @@ pub fn Motion.tick(edit self, haul: Haul, pins: [Pin]) {
   }
 }
 
-fn positions_where(flags: [Bool]) -> List<Int> {
+fn positions_where(count: Int, test: fn(Int) -> Bool) -> List<Int> {
   var found = List<Int>()
-  for i, flag in flags {
-    if flag { found.push(i) }
+  for i in 0..count {
+    if test(i) { found.push(i) }
   }
 
   found
@@ -70,7 +69,7 @@ fn reach(body: Body) -> F64 {
   1.0 + (body.velocity.length() + body.spin.abs() * body.radius) * tick_seconds
 }
 
-fn may_land(body: Body) -> Bool { body.height_above_ground() < 2.0 + reach(body) }
+fn may_land(body: Body) -> Bool { path.gap(body.position).distance < body.radius + 2.0 + reach(body) }
 
 // The pairs of groceries that may touch.
 pub fn Motion.neighbors(self, haul: Haul) -> List<(Int, Int)> {

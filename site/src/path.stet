@@ -22,7 +22,7 @@ pub fn ramp_y(x: F64, length: F64) -> F64 {
 }
 
 // The gap from the nearest piece of ground to `point`.
-pub fn gap(point: Vec) -> Gap {
+pub fn ground_gap(point: Vec) -> Gap {
   var height = -point.x * slope - point.y
   var nearest = Gap { distance: height, normal: up_from_slope }
   for step in steps {
@@ -36,8 +36,14 @@ pub fn gap(point: Vec) -> Gap {
     }
   }
 
+  nearest
+}
+
+// The gap from the ground, or from the wall at either end of the path if that's nearer.
+pub fn gap(point: Vec) -> Gap {
+  ground = ground_gap(point)
   to_wall = min(point.x - curb_x, end_x - point.x)
-  if to_wall >= nearest.distance { return nearest }
+  if to_wall >= ground.distance { return ground }
   Gap { distance: to_wall, normal: vec(-point.x.sign(), 0.0) }
 }
 

@@ -30,19 +30,27 @@ fn bag_of(haul: Haul, motion: Motion, grocery: Int) -> Int? {
 
 // Whatever lies on something that's on the ground is on the ground too.
 fn ground_piles(edit places: [Place], haul: Haul, motion: Motion, held: Int?) {
+  if not places.has(:air) { return }
   var is_grounded = motion.bodies.map(body => body.height_above_ground() < touching)
-  var unsupported = List<(Int, Int)>()
-  for (a, b) in motion.neighbors(haul) {
-    if places[a] != :air and places[b] != :air { continue }
-    if motion.bodies[a].distance_to(motion.bodies[b]) < touching {
-      unsupported.extend([(a, b), (b, a)])
-    }
-  }
-
-  while unsupported.find_where(((top, under)) => is_grounded[under] and not is_grounded[top])
-      is some(at) {
-    (top, _) = unsupported.swap_remove(at)
+  var supports = supports_in(haul, motion)
+  loop {
+    at = supports.find_where(((top, under)) => is_grounded[under] and not is_grounded[top])
+      else return
+    (top, _) = supports.swap_remove(at)
     is_grounded[top] = true
     if places[top] == :air and held != top { places[top] = :ground }
   }
+}
+
+// Each grocery that could be lying on another, with that other. A bag that's held up isn't a pile.
+fn supports_in(haul: Haul, motion: Motion) -> List<(Int, Int)> {
+  var supports = List<(Int, Int)>()
+  for (a, b) in motion.neighbors(haul) {
+    if [a, b].any(grocery => (haul.grip_of(grocery) else :loose) != :loose) { continue }
+    if motion.bodies[a].distance_to(motion.bodies[b]) < touching {
+      supports.extend([(a, b), (b, a)])
+    }
+  }
+
+  supports
 }
