@@ -35,6 +35,7 @@ pub type Haul {
     @grips.count(grip => grip == :finger(finger)) <= bags_per_finger
   }
   claim every method { @follows(old self) }
+  claim every method except [pull] { @has_same_plastic(old self) }
 
 pub fn Haul.new() -> Haul {
   claim result.groceries.is_empty() and result.bags.is_empty()
@@ -49,6 +50,10 @@ pub spec fn Haul.follows(self, earlier: Haul) -> Bool {
     and @bags.size >= earlier.bags.size
     and every i, grocery in earlier.groceries { @groceries[i].kind == grocery.kind }
     and every i, was in earlier.bags { @bags[i].follows(was) }
+}
+
+pub spec fn Haul.has_same_plastic(self, earlier: Haul) -> Bool {
+  @bags.size >= earlier.bags.size and every i, was in earlier.bags { @bags[i] == was }
 }
 
 spec fn Haul.has_place(self, place: Place) -> Bool {

@@ -69,7 +69,9 @@ fn reach(body: Body) -> F64 {
   1.0 + (body.velocity.length() + body.spin.abs() * body.radius) * tick_seconds
 }
 
-fn may_land(body: Body) -> Bool { path.gap(body.position).distance < body.radius + 2.0 + reach(body) }
+fn may_land(body: Body) -> Bool {
+  path.gap(body.position).distance < body.radius + 2.0 + reach(body)
+}
 
 // The pairs of groceries that may touch.
 pub fn Motion.neighbors(self, haul: Haul) -> List<(Int, Int)> {

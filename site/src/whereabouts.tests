@@ -2,8 +2,6 @@
 import ./bag { skin_end, skin_start }
 import ./carrier { Pace }
 import ./geometry { Vec, vec }
-import ./goods { Kind }
-import ./haul { Finger }
 import ./loads { Load }
 import ./packer { Order, Packer }
 import ./path

@@ -29,7 +29,15 @@ pub type World {
   glides: List<Glide> = [],
   rng: Rng,
 }
+  // Every grocery in the record has a body, and every bag has a net.
+  claim @motion.bodies.size == @haul.groceries.size
+  claim @motion.nets.size == @haul.bags.size and @glides.size == @haul.bags.size
+
+  // Whatever the player does, no grocery vanishes, and no plastic shrinks back or mends.
   claim every method { @haul.follows(old @haul) }
+
+  // Plastic is only changed by `wear`, which `tick` calls.
+  claim every method except [tick, wear] { @haul.has_same_plastic(old @haul) }
 
 pub fn World.new(seed: Int) -> World { World { rng: random.new(seed) } }
 
@@ -96,18 +104,31 @@ fn World.pins(self) -> List<Pin> {
 }
 
 pub fn World.tick(edit self) {
+  @advance()
+  for bag in 0..@haul.bags.size { @wear(bag) }
+  @locate_groceries()
+}
+
+fn World.advance(edit self) {
   @ticks += 1
   @carrier.tick(@haul.carried_grams())
   @follow_pointer()
   for edit glide in @glides { glide.tick() }
   @motion.tick(@haul, @pins())
-  for bag in 0..@haul.bags.size { @wear(bag) }
+}
+
+fn World.locate_groceries(edit self) {
   held = @lifted?.held_grocery()
   for grocery, place in whereabouts.places(@haul, @motion, held) { @haul.move(grocery, place) }
 }
 
 // The plastic is pulled to the lengths that its springs have reached, and they take on the result.
 fn World.wear(edit self, bag: Int) {
+  require 0 <= bag < @haul.bags.size
+  claim @haul.bags[bag].tore_by(old @haul.bags[bag], old @motion.nets[bag].lengths())
+  claim @haul.bags.size == old @haul.bags.size
+  claim every i, was in old @haul.bags { i == bag or @haul.bags[i] == was }
+
   @haul.pull(bag, @motion.nets[bag].lengths())
   @motion.nets[bag].match_bag(@haul.bags[bag])
 }
