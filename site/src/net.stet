@@ -70,7 +70,8 @@ pub fn tip_of(side: Side) -> Int {
   if side == :left { 0 } else { outline_end }
 }
 
-pub fn Net.at(self, knot: Int) -> Vec { @knots[knot].position }
+// This is in the innermost loops, where a call and a copy would take a quarter of the time.
+pub inline fn Net.at(self, knot: Int) -> read Vec { @knots[knot].position }
 
 pub fn Net.middle_of(self, strand: Int) -> Vec {
   @at(@springs[strand].from).mix(@at(@springs[strand].to), 0.5)
