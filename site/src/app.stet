@@ -32,6 +32,7 @@ view Page() {
   <main
     class="dark"
     on.pointerdown={audio.wake()}
+    on.pointerup={audio.wake()}
     on.keydown={
       audio.wake()
       keys.press(event)

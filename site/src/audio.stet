@@ -18,14 +18,22 @@ pub live is_muted = @muting.value
 
 pub fn toggle() { @muting.set(not @is_muted) }
 
-pub fn wake() {
-  if @speaker is not none or not window.supports("AudioContext") { return }
+// A phone may leave the sound suspended after one touch, so each touch tries again.
+pub action wake() {
+  overlap if running
+
+  if @speaker is none and window.supports("AudioContext") { @speaker = Speaker() }
+  out = @speaker else return
+  if out.context.state != :running { await out.context.resume() catch _ { return } }
+}
+
+fn Speaker.new() -> Speaker {
   context = AudioContext()
   samples = context.sample_rate.to_int_clamped(1, 1_000_000)
   noise = AudioBuffer(length: samples, sample_rate: context.sample_rate)
   var rng = random.new(1)
   noise.copy_to_channel(Float32Array(List.filled_by(samples, _ => F32(rng.float() * 2.0 - 1.0))), 0)
-  @speaker = Speaker { context, noise }
+  Speaker { context, noise }
 }
 
 pub fn play(happening: Happening) {

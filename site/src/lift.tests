@@ -38,3 +38,16 @@ test "a press on a hanging bag picks nothing up" {
   world = hanging([:melon])
   expect pick(world.haul, world.motion, world.motion.bodies[0].position) is none
 }
+
+test "a bag whose handles snap while it's being dragged is no longer held" {
+  var world = World(1)
+  bag = pack(edit world, [:melon, :milk, :milk])
+  world.pointer = vec(0.0, -42.0) - world.carrier.outlook()
+  expect world.pick_up()
+  for i in 0..40 {
+    world.pointer = vec(-44.0, if i % 2 == 0 { -200.0 } else { -150.0 })
+    run(edit world, 0.5)
+  }
+
+  expect not world.haul.bags[bag].can_hang() and world.lifted is none and world.landing() is none
+}

@@ -1,4 +1,5 @@
 // What the page says to the player.
+import ./haul { Finger }
 import ./packer { Refusal }
 import ./watcher { Happening }
 import ./world { World }
@@ -25,19 +26,31 @@ pub fn of_happening(happening: Happening) -> Str? {
 pub fn advice(world: World, has_swung: Bool) -> Str {
   if world.lifted is some(:bag(_, _, _)) { return "Bring it up to a finger, and let go." }
   if world.carrier.is_at_door() { return "Home at last. Start over for another trip." }
-  if not world.carrier.is_at_car() {
-    if world.haul.count_at(:ground) > 0 {
-      return "Drag what you've dropped into a bag, if you can still reach it."
-    }
-
+  if world.carrier.is_at_car() { return advice_at_car(world, has_swung) }
+  if world.haul.count_at(:ground) == 0 {
     return "Amber plastic is stretching for good, and red is about to go."
   }
 
-  if world.haul.find_bag(:rack) is some(bag) and world.haul.grams_in(bag) > 0 {
-    return "Hook that bag on a finger. Past 5 kg or so, its handles won't last."
+  "Drag what you've dropped into a bag, if you can still reach it."
+}
+
+fn advice_at_car(world: World, has_swung: Bool) -> Str {
+  haul = world.haul
+  open_bag = haul.find_bag(:rack)
+  if open_bag is some(bag) and haul.grams_in(bag) > 0 {
+    if Finger.all.any(finger => haul.has_room(finger)) {
+      return "Hook that bag on a finger. Past 5 kg or so, its handles won't last."
+    }
+
+    return "You're out of fingers. Click a bag's bars to drop it, or drag things into other bags."
   }
 
-  if world.haul.carried_grams() == 0 { return "Drop some groceries into the open bag." }
+  if haul.carried_grams() == 0 {
+    if open_bag is none and packer.bags_left(world) == 0 { return "No more bags. Start over?" }
+    if haul.count_at(:ground) > 0 { return "Drag what fell into the open bag, or start over." }
+    return "Drop some groceries into the open bag."
+  }
+
   if not has_swung {
     return "Drag the hand around, and see what the plastic can take."
   }

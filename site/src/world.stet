@@ -177,6 +177,7 @@ pub fn World.put_down(edit self) {
 }
 
 fn World.follow_pointer(edit self) {
+  if @lifted is some(:bag(bag, _, _)) and @haul.grips[bag] != :lifted { @lifted = none }
   point = @pointer_place()
   if edit @lifted is some(:bag(_, tips, offset)) { tips.chase(point + offset, 0.45) }
   if @lifted is some(:grocery(grocery)) { lift.steer(edit @motion.bodies[grocery], point) }

@@ -19,7 +19,7 @@ pub fn paint(pen: Pen, burst: Burst) {
     line(pen, "#fff4e2", 0.5, [start, start + way * (0.5 + 4.0 * (1.0 - spread))])
   }
 
-  place = burst.at + vec(0.0, -3.0 - 7.0 * spread)
+  place = burst.at + vec(0.0, 14.0 - 6.0 * spread)
   size = 3.5 + 3.0 * spread
   letters(pen, ink, burst.word, place.x + 0.4, place.y + 0.5, size)
   letters(pen, "#ffc94d", burst.word, place.x, place.y, size)
