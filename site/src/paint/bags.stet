@@ -153,3 +153,6 @@ fn color(strand: Strand, length: Length, tint: Str) -> Text {
   room = limit(strand.thickness()) - yield_point
   if overload * 4 > room or thickness(strand) < 0.4 { "#ff5a4d" } else { "#ffbe3d" }
 }
+
+expect [1_120_000, 1_130_000, 1_500_000].map(length => color(Strand(), length, "1 2 3"))
+  == ["rgb(1 2 3)", "#ffbe3d", "#ff5a4d"]
