@@ -1,3 +1,4 @@
+import widgets/tooltips
 import ./audio
 import ./commands
 import ./keys
@@ -45,6 +46,7 @@ view Page() {
       <Heading/>
     </div>
     <Dock/>
+    <tooltips.Tooltips/>
     if commands.shows_help { <Help/> }
     if trip.receipt is some(receipt) { <Till receipt={receipt}/> }
   </main>

@@ -24,7 +24,9 @@ pub action wake() {
 
   if @speaker is none and window.supports("AudioContext") { @speaker = Speaker() }
   out = @speaker else return
-  if out.context.state != :running { await out.context.resume() catch _ { return } }
+  if out.context.state != :running {
+    await out.context.resume() catch _ { return }
+  }
 }
 
 fn Speaker.new() -> Speaker {

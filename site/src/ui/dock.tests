@@ -42,3 +42,10 @@ test "a bag's gauge drops that bag" {
   tab.click(css("[aria-label^='Drop the 2.4 kg bag']"))
   expect finger_loads(tab) == ["3.3 kg", "0.0 kg", "4.6 kg", "0.0 kg"] and tally(tab)[0] == "7.9 kg"
 }
+
+test "resting on a gauge says what it is" {
+  tab = opened()
+  tab.hover(css("[aria-label^='Drop the 2.4 kg bag']"))
+  wait(500ms)
+  expect tab.has_text(role(:tooltip), "Drop the 2.4 kg bag (handles ")
+}

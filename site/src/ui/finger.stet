@@ -29,7 +29,7 @@ view Gauge(bag: Int) {
     @percents.map(percent => percent.map(left => "{left}%") else "snapped").join(" and ")
   live label = "Drop the {kilos(trip.world.haul.grams_in(bag))} bag (handles {@states})"
 
-  <button class="slot" aria-label={@label} title={@label} on.click={trip.drop_bag(bag)}>
+  <button class="slot" aria-label={@label} data-tip={@label} on.click={trip.drop_bag(bag)}>
     for i, percent in @percents key i {
       left = percent else 0
       <span class="bar" class.snapped={percent is none}>

@@ -48,7 +48,7 @@ view Tools() {
 }
 
 view Tool(label: Str, is_on: Bool? = none, on.use, children: view()) {
-  <button class="icon" aria-label={label} title={label} aria-pressed={is_on} on.click={on.use()}>
+  <button class="icon" aria-label={label} data-tip={label} aria-pressed={is_on} on.click={on.use()}>
     children()
   </button>
 }
