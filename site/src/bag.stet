@@ -70,7 +70,13 @@ pub fn Bag.handle(self, side: Side) -> [Strand] {
 
 pub fn Bag.has_handle(self, side: Side) -> Bool { @handle(side).all(strand => not strand.is_torn) }
 
-pub fn Bag.can_hang(self) -> Bool { @has_handle(:left) or @has_handle(:right) }
+pub fn Bag.can_hang(self) -> Bool {
+  spec left_is_whole = every i in 0..skin_start { not @strands[i].is_torn }
+  spec right_is_whole = every i in skin_end..outline_end { not @strands[i].is_torn }
+  claim result == (left_is_whole or right_is_whole)
+
+  @has_handle(:left) or @has_handle(:right)
+}
 
 pub fn Bag.snapped_handles(self) -> Int { Side.all.count(side => not @has_handle(side)) }
 

@@ -104,6 +104,8 @@ fn World.pins(self) -> List<Pin> {
 }
 
 pub fn World.tick(edit self) {
+  claim never uses Haul.pull except [World.wear]
+
   @advance()
   for bag in 0..@haul.bags.size { @wear(bag) }
   @locate_groceries()
