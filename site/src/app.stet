@@ -32,7 +32,7 @@ task let_go_for_dialog {
 view Page() {
   <main
     class="dark"
-    on.pointerdown={audio.wake()}
+    on.pointerdown={if not event.touch { audio.wake() }}
     on.pointerup={audio.wake()}
     on.keydown={
       audio.wake()

@@ -18,7 +18,7 @@ pub live is_muted = @muting.value
 
 pub fn toggle() { @muting.set(not @is_muted) }
 
-// A phone may leave the sound suspended after one touch, so each touch tries again.
+// A touch only counts once it has ended, and a phone may suspend the sound again later.
 pub action wake() {
   overlap if running
 
