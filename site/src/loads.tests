@@ -21,3 +21,16 @@ test "the big shop gets home at a walk, but not at a run" {
   set_time_limit(120s)
   expect carried_home(:big_shop, :walk) == 25_700 and carried_home(:big_shop, :run) < 20_000
 }
+
+// A fresh start, eight jiggles that are 1.4 seconds apart, and ten seconds for things to settle.
+pub fn spilled(load: Load, seed: Int) -> World {
+  var world = packed(load, seed)
+  run(edit world, 1.0)
+  for jiggle in 0..8 {
+    if jiggle > 0 { run(edit world, 1.4) }
+    world.carrier.jiggle()
+  }
+
+  run(edit world, 10.0)
+  world
+}
