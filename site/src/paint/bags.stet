@@ -5,7 +5,8 @@ import ../geometry { Vec, vec }
 import ../lining
 import ../net { Net }
 import ../plastic { Length, Strand, limit, whole, yield_point }
-import ./pen { Pen, disc, letters, line, outline, polygon, trace_points }
+import ../silhouette
+import ./pen { Pen, disc, letters, line, outline, polygon }
 
 const tints: List<Text> = [
   "255 255 255", "196 228 255", "255 241 178", "204 245 214", "255 214 226",
@@ -15,24 +16,13 @@ const print_color = "rgb(214 40 57 / 0.5)"
 
 // The back of the bag, which goes behind its groceries.
 pub fn paint_back(pen: Pen, net: Net, number: Int) {
-  trace_bag(pen, net, 0.25)
-  pen.fill_style = "rgb({tints[number % tints.size]} / 0.55)"
-  pen.fill()
-}
-
-// The top edge sags between the handles, by a share of the way to the bag's middle.
-fn trace_bag(pen: Pen, net: Net, sag: F64) {
-  dip = net.at(skin_start).mix(net.at(skin_end), 0.5).mix(lining.middle(net), sag)
-  trace_points(pen, edge(net))
-  pen.quadratic_curve_to(dip.x, dip.y, net.at(skin_start).x, net.at(skin_start).y)
+  polygon(pen, "rgb({tints[number % tints.size]} / 0.55)", silhouette.back(net))
 }
 
 pub fn paint_front(pen: Pen, net: Net, plastic: Bag, number: Int) {
   tint = tints[number % tints.size]
   pen.save()
-  trace_bag(pen, net, 0.7)
-  pen.fill_style = "rgb({tint} / 0.24)"
-  pen.fill()
+  polygon(pen, "rgb({tint} / 0.24)", silhouette.front(net))
   outline(pen, "rgb({tint} / 0.5)", 0.25)
   pen.clip()
   paint_creases(pen, net)
@@ -51,24 +41,6 @@ pub fn paint_front(pen: Pen, net: Net, plastic: Bag, number: Int) {
     paint_shoulder(pen, net, plastic, side, tint)
     paint_handle(pen, net, plastic, side, lengths, tint)
   }
-}
-
-// The bag's outline, which takes a ragged bite inward wherever the skin has torn.
-fn edge(net: Net) -> List<Vec> {
-  var points: List<Vec> = [net.at(skin_start)]
-  for i in skin_start..skin_end {
-    if net.springs[i].is_torn {
-      along = net.at(i + 1) - net.at(i)
-      inward = -along.perpendicular().normalize_or_zero() * min(2.0 + along.length() * 0.5, 9.0)
-      for (share, depth) in [(0.05, 0.7), (0.3, 0.5), (0.45, 1.0), (0.65, 0.55), (0.9, 0.8)] {
-        points.push(net.at(i) + along * share + inward * depth)
-      }
-    }
-
-    points.push(net.at(i + 1))
-  }
-
-  points
 }
 
 // Creases fan out from the foot of each handle.

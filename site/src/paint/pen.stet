@@ -26,7 +26,7 @@ pub fn slab(pen: Pen, color: Str, x: F64, y: F64, width: F64, height: F64, round
 }
 
 // Starts a path through the points.
-pub fn trace_points(pen: Pen, points: [Vec]) {
+fn trace_points(pen: Pen, points: [Vec]) {
   pen.begin_path()
   for point in points { pen.line_to(point.x, point.y) }
 }
