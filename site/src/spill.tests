@@ -4,6 +4,7 @@ import ./geometry { Vec, vec }
 import ./haul { Tally }
 import ./loads { Load, spilled }
 import ./path
+import ./whereabouts { is_within_plastic }
 import ./world { World, hanging, run }
 import ./lining
 
@@ -17,7 +18,7 @@ test "after a spill, what's counted in a fallen bag has plastic round its middle
   world = spilled(load, each(1..=5))
   for i, grocery in world.haul.groceries {
     if grocery.place is :bag(bag) and world.haul.grips[bag] == :loose {
-      expect geometry.is_inside(world.motion.bodies[i].position, skin_of(world, bag))
+      expect is_within_plastic(world, bag, i)
     }
   }
 

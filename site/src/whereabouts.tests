@@ -5,6 +5,7 @@ import ./geometry { Vec, vec }
 import ./loads { Load }
 import ./packer { Order, Packer }
 import ./path
+import ./silhouette
 import ./world { World, run }
 
 type Reach = Int where -100 <= it <= 100
@@ -89,13 +90,34 @@ fn check_tick(edit world: World) {
   }
 }
 
+// `landed` has the bags that have touched the ground since they were last held.
+fn check_fallen_bags(world: World, edit landed: Set<Int>) {
+  for bag, grip in world.haul.grips {
+    if grip != :loose {
+      landed.swap_remove(bag)
+    } else if skin_of(world, bag).any(knot => knot.y > path.ground_y(knot.x) - 0.1) {
+      landed.add(bag)
+    }
+  }
+
+  for i, grocery in world.haul.groceries {
+    if grocery.place is :bag(bag) and landed.has(bag) { expect is_within_plastic(world, bag, i) }
+  }
+}
+
+// Whether a grocery's middle is in the shape that's painted for a bag.
+pub fn is_within_plastic(world: World, bag: Int, grocery: Int) -> Bool {
+  geometry.is_inside(world.motion.bodies[grocery].position, silhouette.back(world.motion.nets[bag]))
+}
+
 fn play_trip(load: Load, seed: Int, moves: [Move]) {
-  var world = loads.packed(load, seed), packer = Packer()
+  var world = loads.packed(load, seed), packer = Packer(), landed = Set<Int>()
   for move in moves {
     play(edit world, edit packer, move)
     for _ in 0..40 {
       _ = packer.tick(edit world)
       check_tick(edit world)
+      check_fallen_bags(world, edit landed)
     }
   }
 }
@@ -113,6 +135,16 @@ test "the same holds when the hand is thrown about until the bags are in shreds"
   swings =
     List.filled_by(30, i => Move.swing(i * 67 % 201 - 100, if i % 2 == 0 { -100 } else { i * 3 }))
   play_trip(each(Load.usual, :oranges, :corners, :big_shop), 1, swings)
+}
+
+test "the same holds when bags are dropped in mid-swing, and things are let go over them" (
+  swing: (Reach, Reach),
+  drops: [(Nth, Reach); 3],
+) {
+  set_time_limit(240s)
+  var moves: List<Move> = [:swing(swing.0, swing.1), :drop(0), :drop(1), :drop(2), :swing(0, 0)]
+  for (grocery, across) in drops { moves += [Move.grab(grocery), :drag(across, 30), :put_down] }
+  play_trip(:usual, 1, moves)
 }
 
 test "nothing is left in the air once a spill has settled" {
