@@ -25,24 +25,30 @@ pub fn corner_gap(beyond: Vec) -> Gap {
   Gap { distance: beyond.y, normal: vec(0.0, 1.0) }
 }
 
-// A point is inside a polygon if a line from it to the right crosses an odd number of edges.
+// A point is inside a polygon if the edges wind round it, even twice, as those of a crumpled bag
+// can. A canvas fills a shape by the same rule.
 pub fn is_inside(point: Vec, polygon: [Vec]) -> Bool {
-  var crossings = 0
+  var turns = 0
   for i, start in polygon {
     end = polygon[(i + 1) % polygon.size]
     if (start.y > point.y) == (end.y > point.y) { continue }
     if point.x < start.x + (end.x - start.x) * (point.y - start.y) / (end.y - start.y) {
-      crossings += 1
+      turns += if end.y > start.y { 1 } else { -1 }
     }
   }
 
-  crossings % 2 == 1
+  turns != 0
 }
 
 // Rises smoothly from 0 to 1 as `progress` does, and starts and ends at rest.
 pub fn eased(progress: F64) -> F64 {
   share = progress.clamp(0.0, 1.0)
   share * share * (3.0 - 2.0 * share)
+}
+
+expect {
+  triangle: List<Vec> = [vec(-2.0, 1.0), vec(2.0, 1.0), vec(0.0, -1.0)]
+  is_inside(vec(0.0, 0.0), triangle + triangle) and not is_inside(vec(-1.5, 0.0), triangle)
 }
 
 expect corner_gap(vec(3.0, 4.0)) == Gap { distance: 5.0, normal: vec(0.6, 0.8) }

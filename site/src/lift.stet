@@ -65,7 +65,9 @@ pub fn steer(edit body: Body, target: Vec) {
 
 // The upright bag that a grocery is meant for, if it's let go at `point`.
 pub fn bag_at(motion: Motion, point: Vec) -> Int? {
-  motion.nets.find_last_where(net => lining.is_upright(net) and lining.holds(net, point))
+  motion.nets.find_last_where(net => {
+    not net.has_landed and lining.is_upright(net) and lining.holds(net, point)
+  })
 }
 
 pub fn above_mouth(net: Net) -> Vec {

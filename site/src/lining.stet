@@ -4,12 +4,14 @@ import ./body { Body }
 import ./geometry { Gap, Vec, vec }
 import ./net { Net, width }
 import ./physics { Surface, Touch, gravity, steps_per_tick, step_seconds, tick_seconds }
+import ./silhouette
 import ./spring { knot_mass }
 
 const half_thickness = 0.15
 const surface = Surface { bounce: 0.0, friction: 0.25 }
 
-// Groceries can be heaped this far above the mouth of an upright bag, between its handles.
+// Groceries can be heaped this far above the mouth of an upright bag, between its handles, unless it
+// has fallen and landed.
 const heap_height = 9.0
 
 // The sharpest corner stretches a strand this much more for each kilogram that presses on it.
@@ -36,7 +38,9 @@ pub fn middle(net: Net) -> Vec {
   sum / F64(skin_end + 1 - skin_start)
 }
 
-pub fn holds(net: Net, point: Vec) -> Bool { geometry.is_inside(point, outline(net) + heap(net)) }
+pub fn holds(net: Net, point: Vec) -> Bool {
+  geometry.is_inside(point, if net.has_landed { silhouette.back(net) } else { outline(net) + heap(net) })
+}
 
 pub fn is_upright(net: Net) -> Bool { opening(net).y < -0.5 }
 
@@ -44,10 +48,11 @@ pub fn is_over_mouth(net: Net, point: Vec) -> Bool {
   is_upright(net) and (point - net.at(skin_start)).dot(opening(net)) > 0.0
 }
 
-// Whether a grocery is dropping in at the mouth.
+// Whether a grocery is dropping in at the mouth. A bag slumps when it lands, and takes no more.
 pub fn catches(net: Net, body: Body) -> Bool {
   is_near = (body.position - net.at(skin_start)).length() < 2.0 * width
   is_near
+    and not net.has_landed
     and (body.velocity - net.knots[skin_start].velocity).dot(opening(net)) <= 0.0
     and geometry.is_inside(body.position, heap(net))
 }

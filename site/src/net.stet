@@ -3,7 +3,7 @@ import random { Rng }
 import ./bag { Bag, Side, outline_end, skin_end, skin_start, skin_strands, strands_per_panel }
 import ./geometry { Vec, at_most, vec }
 import ./path
-import ./physics { gravity, step_seconds, tick_seconds, top_speed }
+import ./physics { gravity, step_seconds, tick_seconds, top_speed, touching }
 import ./plastic { Length }
 import ./spring { Knot, Spring }
 
@@ -28,7 +28,13 @@ const air_drag = 2.2
 const bending = 900.0
 const air_pressure = 26.0
 
-pub type Net { pub knots: List<Knot>, pub springs: List<Spring> }
+pub type Net {
+  pub knots: List<Knot>,
+  pub springs: List<Spring>,
+
+  // Whether its skin has touched the ground since anything last held it.
+  pub readonly has_landed: Bool = false,
+}
 
 // A new bag stands open, with the middle of its bottom at `base`. No two strands are quite as
 // strong as each other, so its handles go one at a time.
@@ -125,6 +131,14 @@ fn Net.hold_open(edit self) {
 
 pub fn Net.may_land(self) -> Bool {
   @knots.any(knot => path.gap(knot.position).distance < 2.0 + knot.velocity.length() * tick_seconds)
+}
+
+pub fn Net.note_landing(edit self, is_loose: Bool) {
+  @has_landed = is_loose and (@has_landed or @is_touching_ground())
+}
+
+fn Net.is_touching_ground(self) -> Bool {
+  @knots[skin_start..=skin_end].any(knot => path.ground_gap(knot.position).distance < touching)
 }
 
 pub fn Net.hit_ground(edit self) {

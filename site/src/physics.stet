@@ -13,6 +13,9 @@ pub const step_seconds = tick_seconds / F64(steps_per_tick)
 // Nothing moves far enough in one step to pass through a bag.
 pub const top_speed = 1200.0
 
+// Things that are closer than this are touching.
+pub const touching = 0.4
+
 // Things that overlap are parted no faster than this, so that they don't explode.
 const parting_speed = 70.0
 

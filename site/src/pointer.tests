@@ -1,4 +1,4 @@
-import test_tabs { BrowserTab, role, wait }
+import test_tabs { BrowserTab, css, role, wait }
 import ./screen { finger_loads, opened, point_at, tally }
 
 with test_tabs
@@ -52,4 +52,22 @@ test "a bag that's only clicked stays on the rack" {
   tab = opened()
   drag_across(tab, (0.0, -20.0), (1.0, -20.0))
   expect tab.is_visible("10 spare bags") and tab.is_visible("0.0 kg in the open bag")
+}
+
+test "a can that's let fall on a flat bag is counted on the ground" {
+  set_time_limit(120s)
+  tab = opened()
+  tab.type("Shopping", "Empty-handed")
+  for button in ["Pack orange", "Hook on middle"] { tab.click(button) }
+  wait(3s)
+  tab.click(css("button.slot"))
+  wait(5s)
+  expect tally(tab)[1..] == ["0", "0", "1"]
+  tab.hover("Pack can")
+  tab.pointer_down()
+  point_at(tab, 64.0, -33.0)
+  wait(1s)
+  tab.pointer_up()
+  wait(2s)
+  expect tally(tab)[1..] == ["0", "0", "2"]
 }

@@ -1,16 +1,11 @@
 // What becomes of groceries once their bag has come down.
-import ./bag { skin_end, skin_start }
-import ./geometry { Vec, vec }
+import ./geometry { vec }
 import ./haul { Tally }
 import ./loads { Load, spilled }
 import ./path
-import ./whereabouts { is_within_plastic }
-import ./world { World, hanging, run }
+import ./world { World, hanging, is_within_plastic, run, skin_of }
 import ./lining
-
-fn skin_of(world: World, bag: Int) -> List<Vec> {
-  world.motion.nets[bag].knots[skin_start..=skin_end].map(knot => knot.position)
-}
+import ./goods { Kind }
 
 test "after a spill, what's counted in a fallen bag has plastic round its middle" {
   set_time_limit(240s)
@@ -50,4 +45,46 @@ test "a can that falls on a flat bag is on the ground" {
   world.add_grocery(:can, vec(x, path.ground_y(x) - 30.0))
   run(edit world, 3.0)
   expect world.haul.tally() == Tally { bagged: 0, in_air: 0, on_ground: 2 }
+}
+
+fn lift_to_hand(edit world: World, bag: Int) {
+  // A press on a grocery would take that, so this looks for a bare piece of plastic.
+  bare = world.motion.nets[bag].knots.first_where(knot => {
+    world.motion.bodies.all(body => body.gap(knot.position).distance > 4.0)
+  }) else panic("the bag is covered")
+
+  world.pointer = bare.position - world.carrier.outlook()
+  expect world.pick_up() and world.haul.grips[bag] == :lifted
+  world.pointer = world.carrier.hand().crook(:ring) - world.carrier.outlook()
+  run(edit world, 1.0)
+  world.put_down()
+  run(edit world, 2.5)
+  expect world.haul.grips[bag] == :finger(:ring)
+}
+
+test "a flat bag that's picked up leaves behind the can that lay on it" {
+  var world = with_flat_bag()
+  x = lining.middle(world.motion.nets[0]).x + each(-10.0, 0.0, 10.0)
+  world.add_grocery(:can, vec(x, path.ground_y(x) - 30.0))
+  run(edit world, 3.0)
+  lift_to_hand(edit world, 0)
+  expect world.haul.tally() == Tally { bagged: 0, in_air: 0, on_ground: 2 }
+}
+
+test "a fallen bag is picked up with what's inside it" {
+  kinds: List<Kind> = each([:box, :orange, :orange, :orange, :orange], [:milk, :orange, :orange])
+  var world = hanging(kinds, seed: each(3..=5))
+  expect world.grip(0, :loose)
+  run(edit world, 4.0)
+  inside = copy world.haul.groceries.filter(grocery => grocery.place == :bag(0))
+  lift_to_hand(edit world, 0)
+  expect not inside.is_empty() and world.haul.carried() == inside
+}
+
+test "a bag keeps its heap while it's falling" {
+  var world = hanging(List.filled(11, Kind.orange))
+  expect world.grip(0, :loose)
+  run(edit world, 0.15)
+  expect world.haul.count_at(:bag(0)) == 11
+  expect any orange in 0..11 { not is_within_plastic(world, 0, orange) }
 }

@@ -2,9 +2,7 @@
 import ./haul { Haul, Place }
 import ./lining
 import ./motion { Motion }
-
-// Things that are closer than this are touching.
-const touching = 0.4
+import ./physics { touching }
 
 // The place of each grocery in turn. The one that the player is holding is in the air.
 pub fn places(haul: Haul, motion: Motion, held: Int?) -> List<Place> {
@@ -25,6 +23,8 @@ fn bag_of(haul: Haul, motion: Motion, grocery: Int) -> Int? {
     return if lining.holds(motion.nets[bag], body.position) { bag } else { none }
   }
 
+  // What lies on a flat bag isn't scooped up when that's lifted.
+  if haul.groceries[grocery].place == :ground { return none }
   motion.nets.find_last_where(net => lining.catches(net, body))
 }
 

@@ -5,8 +5,7 @@ import ./geometry { Vec, vec }
 import ./loads { Load }
 import ./packer { Order, Packer }
 import ./path
-import ./silhouette
-import ./world { World, run }
+import ./world { World, is_within_plastic, run, skin_of }
 
 type Reach = Int where -100 <= it <= 100
 type Nth = Int where 0 <= it < 20
@@ -41,10 +40,6 @@ fn play(edit world: World, edit packer: Packer, move: Move) {
     :put_down => world.put_down()
     :drop(nth) => _ = world.grip(nth % world.haul.bags.size, :loose)
   }
-}
-
-fn skin_of(world: World, bag: Int) -> List<Vec> {
-  world.motion.nets[bag].knots[skin_start..=skin_end].map(knot => knot.position)
 }
 
 fn is_where_recorded(world: World, grocery: Int) -> Bool {
@@ -103,11 +98,6 @@ fn check_fallen_bags(world: World, edit landed: Set<Int>) {
   for i, grocery in world.haul.groceries {
     if grocery.place is :bag(bag) and landed.has(bag) { expect is_within_plastic(world, bag, i) }
   }
-}
-
-// Whether a grocery's middle is in the shape that's painted for a bag.
-pub fn is_within_plastic(world: World, bag: Int, grocery: Int) -> Bool {
-  geometry.is_inside(world.motion.bodies[grocery].position, silhouette.back(world.motion.nets[bag]))
 }
 
 fn play_trip(load: Load, seed: Int, moves: [Move]) {

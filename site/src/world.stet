@@ -120,6 +120,7 @@ fn World.advance(edit self) {
 }
 
 fn World.locate_groceries(edit self) {
+  for bag, edit net in @motion.nets { net.note_landing(@haul.grips[bag] == :loose) }
   held = @lifted?.held_grocery()
   for grocery, place in whereabouts.places(@haul, @motion, held) { @haul.move(grocery, place) }
 }

@@ -1,5 +1,7 @@
+import ./bag { skin_end, skin_start }
 import ./physics { ticks_per_second }
 import ./plastic
+import ./silhouette
 
 pub fn run(edit world: World, seconds: F64) {
   for _ in 0..(seconds * F64(ticks_per_second)).to_int_clamped() { world.tick() }
@@ -32,6 +34,15 @@ pub fn shake(edit world: World, height: F64, seconds: F64) {
     world.carrier.aim_at(vec(0.0, if i % 2 == 0 { -height } else { 0.0 }))
     run(edit world, 1.0 / 6.0)
   }
+}
+
+pub fn skin_of(world: World, bag: Int) -> List<Vec> {
+  world.motion.nets[bag].knots[skin_start..=skin_end].map(knot => knot.position)
+}
+
+// Whether a grocery's middle is in the shape that's painted for a bag.
+pub fn is_within_plastic(world: World, bag: Int, grocery: Int) -> Bool {
+  geometry.is_inside(world.motion.bodies[grocery].position, silhouette.back(world.motion.nets[bag]))
 }
 
 test "a light bag springs back from a gentle jiggle" {
