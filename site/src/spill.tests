@@ -1,8 +1,10 @@
 // What becomes of groceries once their bag has come down.
+import ./body { Body }
 import ./geometry { vec }
 import ./haul { Tally }
 import ./loads { Load, spilled }
 import ./path
+import ./rack
 import ./world { World, hanging, is_within_plastic, run, skin_of }
 import ./lining
 import ./goods { Kind }
@@ -87,4 +89,35 @@ test "a bag keeps its heap while it's falling" {
   run(edit world, 0.15)
   expect world.haul.count_at(:bag(0)) == 11
   expect any orange in 0..11 { not is_within_plastic(world, 0, orange) }
+}
+
+fn is_past_the_rack(body: Body) -> Bool { body.position.x < rack.base.x - rack.half_width }
+
+test "an orange bounces, and gets past a can that's standing in its way" {
+  var world = loads.packed(:nothing, 1)
+  hand = world.carrier.hand().position
+  world.add_grocery(:can, vec(hand.x, path.ground_y(hand.x) - 6.2))
+  run(edit world, 1.0)
+  stood = copy world.motion.bodies[0].position
+  world.add_grocery(:orange, hand + vec(each(30.0, 25.0, 35.0, 40.0), 0.0))
+  run(edit world, 0.75)
+  expect world.motion.bodies[1].height_above_ground() > 35.0
+  run(edit world, 9.25)
+  expect is_past_the_rack(world.motion.bodies[1])
+  expect (world.motion.bodies[0].position - stood).length() < 5.0
+}
+
+test "three in four of the oranges that are spilled get downhill of the rack" {
+  set_time_limit(240s)
+  var oranges = List<Body>()
+  for seed in 1..=10 {
+    world = spilled(:usual, seed)
+    for i, grocery in world.haul.groceries {
+      if grocery.kind == :orange and grocery.place is not :bag(_) {
+        oranges.push(world.motion.bodies[i])
+      }
+    }
+  }
+
+  expect oranges.size >= 10 and 4 * oranges.count(is_past_the_rack) >= 3 * oranges.size
 }
