@@ -1,6 +1,6 @@
 // What becomes of groceries once their bag has come down.
 import ./body { Body }
-import ./geometry { vec }
+import ./geometry { Vec, vec }
 import ./haul { Tally }
 import ./loads { Load, spilled }
 import ./path
@@ -120,4 +120,50 @@ test "three in four of the oranges that are spilled get downhill of the rack" {
   }
 
   expect oranges.size >= 10 and 4 * oranges.count(is_past_the_rack) >= 3 * oranges.size
+}
+
+type Litter = can | box | milk | bag_of_cans | bag_with_box | empty_bag
+type Spot = Int where 0 <= it <= 100
+
+fn strew(edit world: World, litter: Litter, x: F64) {
+  at = vec(x, path.ground_y(x) - 12.0)
+  match litter {
+    :can => world.add_grocery(:can, at)
+    :box => world.add_grocery(:box, at)
+    :milk => world.add_grocery(:milk, at)
+    :bag_of_cans => drop_bag(edit world, [:can, :can, :can, :can], at)
+    :bag_with_box => drop_bag(edit world, [:box, :can], at)
+    :empty_bag => drop_bag(edit world, [], at)
+  }
+}
+
+fn drop_bag(edit world: World, kinds: [Kind], base: Vec) {
+  bag = world.add_bag(base: base - vec(0.0, 40.0))
+  for i, offset in goods.in_rows(kinds, 26.0) {
+    world.add_grocery(kinds[i], base + offset - vec(0.0, 66.0))
+  }
+
+  run(edit world, 0.6)
+  expect world.grip(bag, :loose)
+}
+
+test "whatever lies on the path, oranges get past it and leave it where it was" (
+  litter: [Litter; 3],
+  drops: [(Spot, Spot); 3],
+) {
+  set_time_limit(240s)
+  var world = World(1)
+  for i, each in litter { strew(edit world, each, 20.0 + 35.0 * F64(i)) }
+  run(edit world, 4.0)
+  before = copy world.motion.bodies
+  for (across, up) in drops {
+    world.add_grocery(:orange, vec(20.0 + F64(across), -40.0 - F64(up)))
+    run(edit world, 0.3)
+  }
+
+  run(edit world, 12.0)
+  expect world.motion.bodies[before.size..].all(is_past_the_rack)
+  for i, was in before {
+    expect (world.motion.bodies[i].position - was.position).length() < 5.0
+  }
 }
