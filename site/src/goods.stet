@@ -12,6 +12,10 @@ pub table Kind | label: Str | plural: Str | grams: u16 | width: F64 | height: F6
   melon  | "Melon"  | "Melons"  | 4000 | 19.0 | 19.0 | 9.5 | 0.3  | 0.0
 }
 
+// The path is wider than it looks from the side. A loose orange takes its near edge, and so gets
+// past whatever else has fallen.
+pub fn Kind.rolls_in_front(self) -> Bool { self == :orange }
+
 // Where the middle of each one goes, from the middle of a floor of this width, to pack them in
 // rows.
 pub fn in_rows(kinds: [Kind], width: F64) -> List<Vec> {

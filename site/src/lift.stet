@@ -35,7 +35,10 @@ pub fn pick(haul: Haul, motion: Motion, point: Vec) -> Lift? {
   var nearest: Int? = none, least = 2.0
   for grocery, body in motion.bodies {
     if haul.grip_of(grocery) is some(:finger(_)) { continue }
-    if body.gap(point).distance < least { (nearest, least) = (grocery, body.gap(point).distance) }
+    distance = body.gap(point).distance
+    is_in_front = body.kind.rolls_in_front() and haul.grip_of(grocery) is none
+    if is_in_front and distance < 0.0 { return :grocery(grocery) }
+    if distance < least { (nearest, least) = (grocery, distance) }
   }
 
   if nearest is some(grocery) { return :grocery(grocery) }

@@ -34,6 +34,16 @@ test "a grocery that's let go in front of a hanging bag goes in by its mouth" {
   expect world.haul.grams_on(:middle) == 1300
 }
 
+test "a rolling orange can be caught, even as it passes in front of a box" {
+  var world = World(1)
+  world.add_grocery(:box, vec(60.0, -12.0))
+  world.add_grocery(:orange, vec(100.0, -9.0))
+  while world.motion.bodies[1].position.x > 60.0 and world.ticks < 600 { world.tick() }
+  expect world.motion.bodies[1].velocity.x < -20.0
+  world.pointer = world.motion.bodies[1].position - vec(0.0, 2.0) - world.carrier.outlook()
+  expect world.pick_up() and world.lifted == :grocery(1)
+}
+
 test "a press on a hanging bag picks nothing up" {
   world = hanging([:melon])
   expect pick(world.haul, world.motion, world.motion.bodies[0].position) is none

@@ -46,8 +46,11 @@ fn paint_bag(pen: Pen, world: World, bag: Int) {
 }
 
 fn paint_groceries(pen: Pen, world: World, place: Place) {
-  for i, grocery in world.haul.groceries {
-    if grocery.place == place { groceries.paint(pen, world.motion.bodies[i], i) }
+  for is_in_front in [false, true] {
+    for i, grocery in world.haul.groceries {
+      if grocery.place != place or grocery.kind.rolls_in_front() != is_in_front { continue }
+      groceries.paint(pen, world.motion.bodies[i], i)
+    }
   }
 }
 
