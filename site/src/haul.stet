@@ -25,6 +25,7 @@ pub type Haul {
   pub readonly groceries: List<Grocery> = [],
   pub readonly bags: List<Bag> = [],
   pub readonly grips: List<Grip> = [],
+  pub readonly has_left_car: Bool = false,
 }
   claim @grips.size == @bags.size
   claim every grocery in @groceries { @has_place(grocery.place) }
@@ -36,6 +37,9 @@ pub type Haul {
   }
   claim every method { @follows(old self) }
   claim every method except [pull] { @has_same_plastic(old self) }
+
+  // Nothing is packed at the rack, or hooked from it, once the car has been left.
+  claim every method { if old @has_left_car { @has_left_rack_alone(old self) } }
 
 pub fn Haul.new() -> Haul {
   claim result.groceries.is_empty() and result.bags.is_empty()
@@ -56,9 +60,24 @@ pub spec fn Haul.has_same_plastic(self, earlier: Haul) -> Bool {
   @bags.size >= earlier.bags.size and every i, was in earlier.bags { @bags[i] == was }
 }
 
+// There's no going back and no new grocery. A bag on the rack stays there unless its handles snap,
+// and nothing else has got onto the rack or into that bag.
+spec fn Haul.has_left_rack_alone(self, earlier: Haul) -> Bool {
+  @has_left_car
+    and @groceries.size == earlier.groceries.size
+    and every i, was in earlier.grips {
+      (@grips[i] == :rack) == (was == :rack and @bags[i].can_hang())
+    }
+    and every i, was in earlier.groceries {
+      @grip_of(i) != :rack or @groceries[i].place == was.place
+    }
+}
+
 spec fn Haul.has_place(self, place: Place) -> Bool {
   if place is :bag(bag) { 0 <= bag < @bags.size }
 }
+
+pub fn Haul.leave_car(edit self) { @has_left_car = true }
 
 pub fn Haul.add_grocery(edit self, kind: Kind) {
   claim @groceries == old @groceries + [Grocery { kind, place: :air }]

@@ -1,3 +1,5 @@
+import ./carrier { Pace }
+import ./loads
 import ./world { most_groceries }
 
 // Gives all the orders at once, and returns the refusals of the next `seconds`.
@@ -48,4 +50,54 @@ test "what's dropped into a bag that has room stays in it" {
   expect carry_out(edit world, (kinds + [Kind.orange]).map(kind => Order.pack(kind)), 3) == []
   expect world.haul.count_at(:bag(0)) == 3
   expect world.haul.bags[0].strands.all(strand => not strand.is_torn)
+}
+
+type Pause = Int where 0 <= it <= 80
+type Light = orange | can
+type Request = pack(Light) | hook(Finger) | go(Pace)
+
+fn ask(edit packer: Packer, edit world: World, request: Request) {
+  match request {
+    :go(pace) => world.carrier.pace = pace
+    _ if not world.carrier.is_at_car() => return
+    :pack(:orange) => packer.order(:pack(:orange))
+    :pack(:can) => packer.order(:pack(:can))
+    :hook(finger) => packer.order(:hook(finger))
+  }
+}
+
+// Whether the handles of every bag that's said to be on a finger have got there.
+fn are_bags_on_fingers(world: World) -> Bool {
+  every bag, grip in world.haul.grips {
+    if grip is :finger(finger) {
+      (world.motion.nets[bag].at(0) - world.carrier.hand().crook(finger)).length() < 2.0
+    }
+  }
+}
+
+fn run_checking(edit packer: Packer, edit world: World, ticks: Int) {
+  for _ in 0..ticks {
+    _ = packer.tick(edit world)
+    world.tick()
+    if world.carrier.is_at_car() { continue }
+    expect packer.orders.is_empty() and are_bags_on_fingers(world)
+    expect world.haul.count_at(:air) == 0
+  }
+}
+
+test "however orders and paces are mixed, the hand leaves, and only once the orders are done" (
+  first_pace: Pace,
+  requests: [(Pause, Request); 5],
+) {
+  set_time_limit(240s)
+  var world = loads.packed(:nothing, 1), packer = Packer()
+  world.carrier.pace = first_pace
+  for (pause, request) in requests {
+    run_checking(edit packer, edit world, pause)
+    ask(edit packer, edit world, request)
+  }
+
+  world.carrier.pace = :walk
+  run_checking(edit packer, edit world, 6 * 120)
+  expect not world.carrier.is_at_car()
 }

@@ -105,6 +105,7 @@ fn World.pins(self) -> List<Pin> {
 
 pub fn World.tick(edit self) {
   claim never uses Haul.pull except [World.wear]
+  claim @carrier.is_at_car() or @haul.has_left_car
 
   @advance()
   for bag in 0..@haul.bags.size { @wear(bag) }
@@ -114,6 +115,7 @@ pub fn World.tick(edit self) {
 fn World.advance(edit self) {
   @ticks += 1
   @carrier.tick(@haul.carried_grams())
+  if not @carrier.is_at_car() { @haul.leave_car() }
   @follow_pointer()
   for edit glide in @glides { glide.tick() }
   @motion.tick(@haul, @pins())
