@@ -35,6 +35,7 @@ pub type Carrier {
   aim: Vec = vec(0.0, 0.0),             // This is where the hand should be, from where it rests.
   swing: Chaser = Chaser { position: vec(0.0, 0.0) },
   jiggle_left: F64 = 0.0,
+  is_kept_at_car: Bool = false,
 }
 
 pub fn Carrier.new() -> Carrier { Carrier {} }
@@ -46,13 +47,21 @@ pub fn Carrier.jiggle(edit self) {
   @jiggle_left = @jiggle_left.floor_mod(jiggle_seconds / 2.0) + jiggle_seconds
 }
 
-pub fn Carrier.is_at_car(self) -> Bool { @x < start_x + 25.0 }
+fn is_by_car(x: F64) -> Bool { x < start_x + 25.0 }
+
+pub fn Carrier.is_at_car(self) -> Bool { is_by_car(@x) }
+
+// Whether they've been told to go, and can't yet.
+pub fn Carrier.is_waiting(self) -> Bool { @is_kept_at_car and @pace != :stand }
 
 pub fn Carrier.is_at_door(self) -> Bool { @x >= path.door_x }
 
 pub fn Carrier.meters_to_go(self) -> Int { ((path.door_x - @x) / 100.0).ceil().to_int_clamped(0) }
 
-pub fn Carrier.tick(edit self, grams: Int) {
+pub fn Carrier.tick(edit self, grams: Int, is_packing: Bool) {
+  claim if is_packing and old @is_at_car() { @is_at_car() }
+
+  @is_kept_at_car = is_packing and @is_at_car()
   @step_forward()
   @jiggle_left = max(@jiggle_left - tick_seconds, 0.0)
   turn = tau * @jiggle_left / jiggle_seconds
@@ -68,11 +77,14 @@ fn Carrier.step_forward(edit self) {
   }
 
   stoppable_speed = 4.0 + (1.6 * acceleration * (path.door_x - @x)).sqrt()
-  change = min(@pace.speed, stoppable_speed) - @speed
+  change = (if @is_kept_at_car { 0.0 } else { min(@pace.speed, stoppable_speed) }) - @speed
   @speed += change.clamp(-acceleration * tick_seconds, acceleration * tick_seconds)
-  @x += @speed * tick_seconds
+
+  // An order can come when they're already moving, and too fast to slow down in time.
+  next_x = @x + @speed * tick_seconds
+  if is_by_car(next_x) or not @is_kept_at_car { @x = next_x }
   @strides += (1.3 + @speed / 110.0) * tick_seconds
-  if @x > start_x { @seconds_out += tick_seconds }
+  if @x > start_x and not @is_waiting() { @seconds_out += tick_seconds }
 }
 
 // The hand bobs at each stride, and more the faster they go.

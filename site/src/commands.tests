@@ -108,3 +108,10 @@ test "an order that's refused doesn't hold up the hand" {
   expect becomes_true(17s, () => tab.is_visible(role(:dialog)))
   expect tab.texts(css(".receipt h2")) == ["You forgot to shop."]
 }
+
+test "a refusal doesn't hide why the hand is waiting" {
+  tab = after_typing("1 o o 1 w")
+  wait(200ms)
+  expect tab.texts(role(:status))
+    == ["Put something in the open bag first. Waiting at the car to finish packing."]
+}

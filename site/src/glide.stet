@@ -10,6 +10,7 @@ pub data Glide {
   right: Vec = vec(0.0, 0.0),
   velocity: Vec = vec(0.0, 0.0),
   progress: F64 = 0.0,
+  is_awaited: Bool = false,  // The carrier stays at the car until this one is over.
 }
 
 fn Glide.seconds(self) -> F64 {
@@ -17,6 +18,8 @@ fn Glide.seconds(self) -> F64 {
 }
 
 pub fn Glide.tick(edit self) { @progress = min(@progress + tick_seconds / @seconds(), 1.0) }
+
+pub fn Glide.keeps_carrier(self) -> Bool { @is_awaited and @progress < 1.0 }
 
 // How far a handle still has to go.
 pub fn Glide.remaining(self, side: Side) -> Vec {

@@ -21,11 +21,30 @@ pub type Packer { orders: Deque<Order> = Deque(), ticks_since_drop: Int = ticks_
 
 pub fn Packer.new() -> Packer { Packer {} }
 
-pub fn Packer.order(edit self, order: Order) { @orders.push_back(order) }
+// The hand is never away from the car while an order is waiting.
+spec fn Packer.is_in_reach(self, world: World) -> Bool { @orders.is_empty() or world.is_at_car() }
+
+// An order is only taken at the car.
+pub fn Packer.order(edit self, world: World, order: Order) {
+  claim if old @is_in_reach(world) { @is_in_reach(world) }
+  claim @orders.size == old @orders.size + (if world.is_at_car() { 1 } else { 0 })
+
+  if world.is_at_car() { @orders.push_back(order) }
+}
+
+// Works for a tick and then runs the world for it, so that the carrier always knows whether to
+// wait.
+pub fn Packer.tick(edit self, edit world: World) -> Refusal? {
+  claim if old @is_in_reach(world) { @is_in_reach(world) }
+
+  refusal = @work(edit world)
+  world.tick(has_orders: not @orders.is_empty() or @ticks_since_drop < ticks_to_land)
+  refusal
+}
 
 // Carries out the next order if it can. One that can never be carried out is dropped, and this says
 // why.
-pub fn Packer.tick(edit self, edit world: World) -> Refusal? {
+fn Packer.work(edit self, edit world: World) -> Refusal? {
   @ticks_since_drop += 1
   restock(edit world)
   order = try @orders.first()

@@ -1,14 +1,14 @@
 import ./carrier { Pace }
 import ./loads
+import ./receipt { Receipt }
 import ./world { most_groceries }
 
 // Gives all the orders at once, and returns the refusals of the next `seconds`.
 fn carry_out(edit world: World, orders: [Order], seconds: Int) -> List<Refusal> {
   var packer = Packer(), refusals = List<Refusal>()
-  for order in orders { packer.order(order) }
+  for order in orders { packer.order(world, order) }
   for _ in 0..seconds * 120 {
     if packer.tick(edit world) is some(refusal) { refusals.push(refusal) }
-    world.tick()
   }
 
   refusals
@@ -59,10 +59,9 @@ type Request = pack(Light) | hook(Finger) | go(Pace)
 fn ask(edit packer: Packer, edit world: World, request: Request) {
   match request {
     :go(pace) => world.carrier.pace = pace
-    _ if not world.carrier.is_at_car() => return
-    :pack(:orange) => packer.order(:pack(:orange))
-    :pack(:can) => packer.order(:pack(:can))
-    :hook(finger) => packer.order(:hook(finger))
+    :pack(:orange) => packer.order(world, :pack(:orange))
+    :pack(:can) => packer.order(world, :pack(:can))
+    :hook(finger) => packer.order(world, :hook(finger))
   }
 }
 
@@ -78,7 +77,6 @@ fn are_bags_on_fingers(world: World) -> Bool {
 fn run_checking(edit packer: Packer, edit world: World, ticks: Int) {
   for _ in 0..ticks {
     _ = packer.tick(edit world)
-    world.tick()
     if world.carrier.is_at_car() { continue }
     expect packer.orders.is_empty() and are_bags_on_fingers(world)
     expect world.haul.count_at(:air) == 0
@@ -100,4 +98,33 @@ test "however orders and paces are mixed, the hand leaves, and only once the ord
   world.carrier.pace = :walk
   run_checking(edit packer, edit world, 6 * 120)
   expect not world.carrier.is_at_car()
+}
+
+// Gives the orders once the hand has been running for `head_start` ticks.
+fn run_home(orders: [Order], head_start: Int, seed: Int) -> Receipt {
+  var world = loads.packed(:nothing, seed), packer = Packer()
+  world.carrier.pace = :run
+  run_checking(edit packer, edit world, head_start)
+  for order in orders { packer.order(world, order) }
+  while not world.carrier.is_at_door() { run_checking(edit packer, edit world, 1) }
+  Receipt(world.haul, world.carrier.seconds_out)
+}
+
+test "eight oranges that were asked for in a hurry get home, and the wait isn't timed" {
+  orders = List.filled(8, Order.pack(:orange)) + [Order.hook(:index)]
+  receipt = run_home(orders, 0, each(1..=5))
+  expect receipt.delivered == 8 and receipt.grams == 2400 and receipt.left_behind == 0
+  expect receipt.seconds == run_home([], 0, 1).seconds
+}
+
+test "an order that's given at the last moment stops a hand that's already running" {
+  receipt = run_home([:pack(:can), :hook(:ring)], each(30, 60, 73), 1)
+  expect receipt.delivered == 1 and receipt.left_behind == 0 and receipt.seconds < 8.0
+}
+
+test "a ready-made load sets off at once" {
+  var world = loads.packed(:big_shop, 1)
+  world.carrier.pace = :walk
+  _ = Packer().tick(edit world)
+  expect not world.carrier.is_waiting() and world.carrier.x > carrier.start_x
 }

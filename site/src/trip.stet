@@ -34,7 +34,7 @@ pub var is_new_record = false
 live record = storage.slot("heaviest trip", 0)
 pub live record_grams = @record.value
 
-pub live message: Text = @notice else words.advice(@world, @has_swung)
+pub live message: Text = words.status(@world, @notice, @has_swung)
 
 fn packed(chosen: Load) -> World { loads.packed(chosen, Random.below(1_000_000)) }
 
@@ -68,7 +68,6 @@ pub fn pass_time(real_seconds: F64) {
 fn tick() {
   was_at_door = @world.carrier.is_at_door()
   if @packing.tick(edit @world) is some(refusal) { announce(words.of_refusal(refusal)) }
-  @world.tick()
   for happening in @watching.watch(@world) { react(happening) }
   if @world.carrier.is_at_door() and not was_at_door { arrive() }
 }
@@ -115,9 +114,7 @@ pub fn jiggle() {
   @has_swung = true
 }
 
-pub fn order(wanted: Order) {
-  if @world.carrier.is_at_car() { @packing.order(wanted) }
-}
+pub fn order(wanted: Order) { @packing.order(@world, wanted) }
 
 pub fn drop_bag(bag: Int) { _ = @world.grip(bag, :loose) }
 

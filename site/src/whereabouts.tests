@@ -30,7 +30,7 @@ fn play(edit world: World, edit packer: Packer, move: Move) {
   match move {
     :swing(across, down) => world.carrier.aim_at(vec(F64(across), F64(down)))
     :jiggle => world.carrier.jiggle()
-    :order(order) => packer.order(order)
+    :order(order) => packer.order(world, order)
     :go(pace) => world.carrier.pace = pace
     :grab(nth) => if world.motion.bodies.get(nth) is some(body) {
       grab_at(edit world, copy body.position)
@@ -73,9 +73,9 @@ fn is_at_an_opening(world: World, bag: Int, grocery: Int) -> Bool {
   false
 }
 
-fn check_tick(edit world: World) {
+fn check_tick(edit world: World, edit packer: Packer) {
   before = copy world
-  world.tick()
+  _ = packer.tick(edit world)
   for i, was in before.haul.groceries {
     expect is_where_recorded(world, i)
     if was.place is :bag(bag) and world.haul.groceries[i].place != was.place {
@@ -105,8 +105,7 @@ fn play_trip(load: Load, seed: Int, moves: [Move]) {
   for move in moves {
     play(edit world, edit packer, move)
     for _ in 0..40 {
-      _ = packer.tick(edit world)
-      check_tick(edit world)
+      check_tick(edit world, edit packer)
       check_fallen_bags(world, edit landed)
     }
   }

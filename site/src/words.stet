@@ -22,8 +22,15 @@ pub fn of_happening(happening: Happening) -> Str? {
   }
 }
 
+// A notice takes the place of the advice, but doesn't hide why the hand hasn't set off.
+pub fn status(world: World, notice: Text?, has_swung: Bool) -> Text {
+  if not world.carrier.is_waiting() { return notice else advice(world, has_swung) }
+  reason = "Waiting at the car to finish packing."
+  notice.map(sentence => "{sentence} {reason}") else reason
+}
+
 // The next thing to try.
-pub fn advice(world: World, has_swung: Bool) -> Str {
+fn advice(world: World, has_swung: Bool) -> Str {
   if world.lifted is some(:bag(_, _, _)) { return "Bring it up to a finger, and let go." }
   if world.carrier.is_at_door() { return "Home at last. Start over for another trip." }
   if world.carrier.is_at_car() { return advice_at_car(world, has_swung) }

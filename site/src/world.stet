@@ -55,11 +55,15 @@ pub fn World.add_hanging_bag(edit self, finger: Finger, kinds: [Kind]) {
   base = crook + vec((crook.x - @carrier.x) * 1.5, net.height - 1.0)
   bag = @add_bag(base: base)
   if not @grip(bag, :finger(finger)) { panic("the finger has room") }
+  @glides[bag].is_awaited = false
   for i, offset in goods.in_rows(kinds, net.width - 1.0) {
     @add_grocery(kinds[i], base + offset)
     @haul.move(@haul.groceries.size - 1, :bag(bag))
   }
 }
+
+// The carrier is there, and the record agrees.
+pub fn World.is_at_car(self) -> Bool { @carrier.is_at_car() and not @haul.has_left_car }
 
 pub fn World.is_sold_out(self) -> Bool { @haul.groceries.size >= most_groceries }
 
@@ -71,7 +75,7 @@ pub fn World.add_grocery(edit self, kind: Kind, position: Vec) {
 // Returns false if the bag has no handle left, or the finger is full.
 pub fn World.grip(edit self, bag: Int, grip: Grip, velocity: Vec = vec(0.0, 0.0)) -> Bool {
   if not @haul.grip(bag, grip) { return false }
-  @glides[bag] = Glide { left: @way_to_go(bag, :left), right: @way_to_go(bag, :right), velocity }
+  @glides[bag] = Glide { left: @way_to_go(bag, :left), right: @way_to_go(bag, :right), velocity, is_awaited: grip is :finger(_) }
   true
 }
 
@@ -103,18 +107,20 @@ fn World.pins(self) -> List<Pin> {
   pins
 }
 
-pub fn World.tick(edit self) {
+// The carrier doesn't leave the car while `has_orders`, or while a bag is on its way to a finger.
+pub fn World.tick(edit self, has_orders: Bool = false) {
   claim never uses Haul.pull except [World.wear]
   claim @carrier.is_at_car() or @haul.has_left_car
+  claim if has_orders and old @is_at_car() { @is_at_car() }
 
-  @advance()
+  @advance(has_orders)
   for bag in 0..@haul.bags.size { @wear(bag) }
   @locate_groceries()
 }
 
-fn World.advance(edit self) {
+fn World.advance(edit self, has_orders: Bool) {
   @ticks += 1
-  @carrier.tick(@haul.carried_grams())
+  @carrier.tick(@haul.carried_grams(), has_orders or @glides.any(glide => glide.keeps_carrier()))
   if not @carrier.is_at_car() { @haul.leave_car() }
   @follow_pointer()
   for edit glide in @glides { glide.tick() }
