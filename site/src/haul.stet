@@ -39,7 +39,9 @@ pub type Haul {
   claim every method except [pull] { @has_same_plastic(old self) }
 
   // Nothing is packed at the rack, or hooked from it, once the car has been left.
-  claim every method { if old @has_left_car { @has_left_rack_alone(old self) } }
+  claim every method {
+    if old @has_left_car { @has_left_rack_alone(old self) }
+  }
 
 pub fn Haul.new() -> Haul {
   claim result.groceries.is_empty() and result.bags.is_empty()
@@ -69,7 +71,7 @@ spec fn Haul.has_left_rack_alone(self, earlier: Haul) -> Bool {
       (@grips[i] == :rack) == (was == :rack and @bags[i].can_hang())
     }
     and every i, was in earlier.groceries {
-      @grip_of(i) != :rack or @groceries[i].place == was.place
+      if @groceries[i].place is :bag(bag) { @grips[bag] != :rack or was.place == :bag(bag) }
     }
 }
 
@@ -80,6 +82,7 @@ spec fn Haul.has_place(self, place: Place) -> Bool {
 pub fn Haul.leave_car(edit self) { @has_left_car = true }
 
 pub fn Haul.add_grocery(edit self, kind: Kind) {
+  require not @has_left_car
   claim @groceries == old @groceries + [Grocery { kind, place: :air }]
   claim @bags == old @bags
 
@@ -93,9 +96,18 @@ pub fn Haul.add_bag(edit self) {
   @grips.push(:rack)
 }
 
+// The bag on the rack takes nothing more once the car has been left.
+pub fn Haul.is_closed(self, bag: Int) -> Bool { @has_left_car and @grips[bag] == :rack }
+
+pub spec fn Haul.can_move(self, grocery: Int, place: Place) -> Bool {
+  :bag(bag) = place else return true
+  not @is_closed(bag) or @groceries[grocery].place == place
+}
+
 pub fn Haul.move(edit self, grocery: Int, place: Place) {
   require 0 <= grocery < @groceries.size
   require if place is :bag(bag) { 0 <= bag < @bags.size } else { true }
+  proved require @can_move(grocery, place)
   claim @groceries.size == old @groceries.size and @bags == old @bags
   claim every i, was in old @groceries {
     @groceries[i].place == if i == grocery { place } else { was.place }
@@ -109,6 +121,7 @@ pub fn Haul.has_room(self, finger: Finger) -> Bool {
 }
 
 pub fn Haul.can_grip(self, bag: Int, grip: Grip) -> Bool {
+  if @has_left_car and (grip == :rack or @grips[bag] == :rack) { return false }
   match grip {
     :loose => true
     :finger(finger) => @bags[bag].can_hang() and @has_room(finger)
@@ -116,7 +129,8 @@ pub fn Haul.can_grip(self, bag: Int, grip: Grip) -> Bool {
   }
 }
 
-// Returns false, and changes nothing, if the bag has no handle left or the finger is full.
+// Returns false, and changes nothing, if the bag has no handle left, the finger is full or the rack
+// is out of reach.
 pub fn Haul.grip(edit self, bag: Int, grip: Grip) -> Bool {
   require 0 <= bag < @bags.size
   claim result == old @can_grip(bag, grip)

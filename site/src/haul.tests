@@ -40,3 +40,11 @@ test "a bag falls with its groceries when its last handle snaps, and can't be ho
   expect haul.grips[0] == :loose and haul.count_at(:bag(0)) == 2
   expect not haul.grip(0, :finger(:index))
 }
+
+test "once the car has been left, no bag comes off the rack or goes on it, but others can be hooked" {
+  var haul = packed()
+  expect haul.grip(0, :loose)
+  haul.leave_car()
+  expect not haul.grip(1, each(Grip.finger(:ring), :lifted, :loose)) and not haul.grip(0, :rack)
+  expect haul.grip(0, :finger(:ring))
+}

@@ -43,7 +43,7 @@ pub fn pick(haul: Haul, motion: Motion, point: Vec) -> Lift? {
 
   if nearest is some(grocery) { return :grocery(grocery) }
   for bag, net in reverse motion.nets {
-    if haul.grips[bag] is :finger(_) or not haul.bags[bag].can_hang() { continue }
+    if haul.grips[bag] is :finger(_) or not haul.can_grip(bag, :lifted) { continue }
     if not lining.holds(net, point) and not is_near_handles(net, point) { continue }
     tips = if haul.bags[bag].has_handle(:left) { net.at(0) } else { net.at(outline_end) }
     middle = vec(lining.middle(net).x, tips.y)
@@ -67,10 +67,13 @@ pub fn steer(edit body: Body, target: Vec) {
 }
 
 // The upright bag that a grocery is meant for, if it's let go at `point`.
-pub fn bag_at(motion: Motion, point: Vec) -> Int? {
-  motion.nets.find_last_where(net => {
-    not net.has_landed and lining.is_upright(net) and lining.holds(net, point)
-  })
+pub fn bag_at(haul: Haul, motion: Motion, point: Vec) -> Int? {
+  for bag, net in reverse motion.nets {
+    if haul.is_closed(bag) or net.has_landed { continue }
+    if lining.is_upright(net) and lining.holds(net, point) { return bag }
+  }
+
+  none
 }
 
 pub fn above_mouth(net: Net) -> Vec {
@@ -87,5 +90,6 @@ pub fn landing(haul: Haul, hand: Hand, point: Vec, tips: Vec) -> Grip {
     }
   }
 
-  if (tips.x - rack.base.x).abs() < 20.0 and haul.find_bag(:rack) is none { :rack } else { :loose }
+  is_rack_free = not haul.has_left_car and haul.find_bag(:rack) is none
+  if is_rack_free and (tips.x - rack.base.x).abs() < 20.0 { :rack } else { :loose }
 }

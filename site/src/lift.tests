@@ -1,3 +1,4 @@
+import ./carrier
 import ./world { World, hanging, pack, run }
 
 fn drag(edit world: World, from: Vec, to: Vec, seconds: F64) {
@@ -60,4 +61,61 @@ test "a bag whose handles snap while it's being dragged is no longer held" {
   }
 
   expect not world.haul.bags[bag].can_hang() and world.lifted is none and world.landing() is none
+}
+
+// The hand has stopped just past the car, with a can left in the rack's bag and one on the ground.
+fn just_left() -> World {
+  var world = World(1)
+  _ = pack(edit world, [:can])
+  world.add_grocery(:can, vec(60.0, -9.0))
+  world.carrier.pace = :walk
+  run(edit world, 1.0)
+  world.carrier.pace = :stand
+  run(edit world, 1.0)
+  expect not world.is_at_car()
+  world
+}
+
+test "the bag on the rack can't be taken once the car has been left" {
+  var world = just_left()
+  world.pointer = vec(0.0, -42.0) - world.carrier.outlook()
+  expect not world.pick_up() and world.haul.grips == [:rack]
+}
+
+test "nor does it take a grocery, whether that's let go over it or in front of it" {
+  var world = just_left()
+  drag(edit world, vec(60.0, -9.0), vec(each(-7.0, 7.0), each(-50.0, -20.0)), 1.0)
+  expect world.haul.groceries.map(grocery => grocery.place) == [:bag(0), :ground]
+}
+
+test "the hand waits for a bag that's being dragged from the rack, until it's on a finger" {
+  var world = World(1)
+  _ = pack(edit world, [:can])
+  world.pointer = vec(0.0, -42.0) - world.carrier.outlook()
+  expect world.pick_up()
+  world.carrier.pace = :run
+  run(edit world, 2.0)
+  world.pointer = world.carrier.hand().crook(:index) - world.carrier.outlook()
+  world.put_down()
+  run(edit world, 1.0)
+  expect world.carrier.is_waiting() and world.carrier.x == carrier.start_x
+  run(edit world, 2.0)
+  expect not world.is_at_car() and world.haul.grams_on(:index) == 1000
+}
+
+test "the hand waits for a grocery that's being dragged from the dock, but not for a fallen one" {
+  var world = World(1)
+  _ = world.add_bag()
+  world.add_grocery(:box, vec(60.0, -12.0))
+  world.pointer = vec(0.0, -12.0) - world.carrier.outlook()
+  world.pick_up_new(:can)
+  world.carrier.pace = :run
+  run(edit world, 2.0)
+  expect world.carrier.is_waiting()
+  world.put_down()
+  run(edit world, 0.7)
+  world.pointer = vec(60.0, -12.0) - world.carrier.outlook()
+  expect world.pick_up()
+  run(edit world, 1.0)
+  expect not world.is_at_car() and world.haul.grams_in(0) == 1000
 }

@@ -93,14 +93,14 @@ pub fn Motion.neighbors(self, haul: Haul) -> List<(Int, Int)> {
 fn Motion.are_level(self, haul: Haul, first: Int, second: Int) -> Bool {
   match (haul.groceries[first].place, haul.groceries[second].place) {
     (:bag(one), :bag(other)) => one == other
-    (:bag(bag), _) => @may_land_on(bag, @bodies[second])
-    (_, :bag(bag)) => @may_land_on(bag, @bodies[first])
+    (:bag(bag), _) => @may_land_on(haul, bag, @bodies[second])
+    (_, :bag(bag)) => @may_land_on(haul, bag, @bodies[first])
     else => @bodies[first].kind.rolls_in_front() == @bodies[second].kind.rolls_in_front()
   }
 }
 
-fn Motion.may_land_on(self, bag: Int, body: Body) -> Bool {
-  if @nets[bag].has_landed and body.kind.rolls_in_front() { return false }
+fn Motion.may_land_on(self, haul: Haul, bag: Int, body: Body) -> Bool {
+  if haul.is_closed(bag) or (@nets[bag].has_landed and body.kind.rolls_in_front()) { return false }
   lining.is_over_mouth(@nets[bag], body.position)
 }
 

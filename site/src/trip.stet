@@ -124,7 +124,7 @@ pub fn point_at(place: Vec) { @world.pointer = place }
 pub fn pick_up() -> Bool { @world.pick_up() }
 
 pub fn pick_up_new(kind: Kind) {
-  if not @world.carrier.is_at_car() { return }
+  if not @world.is_at_car() { return }
   if @world.is_sold_out() {
     announce(words.of_refusal(:sold_out))
   } else {

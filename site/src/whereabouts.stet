@@ -6,6 +6,9 @@ import ./physics { touching }
 
 // The place of each grocery in turn. The one that the player is holding is in the air.
 pub fn places(haul: Haul, motion: Motion, held: Int?) -> List<Place> {
+  claim result.size == haul.groceries.size
+  claim every grocery, place in result { haul.can_move(grocery, place) }
+
   var found = List.filled_by(haul.groceries.size, grocery => {
     if held == grocery { return Place.air }
     if bag_of(haul, motion, grocery) is some(bag) { return Place.bag(bag) }
@@ -25,11 +28,17 @@ fn bag_of(haul: Haul, motion: Motion, grocery: Int) -> Int? {
 
   // What lies on a flat bag isn't scooped up when that's lifted.
   if haul.groceries[grocery].place == :ground { return none }
-  motion.nets.find_last_where(net => lining.catches(net, body))
+  for bag, net in reverse motion.nets {
+    if not haul.is_closed(bag) and lining.catches(net, body) { return bag }
+  }
+
+  none
 }
 
 // Whatever lies on something that's on the ground is on the ground too.
 fn ground_piles(edit places: [Place], haul: Haul, motion: Motion, held: Int?) {
+  claim every i, place in places { place == old places[i] or place == :ground }
+
   if not places.has(:air) { return }
   var is_grounded = motion.bodies.map(body => body.height_above_ground() < touching)
   var supports = supports_in(haul, motion)

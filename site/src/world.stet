@@ -26,6 +26,9 @@ pub type World {
 
   // This is measured from the carrier's outlook, so that it moves with the camera.
   pub pointer: Vec = vec(0.0, 0.0),
+
+  // Whether what's lifted came from the dock or the rack.
+  is_lifted_from_car: Bool = false,
   glides: List<Glide> = [],
   rng: Rng,
 }
@@ -72,7 +75,7 @@ pub fn World.add_grocery(edit self, kind: Kind, position: Vec) {
   @motion.bodies.push(Body(kind, position))
 }
 
-// Returns false if the bag has no handle left, or the finger is full.
+// Returns false if the bag has no handle left, the finger is full or the rack is out of reach.
 pub fn World.grip(edit self, bag: Int, grip: Grip, velocity: Vec = vec(0.0, 0.0)) -> Bool {
   if not @haul.grip(bag, grip) { return false }
   @glides[bag] = Glide { left: @way_to_go(bag, :left), right: @way_to_go(bag, :right), velocity, is_awaited: grip is :finger(_) }
@@ -107,7 +110,7 @@ fn World.pins(self) -> List<Pin> {
   pins
 }
 
-// The carrier doesn't leave the car while `has_orders`, or while a bag is on its way to a finger.
+// The carrier doesn't leave the car while `has_orders`, or while it's still being loaded.
 pub fn World.tick(edit self, has_orders: Bool = false) {
   claim never uses Haul.pull except [World.wear]
   claim @carrier.is_at_car() or @haul.has_left_car
@@ -118,9 +121,17 @@ pub fn World.tick(edit self, has_orders: Bool = false) {
   @locate_groceries()
 }
 
+// Whether something is on its way to a finger, or is being packed or hooked with the pointer.
+fn World.is_loading(self) -> Bool {
+  (@lifted is not none and @is_lifted_from_car) or @glides.any(glide => glide.keeps_carrier())
+}
+
 fn World.advance(edit self, has_orders: Bool) {
+  claim @haul.has_left_car == (old @haul.has_left_car or not @carrier.is_at_car())
+  claim if has_orders and old @carrier.is_at_car() { @carrier.is_at_car() }
+
   @ticks += 1
-  @carrier.tick(@haul.carried_grams(), has_orders or @glides.any(glide => glide.keeps_carrier()))
+  @carrier.tick(@haul.carried_grams(), has_orders or @is_loading())
   if not @carrier.is_at_car() { @haul.leave_car() }
   @follow_pointer()
   for edit glide in @glides { glide.tick() }
@@ -130,7 +141,11 @@ fn World.advance(edit self, has_orders: Bool) {
 fn World.locate_groceries(edit self) {
   for bag, edit net in @motion.nets { net.note_landing(@haul.grips[bag] == :loose) }
   held = @lifted?.held_grocery()
-  for grocery, place in whereabouts.places(@haul, @motion, held) { @haul.move(grocery, place) }
+  places = whereabouts.places(@haul, @motion, held)
+  for grocery, place in places {
+    invariant every later in grocery..places.size { @haul.can_move(later, places[later]) }
+    @haul.move(grocery, place)
+  }
 }
 
 // The plastic is pulled to the lengths that its springs have reached, and they take on the result.
@@ -156,6 +171,7 @@ pub fn World.pick_up(edit self) -> Bool {
   @put_down()
   picked = lift.pick(@haul, @motion, @pointer_place()) else return false
   @lifted = copy picked
+  @is_lifted_from_car = picked is :bag(bag, _, _) and @haul.grips[bag] == :rack
   if picked is :bag(bag, _, _) { _ = @grip(bag, :lifted) }
   true
 }
@@ -165,6 +181,7 @@ pub fn World.pick_up_new(edit self, kind: Kind) {
   @put_down()
   @add_grocery(kind, @pointer_place() - vec(0.0, kind.height / 2.0))
   @lifted = :grocery(@haul.groceries.size - 1)
+  @is_lifted_from_car = true
 }
 
 // What would take the bag that's being lifted, if it were let go now.
@@ -177,7 +194,7 @@ pub fn World.put_down(edit self) {
   match copy @lifted {
     some(:grocery(grocery)) => {
       ends_at = @ticks + lift.toss_ticks
-      @lifted = lift.bag_at(@motion, @pointer_place()).map(bag => Lift.toss(grocery, bag, ends_at))
+      @lifted = lift.bag_at(@haul, @motion, @pointer_place()).map(bag => Lift.toss(grocery, bag, ends_at))
     }
     some(:bag(bag, tips, _)) => {
       _ = @grip(bag, @landing() else :loose, velocity: tips.velocity)
