@@ -1,7 +1,8 @@
+import ./bag { Side }
 import ./carrier { Pace }
 import ./loads
 import ./receipt { Receipt }
-import ./world { most_groceries }
+import ./world { hanging, most_groceries, run, snap }
 
 // Gives all the orders at once, and returns the refusals of the next `seconds`.
 fn carry_out(edit world: World, orders: [Order], seconds: Int) -> List<Refusal> {
@@ -127,4 +128,18 @@ test "a ready-made load sets off at once" {
   world.carrier.pace = :walk
   _ = Packer().tick(edit world)
   expect not world.carrier.is_waiting() and world.carrier.x > carrier.start_x
+}
+
+test "a scrap of handle that lies by the rack doesn't keep the hand waiting for a new bag" {
+  var world = hanging([:can]), packer = Packer()
+  world.carrier.aim_at(vec(-60.0, 0.0))
+  run(edit world, 2.0)
+  snap(edit world, 0, each(Side.all))
+  run(edit world, 2.0)
+  world.carrier.aim_at(vec(0.0, 0.0))
+  packer.order(world, :pack(:orange))
+  world.carrier.pace = :walk
+  for _ in 0..4 * 120 { _ = packer.tick(edit world) }
+  expect world.haul.grips == [:finger(:middle), :rack] and world.haul.grams_in(1) == 300
+  expect not world.is_at_car()
 }

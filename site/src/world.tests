@@ -1,4 +1,4 @@
-import ./bag { skin_end, skin_start }
+import ./bag { only, skin_end, skin_start }
 import ./physics { ticks_per_second }
 import ./plastic
 import ./silhouette
@@ -34,6 +34,11 @@ pub fn shake(edit world: World, height: F64, seconds: F64) {
     world.carrier.aim_at(vec(0.0, if i % 2 == 0 { -height } else { 0.0 }))
     run(edit world, 1.0 / 6.0)
   }
+}
+
+// Tears the strand in the middle of a handle.
+pub fn snap(edit world: World, bag: Int, side: Side) {
+  world.haul.pull(bag, only(Int(side.first_strand) + 2, 2_000_000))
 }
 
 pub fn skin_of(world: World, bag: Int) -> List<Vec> {
