@@ -143,3 +143,27 @@ test "a scrap of handle that lies by the rack doesn't keep the hand waiting for 
   expect world.haul.grips == [:finger(:middle), :rack] and world.haul.grams_in(1) == 300
   expect not world.is_at_car()
 }
+
+type Swing = Int where -95 <= it <= 95
+type Mishap = swing(Swing) | snap(Side) | drop
+
+test "whatever has become of the last bag, orders get done once the hand is at rest" (
+  mishaps: [Mishap; 3],
+) {
+  set_time_limit(240s)
+  var world = hanging([:can]), packer = Packer()
+  for mishap in mishaps {
+    match mishap {
+      :swing(across) => world.carrier.aim_at(vec(F64(across), 0.0))
+      :snap(side) => snap(edit world, 0, side)
+      :drop => _ = world.grip(0, :loose)
+    }
+
+    run(edit world, 1.0)
+  }
+
+  world.carrier.aim_at(vec(0.0, 0.0))
+  packer.order(world, :pack(:orange))
+  for _ in 0..2 * 120 { _ = packer.tick(edit world) }
+  expect packer.orders.is_empty() and world.haul.groceries.size == 2
+}
