@@ -102,7 +102,9 @@ pub fn bags_left(world: World) -> Int { bags_on_roll - world.haul.bags.size }
 fn restock(edit world: World) {
   if bags_left(world) <= 0 { return }
   for bag, grip in world.haul.grips {
-    is_near = (world.motion.nets[bag].at(0).x - rack.base.x).abs() < 26.0
+    // The tip of a snapped handle lies wherever it fell.
+    tip = net.tip_of(if world.haul.bags[bag].has_handle(:left) { :left } else { :right })
+    is_near = (world.motion.nets[bag].at(tip).x - rack.base.x).abs() < 26.0
     if grip is :rack | :lifted or (grip != :loose and is_near) { return }
   }
 

@@ -137,6 +137,7 @@ test "a scrap of handle that lies by the rack doesn't keep the hand waiting for 
   snap(edit world, 0, each(Side.all))
   run(edit world, 2.0)
   world.carrier.aim_at(vec(0.0, 0.0))
+  run(edit world, 1.5)
   packer.order(world, :pack(:orange))
   world.carrier.pace = :walk
   for _ in 0..4 * 120 { _ = packer.tick(edit world) }
