@@ -13,18 +13,36 @@ fn on_screen(tab: BrowserTab, corner: Vec, far_corner: Vec) -> BoundingBox {
   BoundingBox { x: box.x + at.x, y: box.y + at.y, width: size.x, height: size.y }
 }
 
-test "on a short phone, nothing covers the hand or its bags" {
-  tab = opened()
-  (width, height) = each((375, 600), (320, 560))
+// The palm, the fingers and the bags are between `left` and `right`.
+fn check_layout(tab: BrowserTab, width: Int, height: Int, left: F64, right: F64) {
   tab.resize(width, height)
-  wait(1s)
-  hand_and_bags = on_screen(tab, vec(36.0, -133.0), vec(96.0, -48.0))
-  for box in tab.bounding_boxes(css("h1, h2, .advice, .tally, button, select")) {
+  hand_and_bags = on_screen(tab, vec(left, -133.0), vec(right, -48.0))
+  for box in tab.bounding_boxes(css("h1, h2, .advice, .tally, .tally div, button, select")) {
     expect not box.overlaps(hand_and_bags)
     expect box.x >= 0.0 and box.x + box.width <= F64(width)
     expect box.y >= 0.0 and box.y + box.height <= F64(height)
   }
 
-  // The title's second half is one line.
-  expect tab.bounding_box(css("h1")).height < 2.5 * min(tab.bounding_box(css("h1 em")).height, 17.0)
+  // The title's second half is one line, of at most 17 pixels.
+  line = tab.bounding_box(css("h1 em")).height
+  expect line <= 17.0 and tab.bounding_box(css("h1")).height < 2.5 * line
+}
+
+test "on a short phone, nothing covers the hand or its bags" {
+  (width, height) = each((375, 600), (320, 560))
+  check_layout(opened(), width, height, 36.0, 96.0)
+}
+
+test "nor on any narrow screen, with the longest status line, wherever the hand is on the path" {
+  set_time_limit(120s)
+  tab = opened()
+  for key in ["4", "o", "o", "o", "w"] { tab.press(key) }
+  wait(100ms)
+  expect tab.has_text(css(".advice"), "first. Waiting")
+  for width in [320, 360, 375, 414, 560, 700] {
+    for height in [560, 600, 667, 740, 900] {
+      // The camera looks further ahead once the car is behind, which puts the hand to the left.
+      check_layout(tab, width, height, 0.0, 96.0)
+    }
+  }
 }
