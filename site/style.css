@@ -37,6 +37,12 @@ main {
 
 .stage.dragging { cursor: grabbing; }
 
+/* The heading has the first row, and the padding is for the advice. */
+@media (max-width: 44rem) {
+  .scene { display: grid; grid-template: auto 1fr / minmax(0, 1fr); padding-bottom: 1.2rem; }
+  .stage { grid-area: 2 / 1 / 3 / 2; }
+}
+
 /* A tile is one of the large buttons in the dock. */
 .tile {
   display: flex;

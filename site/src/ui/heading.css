@@ -56,29 +56,43 @@ h1 em { color: var(--gold); font-style: normal; }
 .carried dd { color: var(--gold); white-space: nowrap; }
 .spilled dd { color: var(--alarm); }
 
-@media (max-width: 44rem) {
-  .heading {
-    grid-template: "title tools" auto "tally tally" auto "advice advice" auto / 1fr auto;
-    gap: 0.35rem;
-    padding: 0.5rem 0.6rem;
-  }
-
-  h1 { font-size: 0.95rem; }
-  h1 em { display: block; }
-  .tools { gap: 0.2rem; }
-  .tools > * { min-height: 2.25rem; }
-  .tools select { width: 6.6rem; padding-inline: 0.5rem 1.6rem; font-size: 0.8rem; }
-  .tools button { width: 2.25rem; min-width: 0; }
-  .tally { justify-self: stretch; justify-content: space-between; gap: 0; padding: 0.15rem 0.6rem; }
-  .tally div { flex-direction: row-reverse; align-items: baseline; gap: 0.25rem; }
-  .tally dt { font-size: 0.65rem; }
-  .tally dd { font-size: 0.9rem; }
-  .advice { max-width: 46vw; font-size: 0.85rem; }
-}
-
 @media (max-height: 32rem) {
   .heading { padding: 0.5rem 0.8rem; }
   h1 { font-size: 1.2rem; }
   .advice { font-size: 0.85rem; }
   .tally dd { font-size: 0.95rem; }
+}
+
+/* A narrow screen has no room beside the hand. So the heading goes above the stage, and the advice
+   goes along the foot of it, under the path. */
+@media (max-width: 44rem) {
+  .heading {
+    position: static;
+    display: flex;
+    flex-wrap: wrap;
+    align-items: center;
+    gap: 0.25rem 0.6rem;
+    padding: 0.3rem 0.6rem;
+  }
+
+  h1 { font-size: clamp(0.8rem, 4vw, 0.95rem); white-space: nowrap; }
+  h1 em { display: block; }
+  .tools { order: 1; flex: 1 1 16rem; gap: 0.25rem; }
+  .tools > * { min-height: 2.25rem; background-color: var(--panel); }
+  .tools select { flex: 1; width: 0; padding-inline: 0.5rem 1.6rem; font-size: 0.8rem; }
+  .tools button { width: 2.25rem; min-width: 0; }
+  .tally { flex: 1; justify-content: space-around; gap: 0.3rem; padding: 0; line-height: 1.15; }
+  .tally dt { font-size: 0.62rem; }
+  .tally dd { font-size: 0.9rem; }
+
+  .advice {
+    position: absolute;
+    inset: auto 0 0;
+    max-width: none;
+    padding: 0.2rem 0.6rem 0;
+    background: var(--night);
+    font-size: 0.78rem;
+    line-height: 1.15;
+    text-align: center;
+  }
 }

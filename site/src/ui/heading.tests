@@ -13,7 +13,7 @@ fn on_screen(tab: BrowserTab, corner: Vec, far_corner: Vec) -> BoundingBox {
   BoundingBox { x: box.x + at.x, y: box.y + at.y, width: size.x, height: size.y }
 }
 
-// The palm, the fingers and the bags are between `left` and `right`.
+// The palm, the fingers and the bags are between `left` and `right`. The path has to show too.
 fn check_layout(tab: BrowserTab, width: Int, height: Int, left: F64, right: F64) {
   tab.resize(width, height)
   hand_and_bags = on_screen(tab, vec(left, -133.0), vec(right, -48.0))
@@ -22,6 +22,9 @@ fn check_layout(tab: BrowserTab, width: Int, height: Int, left: F64, right: F64)
     expect box.x >= 0.0 and box.x + box.width <= F64(width)
     expect box.y >= 0.0 and box.y + box.height <= F64(height)
   }
+
+  expect not tab.bounding_box(css(".advice"))
+    .overlaps(on_screen(tab, vec(-20.0, -10.0), vec(110.0, 1.0)))
 
   // The title's second half is one line, of at most 17 pixels.
   line = tab.bounding_box(css("h1 em")).height
@@ -33,7 +36,7 @@ test "on a short phone, nothing covers the hand or its bags" {
   check_layout(opened(), width, height, 36.0, 96.0)
 }
 
-test "nor on any narrow screen, with the longest status line, wherever the hand is on the path" {
+test "nor on any narrow screen, with a long status line, wherever the hand is on the path" {
   set_time_limit(120s)
   tab = opened()
   for key in ["4", "o", "o", "o", "w"] { tab.press(key) }
