@@ -22,6 +22,15 @@ test "the big shop gets home at a walk, but not at a run" {
   expect carried_home(:big_shop, :walk) == 25_700 and carried_home(:big_shop, :run) < 20_000
 }
 
+test "every load gets home whole at a walk" {
+  set_time_limit(120s)
+  var world = packed(each(Load.all), each(1, 2))
+  world.carrier.pace = :walk
+  while not world.carrier.is_at_door() { world.tick() }
+  expect world.haul.carried().size == world.haul.groceries.size
+  expect world.haul.bags.all(bag => bag.snapped_handles() == 0 and bag.holes() == 0)
+}
+
 // A fresh start, eight jiggles that are 1.4 seconds apart, and ten seconds for things to settle.
 pub fn spilled(load: Load, seed: Int) -> World {
   var world = packed(load, seed)
