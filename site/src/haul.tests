@@ -41,7 +41,7 @@ test "a bag falls with its groceries when its last handle snaps, and can't be ho
   expect not haul.grip(0, :finger(:index))
 }
 
-test "once the car has been left, no bag comes off the rack or goes on it, but others can be hooked" {
+test "away from the car, no bag comes off the rack or goes on it, but others can be hooked" {
   var haul = packed()
   expect haul.grip(0, :loose)
   haul.leave_car()

@@ -10,8 +10,8 @@ import ./spring { knot_mass }
 const half_thickness = 0.15
 const surface = Surface { bounce: 0.0, friction: 0.25 }
 
-// Groceries can be heaped this far above the mouth of an upright bag, between its handles, unless it
-// has fallen and landed.
+// Groceries can be heaped this far above the mouth of an upright bag, between its handles, unless
+// it has fallen and landed.
 const heap_height = 9.0
 
 // The sharpest corner stretches a strand this much more for each kilogram that presses on it.
@@ -39,7 +39,10 @@ pub fn middle(net: Net) -> Vec {
 }
 
 pub fn holds(net: Net, point: Vec) -> Bool {
-  geometry.is_inside(point, if net.has_landed { silhouette.back(net) } else { outline(net) + heap(net) })
+  geometry.is_inside(
+    point,
+    if net.has_landed { silhouette.back(net) } else { outline(net) + heap(net) },
+  )
 }
 
 pub fn is_upright(net: Net) -> Bool { opening(net).y < -0.5 }

@@ -78,7 +78,13 @@ pub fn World.add_grocery(edit self, kind: Kind, position: Vec) {
 // Returns false if the bag has no handle left, the finger is full or the rack is out of reach.
 pub fn World.grip(edit self, bag: Int, grip: Grip, velocity: Vec = vec(0.0, 0.0)) -> Bool {
   if not @haul.grip(bag, grip) { return false }
-  @glides[bag] = Glide { left: @way_to_go(bag, :left), right: @way_to_go(bag, :right), velocity, is_awaited: grip is :finger(_) }
+  @glides[bag] = Glide {
+    left: @way_to_go(bag, :left),
+    right: @way_to_go(bag, :right),
+    velocity,
+    is_awaited: grip is :finger(_),
+  }
+
   true
 }
 
@@ -144,6 +150,7 @@ fn World.locate_groceries(edit self) {
   places = whereabouts.places(@haul, @motion, held)
   for grocery, place in places {
     invariant every later in grocery..places.size { @haul.can_move(later, places[later]) }
+
     @haul.move(grocery, place)
   }
 }
@@ -194,7 +201,8 @@ pub fn World.put_down(edit self) {
   match copy @lifted {
     some(:grocery(grocery)) => {
       ends_at = @ticks + lift.toss_ticks
-      @lifted = lift.bag_at(@haul, @motion, @pointer_place()).map(bag => Lift.toss(grocery, bag, ends_at))
+      @lifted =
+        lift.bag_at(@haul, @motion, @pointer_place()).map(bag => Lift.toss(grocery, bag, ends_at))
     }
     some(:bag(bag, tips, _)) => {
       _ = @grip(bag, @landing() else :loose, velocity: tips.velocity)
