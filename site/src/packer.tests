@@ -168,3 +168,19 @@ test "whatever has become of the last bag, orders get done once the hand is at r
   for _ in 0..2 * 120 { _ = packer.tick(edit world) }
   expect packer.orders.is_empty() and world.haul.groceries.size == 2
 }
+
+// How many groceries end up in the open bag, if each is ordered after a pause of so many ticks.
+fn packed_after_pauses(orders: [(Int, Kind)]) -> Int {
+  var world = loads.packed(:nothing, 1), packer = Packer()
+  for (pause, kind) in orders {
+    for _ in 0..pause { _ = packer.tick(edit world) }
+    packer.order(world, :pack(kind))
+  }
+
+  for _ in 0..300 { _ = packer.tick(edit world) }
+  world.haul.count_at(:bag(0))
+}
+
+test "an orange doesn't miss the open bag because the one before has shaken it" {
+  expect packed_after_pauses([(27, :orange), (55, :orange), (58, :orange)]) == 3
+}
