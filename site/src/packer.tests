@@ -184,3 +184,12 @@ fn packed_after_pauses(orders: [(Int, Kind)]) -> Int {
 test "an orange doesn't miss the open bag because the one before has shaken it" {
   expect packed_after_pauses([(27, :orange), (55, :orange), (58, :orange)]) == 3
 }
+
+test "whatever the pauses between them, five small groceries all land in the open bag" (
+  orders: [(Pause, Light); 5],
+) {
+  set_time_limit(240s)
+  timed =
+    orders.map(((pause, light)) => (Int(pause), if light == :can { Kind.can } else { :orange }))
+  expect packed_after_pauses(timed) == 5
+}
