@@ -1,10 +1,11 @@
 // Moves all the groceries and bags together. Bodies and nets are in the same order as a Haul's
 // groceries and bags.
+import ./bag { Side }
 import ./body { Body }
 import ./geometry { Vec, vec }
 import ./haul { Haul, Place }
 import ./lining
-import ./net { Net }
+import ./net { Net, tip_of }
 import ./path
 import ./physics { steps_per_tick, tick_seconds }
 import ./rack
@@ -13,8 +14,8 @@ import ./rack
 // their loads are closer than this.
 const elbow_room = 31.0
 
-// A knot that has to be at `target` by the end of the tick.
-pub data Pin { bag: Int, knot: Int, target: Vec }
+// A handle whose tip has to be at `target` by the end of the tick.
+pub data Pin { bag: Int, side: Side, target: Vec }
 
 // A grocery, and the strands of its own bag that it may touch.
 data Lining { grocery: Int, bag: Int, strands: List<Int> }
@@ -32,10 +33,12 @@ pub fn Motion.tick(edit self, haul: Haul, pins: [Pin]) {
   low_bodies = positions_where(@bodies.size, i => may_land(@bodies[i]))
   low_nets = positions_where(@nets.size, i => @nets[i].may_land())
   racked = positions_where(@bodies.size, i => haul.grip_of(i) == :rack)
-  speeds = pins.map(pin => (pin.target - @nets[pin.bag].at(pin.knot)) / tick_seconds)
+  pegged = pins.filter(pin => haul.grips[pin.bag] == :rack)
+  speeds = pins.map(pin => (pin.target - @nets[pin.bag].at(tip_of(pin.side))) / tick_seconds)
 
   for _ in 0..steps_per_tick {
     for edit net in @nets { net.tug() }
+    for pin in pegged { @nets[pin.bag].spread(pin.side) }
     for touch in linings {
       for strand in touch.strands {
         lining.press(edit @nets[touch.bag], strand, edit @bodies[touch.grocery])
@@ -49,7 +52,7 @@ pub fn Motion.tick(edit self, haul: Haul, pins: [Pin]) {
     for i in low_bodies { @bodies[i].hit_ground() }
     for i in racked { @bodies[i].hit(point => rack.gap(point), 0.0) }
     for i in low_nets { @nets[i].hit_ground() }
-    for i, pin in pins { @nets[pin.bag].knots[pin.knot].velocity = speeds[i] }
+    for i, pin in pins { @nets[pin.bag].knots[tip_of(pin.side)].velocity = speeds[i] }
     for edit net in @nets { net.fly() }
     for edit each in @bodies { each.fly() }
   }

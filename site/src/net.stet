@@ -21,6 +21,7 @@ const panel_holds = 2.7
 
 // The sides spring apart to this width, which keeps a hanging bag open.
 const open_width = 21.0
+const spreading = 5500.0
 
 // The knots are too heavy for plastic, so they feel less gravity, and the air holds them back.
 const knot_gravity = 0.3 * gravity
@@ -124,9 +125,18 @@ fn Net.hold_open(edit self) {
   across = @at(skin_end) - @at(skin_start)
   squeeze = open_width - across.length()
   if squeeze <= 0.0 or @springs[bag.mouth].is_torn { return }
-  change = across.normalize_or_zero() * (squeeze * 5500.0 * step_seconds)
+  change = across.normalize_or_zero() * (squeeze * spreading * step_seconds)
   @knots[skin_start].velocity -= change
   @knots[skin_end].velocity += change
+}
+
+// Keeps one side of the mouth from swinging in under its handle.
+pub fn Net.spread(edit self, side: Side) {
+  rim = if side == :left { skin_start } else { skin_end }
+  inward = (@at(tip_of(side)).x - @at(rim).x) * side.sign
+  if inward > 0.0 {
+    @knots[rim].velocity.x += side.sign * inward * spreading * step_seconds
+  }
 }
 
 pub fn Net.may_land(self) -> Bool {

@@ -109,7 +109,7 @@ fn World.pins(self) -> List<Pin> {
   for bag, glide in @glides {
     for side in Side.all {
       anchor = @anchor(bag, side) else continue
-      pins.push(Pin { bag, knot: tip_of(side), target: anchor + glide.remaining(side) })
+      pins.push(Pin { bag, side, target: anchor + glide.remaining(side) })
     }
   }
 
