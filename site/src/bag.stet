@@ -3,7 +3,7 @@
 // Its outline is a chain of strands, which runs down the left handle, round the skin and up the
 // right handle. The bag's front and back are panels, each of which bridges a few strands of skin,
 // so torn skin is only a hole until the panel behind it tears too. A last strand spans the mouth.
-import ./plastic { Length, Strand, limit, whole }
+import ./plastic { Length, Strand, whole }
 
 pub const handle_strands = 5
 pub const skin_strands = 27
@@ -48,17 +48,17 @@ pub spec fn Bag.follows(self, earlier: Bag) -> Bool {
   every i in 0..strand_count { @strands[i].follows(earlier.strands[i]) }
 }
 
-// Whether the strands that have torn since `earlier` are just those that were over their limits.
-pub spec fn Bag.tore_by(self, earlier: Bag, lengths: [Length]) -> Bool {
-  lengths.size == strand_count and every i, was in earlier.strands {
-    @strands[i].is_torn == (was.is_torn or was.stretch_at(lengths[i]) > limit(was.thickness()))
-  }
+// Whether each strand has torn, stretched or sprung back since `earlier`, as its own length
+// requires.
+pub spec fn Bag.wore_by(self, earlier: Bag, lengths: [Length]) -> Bool {
+  lengths.size == strand_count
+    and every i, was in earlier.strands { @strands[i].wore_by(was, lengths[i]) }
 }
 
 // Holds each strand at its own length for one tick.
 pub fn Bag.pull(edit self, lengths: [Length]) {
   require lengths.size == strand_count
-  claim @tore_by(old self, lengths)
+  claim @wore_by(old self, lengths)
 
   for i in 0..strand_count { @strands[i].pull(lengths[i]) }
 }

@@ -146,7 +146,7 @@ pub fn Haul.grip(edit self, bag: Int, grip: Grip) -> Bool {
 pub fn Haul.pull(edit self, bag: Int, lengths: [Length]) {
   require 0 <= bag < @bags.size and lengths.size == strand_count
   claim @bags.size == old @bags.size and @groceries == old @groceries
-  claim @bags[bag].tore_by(old @bags[bag], lengths)
+  claim @bags[bag].wore_by(old @bags[bag], lengths)
   claim every i, was in old @bags { i == bag or @bags[i] == was }
   claim @grips[bag] == if @bags[bag].can_hang() { old @grips[bag] } else { :loose }
 

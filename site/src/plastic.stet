@@ -64,6 +64,17 @@ pub fn Strand.gives_way_at(self, length: Length) -> Bool {
   @stretch_at(length) > limit(@thickness())
 }
 
+// Whether this is what a tick at `length` makes of `was`. The claims on bags and trips pass it on.
+pub spec fn Strand.wore_by(self, was: Strand, length: Length) -> Bool {
+  stretch = was.stretch_at(length)
+  @is_torn == (was.is_torn or stretch > limit(was.thickness()))
+    and if @is_torn or stretch <= yield_point {
+      @rest == was.rest
+    } else {
+      was.rest < @rest <= length and @thickness() < was.thickness()
+    }
+}
+
 // Holds the strand at `length` for one tick.
 pub fn Strand.pull(edit self, length: Length) {
   spec was = old self
@@ -79,6 +90,7 @@ pub fn Strand.pull(edit self, length: Length) {
   // Slack plastic never tears, and no plastic ends up longer than it was pulled.
   claim if length <= was.rest { @is_torn == was.is_torn }
   claim @rest <= max(was.rest, length)
+  claim @wore_by(was, length)
 
   if @is_torn { return }
   if @gives_way_at(length) {

@@ -121,10 +121,26 @@ pub fn World.tick(edit self, has_orders: Bool = false) {
   claim never uses Haul.pull except [World.wear]
   claim @carrier.is_at_car() or @haul.has_left_car
   claim if has_orders and old @is_at_car() { @is_at_car() }
+  claim @wore_by(old self, has_orders)
 
   @advance(has_orders)
-  for bag in 0..@haul.bags.size { @wear(bag) }
+  @wear()
   @locate_groceries()
+}
+
+// Whether every bag has been worn, just once, by the lengths that its own springs reached in the
+// tick after `earlier`.
+pub spec fn World.wore_by(self, earlier: World, has_orders: Bool) -> Bool {
+  nets = earlier.advanced(has_orders).motion.nets
+  @haul.bags.size == earlier.haul.bags.size
+    and every bag, was in earlier.haul.bags { @haul.bags[bag].wore_by(was, nets[bag].lengths()) }
+}
+
+// The world in the middle of a tick, when it has moved and hasn't yet been worn. It's for claims.
+fn World.advanced(self, has_orders: Bool) -> World {
+  var moved = copy self
+  moved.advance(has_orders)
+  moved
 }
 
 // Whether something is on its way to a finger, or is being packed or hooked with the pointer.
@@ -156,14 +172,22 @@ fn World.locate_groceries(edit self) {
 }
 
 // The plastic is pulled to the lengths that its springs have reached, and they take on the result.
-fn World.wear(edit self, bag: Int) {
-  require 0 <= bag < @haul.bags.size
-  claim @haul.bags[bag].tore_by(old @haul.bags[bag], old @motion.nets[bag].lengths())
+fn World.wear(edit self) {
   claim @haul.bags.size == old @haul.bags.size
-  claim every i, was in old @haul.bags { i == bag or @haul.bags[i] == was }
+  claim every bag, was in old @haul.bags {
+    @haul.bags[bag].wore_by(was, old @motion.nets[bag].lengths())
+  }
 
-  @haul.pull(bag, @motion.nets[bag].lengths())
-  @motion.nets[bag].match_bag(@haul.bags[bag])
+  for bag in 0..@haul.bags.size {
+    // The bags that are still to come are as they were.
+    invariant every later in bag..@haul.bags.size {
+      @haul.bags[later] == (old @haul.bags)[later]
+        and identical(@motion.nets[later], (old @motion.nets)[later])
+    }
+
+    @haul.pull(bag, @motion.nets[bag].lengths())
+    @motion.nets[bag].match_bag(@haul.bags[bag])
+  }
 }
 
 // Where the pointer is in the world. It can't drag anything underground.

@@ -125,3 +125,16 @@ test "an orange rolls past a bag of cans, and away down the path" {
   run(edit world, 5.0)
   expect world.motion.bodies[3].position.x < -50.0 and world.haul.groceries[3].place == :ground
 }
+
+// Twelve bags are on the rack's spot, and the last two are on fingers with too much in them.
+test "the last bags on the roll stretch and snap as the first would" {
+  var world = World(1)
+  for _ in 0..12 { _ = world.add_bag() }
+  for finger in [Finger.index, :little] { world.add_hanging_bag(finger, [:melon, :milk, :milk]) }
+  shake(edit world, 25.0, 4.0)
+  for bag in world.haul.bags[12..] {
+    expect bag.strands.any(strand => strand.rest > plastic.whole) and not bag.can_hang()
+  }
+
+  expect world.haul.bags[..12].all(unused => unused == bag.Bag())
+}
