@@ -31,7 +31,7 @@ pub table Side | first_strand: u8 | sign: F64 {
   right        | 32               | 1.0
 }
 
-expect Side.right.first_strand == skin_end
+expect Side.right.first_strand == skin_end and strand_count == 47
 
 pub type Bag { pub readonly strands: List<Strand> }
   claim @strands.size == strand_count

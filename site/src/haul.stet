@@ -32,9 +32,7 @@ pub type Haul {
 
   // Nothing hangs by two snapped handles, and no finger has more bags than it has room for.
   claim every i, grip in @grips { grip == :loose or @bags[i].can_hang() }
-  claim every finger: Finger {
-    @grips.count(grip => grip == :finger(finger)) <= bags_per_finger
-  }
+  claim every finger: Finger { @grips.count(grip => grip == :finger(finger)) <= 2 }
   claim every method { @follows(old self) }
   claim every method except [pull] { @has_same_plastic(old self) }
 

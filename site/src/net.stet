@@ -86,8 +86,16 @@ pub fn Net.middle_of(self, strand: Int) -> Vec {
 
 pub fn Net.lengths(self) -> List<Length> { @springs.map(spring => spring.length(@knots)) }
 
+pub spec fn Net.matches(self, plastic: Bag) -> Bool {
+  @springs.size == plastic.strands.size
+    and every i, spring in @springs { spring.matches(plastic.strands[i]) }
+}
+
 // Takes on the plastic's state, and clears the dents for the next tick.
 pub fn Net.match_bag(edit self, plastic: Bag) {
+  require @springs.size == bag.strand_count
+  claim @matches(plastic)
+
   for i, edit spring in @springs {
     spring.match_strand(plastic.strands[i])
     spring.dent = 0.0

@@ -47,3 +47,26 @@ test "a bag catches what drops in at its mouth, and nothing that falls past or f
   expect not lining.catches(rig.net, Body { ..falling, position: vec(16.0, -332.0) })
   expect not lining.catches(rig.net, Body { ..falling, velocity: vec(0.0, -100.0) })
 }
+
+test "a knot that's pulled away stretches just the strands that end at it" {
+  knot = each(0..=outline_end)
+  var net = hung_with(:can).net
+  net.knots[knot].position.y -= 100.0
+
+  // The outline has 37 strands. Nine panels follow, from every third knot of skin, and the mouth.
+  var own = [knot - 1, knot].filter(strand => 0 <= strand < 37)
+  for panel in 0..9 {
+    if knot == 5 + 3 * panel or knot == 8 + 3 * panel { own.push(37 + panel) }
+  }
+
+  if knot == 5 or knot == 32 { own.push(46) }
+  for strand, length in net.lengths() { expect (length > plastic.whole) == own.has(strand) }
+}
+
+test "a corner's dent is in one strand's length, and is gone by the next tick" {
+  var rig = hung_with(:can)
+  rig.net.springs[18].dent = 0.5
+  for strand, length in rig.net.lengths() { expect (length > 1_490_000) == (strand == 18) }
+  rig.net.match_bag(rig.plastic)
+  expect rig.net.lengths() == hung_with(:can).net.lengths()
+}

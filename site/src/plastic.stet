@@ -116,3 +116,12 @@ pub proof fn thinner_is_weaker(thin: Thickness, thick: Thickness) {
   require thin <= thick
   claim limit(thin) <= limit(thick)
 }
+
+// README.md's figures are written out, since the claims above would follow a slip in a constant.
+pub proof fn has_the_promised_limits(thickness: Thickness) {
+  claim whole == 1_000_000 and yield_point == 120_000
+  claim limit(whole) == 620_000
+
+  // A thread is 30% as thick as it was, or less.
+  claim if thickness <= 300_000 { limit(thickness) == 120_000 }
+}

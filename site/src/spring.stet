@@ -33,9 +33,16 @@ pub fn Spring.new(from: Int, to: Int, length: F64, strength: F64, buckling: F64)
   spring
 }
 
+// Whether it has its strand's rest length, and has let go just if that has torn.
+pub spec fn Spring.matches(self, strand: Strand) -> Bool {
+  @is_torn == strand.is_torn and identical(@rest, @new_length * F64(strand.rest) / F64(whole))
+}
+
 // Drawn plastic is tougher for its thickness, so it weakens more slowly than it thins. That's why a
 // whole handle draws out, and not just its weakest strand.
 pub fn Spring.match_strand(edit self, strand: Strand) {
+  claim @matches(strand)
+
   thickness = F64(strand.thickness()) / F64(whole)
   yield_force = @strength * (0.98 + 0.02 * thickness)
   @rest = @new_length * F64(strand.rest) / F64(whole)

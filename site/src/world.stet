@@ -122,6 +122,7 @@ pub fn World.tick(edit self, has_orders: Bool = false) {
   claim @carrier.is_at_car() or @haul.has_left_car
   claim if has_orders and old @is_at_car() { @is_at_car() }
   claim @wore_by(old self, has_orders)
+  claim @springs_match_plastic()
 
   @advance(has_orders)
   @wear()
@@ -134,6 +135,10 @@ pub spec fn World.wore_by(self, earlier: World, has_orders: Bool) -> Bool {
   nets = earlier.advanced(has_orders).motion.nets
   @haul.bags.size == earlier.haul.bags.size
     and every bag, was in earlier.haul.bags { @haul.bags[bag].wore_by(was, nets[bag].lengths()) }
+}
+
+spec fn World.springs_match_plastic(self) -> Bool {
+  every bag, net in @motion.nets { net.matches(@haul.bags[bag]) }
 }
 
 // The world in the middle of a tick, when it has moved and hasn't yet been worn. It's for claims.
@@ -177,6 +182,8 @@ fn World.wear(edit self) {
   claim every bag, was in old @haul.bags {
     @haul.bags[bag].wore_by(was, old @motion.nets[bag].lengths())
   }
+
+  claim @springs_match_plastic()
 
   for bag in 0..@haul.bags.size {
     // The bags that are still to come are as they were.
