@@ -1,5 +1,5 @@
 import test_tabs { becomes_true, css, role, wait }
-import ./screen { has_hand_at, opened, pixel, point_at, stage, tally }
+import ./screen { grocery_count, has_hand_at, opened, pixel, point_at, stage, tally }
 
 with test_tabs
 
@@ -51,7 +51,7 @@ test "enough jiggling spills the groceries, and every one is still counted" {
   for _ in 0..8 {
     tab.click("Jiggle")
     wait(1.4s)
-    expect tally(tab)[1..].sum(count => count.to_int() else panic("a count is a number")) == 16
+    expect grocery_count(tab) == 16
   }
 
   expect tally(tab)[3] != "0"

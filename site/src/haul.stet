@@ -5,6 +5,10 @@ import ./goods { Kind }
 import ./plastic { Length }
 
 pub const bags_per_finger = 2
+pub const bags_on_roll = 14
+
+// The page stays smooth with this many.
+pub const most_groceries = 64
 
 pub table Finger | label: Str {
   index          | "Index"
@@ -28,6 +32,7 @@ pub type Haul {
   pub readonly has_left_car: Bool = false,
 }
   claim @grips.size == @bags.size
+  claim @bags.size <= 14 and @groceries.size <= 64
   claim every grocery in @groceries { @has_place(grocery.place) }
 
   // Nothing hangs by two snapped handles, and no finger has more bags than it has room for.
@@ -79,8 +84,21 @@ spec fn Haul.has_place(self, place: Place) -> Bool {
 
 pub fn Haul.leave_car(edit self) { @has_left_car = true }
 
+pub fn Haul.is_sold_out(self) -> Bool {
+  claim result == (@groceries.size == 64)
+
+  @groceries.size >= most_groceries
+}
+
+pub fn Haul.bags_left(self) -> Int {
+  claim result == 14 - @bags.size
+
+  bags_on_roll - @bags.size
+}
+
 pub fn Haul.add_grocery(edit self, kind: Kind) {
   require not @has_left_car
+  proved require not @is_sold_out()
   claim @groceries == old @groceries + [Grocery { kind, place: :air }]
   claim @bags == old @bags
 
@@ -88,6 +106,7 @@ pub fn Haul.add_grocery(edit self, kind: Kind) {
 }
 
 pub fn Haul.add_bag(edit self) {
+  proved require @bags_left() > 0
   claim @bags == old @bags + [Bag()] and @grips == old @grips + [Grip.rack]
 
   @bags.push(Bag())

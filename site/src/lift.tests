@@ -108,7 +108,7 @@ test "the hand waits for a grocery that's being dragged from the dock, but not f
   _ = world.add_bag()
   world.add_grocery(:box, vec(60.0, -12.0))
   world.pointer = vec(0.0, -12.0) - world.carrier.outlook()
-  world.pick_up_new(:can)
+  expect world.pick_up_new(:can)
   world.carrier.pace = :run
   run(edit world, 2.0)
   expect world.carrier.is_waiting()
@@ -118,4 +118,9 @@ test "the hand waits for a grocery that's being dragged from the dock, but not f
   expect world.pick_up()
   run(edit world, 1.0)
   expect not world.is_at_car() and world.haul.grams_in(0) == 1000
+}
+
+test "no grocery can be taken from the dock once the car has been left" {
+  var world = just_left()
+  expect not world.pick_up_new(:can) and world.haul.groceries.size == 2 and world.lifted is none
 }

@@ -35,8 +35,18 @@ fn bags_of(load: Load) -> List<List<Kind>> {
 }
 
 pub fn packed(load: Load, seed: Int) -> World {
+  claim result.haul.bags.size == bags_of(load).size + 1
+
   var world = World(seed)
-  for i, kinds in bags_of(load) { world.add_hanging_bag(Finger.all[i % 4], kinds) }
+  bags = bags_of(load)
+  prove bags.size <= 8 and bags.sum(kinds => kinds.size) <= 64 by { cases load }
+  for i, kinds in bags {
+    invariant world.haul.bags.size == i
+    invariant world.haul.groceries.size == bags[..i].sum(packed => packed.size)
+
+    world.add_hanging_bag(Finger.all[i % 4], kinds)
+  }
+
   _ = world.add_bag()
   world
 }

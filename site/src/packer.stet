@@ -7,8 +7,6 @@ import ./net
 import ./rack
 import ./world { World }
 
-pub const bags_on_roll = 14
-
 const ticks_between_drops = 32
 
 // A grocery has landed by this time, so its bag can be lifted.
@@ -37,6 +35,10 @@ pub fn Packer.order(edit self, world: World, order: Order) {
 pub fn Packer.tick(edit self, edit world: World) -> Refusal? {
   claim if old @is_in_reach(world) { @is_in_reach(world) }
 
+  // It doesn't run out early.
+  claim if result == :sold_out { world.haul.groceries.size == 64 }
+  claim if result == :out_of_bags { world.haul.bags.size == 14 }
+
   refusal = @work(edit world)
   world.tick(has_orders: not @orders.is_empty() or @ticks_since_drop < ticks_to_land)
   refusal
@@ -53,7 +55,7 @@ fn Packer.work(edit self, edit world: World) -> Refusal? {
   }
 
   bag = world.haul.find_bag(:rack) else {
-    if bags_left(world) > 0 or world.haul.find_bag(:lifted) is not none { return none }
+    if world.haul.bags_left() > 0 or world.haul.find_bag(:lifted) is not none { return none }
     @orders.clear()
     return :out_of_bags
   }
@@ -66,7 +68,7 @@ fn Packer.work(edit self, edit world: World) -> Refusal? {
 }
 
 fn Packer.drop(edit self, edit world: World, bag: Int, kind: Kind) -> Refusal? {
-  if world.is_sold_out() { return :sold_out }
+  if world.haul.is_sold_out() { return :sold_out }
   world.add_grocery(kind, drop_point(world, bag, kind))
   @ticks_since_drop = 0
   none
@@ -96,11 +98,9 @@ fn heap_top(world: World, bag: Int, x: F64, width: F64) -> F64 {
   top
 }
 
-pub fn bags_left(world: World) -> Int { bags_on_roll - world.haul.bags.size }
-
 // A new bag opens once the last one has been taken clear of the rack.
 fn restock(edit world: World) {
-  if bags_left(world) <= 0 { return }
+  if world.haul.bags_left() <= 0 { return }
   for bag, grip in world.haul.grips {
     // The tip of a snapped handle lies wherever it fell.
     tip = net.tip_of(if world.haul.bags[bag].has_handle(:left) { :left } else { :right })

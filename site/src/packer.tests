@@ -1,8 +1,9 @@
 import ./bag { Side }
 import ./carrier { Pace }
+import ./haul { bags_on_roll, most_groceries }
 import ./loads
 import ./receipt { Receipt }
-import ./world { hanging, most_groceries, run, snap }
+import ./world { hanging, run, snap }
 
 // Gives all the orders at once, and returns the refusals of the next `seconds`.
 fn carry_out(edit world: World, orders: [Order], seconds: Int) -> List<Refusal> {

@@ -1,5 +1,5 @@
-import test_tabs { BrowserTab, css, role, wait }
-import ./screen { finger_loads, opened, point_at, tally }
+import test_tabs { BrowserTab, becomes_true, css, role, wait }
+import ./screen { finger_loads, grocery_count, opened, point_at, tally }
 
 with test_tabs
 
@@ -70,4 +70,19 @@ test "a can that's let fall on a flat bag is counted on the ground" {
   tab.pointer_up()
   wait(2s)
   expect tally(tab)[1..] == ["0", "0", "2"]
+}
+
+test "the sixty-fifth grocery is refused, whether it's clicked or dragged" {
+  set_time_limit(120s)
+  tab = opened()
+  tab.type("Shopping", "Oranges were on sale")
+  tab.focus("Jiggle")
+  for _ in 0..29 { tab.press("o") }
+  expect becomes_true(9s, () => tab.has_text(role(:status), "The car is empty."))
+  expect grocery_count(tab) == 64
+  expect becomes_true(5s, () => not tab.has_text(role(:status), "The car is empty."))
+  tab.hover("Pack can")
+  tab.pointer_down()
+  point_at(tab, 0.0, -60.0)
+  expect tab.has_text(role(:status), "The car is empty.") and grocery_count(tab) == 64
 }

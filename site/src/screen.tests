@@ -37,4 +37,8 @@ pub fn has_hand_at(tab: BrowserTab, across: F64, down: F64) -> Bool {
 // The weight that's carried, and how many groceries are in bags, in the air and on the ground.
 pub fn tally(tab: BrowserTab) -> List<Text> { tab.texts(css(".tally dd")) }
 
+pub fn grocery_count(tab: BrowserTab) -> Int {
+  tally(tab)[1..].sum(count => count.to_int() else panic("a count is a number"))
+}
+
 pub fn finger_loads(tab: BrowserTab) -> List<Text> { tab.texts(css(".finger small")) }

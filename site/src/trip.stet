@@ -124,12 +124,8 @@ pub fn point_at(place: Vec) { @world.pointer = place }
 pub fn pick_up() -> Bool { @world.pick_up() }
 
 pub fn pick_up_new(kind: Kind) {
-  if not @world.is_at_car() { return }
-  if @world.is_sold_out() {
-    announce(words.of_refusal(:sold_out))
-  } else {
-    @world.pick_up_new(kind)
-  }
+  if @world.pick_up_new(kind) { return }
+  if @world.is_at_car() { announce(words.of_refusal(:sold_out)) }
 }
 
 pub fn put_down() { @world.put_down() }

@@ -53,7 +53,7 @@ fn advice_at_car(world: World, has_swung: Bool) -> Str {
   }
 
   if haul.carried_grams() == 0 {
-    if open_bag is none and packer.bags_left(world) == 0 { return "No more bags. Start over?" }
+    if open_bag is none and world.haul.bags_left() == 0 { return "No more bags. Start over?" }
     if haul.count_at(:ground) > 0 { return "Drag what fell into the open bag, or start over." }
     return "Drop some groceries into the open bag."
   }

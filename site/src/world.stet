@@ -6,16 +6,13 @@ import ./carrier { Carrier }
 import ./geometry { Vec, vec }
 import ./glide { Glide }
 import ./goods { Kind }
-import ./haul { Finger, Grip, Haul }
+import ./haul { Finger, Grip, Grocery, Haul, most_groceries }
 import ./lift { Lift }
 import ./motion { Motion, Pin }
 import ./net { Net, tip_of }
 import ./path
 import ./rack
 import ./whereabouts
-
-// The page stays smooth with this many.
-pub const most_groceries = 64
 
 pub type World {
   pub readonly haul: Haul = Haul(),
@@ -46,6 +43,8 @@ pub fn World.new(seed: Int) -> World { World { rng: random.new(seed) } }
 
 // Returns the new bag's number.
 pub fn World.add_bag(edit self, base: Vec = rack.base) -> Int {
+  proved require @haul.bags_left() > 0
+
   @haul.add_bag()
   @motion.nets.push(Net(base, edit @rng))
   @glides.push(Glide {})
@@ -54,6 +53,10 @@ pub fn World.add_bag(edit self, base: Vec = rack.base) -> Int {
 
 // Hangs a new bag on a finger that has room, with its groceries laid in it in rows.
 pub fn World.add_hanging_bag(edit self, finger: Finger, kinds: [Kind]) {
+  proved require @haul.bags_left() > 0 and @haul.groceries.size + kinds.size <= most_groceries
+  claim @haul.bags.size == old @haul.bags.size + 1
+  claim @haul.groceries.size == old @haul.groceries.size + kinds.size
+
   crook = @carrier.hand().crook(finger)
   base = crook + vec((crook.x - @carrier.x) * 1.5, net.height - 1.0)
   bag = @add_bag(base: base)
@@ -68,9 +71,9 @@ pub fn World.add_hanging_bag(edit self, finger: Finger, kinds: [Kind]) {
 // The carrier is there, and the record agrees.
 pub fn World.is_at_car(self) -> Bool { @carrier.is_at_car() and not @haul.has_left_car }
 
-pub fn World.is_sold_out(self) -> Bool { @haul.groceries.size >= most_groceries }
-
 pub fn World.add_grocery(edit self, kind: Kind, position: Vec) {
+  proved require not @haul.is_sold_out()
+
   @haul.add_grocery(kind)
   @motion.bodies.push(Body(kind, position))
 }
@@ -214,12 +217,22 @@ pub fn World.pick_up(edit self) -> Bool {
   true
 }
 
-// Puts a new grocery in the player's grasp.
-pub fn World.pick_up_new(edit self, kind: Kind) {
+// Puts a new grocery in the player's grasp. It returns false if the car is empty or has been left.
+pub fn World.pick_up_new(edit self, kind: Kind) -> Bool {
+  claim result == (old @is_at_car() and old @haul.groceries.size < 64)
+  claim if result {
+    @haul.groceries == old @haul.groceries + [Grocery { kind, place: :air }]
+      and @lifted == :grocery(old @haul.groceries.size)
+  } else {
+    identical(self, old self)
+  }
+
+  if not @is_at_car() or @haul.is_sold_out() { return false }
   @put_down()
   @add_grocery(kind, @pointer_place() - vec(0.0, kind.height / 2.0))
   @lifted = :grocery(@haul.groceries.size - 1)
   @is_lifted_from_car = true
+  true
 }
 
 // What would take the bag that's being lifted, if it were let go now.

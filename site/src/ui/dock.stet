@@ -3,7 +3,6 @@ import icons { Icon }
 import ../carrier { Pace }
 import ../goods { Kind, kilos }
 import ../haul { Finger }
-import ../packer
 import ../trip
 import ./finger { FingerTile }
 import ./shelf { ShelfTile }
@@ -17,7 +16,7 @@ pub view Dock() {
 }
 
 view Pack() {
-  live spare_bags = packer.bags_left(trip.world).with_noun("spare bag", "spare bags")
+  live spare_bags = trip.world.haul.bags_left().with_noun("spare bag", "spare bags")
 
   <section class="pack" aria-label="Pack">
     <h2>
