@@ -67,7 +67,7 @@ pub spec fn Haul.has_same_plastic(self, earlier: Haul) -> Bool {
 
 // There's no going back and no new grocery. A bag on the rack stays there unless its handles snap,
 // and nothing else has got onto the rack or into that bag.
-spec fn Haul.has_left_rack_alone(self, earlier: Haul) -> Bool {
+pub spec fn Haul.has_left_rack_alone(self, earlier: Haul) -> Bool {
   @has_left_car
     and @groceries.size == earlier.groceries.size
     and every i, was in earlier.grips {
@@ -98,7 +98,7 @@ pub fn Haul.bags_left(self) -> Int {
 
 pub fn Haul.add_grocery(edit self, kind: Kind) {
   require not @has_left_car
-  proved require not @is_sold_out()
+  proved require not @has_left_car and not @is_sold_out()
   claim @groceries == old @groceries + [Grocery { kind, place: :air }]
   claim @bags == old @bags
 

@@ -20,7 +20,9 @@ pub type Packer { orders: Deque<Order> = Deque(), ticks_since_drop: Int = ticks_
 pub fn Packer.new() -> Packer { Packer {} }
 
 // The hand is never away from the car while an order is waiting.
-spec fn Packer.is_in_reach(self, world: World) -> Bool { @orders.is_empty() or world.is_at_car() }
+pub spec fn Packer.is_in_reach(self, world: World) -> Bool {
+  @orders.is_empty() or world.is_at_car()
+}
 
 // An order is only taken at the car.
 pub fn Packer.order(edit self, world: World, order: Order) {
@@ -33,7 +35,14 @@ pub fn Packer.order(edit self, world: World, order: Order) {
 // Works for a tick and then runs the world for it, so that the carrier always knows whether to
 // wait.
 pub fn Packer.tick(edit self, edit world: World) -> Refusal? {
-  claim if old @is_in_reach(world) { @is_in_reach(world) }
+  proved require @is_in_reach(world)
+  claim @is_in_reach(world)
+
+  // Orders are taken in turn, and none is thrown away unless the bags have run out.
+  spec waiting = (old @orders).items()
+  claim result == :out_of_bags
+    or @orders.items() == waiting
+    or (not waiting.is_empty() and @orders.items() == waiting[1..])
 
   // It doesn't run out early.
   claim if result == :sold_out { world.haul.groceries.size == 64 }
@@ -47,6 +56,8 @@ pub fn Packer.tick(edit self, edit world: World) -> Refusal? {
 // Carries out the next order if it can. One that can never be carried out is dropped, and this says
 // why.
 fn Packer.work(edit self, edit world: World) -> Refusal? {
+  proved require @is_in_reach(world)
+
   @ticks_since_drop += 1
   restock(edit world)
   order = try @orders.first()
@@ -68,6 +79,8 @@ fn Packer.work(edit self, edit world: World) -> Refusal? {
 }
 
 fn Packer.drop(edit self, edit world: World, bag: Int, kind: Kind) -> Refusal? {
+  proved require world.is_at_car()
+
   if world.haul.is_sold_out() { return :sold_out }
   world.add_grocery(kind, drop_point(world, bag, kind))
   @ticks_since_drop = 0

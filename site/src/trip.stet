@@ -5,20 +5,19 @@ import ./carrier { Pace }
 import ./geometry { Vec }
 import ./goods { Kind }
 import ./loads { Load }
-import ./packer { Order, Packer }
+import ./outing { Outing }
+import ./packer { Order }
 import ./paint/bursts { Burst, burst_seconds }
 import ./physics { tick_seconds }
 import ./receipt { Receipt }
 import ./watcher { Happening, Watcher }
 import ./words
-import ./world { World }
 
 const slow_motion_rate = 0.25
 
 pub var load = Load.usual
 pub var is_slow = false
-pub var world = packed(:usual)
-var packing = Packer()
+pub var outing = packed(:usual)
 var watching = Watcher()
 pub var tears: List<Burst> = []
 var has_swung = false
@@ -34,9 +33,9 @@ pub var is_new_record = false
 live record = storage.slot("heaviest trip", 0)
 pub live record_grams = @record.value
 
-pub live message: Text = words.status(@world, @notice, @has_swung)
+pub live message: Text = words.status(@outing.world, @notice, @has_swung)
 
-fn packed(chosen: Load) -> World { loads.packed(chosen, Random.below(1_000_000)) }
+fn packed(chosen: Load) -> Outing { Outing(chosen, Random.below(1_000_000)) }
 
 pub fn start_with(chosen: Load) {
   @load = chosen
@@ -44,8 +43,7 @@ pub fn start_with(chosen: Load) {
 }
 
 pub fn start_over() {
-  @world = packed(@load)
-  @packing = Packer()
+  @outing = packed(@load)
   @watching = Watcher()
   @tears = []
   @receipt = none
@@ -66,10 +64,10 @@ pub fn pass_time(real_seconds: F64) {
 }
 
 fn tick() {
-  was_at_door = @world.carrier.is_at_door()
-  if @packing.tick(edit @world) is some(refusal) { announce(words.of_refusal(refusal)) }
-  for happening in @watching.watch(@world) { react(happening) }
-  if @world.carrier.is_at_door() and not was_at_door { arrive() }
+  was_at_door = @outing.world.carrier.is_at_door()
+  if @outing.tick() is some(refusal) { announce(words.of_refusal(refusal)) }
+  for happening in @watching.watch(@outing.world) { react(happening) }
+  if @outing.world.carrier.is_at_door() and not was_at_door { arrive() }
 }
 
 fn react(happening: Happening) {
@@ -80,7 +78,7 @@ fn react(happening: Happening) {
 }
 
 fn arrive() {
-  result = Receipt(@world.haul, @world.carrier.seconds_out)
+  result = Receipt(@outing.world.haul, @outing.world.carrier.seconds_out)
   @is_new_record = result.beats(@record_grams)
   grams = result.grams
   if @is_new_record { @record.change(it => it = max(it, grams)) }
@@ -89,10 +87,7 @@ fn arrive() {
 
 pub fn put_receipt_away() { @receipt = none }
 
-// Asking again for the present pace stops the carrier.
-pub fn toggle_pace(pace: Pace) {
-  @world.carrier.pace = if @world.carrier.pace == pace { :stand } else { pace }
-}
+pub fn toggle_pace(pace: Pace) { @outing.toggle_pace(pace) }
 
 // Shows a sentence for a while, in place of the advice.
 action announce(sentence: Text) {
@@ -105,27 +100,27 @@ action announce(sentence: Text) {
 
 // Sends the hand this far from where it rests.
 pub fn aim_hand(offset: Vec) {
-  @world.carrier.aim_at(offset)
+  @outing.aim_hand(offset)
   if offset.length() > 10.0 { @has_swung = true }
 }
 
 pub fn jiggle() {
-  @world.carrier.jiggle()
+  @outing.jiggle()
   @has_swung = true
 }
 
-pub fn order(wanted: Order) { @packing.order(@world, wanted) }
+pub fn order(wanted: Order) { @outing.order(wanted) }
 
-pub fn drop_bag(bag: Int) { _ = @world.grip(bag, :loose) }
+pub fn drop_bag(bag: Int) { @outing.drop_bag(bag) }
 
-pub fn point_at(place: Vec) { @world.pointer = place }
+pub fn point_at(place: Vec) { @outing.point_at(place) }
 
 // Returns false if there's nothing under the pointer to pick up.
-pub fn pick_up() -> Bool { @world.pick_up() }
+pub fn pick_up() -> Bool { @outing.pick_up() }
 
 pub fn pick_up_new(kind: Kind) {
-  if @world.pick_up_new(kind) { return }
-  if @world.is_at_car() { announce(words.of_refusal(:sold_out)) }
+  if @outing.pick_up_new(kind) { return }
+  if @outing.world.is_at_car() { announce(words.of_refusal(:sold_out)) }
 }
 
-pub fn put_down() { @world.put_down() }
+pub fn put_down() { @outing.put_down() }

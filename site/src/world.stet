@@ -36,6 +36,11 @@ pub type World {
   // Whatever the player does, no grocery vanishes, and no plastic shrinks back or mends.
   claim every method { @haul.follows(old @haul) }
 
+  // Nothing is packed at the rack, or hooked from it, once the car has been left.
+  claim every method {
+    if old @haul.has_left_car { @haul.has_left_rack_alone(old @haul) }
+  }
+
   // Plastic is only changed by `wear`, which `tick` calls.
   claim every method except [tick, wear] { @haul.has_same_plastic(old @haul) }
 
@@ -53,6 +58,7 @@ pub fn World.add_bag(edit self, base: Vec = rack.base) -> Int {
 
 // Hangs a new bag on a finger that has room, with its groceries laid in it in rows.
 pub fn World.add_hanging_bag(edit self, finger: Finger, kinds: [Kind]) {
+  proved require not @haul.has_left_car
   proved require @haul.bags_left() > 0 and @haul.groceries.size + kinds.size <= most_groceries
   claim @haul.bags.size == old @haul.bags.size + 1
   claim @haul.groceries.size == old @haul.groceries.size + kinds.size
@@ -72,7 +78,7 @@ pub fn World.add_hanging_bag(edit self, finger: Finger, kinds: [Kind]) {
 pub fn World.is_at_car(self) -> Bool { @carrier.is_at_car() and not @haul.has_left_car }
 
 pub fn World.add_grocery(edit self, kind: Kind, position: Vec) {
-  proved require not @haul.is_sold_out()
+  proved require not @haul.has_left_car and not @haul.is_sold_out()
 
   @haul.add_grocery(kind)
   @motion.bodies.push(Body(kind, position))

@@ -16,13 +16,13 @@ pub view Dock() {
 }
 
 view Pack() {
-  live spare_bags = trip.world.haul.bags_left().with_noun("spare bag", "spare bags")
+  live spare_bags = trip.outing.world.haul.bags_left().with_noun("spare bag", "spare bags")
 
   <section class="pack" aria-label="Pack">
     <h2>
       "Pack "
       <small>
-        if trip.world.carrier.is_at_car() { {@spare_bags} } else { "No going back now" }
+        if trip.outing.world.carrier.is_at_car() { {@spare_bags} } else { "No going back now" }
       </small>
     </h2>
     for kind in Kind.all { <ShelfTile kind={kind}/> }
@@ -30,12 +30,13 @@ view Pack() {
 }
 
 view Hook() {
-  live open_grams = trip.world.haul.find_bag(:rack).map(bag => trip.world.haul.grams_in(bag))
+  live open_grams =
+    trip.outing.world.haul.find_bag(:rack).map(bag => trip.outing.world.haul.grams_in(bag))
 
   <section class="hook" aria-label="Hook">
     <h2>
       "Hook "
-      if trip.world.carrier.is_at_car() and @open_grams is some(grams) {
+      if trip.outing.world.carrier.is_at_car() and @open_grams is some(grams) {
         <small>"{kilos(grams)} in the open bag"</small>
       }
     </h2>
@@ -44,7 +45,7 @@ view Hook() {
 }
 
 view Go() {
-  live meters = trip.world.carrier.meters_to_go()
+  live meters = trip.outing.world.carrier.meters_to_go()
 
   <section class="go" aria-label="Go">
     <h2>
@@ -61,12 +62,12 @@ view Go() {
 
 // The button for the present pace is the one that stops.
 view PaceTile(pace: Pace, label: Str, children: view()) {
-  live is_on = trip.world.carrier.pace == pace
+  live is_on = trip.outing.world.carrier.pace == pace
 
   <button
     class="tile"
     class.on={@is_on}
-    disabled={trip.world.carrier.is_at_door()}
+    disabled={trip.outing.world.carrier.is_at_door()}
     on.click={trip.toggle_pace(pace)}
   >
     if @is_on {

@@ -5,17 +5,17 @@ import ../haul { Finger, bags_per_finger }
 import ../trip
 
 pub view FingerTile(finger: Finger) {
-  live bags = trip.world.haul.bags_on(finger)
+  live bags = trip.outing.world.haul.bags_on(finger)
 
   <div class="finger">
     <button
       class="tile"
       aria-label="Hook on {finger.label.lower_ascii()}"
-      disabled={not trip.world.carrier.is_at_car()}
+      disabled={not trip.outing.world.carrier.is_at_car()}
       on.click={trip.order(:hook(finger))}
     >
       {finger.label}
-      <small>{kilos(trip.world.haul.grams_on(finger))}</small>
+      <small>{kilos(trip.outing.world.haul.grams_on(finger))}</small>
     </button>
     for bag in @bags { <Gauge bag={bag}/> }
     for free in @bags.size..bags_per_finger { <span class="slot"></span> }
@@ -24,10 +24,10 @@ pub view FingerTile(finger: Finger) {
 
 // Has a bar for each handle, which is as long as the handle is thick.
 view Gauge(bag: Int) {
-  live percents = Side.all.map(side => trip.world.haul.bags.get(bag)?.handle_percent(side))
+  live percents = Side.all.map(side => trip.outing.world.haul.bags.get(bag)?.handle_percent(side))
   live states =
     @percents.map(percent => percent.map(left => "{left}%") else "snapped").join(" and ")
-  live label = "Drop the {kilos(trip.world.haul.grams_in(bag))} bag (handles {@states})"
+  live label = "Drop the {kilos(trip.outing.world.haul.grams_in(bag))} bag (handles {@states})"
 
   <button class="slot" aria-label={@label} data-tip={@label} on.click={trip.drop_bag(bag)}>
     for i, percent in @percents key i {

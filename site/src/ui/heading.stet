@@ -54,10 +54,12 @@ view Tool(label: Str, is_on: Bool? = none, on.use, children: view()) {
 }
 
 view Tally() {
-  live tally = trip.world.haul.tally()
+  live tally = trip.outing.world.haul.tally()
 
   <dl class="tally">
-    <div class="carried"><dt>"Carrying"</dt><dd>{kilos(trip.world.haul.carried_grams())}</dd></div>
+    <div class="carried">
+      <dt>"Carrying"</dt><dd>{kilos(trip.outing.world.haul.carried_grams())}</dd>
+    </div>
     <div><dt>"In bags"</dt><dd>{@tally.bagged}</dd></div>
     <div><dt>"In the air"</dt><dd>{@tally.in_air}</dd></div>
     <div class.spilled={@tally.on_ground > 0}>

@@ -20,7 +20,7 @@ fn animate(canvas: HTMLCanvasElement) {
     last_frame = now
     density = fit(canvas)
     size = vec(F64(canvas.client_width), F64(canvas.client_height))
-    scene.paint(pen, trip.world, Camera(size, trip.world.carrier.outlook()), density)
+    scene.paint(pen, trip.outing.world, Camera(size, trip.outing.world.carrier.outlook()), density)
     for tear in trip.tears { bursts.paint(pen, tear) }
   }
 }

@@ -1,0 +1,56 @@
+// A world with its waiting orders, and all that the player can do to them. The page can change them
+// only by these methods, so the claims here hold whatever it does, and in whatever order.
+import ./carrier { Pace }
+import ./geometry { Vec }
+import ./goods { Kind }
+import ./loads { Load }
+import ./packer { Order, Packer, Refusal }
+import ./world { World }
+
+pub type Outing { pub readonly world: World, packer: Packer }
+  // The hand is at the car for as long as an order is waiting.
+  claim @packer.is_in_reach(@world)
+
+  // No grocery vanishes, no plastic shrinks back or mends, and only a tick changes plastic at all.
+  claim every method { @world.haul.follows(old @world.haul) }
+  claim every method except [tick] { @world.haul.has_same_plastic(old @world.haul) }
+
+  // The record knows when the hand is away. Nothing is then packed at the rack, or hooked from it.
+  claim @world.carrier.is_at_car() or @world.haul.has_left_car
+  claim every method {
+    if old @world.haul.has_left_car { @world.haul.has_left_rack_alone(old @world.haul) }
+  }
+
+pub fn Outing.new(load: Load, seed: Int) -> Outing {
+  Outing { world: loads.packed(load, seed), packer: Packer() }
+}
+
+pub fn Outing.tick(edit self) -> Refusal? {
+  claim World.tick.calls.size == 1
+
+  @packer.tick(edit @world)
+}
+
+pub fn Outing.order(edit self, order: Order) { @packer.order(@world, order) }
+
+// Asking again for the present pace stops the carrier.
+pub fn Outing.toggle_pace(edit self, pace: Pace) {
+  @world.carrier.pace = if @world.carrier.pace == pace { :stand } else { pace }
+}
+
+// Sends the hand this far from where it rests.
+pub fn Outing.aim_hand(edit self, offset: Vec) { @world.carrier.aim_at(offset) }
+
+pub fn Outing.jiggle(edit self) { @world.carrier.jiggle() }
+
+pub fn Outing.drop_bag(edit self, bag: Int) { _ = @world.grip(bag, :loose) }
+
+pub fn Outing.point_at(edit self, place: Vec) { @world.pointer = place }
+
+// Returns false if there's nothing under the pointer to pick up.
+pub fn Outing.pick_up(edit self) -> Bool { @world.pick_up() }
+
+// Returns false if the car is empty or has been left.
+pub fn Outing.pick_up_new(edit self, kind: Kind) -> Bool { @world.pick_up_new(kind) }
+
+pub fn Outing.put_down(edit self) { @world.put_down() }
