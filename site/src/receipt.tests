@@ -34,3 +34,19 @@ test "damage doesn't spoil a record, but a tie doesn't beat one" {
 }
 
 expect Receipt(Haul(), 9.0).verdict() == "You forgot to shop."
+
+test "a trip that delivers nothing says so" {
+  var haul = shopping()
+  expect haul.grip(0, :loose)
+  receipt = Receipt(haul, 9.0)
+  expect receipt.lines.is_empty() and receipt.grams == 0 and receipt.left_behind == 4
+  expect receipt.verdict() == "Well, you made it home." and receipt.record_after(700) == 700
+}
+
+test "the damage to every bag is counted, even one that was left behind" {
+  var haul = shopping()
+  for strand in [0, 36, 10, 20] { haul.pull(1, only(strand, 2_000_000)) }
+  for strand in [4, 5, 31, 37, 46] { haul.pull(0, only(strand, 2_000_000)) }
+  receipt = Receipt(haul, 9.0)
+  expect receipt.snapped_handles == 3 and receipt.holes == 4
+}

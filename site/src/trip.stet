@@ -80,8 +80,7 @@ fn react(happening: Happening) {
 fn arrive() {
   result = Receipt(@outing.world.haul, @outing.world.carrier.seconds_out)
   @is_new_record = result.beats(@record_grams)
-  grams = result.grams
-  if @is_new_record { @record.change(it => it = max(it, grams)) }
+  if @is_new_record { @record.change(it => it = result.record_after(it)) }
   @receipt = result
 }
 

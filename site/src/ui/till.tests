@@ -53,3 +53,36 @@ test "a drag that the receipt interrupts doesn't hold the hand on the next trip"
   tab.press("enter")
   expect tab.is_visible("10 m to the door") and tab.count(css(".dragging")) == 0
 }
+
+test "one orange beats a lighter record, and leaves an equal or a heavier one as it was" {
+  set_time_limit(180s)
+  (was, now, sentence) = each(
+    ("200", "300", "Your heaviest single trip yet!"),
+    ("300", "300", "Your heaviest single trip is 0.3 kg."),
+    ("9000", "9000", "Your heaviest single trip is 9.0 kg."),
+  )
+
+  tab = opened()
+  tab.type("Shopping", "Empty-handed")
+  for button in ["Pack orange", "Hook on index", "Run"] { tab.click(button) }
+
+  // Another tab sets the record while this one is on its way.
+  tab.store(:local, "heaviest trip", was)
+  expect becomes_true(15s, () => tab.is_visible(role(:dialog)))
+  expect tab.texts(css(".receipt h2")) == ["One trip!"] and tab.texts(css(".record")) == [sentence]
+  expect tab.stored(:local, "heaviest trip") == now
+}
+
+test "the receipt lists an overloaded bag's handles and groceries as lost, and sets no record" {
+  set_time_limit(120s)
+  tab = opened()
+  tab.type("Shopping", "Empty-handed")
+  tab.focus("Jiggle")
+  for key in "o 4 m m m 1 r".words() { tab.press(key) }
+  expect becomes_true(20s, () => tab.is_visible(role(:dialog)))
+  expect tab.texts(css(".goods div")) == ["1 Orange 0.3 kg", "Brought in 0.3 kg"]
+  expect tab.texts(css(".damage div"))
+    == ["Left behind 3", "Handles snapped 2", "Holes 0", "Time 7.4 s"]
+  expect tab.texts(css(".record")) == ["Leave nothing behind to set a record."]
+  expect tab.stored(:local, "heaviest trip") is none
+}
