@@ -4,9 +4,28 @@ import ./lining
 import ./motion { Motion }
 import ./physics { touching }
 
+// Whether a grocery that was at `was` may now be recorded at `place`. The shapes that this asks
+// about are only tested.
+pub spec fn agrees(motion: Motion, held: Int?, grocery: Int, was: Place, place: Place) -> Bool {
+  body = motion.bodies[grocery]
+  if held == grocery { return place == :air }
+  if was is :bag(bag) and lining.holds(motion.nets[bag], body.position) { return place == was }
+  match place {
+    :bag(bag) =>
+      was == :air and not motion.nets[bag].has_landed and lining.catches(motion.nets[bag], body)
+    :air => not (body.height_above_ground() < touching)
+    :ground => true
+  }
+}
+
 // The place of each grocery in turn. The one that the player is holding is in the air.
 pub fn places(haul: Haul, motion: Motion, held: Int?) -> List<Place> {
+  proved require motion.bodies.size == haul.groceries.size and motion.nets.size == haul.bags.size
   claim result.size == haul.groceries.size
+  claim every grocery, was in haul.groceries {
+    agrees(motion, held, grocery, was.place, result[grocery])
+  }
+
   claim every grocery, place in result { haul.can_move(grocery, place) }
 
   var found = List.filled_by(haul.groceries.size, grocery => {
@@ -37,7 +56,9 @@ fn bag_of(haul: Haul, motion: Motion, grocery: Int) -> Int? {
 
 // Whatever lies on something that's on the ground is on the ground too.
 fn ground_piles(edit places: [Place], haul: Haul, motion: Motion, held: Int?) {
-  claim every i, place in places { place == old places[i] or place == :ground }
+  claim every i, place in places {
+    place == old places[i] or (place == :ground and old places[i] == :air and held != i)
+  }
 
   if not places.has(:air) { return }
   var is_grounded = motion.bodies.map(body => body.height_above_ground() < touching)

@@ -29,8 +29,9 @@ pub type World {
   glides: List<Glide> = [],
   rng: Rng,
 }
-  // Every grocery in the record has a body, and every bag has a net.
+  // Every grocery in the record has a body of its own kind, and every bag has a net.
   claim @motion.bodies.size == @haul.groceries.size
+  claim every i, body in @motion.bodies { body.kind == @haul.groceries[i].kind }
   claim @motion.nets.size == @haul.bags.size and @glides.size == @haul.bags.size
 
   // Whatever the player does, no grocery vanishes, and no plastic shrinks back or mends.
@@ -132,6 +133,7 @@ pub fn World.tick(edit self, has_orders: Bool = false) {
   claim if has_orders and old @is_at_car() { @is_at_car() }
   claim @wore_by(old self, has_orders)
   claim @springs_match_plastic()
+  claim @has_placed_all(old @haul)
 
   @advance(has_orders)
   @wear()
@@ -148,6 +150,14 @@ pub spec fn World.wore_by(self, earlier: World, has_orders: Bool) -> Bool {
 
 spec fn World.springs_match_plastic(self) -> Bool {
   every bag, net in @motion.nets { net.matches(@haul.bags[bag]) }
+}
+
+// Whether every grocery's place has been worked out afresh, from where it is now.
+spec fn World.has_placed_all(self, earlier: Haul) -> Bool {
+  held = @lifted?.held_grocery()
+  @haul.groceries.size == earlier.groceries.size and every grocery, was in earlier.groceries {
+    whereabouts.agrees(@motion, held, grocery, was.place, @haul.groceries[grocery].place)
+  }
 }
 
 // The world in the middle of a tick, when it has moved and hasn't yet been worn. It's for claims.
@@ -175,6 +185,8 @@ fn World.advance(edit self, has_orders: Bool) {
 }
 
 fn World.locate_groceries(edit self) {
+  claim @has_placed_all(old @haul)
+
   for bag, edit net in @motion.nets { net.note_landing(@haul.grips[bag] == :loose) }
   held = @lifted?.held_grocery()
   places = whereabouts.places(@haul, @motion, held)
