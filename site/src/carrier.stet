@@ -37,6 +37,9 @@ pub type Carrier {
   jiggle_left: F64 = 0.0,
   is_kept_at_car: Bool = false,
 }
+  // There's no walking back.
+  claim @x >= start_x and 0.0 <= @speed <= 151.0
+  claim every method { @x >= old @x }
 
 pub fn Carrier.new() -> Carrier { Carrier {} }
 
@@ -49,7 +52,11 @@ pub fn Carrier.jiggle(edit self) {
 
 fn is_by_car(x: F64) -> Bool { x < start_x + 25.0 }
 
-pub fn Carrier.is_at_car(self) -> Bool { is_by_car(@x) }
+pub fn Carrier.is_at_car(self) -> Bool {
+  claim result == (@x < start_x + 25.0)
+
+  is_by_car(@x)
+}
 
 // Whether they've been told to go, and can't yet.
 pub fn Carrier.is_waiting(self) -> Bool { @is_kept_at_car and @pace != :stand }
@@ -60,6 +67,10 @@ pub fn Carrier.meters_to_go(self) -> Int { ((path.door_x - @x) / 100.0).ceil().t
 
 pub fn Carrier.tick(edit self, grams: Int, is_packing: Bool) {
   claim if is_packing and old @is_at_car() { @is_at_car() }
+
+  // The wait isn't timed, and nothing but an order at the car makes them wait.
+  claim @is_waiting() == (is_packing and old @is_at_car() and @pace != :stand)
+  claim if @is_waiting() { identical(@seconds_out, old @seconds_out) }
 
   @is_kept_at_car = is_packing and @is_at_car()
   @step_forward()

@@ -152,6 +152,7 @@ pub fn Haul.grip(edit self, bag: Int, grip: Grip) -> Bool {
   require 0 <= bag < @bags.size
   claim result == old @can_grip(bag, grip)
   claim if result { @grips[bag] == grip } else { identical(self, old self) }
+  claim every i, was in old @grips { i == bag or @grips[i] == was }
   claim @bags == old @bags and @groceries == old @groceries
 
   if not @can_grip(bag, grip) { return false }
@@ -165,6 +166,7 @@ pub fn Haul.pull(edit self, bag: Int, lengths: [Length]) {
   claim @bags.size == old @bags.size and @groceries == old @groceries
   claim @bags[bag].wore_by(old @bags[bag], lengths)
   claim every i, was in old @bags { i == bag or @bags[i] == was }
+  claim every i, was in old @grips { i == bag or @grips[i] == was }
   claim @grips[bag] == if @bags[bag].can_hang() { old @grips[bag] } else { :loose }
 
   @bags[bag].pull(lengths)

@@ -15,6 +15,9 @@ pub type Outing { pub readonly world: World, packer: Packer }
   claim every method { @world.haul.follows(old @world.haul) }
   claim every method except [tick] { @world.haul.has_same_plastic(old @world.haul) }
 
+  // There's no walking back.
+  claim every method { @world.carrier.x >= old @world.carrier.x }
+
   // The record knows when the hand is away. Nothing is then packed at the rack, or hooked from it.
   claim @world.carrier.is_at_car() or @world.haul.has_left_car
   claim every method {

@@ -38,6 +38,11 @@ pub fn Packer.tick(edit self, edit world: World) -> Refusal? {
   proved require @is_in_reach(world)
   claim @is_in_reach(world)
 
+  // It keeps the rules of a World, which an Outing passes on.
+  claim world.haul.follows(old world.haul) and world.carrier.x >= old world.carrier.x
+  claim if old world.haul.has_left_car { world.haul.has_left_rack_alone(old world.haul) }
+  claim world.carrier.is_at_car() or world.haul.has_left_car
+
   // Orders are taken in turn, and none is thrown away unless the bags have run out.
   spec waiting = (old @orders).items()
   claim result == :out_of_bags

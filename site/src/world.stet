@@ -131,9 +131,11 @@ pub fn World.tick(edit self, has_orders: Bool = false) {
   claim never uses Haul.pull except [World.wear]
   claim @carrier.is_at_car() or @haul.has_left_car
   claim if has_orders and old @is_at_car() { @is_at_car() }
+  claim @carrier.x >= old @carrier.x
   claim @wore_by(old self, has_orders)
   claim @springs_match_plastic()
   claim @has_placed_all(old @haul)
+  claim @has_dropped_only_broken_bags(old @haul)
 
   @advance(has_orders)
   @wear()
@@ -150,6 +152,13 @@ pub spec fn World.wore_by(self, earlier: World, has_orders: Bool) -> Bool {
 
 spec fn World.springs_match_plastic(self) -> Bool {
   every bag, net in @motion.nets { net.matches(@haul.bags[bag]) }
+}
+
+// A bag falls when its last handle snaps, and otherwise stays on whatever held it.
+spec fn World.has_dropped_only_broken_bags(self, earlier: Haul) -> Bool {
+  @haul.bags.size == earlier.bags.size and every bag, was in earlier.grips {
+    @haul.grips[bag] == if @haul.bags[bag].can_hang() { was } else { :loose }
+  }
 }
 
 // Whether every grocery's place has been worked out afresh, from where it is now.
@@ -173,6 +182,8 @@ fn World.is_loading(self) -> Bool {
 }
 
 fn World.advance(edit self, has_orders: Bool) {
+  claim @haul.grips == old @haul.grips and @haul.groceries == old @haul.groceries
+  claim @carrier.x >= old @carrier.x
   claim @haul.has_left_car == (old @haul.has_left_car or not @carrier.is_at_car())
   claim if has_orders and old @carrier.is_at_car() { @carrier.is_at_car() }
 
@@ -185,6 +196,7 @@ fn World.advance(edit self, has_orders: Bool) {
 }
 
 fn World.locate_groceries(edit self) {
+  claim @haul.bags == old @haul.bags and @haul.grips == old @haul.grips
   claim @has_placed_all(old @haul)
 
   for bag, edit net in @motion.nets { net.note_landing(@haul.grips[bag] == :loose) }
@@ -205,6 +217,7 @@ fn World.wear(edit self) {
   }
 
   claim @springs_match_plastic()
+  claim @has_dropped_only_broken_bags(old @haul)
 
   for bag in 0..@haul.bags.size {
     // The bags that are still to come are as they were.
