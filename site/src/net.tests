@@ -70,3 +70,11 @@ test "a corner's dent is in one strand's length, and is gone by the next tick" {
   rig.net.match_bag(rig.plastic)
   expect rig.net.lengths() == hung_with(:can).net.lengths()
 }
+
+test "a heap can reach 9 cm above the mouth, and no further" {
+  net = hung_with(:can).net
+  above = net.at(skin_start).y - each(0.1, 5.0, 8.9)
+  beyond = vec(0.0, net.at(skin_start).y - 9.1)
+  expect lining.holds(net, vec(0.0, above)) and lining.catches(net, Body(:can, vec(0.0, above)))
+  expect not lining.holds(net, beyond) and not lining.catches(net, Body(:can, beyond))
+}
