@@ -2,6 +2,7 @@
 import ./carrier { Pace }
 import ./geometry { Vec, vec }
 import ./goods { Kind }
+import ./haul { Finger }
 import ./loads { Load }
 import ./outing { Outing }
 import ./packer { Order }
@@ -103,6 +104,23 @@ test "the same holds when things are let go in and over the bags, while those ar
   }
 
   _ = play_trip(load, 1, moves)
+}
+
+// Each of the big shop's bags is dropped, and a bag of six oranges takes its place.
+test "the same holds on the largest trip, whose last bag and grocery get home" {
+  set_time_limit(240s)
+  var moves = List<Move>()
+  for bag in 0..7 {
+    moves += [Move.drop(bag)] + List.filled(6, Move.order(:pack(:orange)))
+    moves += [Move.order(:hook(Finger.all[bag % 4]))] + List.filled(2, Move.put_down)
+  }
+
+  world = play_trip(:big_shop, 1, moves + List.filled(60, Move.go(:walk)))
+  expect world.haul.bags.size == 14 and world.haul.groceries.size == 64
+  expect world.carrier.is_at_door() and world.haul.carried().size == 41
+  for i in 23..64 {
+    expect (world.motion.bodies[i].position - world.carrier.hand().position).length() < 70.0
+  }
 }
 
 test "nothing is left in the air once a spill has settled" {
