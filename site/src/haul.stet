@@ -189,6 +189,8 @@ pub fn Haul.grip_of(self, grocery: Int) -> Grip? {
 }
 
 pub fn Haul.bags_on(self, finger: Finger) -> List<Int> {
+  claim result == range_list(0, @grips.size).filter(bag => @grips[bag] == :finger(finger))
+
   var found = List<Int>()
   for bag, grip in @grips {
     if grip == :finger(finger) { found.push(bag) }

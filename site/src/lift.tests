@@ -1,5 +1,5 @@
 import ./carrier
-import ./world { World, hanging, pack, run }
+import ./world { World, hanging, pack, run, snap }
 
 fn drag(edit world: World, from: Vec, to: Vec, seconds: F64) {
   world.pointer = from - world.carrier.outlook()
@@ -26,6 +26,16 @@ test "a dropped bag can be picked up again by its plastic" {
   run(edit world, 3.0)
   drag(edit world, world.motion.nets[0].at(0), world.carrier.hand().crook(:ring), 1.0)
   expect world.haul.grips[0] == :finger(:ring)
+}
+
+test "a bag with one handle is lifted by that one, and not by the scrap of the other" {
+  (snapped, whole_tip) = each((bag.Side.left, outline_end), (bag.Side.right, 0))
+  var world = hanging([:can])
+  snap(edit world, 0, snapped)
+  run(edit world, 2.0)
+  expect world.grip(0, :loose)
+  tip = world.motion.nets[0].at(whole_tip)
+  expect pick(world.haul, world.motion, tip) is some(:bag(0, tips, _)) and tips.position.y == tip.y
 }
 
 test "a grocery that's let go in front of a hanging bag goes in by its mouth" {

@@ -78,3 +78,12 @@ test "a heap can reach 9 cm above the mouth, and no further" {
   expect lining.holds(net, vec(0.0, above)) and lining.catches(net, Body(:can, vec(0.0, above)))
   expect not lining.holds(net, beyond) and not lining.catches(net, Body(:can, beyond))
 }
+
+test "torn skin holds nothing back, and the skin beside it still does" {
+  var rig = hung_with(:can)
+  before = lining.strands_near(rig.net, rig.body)
+  rig.plastic.pull(bag.only(18, 2_000_000))
+  rig.net.match_bag(rig.plastic)
+  expect before.has(17) and before.has(18) and before.has(19)
+  expect lining.strands_near(rig.net, rig.body) == before.filter(strand => strand != 18)
+}

@@ -24,7 +24,10 @@ fn distance_to_segment(point: Vec, start: Vec, end: Vec) -> F64 {
 
 fn distance_to_line(point: Vec, line: [Vec]) -> F64 {
   var least = F64.infinity()
-  for i in 1..line.size { least = min(least, distance_to_segment(point, line[i - 1], line[i])) }
+  for i in 1..line.size {
+    least = min(least, distance_to_segment(point, line[i - 1], line[i]))
+  }
+
   least
 }
 
@@ -41,7 +44,10 @@ fn surrounds(shape: [Vec], point: Vec) -> Bool {
 
 fn trace_ground() -> List<Vec> {
   var line: List<Vec> = [vec(path.curb_x, path.ground_y(path.curb_x))]
-  for x in path.steps { line += [vec(x, path.ground_y(x - 1e-6)), vec(x, path.ground_y(x))] }
+  for x in path.steps {
+    line += [vec(x, path.ground_y(x - 1e-6)), vec(x, path.ground_y(x))]
+  }
+
   line + [vec(path.end_x, path.ground_y(path.end_x))]
 }
 
@@ -55,8 +61,9 @@ fn height_of(point: Vec) -> F64 {
 fn core_of(body: Body) -> List<Vec> {
   across = body.facing * (body.kind.width / 2.0 - body.kind.rounding)
   down = body.facing.perpendicular() * (body.kind.height / 2.0 - body.kind.rounding)
-  [across + down, down - across, -across - down, across - down, across + down]
-    .map(offset => body.position + offset)
+  [across + down, down - across, -across - down, across - down, across + down].map(
+    offset => body.position + offset
+  )
 }
 
 fn is_on_ground(body: Body, gap: F64) -> Bool {
@@ -77,7 +84,9 @@ fn are_touching(a: Body, b: Body, gap: F64) -> Bool {
 }
 
 // A new grocery starts in the air.
-fn place_in(world: World, grocery: Int) -> Place { world.haul.groceries.get(grocery)?.place else :air }
+fn place_in(world: World, grocery: Int) -> Place {
+  world.haul.groceries.get(grocery)?.place else :air
+}
 
 // Loose oranges only lie on each other, and what's in a bag that's held up isn't part of a pile.
 fn can_pile(was: World, now: World, a: Int, b: Int, doubt: Doubt) -> Bool {

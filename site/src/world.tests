@@ -138,3 +138,14 @@ test "the last bags on the roll stretch and snap as the first would" {
 
   expect world.haul.bags[..12].all(unused => unused == bag.Bag())
 }
+
+test "a snapped handle slips off its finger, and the other stays on" {
+  side = each(Side.all)
+  var world = hanging([:can])
+  snap(edit world, 0, side)
+  run(edit world, 2.0)
+  for handle in Side.all {
+    gap = (world.motion.nets[0].at(tip_of(handle)) - world.carrier.hand().crook(:middle)).length()
+    expect if handle == side { gap > 50.0 } else { gap < 2.0 }
+  }
+}

@@ -44,6 +44,17 @@ test "milk that's put down on the path is painted there" {
   expect color.r > 240 and color.g > 240 and color.b > 230
 }
 
+test "milk that's held in the air is painted there" {
+  tab = opened()
+  before = color_at(tab, 130.0, -63.0)
+  tab.hover("Pack milk")
+  tab.pointer_down()
+  point_at(tab, 130.0, -60.0)
+  wait(1s)
+  color = color_at(tab, 130.0, -63.0)
+  expect before.g < 200 and color.r > 240 and color.g > 240 and color.b > 230
+}
+
 test "the page survives random use" {
   set_time_limit(120s)
   opened().run_random_steps(30)
