@@ -39,7 +39,7 @@ pub fn packed(load: Load, seed: Int) -> World {
 
   var world = World(seed)
   bags = bags_of(load)
-  prove bags.size <= 8 and bags.sum(kinds => kinds.size) <= 64 by { cases load }
+  prove bags.size <= 8 and bags.sum(kinds => kinds.size) <= 64
   for i, kinds in bags {
     invariant world.haul.bags.size == i
     invariant world.haul.groceries.size == bags[..i].sum(packed => packed.size)
