@@ -36,9 +36,13 @@ pub fn shake(edit world: World, height: F64, seconds: F64) {
   }
 }
 
+pub fn tear(edit world: World, bag: Int, strand: Int) {
+  world.haul.pull(bag, only(strand, 9_000_000))
+}
+
 // Tears the strand in the middle of a handle.
 pub fn snap(edit world: World, bag: Int, side: Side) {
-  world.haul.pull(bag, only(Int(side.first_strand) + 2, 2_000_000))
+  tear(edit world, bag, Int(side.first_strand) + 2)
 }
 
 pub fn skin_of(world: World, bag: Int) -> List<Vec> {
