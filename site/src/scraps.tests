@@ -1,9 +1,11 @@
 // A piece of plastic that has been torn right off a bag is no longer part of it.
+import ./bag { Side }
 import ./geometry { vec }
 import ./goods { Kind }
 import ./haul { Tally }
 import ./lift
 import ./silhouette
+import ./survey
 import ./world { World, hanging, run, tear }
 
 // The strands are torn at the car, and the bag is then carried about three meters.
@@ -45,4 +47,50 @@ test "a press on a scrap of handle doesn't pick up its bag from further along th
   scrap = world.motion.nets[0].at(0)
   expect world.carrier.x - scrap.x > 200.0
   expect lift.pick(world.haul, world.motion, scrap - vec(0.0, 2.0)) is not some(:bag(_, _, _))
+}
+
+type SkinStrand = Int where 5 <= it < 32
+type HandleStrand = Int where 0 <= it < 5
+
+// A cut goes through the skin and the panel behind it. No play has been found that tears the mouth.
+type Tear = hole(SkinStrand) | cut(SkinStrand) | handle(Side, HandleStrand)
+
+fn strands_of(damage: Tear) -> List<Int> {
+  match damage {
+    :hole(strand) => [strand]
+    :cut(strand) => [strand, bag.panel_behind(strand)]
+    :handle(side, strand) => [Int(side.first_strand) + strand]
+  }
+}
+
+fn run_surveying(edit world: World, ticks: Int) {
+  var settled = Set<Int>()
+  for _ in 0..ticks {
+    before = copy world
+    world.tick()
+    survey.check_tick(before, world, edit settled)
+  }
+}
+
+test "however a bag is torn, it's painted, filled, landed and picked up only where it is" (
+  tears: [Tear; 4],
+) {
+  set_time_limit(240s)
+  var world = hanging([:orange])
+  for strand in tears.flat_map(strands_of) { tear(edit world, 0, strand) }
+  world.carrier.pace = :run
+  run_surveying(edit world, 240)
+  expect world.grip(0, :loose)
+  run_surveying(edit world, 120)
+
+  // A handle is 15.5 cm long, and a press can miss it by 5.
+  edge = survey.edge_of(world, 0)
+  for knot in world.motion.nets[0].knots {
+    for share in [0.3, 0.6, 1.0] {
+      point = edge[0].mix(knot.position, share) - vec(0.0, 0.5)
+      if lift.pick(world.haul, world.motion, point) is some(:bag(_, _, _)) {
+        expect edge.any(plastic => (plastic - point).length() < 25.0)
+      }
+    }
+  }
 }

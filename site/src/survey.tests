@@ -116,6 +116,42 @@ fn is_grounded(was: World, now: World, grocery: Int, doubt: Doubt) -> Bool {
   false
 }
 
+// The knots of a bag's skin, numbered from 0 at the left of the mouth, that whole strands still join
+// to the mouth. A panel spans three strands of skin.
+fn joined_knots(world: World, bag: Int) -> List<Int> {
+  strands = world.haul.bags[bag].strands
+  var joined: List<Int> = [0, 27], next = 0
+  while next < joined.size {
+    knot = copy joined[next]
+    for other in max(knot - 3, 0)..=min(knot + 3, 27) {
+      (low, apart) = (min(knot, other), (knot - other).abs())
+      by_skin = apart == 1 and not strands[5 + low].is_torn
+      by_panel = apart == 3 and low % 3 == 0 and not strands[37 + low / 3].is_torn
+      if (by_skin or by_panel) and not joined.has(other) { joined.push(other) }
+    }
+
+    next += 1
+  }
+
+  joined.sorted()
+}
+
+// A bag's edge, from one side of the mouth to the other. It leaves out what has been torn off.
+pub fn edge_of(world: World, bag: Int) -> List<Vec> {
+  skin = skin_of(world, bag)
+  joined_knots(world, bag).map(knot => skin[knot])
+}
+
+// A bag is painted within the span of its own plastic, but for a hole's ragged edge.
+fn check_shape(world: World, bag: Int) {
+  edge = edge_of(world, bag)
+  var least = copy edge[0], most = copy edge[0]
+  for point in edge { (least, most) = (least.min(point), most.max(point)) }
+  for point in silhouette.back(world.motion.nets[bag]) {
+    expect (point - point.max(least).min(most)).length() < 9.01
+  }
+}
+
 // The direction in which a bag's mouth opens.
 fn outward(skin: [Vec]) -> Vec {
   across = (skin[skin.size - 1] - skin[0]).normalize_or_zero()
@@ -131,7 +167,7 @@ fn heap_of(skin: [Vec], doubt: Doubt) -> List<Vec> {
 fn is_inside(world: World, bag: Int, grocery: Int, doubt: Doubt) -> Bool {
   (net, at) = (world.motion.nets[bag], world.motion.bodies[grocery].position)
   if net.has_landed { return surrounds(silhouette.back(net), at) }
-  skin = skin_of(world, bag)
+  skin = edge_of(world, bag)
   surrounds(skin + heap_of(skin, doubt), at)
 }
 
@@ -151,7 +187,7 @@ fn check_landing(was: World, now: World, bag: Int) {
   } else if bag < was.haul.bags.size and was.motion.nets[bag].has_landed {
     expect has_landed
   } else {
-    lowest = skin_of(now, bag).map(height_of).min() else panic("a bag has knots")
+    lowest = edge_of(now, bag).map(height_of).min() else panic("a bag has knots")
     expect if has_landed { lowest < 0.5 } else { lowest > 0.3 }
   }
 }
@@ -163,9 +199,9 @@ fn is_open(world: World, bag: Int, piece: Int) -> Bool {
 
 // Whether a grocery is by a hole or the mouth. It may be heaped 9 cm above that.
 fn is_at_an_opening(world: World, bag: Int, grocery: Int) -> Bool {
-  (skin, at) = (skin_of(world, bag), world.motion.bodies[grocery].position)
-  any i, start in skin {
-    is_open(world, bag, i) and distance_to_segment(at, start, skin[(i + 1) % skin.size]) < 9.01
+  (edge, at) = (edge_of(world, bag), world.motion.bodies[grocery].position)
+  any i, knot in joined_knots(world, bag) {
+    is_open(world, bag, knot) and distance_to_segment(at, edge[i], edge[(i + 1) % edge.size]) < 9.01
   }
 }
 
@@ -215,7 +251,11 @@ fn check_place(was: World, now: World, grocery: Int, is_settled: Bool) {
 
 // `settled` has the groceries that have been clear of their bag's skin since they got into it.
 pub fn check_tick(was: World, now: World, edit settled: Set<Int>) {
-  for bag in 0..now.haul.bags.size { check_landing(was, now, bag) }
+  for bag in 0..now.haul.bags.size {
+    check_landing(was, now, bag)
+    check_shape(now, bag)
+  }
+
   for i, grocery in now.haul.groceries {
     check_place(was, now, i, settled.has(i))
     if grocery.place is :bag(bag) {
