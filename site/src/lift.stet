@@ -54,8 +54,9 @@ pub fn pick(haul: Haul, motion: Motion, point: Vec) -> Lift? {
 }
 
 fn is_near_handles(net: Net, point: Vec) -> Bool {
-  ends = [0, skin_start, skin_end, outline_end].map(knot => net.at(knot))
-  geometry.is_inside(point, ends) or net.knots.any(knot => (knot.position - point).length() < 5.0)
+  ends = [0, skin_start, skin_end, outline_end].filter(knot => net.is_joined[knot])
+  geometry.is_inside(point, ends.map(knot => net.at(knot)))
+    or any i, knot in net.knots { net.is_joined[i] and (knot.position - point).length() < 5.0 }
 }
 
 // Draws a grocery toward `target` for one tick, and turns it upright. It keeps its speed when it's

@@ -28,20 +28,17 @@ fn heap(net: Net) -> List<Vec> {
   [net.at(skin_end), net.at(skin_end) + rise, net.at(skin_start) + rise, net.at(skin_start)]
 }
 
-fn outline(net: Net) -> List<Vec> {
-  net.knots[skin_start..skin_end + 1].map(knot => knot.position)
-}
-
 pub fn middle(net: Net) -> Vec {
+  outline = net.outline()
   var sum = vec(0.0, 0.0)
-  for point in outline(net) { sum += point }
-  sum / F64(skin_end + 1 - skin_start)
+  for point in outline { sum += point }
+  sum / F64(outline.size)
 }
 
 pub fn holds(net: Net, point: Vec) -> Bool {
   geometry.is_inside(
     point,
-    if net.has_landed { silhouette.back(net) } else { outline(net) + heap(net) },
+    if net.has_landed { silhouette.back(net) } else { net.outline() + heap(net) },
   )
 }
 

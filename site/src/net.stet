@@ -33,6 +33,9 @@ pub type Net {
   pub knots: List<Knot>,
   pub springs: List<Spring>,
 
+  // For each knot, whether it's still part of the bag. The others are on scraps that have torn off.
+  pub readonly is_joined: List<Bool>,
+
   // Whether its skin has touched the ground since anything last held it.
   pub readonly has_landed: Bool = false,
 }
@@ -56,7 +59,7 @@ pub fn Net.new(base: Vec, edit rng: Rng) -> Net {
   }
 
   springs.push(Spring(skin_start, skin_end, 1.1 * width, skin_holds * gravity, 0.0))
-  Net { knots, springs }
+  Net { is_joined: joined_to_mouth(springs), knots, springs }
 }
 
 fn standing_place(knot: Int) -> Vec {
@@ -72,6 +75,19 @@ fn standing_place(knot: Int) -> Vec {
   vec(max(along - width, 0.0) - width / 2.0, min(along - width, 0.0))
 }
 
+// For each knot, whether whole strands lead to it from the mouth.
+fn joined_to_mouth(springs: [Spring]) -> List<Bool> {
+  var is_joined = List.filled_by(outline_end + 1, knot => knot == skin_start or knot == skin_end)
+  loop {
+    link = springs.first_where(spring => {
+      not spring.is_torn and is_joined[spring.from] != is_joined[spring.to]
+    }) else return is_joined
+
+    is_joined[link.from] = true
+    is_joined[link.to] = true
+  }
+}
+
 // The knot at the top of a handle.
 pub fn tip_of(side: Side) -> Int {
   if side == :left { 0 } else { outline_end }
@@ -79,6 +95,18 @@ pub fn tip_of(side: Side) -> Int {
 
 // This is in the innermost loops, where a call and a copy would take a quarter of the time.
 pub inline fn Net.at(self, knot: Int) -> read Vec { @knots[knot].position }
+
+// The knots round the bag, from the left of its mouth to the right, without those on scraps.
+pub fn Net.skin_knots(self) -> List<Int> {
+  var joined = List<Int>()
+  for knot in skin_start..=skin_end {
+    if @is_joined[knot] { joined.push(knot) }
+  }
+
+  joined
+}
+
+pub fn Net.outline(self) -> List<Vec> { @skin_knots().map(knot => @at(knot)) }
 
 pub fn Net.middle_of(self, strand: Int) -> Vec {
   @at(@springs[strand].from).mix(@at(@springs[strand].to), 0.5)
@@ -96,10 +124,13 @@ pub fn Net.match_bag(edit self, plastic: Bag) {
   require @springs.size == bag.strand_count
   claim @matches(plastic)
 
+  has_new_tear = any i, spring in @springs { spring.is_torn != plastic.strands[i].is_torn }
   for i, edit spring in @springs {
     spring.match_strand(plastic.strands[i])
     spring.dent = 0.0
   }
+
+  if has_new_tear { @is_joined = joined_to_mouth(@springs) }
 }
 
 pub fn Net.tug(edit self) {
@@ -156,7 +187,7 @@ pub fn Net.note_landing(edit self, is_loose: Bool) {
 }
 
 fn Net.is_touching_ground(self) -> Bool {
-  @knots[skin_start..=skin_end].any(knot => path.ground_gap(knot.position).distance < touching)
+  @outline().any(point => path.ground_gap(point).distance < touching)
 }
 
 pub fn Net.hit_ground(edit self) {

@@ -15,16 +15,18 @@ pub fn front(net: Net) -> List<Vec> { edge(net) + top_edge(net, 0.7) }
 // The bag's outline, which takes a ragged bite inward wherever the skin has torn.
 fn edge(net: Net) -> List<Vec> {
   var points: List<Vec> = [net.at(skin_start)]
-  for i in skin_start..skin_end {
-    if net.springs[i].is_torn {
-      along = net.at(i + 1) - net.at(i)
+  knots = net.skin_knots()
+  for i, next in knots[1..] {
+    knot = knots[i]
+    if net.springs[knot].is_torn {
+      along = net.at(next) - net.at(knot)
       inward = -along.perpendicular().normalize_or_zero() * min(2.0 + along.length() * 0.5, 9.0)
       for (share, depth) in [(0.05, 0.7), (0.3, 0.5), (0.45, 1.0), (0.65, 0.55), (0.9, 0.8)] {
-        points.push(net.at(i) + along * share + inward * depth)
+        points.push(net.at(knot) + along * share + inward * depth)
       }
     }
 
-    points.push(net.at(i + 1))
+    points.push(net.at(next))
   }
 
   points

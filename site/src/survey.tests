@@ -116,10 +116,10 @@ fn is_grounded(was: World, now: World, grocery: Int, doubt: Doubt) -> Bool {
   false
 }
 
-// The knots of a bag's skin, numbered from 0 at the left of the mouth, that whole strands still join
-// to the mouth. A panel spans three strands of skin.
+// The knots of a bag's skin, numbered from 0 at the left of the mouth, that whole strands still
+// join to the mouth. A panel spans three strands of skin.
 fn joined_knots(world: World, bag: Int) -> List<Int> {
-  strands = world.haul.bags[bag].strands
+  strands = world.motion.nets[bag].springs
   var joined: List<Int> = [0, 27], next = 0
   while next < joined.size {
     knot = copy joined[next]
@@ -235,7 +235,8 @@ fn check_place(was: World, now: World, grocery: Int, is_settled: Bool) {
     expect not is_settled or not has_passed_through_skin(was, now, bag, grocery)
     if place != from {
       expect not is_inside(now, bag, grocery, :surely)
-      expect is_at_an_opening(was, bag, grocery) or is_at_an_opening(now, bag, grocery)
+      has_lost_a_piece = joined_knots(now, bag).size < joined_knots(was, bag).size
+      expect has_lost_a_piece or is_at_an_opening(was, bag, grocery) or is_at_an_opening(now, bag, grocery)
     }
   } else if from == :air and place is not :bag(_) {
     expect every bag in 0..now.haul.bags.size { not is_dropping_in(now, bag, grocery, :surely) }

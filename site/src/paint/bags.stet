@@ -47,7 +47,9 @@ pub fn paint_front(pen: Pen, net: Net, plastic: Bag, number: Int) {
 fn paint_creases(pen: Pen, net: Net) {
   for (rim, way) in [(skin_start, 1), (skin_end, -1)] {
     for (knots_along, share) in [(8, 0.75), (11, 0.55), (15, 0.4)] {
-      toward = net.at(rim + way * knots_along)
+      knot = rim + way * knots_along
+      if not net.is_joined[knot] { continue }
+      toward = net.at(knot)
       spread = (toward - net.at(rim)).perpendicular() * 0.022
       end = net.at(rim).mix(toward, share)
       waist = net.at(rim).mix(end, 0.45)
@@ -59,7 +61,9 @@ fn paint_creases(pen: Pen, net: Net) {
 fn paint_print(pen: Pen, net: Net) {
   middle = lining.middle(net)
   down = (middle - net.at(skin_start).mix(net.at(skin_end), 0.5)) / 16.0
-  across = (net.at(skin_end - 6) - net.at(skin_start + 6)) / 27.0
+  edge = net.outline()
+  side = edge.size * 2 / 9
+  across = (edge[edge.size - 1 - side] - edge[side]) / 27.0
   pen.transform(across.x, across.y, down.x, down.y, middle.x, middle.y)
   letters(pen, print_color, "THANK YOU", 0.0, -2.6, 2.4)
   for x in [-1.3, 1.3] { disc(pen, print_color, x, -8.0, 0.45) }
