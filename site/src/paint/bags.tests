@@ -1,3 +1,4 @@
+import ../loads { Load }
 import ../world { World, hanging }
 
 const plain = "rgb(1 2 3)"
@@ -18,4 +19,30 @@ test "skin that a box's corner is poking through turns amber, and then red, befo
 
   hole = world.haul.bags[0].strands.find_where(strand => strand.is_torn) else panic("none tore")
   expect bag.part_of(hole) == :skin and seen[hole].has("#ffbe3d") and seen[hole].has("#ff5a4d")
+}
+
+type Reach = Int where -100 <= it <= 100
+
+// The slightest overload adds 50 millionths, which can leave the strand with none to show.
+test "plastic is colored in each tick that stretches it for good, and in no other" (
+  load: Load,
+  swings: [(Reach, Reach); 4],
+) {
+  set_time_limit(240s)
+  var world = loads.packed(load, 1)
+  for (across, down) in swings {
+    world.carrier.aim_at(vec(F64(across), F64(down)))
+    for _ in 0..40 {
+      before = copy world.haul.bags
+      world.tick()
+      for bag, was in before {
+        for i, shade in colors(world, bag) {
+          strand = world.haul.bags[bag].strands[i]
+          growth = strand.rest - was.strands[i].rest
+          if growth > 50 { expect shade != plain }
+          if growth == 0 and not strand.is_torn { expect shade == plain }
+        }
+      }
+    }
+  }
 }
