@@ -27,6 +27,7 @@ pub data Motion { bodies: List<Body> = [], nets: List<Net> = [] }
 
 // What may touch is worked out once a tick, and only that is checked at each step.
 pub fn Motion.tick(edit self, haul: Haul, pins: [Pin]) {
+  for edit net in @nets { net.clear_dents() }
   @jostle(haul)
   pairs = @neighbors(haul)
   linings = @linings(haul)

@@ -119,18 +119,19 @@ pub spec fn Net.matches(self, plastic: Bag) -> Bool {
     and every i, spring in @springs { spring.matches(plastic.strands[i]) }
 }
 
-// Takes on the plastic's state, and clears the dents for the next tick.
+// Takes on the plastic's state.
 pub fn Net.match_bag(edit self, plastic: Bag) {
   require @springs.size == bag.strand_count
   claim @matches(plastic)
 
   has_new_tear = any i, spring in @springs { spring.is_torn != plastic.strands[i].is_torn }
-  for i, edit spring in @springs {
-    spring.match_strand(plastic.strands[i])
-    spring.dent = 0.0
-  }
-
+  for i, edit spring in @springs { spring.match_strand(plastic.strands[i]) }
   if has_new_tear { @is_joined = joined_to_mouth(@springs) }
+}
+
+// A tick's dents last until the next begins, so that they're painted.
+pub fn Net.clear_dents(edit self) {
+  for edit spring in @springs { spring.dent = 0.0 }
 }
 
 pub fn Net.tug(edit self) {

@@ -14,6 +14,7 @@ fn hung_with(kind: Kind) -> Rig {
 
 fn Rig.run(edit self, seconds: Int) {
   for _ in 0..seconds * ticks_per_second {
+    @net.clear_dents()
     near = lining.strands_near(@net, @body)
     for _ in 0..steps_per_tick {
       @net.tug()
@@ -67,7 +68,7 @@ test "a corner's dent is in one strand's length, and is gone by the next tick" {
   var rig = hung_with(:can)
   rig.net.springs[18].dent = 0.5
   for strand, length in rig.net.lengths() { expect (length > 1_490_000) == (strand == 18) }
-  rig.net.match_bag(rig.plastic)
+  rig.net.clear_dents()
   expect rig.net.lengths() == hung_with(:can).net.lengths()
 }
 
