@@ -194,3 +194,21 @@ test "whatever the pauses between them, five small groceries all land in the ope
     orders.map(((pause, light)) => (Int(pause), if light == :can { Kind.can } else { :orange }))
   expect packed_after_pauses(timed) == 5
 }
+
+// The open bag is dragged by its handles to `spot`, and is still held there.
+fn with_bag_lifted(spot: Vec) -> World {
+  var world = loads.packed(:nothing, 1)
+  expect carry_out(edit world, [:pack(:can)], 1) == []
+  world.pointer = vec(0.0, -42.0) - world.carrier.outlook()
+  expect world.pick_up()
+  world.pointer = spot - world.carrier.outlook()
+  run(edit world, 1.0)
+  world
+}
+
+test "groceries don't miss a bag that's still on its way back to the rack" {
+  var world = with_bag_lifted(vec(0.0, -100.0))
+  world.put_down()
+  expect carry_out(edit world, [:pack(:orange), :pack(:can)], 4) == []
+  expect world.haul.grips == [:rack] and world.haul.count_at(:bag(0)) == 3
+}
