@@ -212,3 +212,25 @@ test "groceries don't miss a bag that's still on its way back to the rack" {
   expect carry_out(edit world, [:pack(:orange), :pack(:can)], 4) == []
   expect world.haul.grips == [:rack] and world.haul.count_at(:bag(0)) == 3
 }
+
+type Across = Int where -10 <= it <= 10
+type Height = Int where 20 <= it <= 130
+
+// A quick flick leaves the bag well behind the pointer.
+test "wherever the open bag is taken and put back, what's ordered before or after lands in it" (
+  away: (Swing, Height),
+  back: (Across, Height),
+  pauses: (Pause, Pause),
+) {
+  set_time_limit(240s)
+  var world = with_bag_lifted(vec(F64(away.0), -F64(away.1))), packer = Packer()
+  packer.order(world, :pack(:orange))
+  world.pointer = vec(F64(back.0), -F64(back.1)) - world.carrier.outlook()
+  for _ in 0..pauses.0 { _ = packer.tick(edit world) }
+  world.put_down()
+  for _ in 0..pauses.1 { _ = packer.tick(edit world) }
+  packer.order(world, :pack(:can))
+  for _ in 0..4 * 120 { _ = packer.tick(edit world) }
+  expect world.haul.grips == [:rack]
+  expect world.haul.groceries[1..].map(grocery => grocery.place) == [:bag(0), :bag(0)]
+}
