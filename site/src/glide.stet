@@ -19,7 +19,9 @@ fn Glide.seconds(self) -> F64 {
 
 pub fn Glide.tick(edit self) { @progress = min(@progress + tick_seconds / @seconds(), 1.0) }
 
-pub fn Glide.keeps_carrier(self) -> Bool { @is_awaited and @progress < 1.0 }
+pub fn Glide.is_over(self) -> Bool { @progress >= 1.0 }
+
+pub fn Glide.keeps_carrier(self) -> Bool { @is_awaited and not @is_over() }
 
 // How far a handle still has to go.
 pub fn Glide.remaining(self, side: Side) -> Vec {

@@ -76,6 +76,8 @@ fn Packer.work(edit self, edit world: World) -> Refusal? {
     return :out_of_bags
   }
 
+  // A bag that has been put back may still be on its way.
+  if not world.has_arrived(bag) { return none }
   match try @orders.pop_front() {
     :pack(kind) => @drop(edit world, bag, kind)
     :hook(_) if world.haul.grams_in(bag) == 0 => :bag_is_empty

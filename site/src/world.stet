@@ -53,7 +53,7 @@ pub fn World.add_bag(edit self, base: Vec = rack.base) -> Int {
 
   @haul.add_bag()
   @motion.nets.push(Net(base, edit @rng))
-  @glides.push(Glide {})
+  @glides.push(Glide { progress: 1.0 })
   @glides.size - 1
 }
 
@@ -97,6 +97,9 @@ pub fn World.grip(edit self, bag: Int, grip: Grip, velocity: Vec = vec(0.0, 0.0)
 
   true
 }
+
+// Whether a bag's handles have reached whatever holds them.
+pub fn World.has_arrived(self, bag: Int) -> Bool { @glides[bag].is_over() }
 
 fn World.way_to_go(self, bag: Int, side: Side) -> Vec {
   anchor = @anchor(bag, side) else return vec(0.0, 0.0)
