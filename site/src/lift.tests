@@ -1,4 +1,5 @@
-import ./carrier
+import ./carrier { Pace }
+import ./goods { Kind }
 import ./world { World, hanging, pack, run, snap }
 
 fn drag(edit world: World, from: Vec, to: Vec, seconds: F64) {
@@ -133,4 +134,27 @@ test "the hand waits for a grocery that's being dragged from the dock, but not f
 test "no grocery can be taken from the dock once the car has been left" {
   var world = just_left()
   expect not world.pick_up_new(:can) and world.haul.groceries.size == 2 and world.lifted is none
+}
+
+// A grocery is picked off the path, held for so many ticks of the way, and let go in front of the
+// hand's one bag.
+fn rescuing(kind: Kind, pace: Pace, ticks: Int) -> World {
+  var world = hanging([:can])
+  world.add_grocery(kind, vec(120.0, -20.0))
+  world.pointer = vec(120.0, -20.0) - world.carrier.outlook()
+  expect world.pick_up()
+  world.carrier.pace = pace
+  for _ in 0..ticks {
+    world.tick()
+    world.pointer = lining.middle(world.motion.nets[0]) - world.carrier.outlook()
+  }
+
+  world.put_down()
+  world
+}
+
+test "a box that's dragged into a bag at a run goes in" {
+  var world = rescuing(:box, :run, each(150, 200, 250, 300))
+  run(edit world, 0.8)
+  expect world.haul.grams_on(:middle) == 2200
 }
