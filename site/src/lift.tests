@@ -158,3 +158,28 @@ test "a box that's dragged into a bag at a run goes in" {
   run(edit world, 0.8)
   expect world.haul.grams_on(:middle) == 2200
 }
+
+type Delay = Int where 60 <= it <= 600
+
+// A bag flaps at a run, so a grocery that has got in can still bounce out.
+test "at any pace, a grocery that's let go in front of a bag gets into it" (
+  kind: Kind,
+  pace: Pace,
+  ticks: Delay,
+) {
+  set_time_limit(240s)
+  var world = rescuing(kind, pace, ticks)
+  deadline = world.ticks + 120
+  while world.haul.groceries[1].place == :air and world.ticks < deadline { world.tick() }
+  expect world.haul.groceries[1].place == :bag(0)
+}
+
+test "at any pace, a grocery that's held stays under the pointer" {
+  var world = World(1)
+  world.pointer = vec(30.0, -60.0)
+  world.add_grocery(each(Kind.all), world.carrier.outlook() + world.pointer)
+  expect world.pick_up()
+  world.carrier.pace = each(Pace.all)
+  run(edit world, 4.0)
+  expect (world.motion.bodies[0].position - world.carrier.outlook()).x.is_near(30.0, 1.5)
+}
