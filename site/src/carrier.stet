@@ -29,7 +29,7 @@ const acceleration = 130.0
 pub type Carrier {
   pub readonly x: F64 = start_x,
   pub pace: Pace = :stand,
-  speed: F64 = 0.0,
+  pub readonly speed: F64 = 0.0,
   strides: F64 = 0.0,
   pub readonly seconds_out: F64 = 0.0,  // This is the time from setting off to reaching the door.
   aim: Vec = vec(0.0, 0.0),             // This is where the hand should be, from where it rests.

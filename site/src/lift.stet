@@ -14,6 +14,7 @@ import ./rack
 const hooking_distance = 27.0
 
 pub const toss_ticks = 40
+pub const fall_ticks = 24
 
 pub type Lift =
   | grocery(Int)
@@ -21,11 +22,13 @@ pub type Lift =
   | bag(bag: Int, tips: Chaser, offset: Vec)
   // The grocery was let go in front of a bag, and is steered to its mouth until this tick.
   | toss(grocery: Int, bag: Int, ends_at: Int)
+  // It's then let fall, but kept over the mouth until it's in, since a bag flaps at a run.
+  | fall(grocery: Int, bag: Int, ends_at: Int)
 
 pub fn Lift.held_grocery(self) -> Int? {
   match self {
     :grocery(grocery) | :toss(grocery, _, _) => grocery
-    :bag(_, _, _) => none
+    :bag(_, _, _) | :fall(_, _, _) => none
   }
 }
 
@@ -59,10 +62,10 @@ fn is_near_handles(net: Net, point: Vec) -> Bool {
     or any i, knot in net.knots { net.is_joined[i] and (knot.position - point).length() < 5.0 }
 }
 
-// Draws a grocery toward `target` for one tick, and turns it upright. It keeps its speed when it's
-// let go, so it can be thrown.
-pub fn steer(edit body: Body, target: Vec) {
-  wanted = at_most((target - body.position) * 22.0, 650.0)
+// Draws a grocery toward `target` for one tick, and turns it upright. The target is going up the
+// path at `speed`. The grocery keeps its own speed when it's let go, so it can be thrown.
+pub fn steer(edit body: Body, target: Vec, speed: F64) {
+  wanted = vec(speed, 0.0) + at_most((target - body.position) * 22.0, 650.0)
   body.velocity += at_most(wanted - body.velocity, 12.0 * gravity * tick_seconds)
   body.spin = -body.facing.y.atan2(body.facing.x) * 9.0
 }

@@ -159,6 +159,12 @@ test "a box that's dragged into a bag at a run goes in" {
   expect world.haul.grams_on(:middle) == 2200
 }
 
+test "an orange gets in though the mouth whips forward just as it's let fall" {
+  var world = rescuing(:orange, :run, 473)
+  run(edit world, 0.8)
+  expect world.haul.grams_on(:middle) == 1300
+}
+
 type Delay = Int where 60 <= it <= 600
 
 // A bag flaps at a run, so a grocery that has got in can still bounce out.

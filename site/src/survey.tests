@@ -236,7 +236,9 @@ fn check_place(was: World, now: World, grocery: Int, is_settled: Bool) {
     if place != from {
       expect not is_inside(now, bag, grocery, :surely)
       has_lost_a_piece = joined_knots(now, bag).size < joined_knots(was, bag).size
-      expect has_lost_a_piece or is_at_an_opening(was, bag, grocery) or is_at_an_opening(now, bag, grocery)
+      expect has_lost_a_piece
+        or is_at_an_opening(was, bag, grocery)
+        or is_at_an_opening(now, bag, grocery)
     }
   } else if from == :air and place is not :bag(_) {
     expect every bag in 0..now.haul.bags.size { not is_dropping_in(now, bag, grocery, :surely) }

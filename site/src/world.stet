@@ -294,9 +294,22 @@ fn World.follow_pointer(edit self) {
   if @lifted is some(:bag(bag, _, _)) and @haul.grips[bag] != :lifted { @lifted = none }
   point = @pointer_place()
   if edit @lifted is some(:bag(_, tips, offset)) { tips.chase(point + offset, 0.45) }
-  if @lifted is some(:grocery(grocery)) { lift.steer(edit @motion.bodies[grocery], point) }
-  if @lifted is some(:toss(grocery, bag, ends_at)) {
-    lift.steer(edit @motion.bodies[grocery], lift.above_mouth(@motion.nets[bag]))
-    if @ticks >= ends_at { @lifted = none }
+  if @lifted is some(:grocery(grocery)) {
+    lift.steer(edit @motion.bodies[grocery], point, @carrier.speed)
   }
+
+  if @lifted is some(:toss(grocery, bag, ends_at)) {
+    @steer_to_bag(grocery, bag)
+    if @ticks >= ends_at { @lifted = :fall(grocery, bag, ends_at + lift.fall_ticks) }
+  } else if @lifted is some(:fall(grocery, bag, ends_at)) {
+    falling_speed = copy @motion.bodies[grocery].velocity.y
+    @steer_to_bag(grocery, bag)
+    @motion.bodies[grocery].velocity.y = falling_speed
+    if @ticks >= ends_at or @haul.groceries[grocery].place != :air { @lifted = none }
+  }
+}
+
+fn World.steer_to_bag(edit self, grocery: Int, bag: Int) {
+  speed = if @haul.grips[bag] is :finger(_) { @carrier.speed } else { 0.0 }
+  lift.steer(edit @motion.bodies[grocery], lift.above_mouth(@motion.nets[bag]), speed)
 }
