@@ -115,3 +115,13 @@ test "a refusal doesn't hide why the hand is waiting" {
   expect tab.texts(role(:status))
     == ["Put something in the open bag first. Waiting at the car to finish packing."]
 }
+
+test "a look at the list of loads doesn't let the next key throw the trip away" {
+  tab = opened()
+  tab.click("Pack melon")
+  tab.click("Shopping")
+  tab.press("escape")
+  tab.press(each("o", "right"))
+  wait(1s)
+  expect tab.value("Shopping") == "usual" and tab.has_text(css(".hook h2"), "4.")
+}
