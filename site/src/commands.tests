@@ -1,5 +1,5 @@
 import test_tabs { BrowserTab, becomes_true, css, role, wait }
-import ./screen { finger_loads, opened, tally }
+import ./screen { finger_loads, grocery_count, has_hand_at, opened, tally }
 
 with test_tabs
 
@@ -124,4 +124,34 @@ test "a look at the list of loads doesn't let the next key throw the trip away" 
   tab.press(each("o", "right"))
   wait(1s)
   expect tab.value("Shopping") == "usual" and tab.has_text(css(".hook h2"), "4.")
+}
+
+test "whichever control has the focus, the keys pack and don't change the load" {
+  set_time_limit(120s)
+  tab = opened()
+  tab.focus(each("Shopping", "Start over", "Mute", "Pack can", "Hook on ring", "Walk"))
+  for key in ["o", "c", "b", "m", "e", "a", "t"] { tab.press(key) }
+  wait(1.5s)
+  expect tab.value("Shopping") == "usual" and grocery_count(tab) == 21
+}
+
+test "the arrows swing the hand once the list of loads has been clicked and closed" {
+  tab = opened()
+  tab.click("Shopping")
+  tab.press(each("escape", "enter"))
+  tab.key_down("right")
+  wait(1s)
+  expect tab.value("Shopping") == "usual" and has_hand_at(tab, 37.0, 0.0)
+}
+
+test "the arrows choose a load while the list is open, or if it was reached by the keyboard" {
+  tab = opened()
+  if each(true, false) {
+    tab.click("Shopping")
+    for key in ["down", "enter"] { tab.press(key) }
+  } else {
+    tab.press_in("Shopping", "down")
+  }
+
+  expect tab.value("Shopping") == "oranges" and grocery_count(tab) == 36
 }
