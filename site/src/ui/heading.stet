@@ -3,6 +3,7 @@ import icons { Icon }
 import ../audio
 import ../commands
 import ../goods { kilos }
+import ../keys
 import ../loads { Load }
 import ../trip
 
@@ -24,12 +25,25 @@ view Tools() {
     if @was_clicked { Window.focus("stage") }
   }
 
+  // It keeps the focus if it's closed without a new choice, and would then take a letter or an
+  // arrow as one, and throw the trip away. It gets the arrows only if it was reached by keyboard.
+  fn pass_to_game(event: KeyEvent) {
+    if event.ctrl or event.meta or event.alt { return }
+    is_letter = event.key.char_count() == 1 and event.key != " "
+    if not is_letter and not (@was_clicked and event.key.starts_with("Arrow")) { return }
+    event.prevent_default()
+    plain = KeyEvent { ..event, in_text_field: false }
+    keys.press(plain)
+    commands.press(plain)
+  }
+
   <div class="tools">
     <select
       aria-label="Shopping"
       value={trip.load}
       on.pointerdown={@was_clicked = true}
       on.blur={@was_clicked = false}
+      on.keydown={pass_to_game(event)}
       on.change={choose(value)}
     >
       for load in Load.all { <option value={load.name}>{load.label}</option> }
