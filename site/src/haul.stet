@@ -40,6 +40,7 @@ pub type Haul {
   claim every finger: Finger { @grips.count(grip => grip == :finger(finger)) <= 2 }
   claim every method { @follows(old self) }
   claim every method except [pull] { @has_same_plastic(old self) }
+  claim every method except [move] { @has_same_places(old self) }
 
   // Nothing is packed at the rack, or hooked from it, once the car has been left.
   claim every method {
@@ -63,6 +64,25 @@ pub spec fn Haul.follows(self, earlier: Haul) -> Bool {
 
 pub spec fn Haul.has_same_plastic(self, earlier: Haul) -> Bool {
   @bags.size >= earlier.bags.size and every i, was in earlier.bags { @bags[i] == was }
+}
+
+// No grocery has changed its place, and any new one is in the air.
+pub spec fn Haul.has_same_places(self, earlier: Haul) -> Bool {
+  every i, grocery in @groceries { grocery.place == earlier.place_of(i) }
+}
+
+// A grocery that's yet to be taken from the car will start in the air.
+pub spec fn Haul.place_of(self, grocery: Int) -> Place {
+  if grocery < @groceries.size { @groceries[grocery].place } else { :air }
+}
+
+// Each bag that was on a finger is still there, unless its last handle has snapped.
+pub spec fn Haul.has_kept_bags_on_fingers(self, earlier: Haul) -> Bool {
+  @grips.size >= earlier.grips.size and every bag, was in earlier.grips {
+    if was is :finger(_) {
+      @grips[bag] == if @bags[bag].can_hang() { was } else { :loose }
+    }
+  }
 }
 
 // There's no going back and no new grocery. A bag on the rack stays there unless its handles snap,

@@ -15,6 +15,9 @@ pub type Outing { pub readonly world: World, packer: Packer }
   claim every method { @world.haul.follows(old @world.haul) }
   claim every method except [tick] { @world.haul.has_same_plastic(old @world.haul) }
 
+  // Only a tick changes a grocery's place.
+  claim every method except [tick] { @world.haul.has_same_places(old @world.haul) }
+
   // There's no walking back.
   claim every method { @world.carrier.x >= old @world.carrier.x }
 
@@ -30,6 +33,10 @@ pub fn Outing.new(load: Load, seed: Int) -> Outing {
 
 pub fn Outing.tick(edit self) -> Refusal? {
   claim World.tick.calls.size == 1
+
+  // These cover the work at the rack too, which the world's own tick doesn't.
+  claim @world.has_filled_bags_from_air(old @world.haul)
+  claim @world.haul.has_kept_bags_on_fingers(old @world.haul)
 
   @packer.tick(edit @world)
 }

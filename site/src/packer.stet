@@ -42,6 +42,8 @@ pub fn Packer.tick(edit self, edit world: World) -> Refusal? {
   claim world.haul.follows(old world.haul) and world.carrier.x >= old world.carrier.x
   claim if old world.haul.has_left_car { world.haul.has_left_rack_alone(old world.haul) }
   claim world.carrier.is_at_car() or world.haul.has_left_car
+  claim world.has_filled_bags_from_air(old world.haul)
+  claim world.haul.has_kept_bags_on_fingers(old world.haul)
 
   // Orders are taken in turn, and none is thrown away unless the bags have run out.
   spec waiting = (old @orders).items()

@@ -45,6 +45,11 @@ pub type World {
   // Plastic is only changed by `wear`, which `tick` calls.
   claim every method except [tick, wear] { @haul.has_same_plastic(old @haul) }
 
+  // Once the ready-made bags have been hung, only a tick changes a grocery's place.
+  claim every method except [tick, locate_groceries, add_hanging_bag] {
+    @haul.has_same_places(old @haul)
+  }
+
 pub fn World.new(seed: Int) -> World { World { rng: random.new(seed) } }
 
 // Returns the new bag's number.
@@ -138,6 +143,7 @@ pub fn World.tick(edit self, has_orders: Bool = false) {
   claim @wore_by(old self, has_orders)
   claim @springs_match_plastic()
   claim @has_placed_all(old @haul)
+  claim @has_filled_bags_from_air(old @haul)
   claim @has_dropped_only_broken_bags(old @haul)
 
   @advance(has_orders)
@@ -169,6 +175,15 @@ spec fn World.has_placed_all(self, earlier: Haul) -> Bool {
   held = @lifted?.held_grocery()
   @haul.groceries.size == earlier.groceries.size and every grocery, was in earlier.groceries {
     whereabouts.agrees(@motion, held, grocery, was.place, @haul.groceries[grocery].place)
+  }
+}
+
+// Whatever has got into a bag since `earlier` came from the air, and that bag hasn't landed.
+pub spec fn World.has_filled_bags_from_air(self, earlier: Haul) -> Bool {
+  every i, grocery in @haul.groceries {
+    if grocery.place is :bag(bag) and grocery.place != earlier.place_of(i) {
+      earlier.place_of(i) == :air and not @motion.nets[bag].has_landed
+    }
   }
 }
 
