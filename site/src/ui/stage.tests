@@ -1,4 +1,4 @@
-import test_tabs { BrowserTab, css, wait }
+import test_tabs { BrowserTab, css, role, wait }
 import ../screen { color_at, opened, pixel, point_at, stage }
 
 with test_tabs
@@ -53,6 +53,55 @@ test "milk that's held in the air is painted there" {
   wait(1s)
   color = color_at(tab, 130.0, -63.0)
   expect before.g < 200 and color.r > 240 and color.g > 240 and color.b > 230
+}
+
+// Drops the first bag on a finger, which is counted from 1.
+fn drop_from(tab: BrowserTab, finger: Int) {
+  tab.click(css(".finger:nth-of-type({finger}) .tile + button.slot"))
+}
+
+test "the last bag on the roll is painted on its finger, with its melon" {
+  set_time_limit(180s)
+  tab = opened()
+  tab.type("Shopping", "The big shop")
+  for finger in [1, 1, 2, 2, 3, 3, 4] { drop_from(tab, finger) }
+  for _ in 0..6 {
+    for key in ["c", "1"] { tab.press(key) }
+    wait(1.7s)
+    drop_from(tab, 1)
+  }
+
+  expect tab.is_visible("0 spare bags")
+  for key in ["e", "4"] { tab.press(key) }
+  wait(4s)
+  under_hand = List.filled_by(20, i => color_at(tab, 55.0 + 2.0 * F64(i), -62.0))
+  expect under_hand.any(color => color.g > 170 and color.r < 130)
+}
+
+// How many of the pixels on a level line under the hand are the red of plastic that's about to go.
+fn red_across(tab: BrowserTab, y: F64) -> Int {
+  (left, down) = pixel(tab, 45.0, y)
+  List
+    .filled_by(130, i => tab.color_at(stage(), left + F64(i), down))
+    .count(color => color.r > 170 and color.g < 110 and color.b < 100)
+}
+
+test "no strand is painted between a fallen bag and the scraps of its handles" {
+  set_time_limit(120s)
+  tab = opened()
+  tab.type("Shopping", "Empty-handed")
+  tab.focus("Jiggle")
+  for key in ["m", "c", "c", "c", "2"] { tab.press(key) }
+  wait(4s)
+  for _ in 0..100 {
+    if tab.count(css("button.slot")) == 0 { break }
+    tab.press("j")
+    wait(200ms)
+  }
+
+  wait(300ms)
+  expect tab.texts(role(:status)) == ["That was its last handle."]
+  expect red_across(tab, -80.0) + red_across(tab, -60.0) == 0
 }
 
 test "the page survives random use" {
