@@ -1,5 +1,5 @@
 import widgets/tooltips
-import ./audio
+import ./audio { BrowserSounds, Sounds }
 import ./commands
 import ./keys
 import ./pointer
@@ -9,6 +9,11 @@ import ./ui/heading { Heading }
 import ./ui/help { Help }
 import ./ui/stage { Stage }
 import ./ui/till { Till }
+
+with Sounds = BrowserSounds {}
+
+// Sounds are only started by `play`, which is silent on a muted page.
+claim never uses Sounds.start except [audio.play]
 
 fn let_go() {
   keys.release_all()

@@ -10,6 +10,20 @@ data Speaker { context: AudioContext, noise: AudioBuffer }
 
 var speaker: Speaker? = none
 
+// Every sound is started through this, so that a test can count them.
+pub port Sounds {
+  start(source: AudioScheduledSourceNode, at: F64, seconds: F64)
+}
+
+pub data BrowserSounds {}
+
+pub BrowserSounds is Sounds {
+  fn start(self, source: AudioScheduledSourceNode, at: F64, seconds: F64) {
+    source.start(at)
+    source.stop(at + seconds)
+  }
+}
+
 // Creaks and thuds can come at every tick, so each is followed by a short silence.
 var quiet_until = Map<Text, F64>()
 
@@ -39,6 +53,8 @@ fn Speaker.new() -> Speaker {
 }
 
 pub fn play(happening: Happening) {
+  claim before Sounds.start(_, _, _) { not old @is_muted }
+
   out = @speaker else return
   if @is_muted or out.context.state != :running { return }
   match happening {
@@ -80,8 +96,7 @@ fn Speaker.tone(self, pitch: F64, seconds: F64, volume: F64, falls_to: F64 = 1.0
   wave.frequency.set_value_at_time(pitch, now)
   wave.frequency.exponential_ramp_to_value_at_time(pitch * falls_to, now + seconds)
   wave.connect(@fader(seconds, volume))
-  wave.start(now)
-  wave.stop(now + seconds)
+  Sounds.start(wave, now, seconds)
 }
 
 fn Speaker.hiss(self, pitch: F64, seconds: F64, volume: F64) {
@@ -89,7 +104,7 @@ fn Speaker.hiss(self, pitch: F64, seconds: F64, volume: F64) {
   band = BiquadFilterNode(@context, type: :bandpass, frequency: pitch, q: 1.2)
   source.connect(band)
   band.connect(@fader(seconds, volume))
-  source.start(@context.current_time, 0.0, seconds)
+  Sounds.start(source, @context.current_time, seconds)
 }
 
 fn Speaker.fader(self, seconds: F64, volume: F64) -> GainNode {
