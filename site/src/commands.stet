@@ -29,23 +29,27 @@ pub const all: List<Command<Deed>> = [
   command("?", "Help", :help),
 ]
 
+// A dialog keeps its keys from the page, so the receipt has to listen for this one itself.
+pub const on_receipt = all.filter(command => command.id == :start_over)
+
 var listener = shortcuts.Listener()
 pub var shows_help = false
 
 pub fn show_help(is_shown: Bool) { @shows_help = is_shown }
 
-pub fn press(event: KeyEvent) {
-  deed = @listener.press(event, all) else return
+pub fn press(event: KeyEvent, among: [Command<Deed>] = all) {
+  deed = @listener.press(event, among) else return
 
   // A held key would switch things on and off, or queue up a heap of groceries.
   if event.repeat { return }
+  if deed != :start_over { trip.end_offer() }
   match deed {
     :order(order) => trip.order(order)
     :jiggle => trip.jiggle()
     :go(pace) => trip.toggle_pace(pace)
     :slow_motion => trip.toggle_slow_motion()
     :sound => audio.toggle()
-    :start_over => trip.start_over()
+    :start_over => trip.ask_to_start_over()
     :help => show_help(true)
   }
 }

@@ -1,5 +1,5 @@
-import test_tabs { BrowserTab, becomes_true, css, role, wait }
-import ./screen { finger_loads, grocery_count, has_hand_at, opened, tally }
+import test_tabs { becomes_true, css, role, wait }
+import ./screen { after_typing, finger_loads, grocery_count, has_hand_at, opened, tally }
 
 with test_tabs
 
@@ -62,15 +62,6 @@ test "the page fits a phone, either way up" {
   expect not tab.overflows_horizontally(css("html"))
   run = tab.bounding_box("Run")
   expect run.y + run.height <= F64(height) and run.width >= 36.0
-}
-
-// Starts empty-handed, and types the keys with no pause.
-fn after_typing(keys: Str) -> BrowserTab {
-  tab = opened()
-  tab.type("Shopping", "Empty-handed")
-  tab.focus("Jiggle")
-  for key in keys.words() { tab.press(key) }
-  tab
 }
 
 test "the hand waits for eight oranges and their bag, and then runs by itself" {

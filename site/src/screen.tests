@@ -12,6 +12,15 @@ pub fn opened() -> BrowserTab {
   tab
 }
 
+// Starts empty-handed, and types the keys with no pause.
+pub fn after_typing(keys: Str) -> BrowserTab {
+  tab = opened()
+  tab.type("Shopping", "Empty-handed")
+  tab.focus("Jiggle")
+  for key in keys.words() { tab.press(key) }
+  tab
+}
+
 // Before anyone walks, a wide canvas shows 150 cm from top to bottom, and is centered on x = 44.
 pub fn pixel(tab: BrowserTab, x: F64, y: F64) -> (F64, F64) {
   box = tab.bounding_box(stage())

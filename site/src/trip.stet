@@ -33,7 +33,9 @@ pub var is_new_record = false
 live record = storage.slot("heaviest trip", 0)
 pub live record_grams = @record.value
 
-pub live message: Text = words.status(@outing.world, @notice, @has_swung)
+// No other notice hides the offer, since N would then start over with no warning on the screen.
+live shown_notice: Text? = if offer_to_start_over.running { words.offer } else { @notice }
+pub live message: Text = words.status(@outing.world, @shown_notice, @has_swung)
 
 fn packed(chosen: Load) -> Outing { Outing(chosen, Random.below(1_000_000)) }
 
@@ -48,7 +50,26 @@ pub fn start_over() {
   @tears = []
   @receipt = none
   @notice = none
+  end_offer()
 }
+
+// A slip of the finger mustn't cost a trip, so before the door this has to be asked twice.
+pub fn ask_to_start_over() {
+  if offer_to_start_over.running or @outing.world.carrier.is_at_door() {
+    start_over()
+  } else {
+    offer_to_start_over()
+  }
+}
+
+// The offer stands for as long as this runs, which slow motion doesn't change.
+action offer_to_start_over() {
+  restart if running
+
+  await sleep(3s)
+}
+
+pub fn end_offer() { offer_to_start_over.stop() }
 
 pub fn toggle_slow_motion() { @is_slow = not @is_slow }
 

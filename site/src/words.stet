@@ -4,6 +4,8 @@ import ./packer { Refusal }
 import ./watcher { Happening }
 import ./world { World }
 
+pub const offer = "Press N again to start over."
+
 pub fn of_refusal(refusal: Refusal) -> Text {
   match refusal {
     :out_of_bags => "That was the last bag on the roll."

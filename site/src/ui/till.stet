@@ -1,11 +1,17 @@
 // The receipt that's shown at the door.
 import widgets/dialog
+import ../commands
 import ../goods { kilos }
 import ../receipt { Receipt }
 import ../trip
 
 pub view Till(receipt: Receipt) {
-  <dialog.Dialog class="receipt" aria-label="Receipt" on.close={trip.put_receipt_away()}>
+  <dialog.Dialog
+    class="receipt"
+    aria-label="Receipt"
+    on.keydown={commands.press(event, among: commands.on_receipt)}
+    on.close={trip.put_receipt_away()}
+  >
     <p class="shop">"Front door · Till 1"</p>
     <h2>{receipt.verdict()}</h2>
     <dl class="goods">
