@@ -84,6 +84,9 @@ pub fn Bag.holes(self) -> Int {
   @strands[skin_start..skin_end].count(strand => strand.is_torn)
 }
 
+// Whether it has both handles and no hole.
+pub fn Bag.is_sound(self) -> Bool { @strands[..outline_end].all(strand => not strand.is_torn) }
+
 // How thick a handle is at its thinnest, as a percentage of a new one. It's none once it has
 // snapped.
 pub fn Bag.handle_percent(self, side: Side) -> Int? {
