@@ -1,8 +1,10 @@
 import ./bag { Side, skin_start }
 import ./body { Body }
+import ./carrier { Pace }
 import ./geometry { vec }
 import ./goods { Kind }
 import ./haul { Finger }
+import ./path
 import ./world { World, hanging, run, tear }
 
 // Which is taken, of cans that lie this far up the path from the hand.
@@ -52,4 +54,77 @@ test "a bag with a snapped handle or a hole is passed over" {
   expect lightest_bag(world.haul) == 1
   tear(edit world, 1, strand)
   expect lightest_bag(world.haul) is none
+}
+
+// Stands a grocery on the path at `x`.
+pub fn stand(edit world: World, kind: Kind, x: F64) {
+  world.add_grocery(kind, vec(x, path.ground_y(x) - kind.height / 2.0 - 0.6))
+}
+
+type Spot = Int where 170 <= it <= 820
+type Offset = Int where -99 <= it <= 99
+
+// A bag flaps at a run, so a grocery that has got in can still bounce out.
+test "at any pace, a fetched grocery travels through the air and gets into its bag" (
+  kind: Kind,
+  pace: Pace,
+  spot: Spot,
+  offset: Offset,
+) {
+  set_time_limit(240s)
+  var world = carrying([(:middle, :can)])
+  stand(edit world, kind, F64(spot))
+  world.carrier.pace = if pace == :stand { :run } else { pace }
+  while world.motion.bodies[1].position.x - world.carrier.x > F64(offset) { world.tick() }
+  world.carrier.pace = pace
+  world.fetch(1, 0)
+  start = copy world.ticks
+  loop {
+    was = copy world.motion.bodies[1].position
+    world.tick()
+    expect (world.motion.bodies[1].position - was).length() < 8.0
+    if world.haul.groceries[1].place != :air or world.ticks > start + 240 { break }
+  }
+
+  expect world.haul.groceries[1].place == :bag(0) and world.ticks > start + 60
+}
+
+test "a fetched grocery goes over what's standing in its way" {
+  var world = carrying([])
+  for (kind, x) in [(Kind.box, 84.0), (:milk, 70.0), (:box, 40.0)] { stand(edit world, kind, x) }
+  run(edit world, 1.0)
+  before = copy world.motion.bodies
+  world.fetch(0, 0)
+  run(edit world, 2.0)
+  expect world.haul.groceries.map(grocery => grocery.place) == [:bag(0), :ground, :ground]
+  expect every i in 1..3 {
+    (world.motion.bodies[i].position - before[i].position).length() < 0.5
+  }
+}
+
+test "the pointer can catch a fetched grocery, and it's then the pointer's alone" {
+  var world = carrying([])
+  stand(edit world, :can, 120.0)
+  world.fetch(0, 0)
+  run(edit world, each(0.0, 0.3, 0.7, 0.9))
+  world.pointer = world.motion.bodies[0].position - world.carrier.outlook()
+  expect world.pick_up() and world.lifted == :grocery(0) and world.grabbed is none
+  world.pointer = vec(60.0, -20.0)
+  run(edit world, 1.0)
+  world.put_down()
+  run(edit world, 1.0)
+  expect world.haul.groceries[0].place == :ground
+}
+
+test "the pointer can pick up and put down something else while a grocery is fetched" {
+  var world = carrying([])
+  for x in [60.0, 120.0] { stand(edit world, :can, x) }
+  world.fetch(0, 0)
+  world.pointer = world.motion.bodies[1].position - world.carrier.outlook()
+  expect world.pick_up()
+  run(edit world, 0.2)
+  expect world.haul.count_at(:air) == 2
+  world.put_down()
+  run(edit world, 2.0)
+  expect world.haul.groceries.map(grocery => grocery.place) == [:bag(0), :ground]
 }

@@ -1,7 +1,7 @@
-// Picking things up with the pointer, and where they go when they're put down.
+// Picking things up with the pointer or with G, and where they go when they're put down.
 import ./bag { outline_end, skin_end, skin_start }
 import ./body { Body }
-import ./geometry { Vec, at_most, vec }
+import ./geometry { Vec, at_most, eased, vec }
 import ./hand { Chaser, Hand }
 import ./haul { Finger, Grip, Haul }
 import ./lining
@@ -13,6 +13,7 @@ import ./rack
 // A bag that's let go this close to the hand is hooked on it.
 const hooking_distance = 27.0
 
+pub const fetch_ticks = 84
 pub const toss_ticks = 40
 pub const fall_ticks = 24
 
@@ -20,16 +21,22 @@ pub type Lift =
   | grocery(Int)
   // The handles are at `tips`, which chases a point that's `offset` from the pointer.
   | bag(bag: Int, tips: Chaser, offset: Vec)
-  // The grocery was let go in front of a bag, and is steered to its mouth until this tick.
+  // G has taken the grocery from where it lay, and brings it over a bag until this tick.
+  | fetch(grocery: Int, bag: Int, from: Vec, ends_at: Int)
+  // The grocery has been brought to a bag, and is steered to its mouth until this tick.
   | toss(grocery: Int, bag: Int, ends_at: Int)
   // It's then let fall, but kept over the mouth until it's in, since a bag flaps at a run.
   | fall(grocery: Int, bag: Int, ends_at: Int)
 
 pub fn Lift.held_grocery(self) -> Int? {
   match self {
-    :grocery(grocery) | :toss(grocery, _, _) => grocery
+    :grocery(grocery) | :fetch(grocery, _, _, _) | :toss(grocery, _, _) => grocery
     :bag(_, _, _) | :fall(_, _, _) => none
   }
+}
+
+pub fn Lift.moves(self, grocery: Int) -> Bool {
+  @held_grocery() == grocery or (self is :fall(falling, _, _) and falling == grocery)
 }
 
 // What a press at `point` picks up. Hanging bags and their groceries are left to swing with the
@@ -82,6 +89,13 @@ pub fn bag_at(haul: Haul, motion: Motion, point: Vec) -> Int? {
 
 pub fn above_mouth(net: Net) -> Vec {
   net.at(skin_start).mix(net.at(skin_end), 0.5) - vec(0.0, 11.0)
+}
+
+// Where a grocery that G is fetching should be, as `progress` goes from 0 to 1. It rises before it
+// goes across, and comes down from above, so as not to plow through what's on the path or in a bag.
+pub fn on_the_way(from: Vec, to: Vec, progress: F64) -> Vec {
+  across = eased((progress - 0.35) / 0.65)
+  vec(from.mix(to, across).x, from.mix(to - vec(0.0, 12.0), eased(progress / 0.55)).y)
 }
 
 // What takes a bag that's let go with the pointer at `point`, and its handles heading for `tips`.

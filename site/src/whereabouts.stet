@@ -6,9 +6,9 @@ import ./physics { touching }
 
 // Whether a grocery that was at `was` may now be recorded at `place`. The shapes that this asks
 // about are only tested.
-pub spec fn agrees(motion: Motion, held: Int?, grocery: Int, was: Place, place: Place) -> Bool {
+pub spec fn agrees(motion: Motion, held: [Int], grocery: Int, was: Place, place: Place) -> Bool {
   body = motion.bodies[grocery]
-  if held == grocery { return place == :air }
+  if held.has(grocery) { return place == :air }
   if was is :bag(bag) and lining.holds(motion.nets[bag], body.position) { return place == was }
   match place {
     :bag(bag) =>
@@ -18,8 +18,8 @@ pub spec fn agrees(motion: Motion, held: Int?, grocery: Int, was: Place, place: 
   }
 }
 
-// The place of each grocery in turn. The one that the player is holding is in the air.
-pub fn places(haul: Haul, motion: Motion, held: Int?) -> List<Place> {
+// The place of each grocery in turn. Any that the pointer or G is holding is in the air.
+pub fn places(haul: Haul, motion: Motion, held: [Int]) -> List<Place> {
   proved require motion.bodies.size == haul.groceries.size and motion.nets.size == haul.bags.size
   claim result.size == haul.groceries.size
   claim every grocery, was in haul.groceries {
@@ -29,7 +29,7 @@ pub fn places(haul: Haul, motion: Motion, held: Int?) -> List<Place> {
   claim every grocery, place in result { haul.can_move(grocery, place) }
 
   var found = List.filled_by(haul.groceries.size, grocery => {
-    if held == grocery { return Place.air }
+    if held.has(grocery) { return Place.air }
     if bag_of(haul, motion, grocery) is some(bag) { return Place.bag(bag) }
     if motion.bodies[grocery].height_above_ground() < touching { Place.ground } else { Place.air }
   })
@@ -55,9 +55,9 @@ fn bag_of(haul: Haul, motion: Motion, grocery: Int) -> Int? {
 }
 
 // Whatever lies on something that's on the ground is on the ground too.
-fn ground_piles(edit places: [Place], haul: Haul, motion: Motion, held: Int?) {
+fn ground_piles(edit places: [Place], haul: Haul, motion: Motion, held: [Int]) {
   claim every i, place in places {
-    place == old places[i] or (place == :ground and old places[i] == :air and held != i)
+    place == old places[i] or (place == :ground and old places[i] == :air and not held.has(i))
   }
 
   if not places.has(:air) { return }
@@ -68,7 +68,7 @@ fn ground_piles(edit places: [Place], haul: Haul, motion: Motion, held: Int?) {
       else return
     (top, _) = supports.swap_remove(at)
     is_grounded[top] = true
-    if places[top] == :air and held != top { places[top] = :ground }
+    if places[top] == :air and not held.has(top) { places[top] = :ground }
   }
 }
 

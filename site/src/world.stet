@@ -6,6 +6,7 @@ import ./carrier { Carrier }
 import ./geometry { Vec, vec }
 import ./glide { Glide }
 import ./goods { Kind }
+import ./grab
 import ./haul { Finger, Grip, Grocery, Haul, most_groceries }
 import ./lift { Lift }
 import ./motion { Motion, Pin }
@@ -19,7 +20,8 @@ pub type World {
   pub readonly motion: Motion = Motion {},
   pub carrier: Carrier = Carrier(),
   pub readonly ticks: Int = 0,
-  pub readonly lifted: Lift? = none,
+  pub readonly lifted: Lift? = none,   // This is what the pointer has.
+  pub readonly grabbed: Lift? = none,  // This is the grocery that G has on its way to a bag.
 
   // This is measured from the carrier's outlook, so that it moves with the camera.
   pub pointer: Vec = vec(0.0, 0.0),
@@ -172,7 +174,7 @@ spec fn World.has_dropped_only_broken_bags(self, earlier: Haul) -> Bool {
 
 // Whether every grocery's place has been worked out afresh, from where it is now.
 spec fn World.has_placed_all(self, earlier: Haul) -> Bool {
-  held = @lifted?.held_grocery()
+  held = @held_groceries()
   @haul.groceries.size == earlier.groceries.size and every grocery, was in earlier.groceries {
     whereabouts.agrees(@motion, held, grocery, was.place, @haul.groceries[grocery].place)
   }
@@ -209,8 +211,13 @@ fn World.advance(edit self, has_orders: Bool) {
   @carrier.tick(@haul.carried_grams(), has_orders or @is_loading())
   if not @carrier.is_at_car() { @haul.leave_car() }
   @follow_pointer()
+  if copy @grabbed is some(grabbed) { @grabbed = @follow_toss(grabbed) }
   for edit glide in @glides { glide.tick() }
   @motion.tick(@haul, @pins())
+}
+
+fn World.held_groceries(self) -> List<Int> {
+  [@lifted, @grabbed].filter_map(lift => lift?.held_grocery())
 }
 
 fn World.locate_groceries(edit self) {
@@ -218,8 +225,7 @@ fn World.locate_groceries(edit self) {
   claim @has_placed_all(old @haul)
 
   for bag, edit net in @motion.nets { net.note_landing(@haul.grips[bag] == :loose) }
-  held = @lifted?.held_grocery()
-  places = whereabouts.places(@haul, @motion, held)
+  places = whereabouts.places(@haul, @motion, @held_groceries())
   for grocery, place in places {
     invariant every later in grocery..places.size { @haul.can_move(later, places[later]) }
 
@@ -261,6 +267,7 @@ pub fn World.pick_up(edit self) -> Bool {
   @put_down()
   picked = lift.pick(@haul, @motion, @pointer_place()) else return false
   @lifted = copy picked
+  if picked is :grocery(grocery) and @grabbed?.moves(grocery) == true { @grabbed = none }
   @is_lifted_from_car = picked is :bag(bag, _, _) and @haul.grips[bag] == :rack
   if picked is :bag(bag, _, _) { _ = @grip(bag, :lifted) }
   true
@@ -282,6 +289,17 @@ pub fn World.pick_up_new(edit self, kind: Kind) -> Bool {
   @lifted = :grocery(@haul.groceries.size - 1)
   @is_lifted_from_car = true
   true
+}
+
+// The grocery that G would take now.
+pub fn World.nearest_fallen(self) -> Int? {
+  grab.nearest(@haul, @motion, @carrier.x, @lifted?.held_grocery())
+}
+
+// Starts a grocery on its way to a bag's mouth.
+pub fn World.fetch(edit self, grocery: Int, bag: Int) {
+  from = @motion.bodies[grocery].position
+  @grabbed = :fetch(grocery, bag, from, @ticks + lift.fetch_ticks)
 }
 
 // What would take the bag that's being lifted, if it were let go now.
@@ -313,15 +331,32 @@ fn World.follow_pointer(edit self) {
     lift.steer(edit @motion.bodies[grocery], point, @carrier.speed)
   }
 
-  if @lifted is some(:toss(grocery, bag, ends_at)) {
-    @steer_to_bag(grocery, bag)
-    if @ticks >= ends_at { @lifted = :fall(grocery, bag, ends_at + lift.fall_ticks) }
-  } else if @lifted is some(:fall(grocery, bag, ends_at)) {
-    falling_speed = copy @motion.bodies[grocery].velocity.y
-    @steer_to_bag(grocery, bag)
-    @motion.bodies[grocery].velocity.y = falling_speed
-    if @ticks >= ends_at or @haul.groceries[grocery].place != :air { @lifted = none }
+  if copy @lifted is some(lifted) { @lifted = @follow_toss(lifted) }
+}
+
+// Steers a grocery that's on its way to a bag for one tick, and returns what's left of its journey.
+fn World.follow_toss(edit self, toss: Lift) -> Lift? {
+  match toss {
+    :fetch(grocery, bag, from, ends_at) => {
+      progress = 1.0 - F64(ends_at - @ticks) / F64(lift.fetch_ticks)
+      target = lift.on_the_way(from, lift.above_mouth(@motion.nets[bag]), progress)
+      lift.steer(edit @motion.bodies[grocery], target, @carrier.speed * progress)
+      if @ticks >= ends_at { return :toss(grocery, bag, ends_at + lift.toss_ticks) }
+    }
+    :toss(grocery, bag, ends_at) => {
+      @steer_to_bag(grocery, bag)
+      if @ticks >= ends_at { return :fall(grocery, bag, ends_at + lift.fall_ticks) }
+    }
+    :fall(grocery, bag, ends_at) => {
+      falling_speed = copy @motion.bodies[grocery].velocity.y
+      @steer_to_bag(grocery, bag)
+      @motion.bodies[grocery].velocity.y = falling_speed
+      if @ticks >= ends_at or @haul.groceries[grocery].place != :air { return none }
+    }
+    :grocery(_) | :bag(_, _, _) => {}
   }
+
+  toss
 }
 
 fn World.steer_to_bag(edit self, grocery: Int, bag: Int) {
