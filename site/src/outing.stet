@@ -43,6 +43,8 @@ pub fn Outing.tick(edit self) -> Refusal? {
 
 pub fn Outing.order(edit self, order: Order) { @packer.order(@world, order) }
 
+pub fn Outing.grab(edit self) -> Refusal? { @packer.grab(edit @world) }
+
 // Asking again for the present pace stops the carrier.
 pub fn Outing.toggle_pace(edit self, pace: Pace) {
   @world.carrier.pace = if @world.carrier.pace == pace { :stand } else { pace }

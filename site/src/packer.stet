@@ -1,8 +1,11 @@
 // Works the rack by the car. It drops groceries into the open bag, hangs that on a finger, and
-// opens another. Orders wait their turn, so the player can press buttons as fast as they like.
+// opens another. Orders wait their turn, so the player can press buttons as fast as they like. It
+// also grabs what fell, which is only an order while there's an open bag to come.
 import ./geometry { Vec, vec }
 import ./goods { Kind }
+import ./grab
 import ./haul { Finger }
+import ./lift
 import ./net
 import ./rack
 import ./world { World }
@@ -12,8 +15,15 @@ const ticks_between_drops = 32
 // A grocery has landed by this time, so its bag can be lifted.
 const ticks_to_land = 60
 
-pub type Order = pack(Kind) | hook(Finger)
-pub type Refusal = out_of_bags | sold_out | bag_is_empty | finger_is_full(Finger)
+pub type Order = pack(Kind) | hook(Finger) | grab
+
+pub type Refusal =
+  | out_of_bags
+  | sold_out
+  | bag_is_empty
+  | finger_is_full(Finger)
+  | nothing_in_reach
+  | no_sound_bag
 
 pub type Packer { orders: Deque<Order> = Deque(), ticks_since_drop: Int = ticks_to_land }
 
@@ -30,6 +40,21 @@ pub fn Packer.order(edit self, world: World, order: Order) {
   claim @orders.size == old @orders.size + (if world.is_at_car() { 1 } else { 0 })
 
   if world.is_at_car() { @orders.push_back(order) }
+}
+
+// A press of G.
+pub fn Packer.grab(edit self, edit world: World) -> Refusal? {
+  if world.is_at_car() and not is_out_of_bags(world) {
+    @order(world, :grab)
+    return none
+  }
+
+  if world.grabbed is none { fetch(edit world) } else { none }
+}
+
+// A bag that's being dragged could yet be put on the rack.
+fn is_out_of_bags(world: World) -> Bool {
+  world.haul.bags_left() == 0 and not world.haul.grips.any(grip => grip is :rack | :lifted)
 }
 
 // Works for a tick and then runs the world for it, so that the carrier always knows whether to
@@ -68,13 +93,19 @@ fn Packer.work(edit self, edit world: World) -> Refusal? {
   @ticks_since_drop += 1
   restock(edit world)
   order = try @orders.first()
-  if @ticks_since_drop < (if order is :pack(_) { ticks_between_drops } else { ticks_to_land }) {
-    return none
-  }
+  pause = if order is :hook(_) { ticks_to_land } else { ticks_between_drops }
+  if @ticks_since_drop < pause or world.grabbed is not none { return none }
 
   bag = world.haul.find_bag(:rack) else {
-    if world.haul.bags_left() > 0 or world.haul.find_bag(:lifted) is not none { return none }
-    @orders.clear()
+    if not is_out_of_bags(world) { return none }
+
+    // A grab can still go to a bag on the hand.
+    if order == :grab {
+      @orders.pop_front()
+      return @grab_in_turn(edit world)
+    }
+
+    @orders.retain(waiting => waiting == :grab)
     return :out_of_bags
   }
 
@@ -82,6 +113,7 @@ fn Packer.work(edit self, edit world: World) -> Refusal? {
   if not world.has_arrived(bag) { return none }
   match try @orders.pop_front() {
     :pack(kind) => @drop(edit world, bag, kind)
+    :grab => @grab_in_turn(edit world)
     :hook(_) if world.haul.grams_in(bag) == 0 => :bag_is_empty
     :hook(finger) => if world.grip(bag, :finger(finger)) { none } else { :finger_is_full(finger) }
   }
@@ -93,6 +125,22 @@ fn Packer.drop(edit self, edit world: World, bag: Int, kind: Kind) -> Refusal? {
   if world.haul.is_sold_out() { return :sold_out }
   world.add_grocery(kind, drop_point(world, bag, kind))
   @ticks_since_drop = 0
+  none
+}
+
+// The grocery isn't dropped until it has been brought to the bag.
+fn Packer.grab_in_turn(edit self, edit world: World) -> Refusal? {
+  refusal = fetch(edit world)
+  if refusal is none { @ticks_since_drop = -(lift.fetch_ticks + lift.toss_ticks) }
+  refusal
+}
+
+// Starts the nearest fallen grocery on its way to the open bag, or else to one on the hand.
+fn fetch(edit world: World) -> Refusal? {
+  grocery = world.nearest_fallen() else return :nothing_in_reach
+  open_bag = if world.is_at_car() { world.haul.find_bag(:rack) } else { none }
+  bag = open_bag else (grab.lightest_bag(world.haul) else return :no_sound_bag)
+  world.fetch(grocery, bag)
   none
 }
 

@@ -18,6 +18,7 @@ type Move =
   | swing(across: Reach, down: Reach)
   | jiggle
   | order(Order)
+  | press_g
   | go(Pace)
   | grab(grocery: Nth)
   | grab_bag(bag: Nth)
@@ -42,6 +43,7 @@ fn play(edit outing: Outing, move: Move) {
     :swing(across, down) => outing.aim_hand(vec(F64(across), F64(down)))
     :jiggle => outing.jiggle()
     :order(order) => outing.order(order)
+    :press_g => _ = outing.grab()
     :go(pace) => if outing.world.carrier.pace != pace { outing.toggle_pace(pace) }
     :grab(nth) => if bodies.get(nth) is some(body) { grab_at(edit outing, body.position) }
     :grab_bag(nth) => grab_at(edit outing, nets[nth % nets.size].at(0))
@@ -104,6 +106,16 @@ test "the same holds when things are let go in and over the bags, while those ar
   }
 
   _ = play_trip(load, 1, moves)
+}
+
+test "the same holds when a spill is grabbed, at the car or on the move, whatever else is done" (
+  pace: Pace,
+  moves: [Move; 3],
+) {
+  set_time_limit(240s)
+  var spill: List<Move> = [:go(pace), :jiggle, :drop(1), :drop(2), :put_down, :put_down]
+  for move in moves { spill += [Move.press_g, move, :press_g] }
+  _ = play_trip(:usual, 1, spill)
 }
 
 // Each of the big shop's bags is dropped, and a bag of six oranges takes its place.

@@ -12,6 +12,8 @@ pub fn of_refusal(refusal: Refusal) -> Text {
     :sold_out => "The car is empty. That really is everything."
     :bag_is_empty => "Put something in the open bag first."
     :finger_is_full(finger) => "Your {finger.label.lower_ascii()} finger has two bags already."
+    :nothing_in_reach => "Nothing within reach."
+    :no_sound_bag => "No bag can take that."
   }
 }
 
