@@ -6,7 +6,7 @@ import ./haul { Finger }
 import ./packer { Order }
 import ./trip
 
-pub type Deed = order(Order) | jiggle | go(Pace) | slow_motion | sound | start_over | help
+pub type Deed = order(Order) | grab | jiggle | go(Pace) | slow_motion | sound | start_over | help
 
 fn command(keys: Keys, label: Str, id: Deed) -> Command<Deed> { Command { id, label, keys } }
 
@@ -20,6 +20,7 @@ pub const all: List<Command<Deed>> = [
   command("2", "Hook on middle", :order(:hook(:middle))),
   command("3", "Hook on ring", :order(:hook(:ring))),
   command("4", "Hook on pinky", :order(:hook(:little))),
+  command("g", "Grab what fell", :grab),
   command("j", "Jiggle", :jiggle),
   command("w", "Walk or stop", :go(:walk)),
   command("r", "Run or stop", :go(:run)),
@@ -45,6 +46,7 @@ pub fn press(event: KeyEvent, among: [Command<Deed>] = all) {
   if deed != :start_over { trip.end_offer() }
   match deed {
     :order(order) => trip.order(order)
+    :grab => trip.grab()
     :jiggle => trip.jiggle()
     :go(pace) => trip.toggle_pace(pace)
     :slow_motion => trip.toggle_slow_motion()

@@ -41,6 +41,7 @@ test "the trip waits while the help is open" {
   tab.press("?")
   wait(2s)
   expect tab.has_text(role(:dialog), "Pack a melon")
+  expect tab.texts(css(".keys div", showing: "Grab")) == ["Grab what fell G"]
   tab.click("Got it")
   expect tab.is_visible("10 m to the door")
   wait(2s)

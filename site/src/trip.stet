@@ -131,6 +131,10 @@ pub fn jiggle() {
 
 pub fn order(wanted: Order) { @outing.order(wanted) }
 
+pub fn grab() {
+  if @outing.grab() is some(refusal) { announce(words.of_refusal(refusal)) }
+}
+
 pub fn drop_bag(bag: Int) { @outing.drop_bag(bag) }
 
 pub fn point_at(place: Vec) { @outing.point_at(place) }

@@ -1,4 +1,5 @@
 // What the page says to the player.
+import ./grab
 import ./haul { Finger }
 import ./packer { Refusal }
 import ./watcher { Happening }
@@ -38,11 +39,15 @@ fn advice(world: World, has_swung: Bool) -> Str {
   if world.lifted is some(:bag(_, _, _)) { return "Bring it up to a finger, and let go." }
   if world.carrier.is_at_door() { return "Home at last. Start over for another trip." }
   if world.carrier.is_at_car() { return advice_at_car(world, has_swung) }
-  if world.haul.count_at(:ground) == 0 {
+  if not has_spilled(world) {
     return "Amber plastic is stretching for good, and red is about to go."
   }
 
-  "Drag what you've dropped into a bag, if you can still reach it."
+  "Press G or drag what you've dropped into a bag, if you can still reach it."
+}
+
+fn has_spilled(world: World) -> Bool {
+  any grocery in 0..world.haul.groceries.size { grab.has_fallen(world.haul, world.motion, grocery) }
 }
 
 fn advice_at_car(world: World, has_swung: Bool) -> Str {
@@ -58,10 +63,14 @@ fn advice_at_car(world: World, has_swung: Bool) -> Str {
 
   if haul.carried_grams() == 0 {
     if open_bag is none and world.haul.bags_left() == 0 { return "No more bags. Start over?" }
-    if haul.count_at(:ground) > 0 { return "Drag what fell into the open bag, or start over." }
+    if has_spilled(world) {
+      return "Press G or drag what fell into the open bag, or start over."
+    }
+
     return "Drop some groceries into the open bag."
   }
 
+  if world.nearest_fallen() is not none { return "Press G or drag what fell into a bag." }
   if not has_swung {
     return "Drag the hand around, and see what the plastic can take."
   }

@@ -1,4 +1,5 @@
-import ./world { pack, run }
+import ./world { hanging, pack, run }
+import ./carrier
 
 test "the advice doesn't ask for a finger or a bag that isn't there" {
   var world = World(1)
@@ -12,4 +13,15 @@ test "the advice doesn't ask for a finger or a bag that isn't there" {
   expect world.grip(bag, :loose)
   for _ in 0..5 { expect world.grip(world.add_bag(), :loose) }
   expect advice(world, true) == "No more bags. Start over?"
+}
+
+test "after a spill the advice mentions G, whatever is still carried and wherever the hand is" {
+  var world = hanging([:can, :can, :can, :can])
+  if each(true, false) { world.add_hanging_bag(:little, [:orange]) }
+  world.carrier.pace = each(carrier.Pace.stand, :walk)
+  run(edit world, 1.0)
+  expect not advice(world, true).contains("Press G")
+  expect world.grip(0, :loose)
+  run(edit world, 3.0)
+  expect advice(world, true).starts_with("Press G")
 }
