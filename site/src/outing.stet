@@ -43,7 +43,13 @@ pub fn Outing.tick(edit self) -> Refusal? {
 
 pub fn Outing.order(edit self, order: Order) { @packer.order(@world, order) }
 
-pub fn Outing.grab(edit self) -> Refusal? { @packer.grab(edit @world) }
+pub fn Outing.grab(edit self) -> Refusal? {
+  // The press itself makes, loses and moves nothing, and leaves the pointer what it has.
+  claim identical(@world.haul, old @world.haul) and identical(@world.motion, old @world.motion)
+  claim identical(@world.lifted, old @world.lifted)
+
+  @packer.grab(edit @world)
+}
 
 // Asking again for the present pace stops the carrier.
 pub fn Outing.toggle_pace(edit self, pace: Pace) {

@@ -44,6 +44,17 @@ pub fn Packer.order(edit self, world: World, order: Order) {
 
 // A press of G.
 pub fn Packer.grab(edit self, edit world: World) -> Refusal? {
+  spec was = old world
+  spec has_open_bag =
+    was.haul.bags.size < 14 or was.haul.grips.has(:rack) or was.haul.grips.has(:lifted)
+  spec is_order = was.is_at_car() and has_open_bag
+  claim @orders.items() == (old @orders).items() + (if is_order { [Order.grab] } else { [] })
+  claim if is_order or was.grabbed is not none {
+    result is none and identical(world, was)
+  } else {
+    has_fetched(was, world, result)
+  }
+
   if world.is_at_car() and not is_out_of_bags(world) {
     @order(world, :grab)
     return none
@@ -76,6 +87,9 @@ pub fn Packer.tick(edit self, edit world: World) -> Refusal? {
     or @orders.items() == waiting
     or (not waiting.is_empty() and @orders.items() == waiting[1..])
 
+  // It never makes the pointer let go of a grocery.
+  claim if old world.lifted is some(:grocery(held)) { world.lifted == :grocery(held) }
+
   // It doesn't run out early.
   claim if result == :sold_out { world.haul.groceries.size == 64 }
   claim if result == :out_of_bags { world.haul.bags.size == 14 }
@@ -89,6 +103,7 @@ pub fn Packer.tick(edit self, edit world: World) -> Refusal? {
 // why.
 fn Packer.work(edit self, edit world: World) -> Refusal? {
   proved require @is_in_reach(world)
+  claim identical(world.lifted, old world.lifted)
 
   @ticks_since_drop += 1
   restock(edit world)
@@ -137,11 +152,32 @@ fn Packer.grab_in_turn(edit self, edit world: World) -> Refusal? {
 
 // Starts the nearest fallen grocery on its way to the open bag, or else to one on the hand.
 fn fetch(edit world: World) -> Refusal? {
+  claim has_fetched(old world, world, result)
+
   grocery = world.nearest_fallen() else return :nothing_in_reach
   open_bag = if world.is_at_car() { world.haul.find_bag(:rack) } else { none }
   bag = open_bag else (grab.lightest_bag(world.haul) else return :no_sound_bag)
   world.fetch(grocery, bag)
   none
+}
+
+// Whether G has started the right grocery toward the right bag, or else has said why not and
+// changed nothing.
+spec fn has_fetched(was: World, now: World, refusal: Refusal?) -> Bool {
+  (haul, x, held) = (was.haul, was.carrier.x, was.lifted?.held_grocery())
+  has_open_bag = was.is_at_car() and haul.grips.has(:rack)
+  match refusal {
+    none => now.grabbed is some(:fetch(grocery, bag, _, _))
+      and grab.is_nearest(haul, was.motion, x, held, grocery)
+      and if has_open_bag { haul.grips.get(bag) == :rack } else { grab.is_lightest(haul, bag) }
+    some(:nothing_in_reach) =>
+      identical(now, was) and grab.is_nearest(haul, was.motion, x, held, none)
+    some(:no_sound_bag) => identical(now, was)
+      and not grab.is_nearest(haul, was.motion, x, held, none)
+      and not has_open_bag
+      and grab.is_lightest(haul, none)
+    else => false
+  }
 }
 
 // A grocery is let go just above the mouth, over whichever part of the bag is emptiest.

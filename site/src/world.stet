@@ -36,6 +36,11 @@ pub type World {
   claim every i, body in @motion.bodies { body.kind == @haul.groceries[i].kind }
   claim @motion.nets.size == @haul.bags.size and @glides.size == @haul.bags.size
 
+  // G and the pointer never hold the same grocery.
+  claim if @grabbed?.held_grocery() is some(grocery) {
+    grocery < @haul.groceries.size and @lifted?.held_grocery() != grocery
+  }
+
   // Whatever the player does, no grocery vanishes, and no plastic shrinks back or mends.
   claim every method { @haul.follows(old @haul) }
 
@@ -147,6 +152,7 @@ pub fn World.tick(edit self, has_orders: Bool = false) {
   claim @has_placed_all(old @haul)
   claim @has_filled_bags_from_air(old @haul)
   claim @has_dropped_only_broken_bags(old @haul)
+  claim if old @lifted is some(:grocery(held)) { @lifted == :grocery(held) }
 
   @advance(has_orders)
   @wear()
@@ -206,6 +212,7 @@ fn World.advance(edit self, has_orders: Bool) {
   claim @carrier.x >= old @carrier.x
   claim @haul.has_left_car == (old @haul.has_left_car or not @carrier.is_at_car())
   claim if has_orders and old @carrier.is_at_car() { @carrier.is_at_car() }
+  claim if old @lifted is some(:grocery(held)) { @lifted == :grocery(held) }
 
   @ticks += 1
   @carrier.tick(@haul.carried_grams(), has_orders or @is_loading())
@@ -298,6 +305,8 @@ pub fn World.nearest_fallen(self) -> Int? {
 
 // Starts a grocery on its way to a bag's mouth.
 pub fn World.fetch(edit self, grocery: Int, bag: Int) {
+  proved require grocery < @haul.groceries.size and @lifted?.held_grocery() != grocery
+
   from = @motion.bodies[grocery].position
   @grabbed = :fetch(grocery, bag, from, @ticks + lift.fetch_ticks)
 }
