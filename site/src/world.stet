@@ -224,6 +224,11 @@ fn World.advance(edit self, has_orders: Bool) {
 }
 
 fn World.held_groceries(self) -> List<Int> {
+  claim every grocery: Int {
+    result.has(grocery)
+      == (@lifted?.held_grocery() == grocery or @grabbed?.held_grocery() == grocery)
+  }
+
   [@lifted, @grabbed].filter_map(lift => lift?.held_grocery())
 }
 
