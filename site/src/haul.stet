@@ -1,8 +1,10 @@
-// The record of one trip: where each grocery is, what holds each bag, and the state of its plastic.
-// It knows nothing of positions. The physics reports to it, and it keeps the rules.
+// The record of one trip: where each grocery is, what holds each bag, the state of its plastic, and
+// how tired each finger is. It knows nothing of positions. The physics reports to it, and it keeps
+// the rules.
 import ./bag { Bag, strand_count }
 import ./goods { Kind }
 import ./plastic { Length }
+import ./stamina { Stamina }
 
 pub const bags_per_finger = 2
 pub const bags_on_roll = 14
@@ -10,11 +12,12 @@ pub const bags_on_roll = 14
 // The page stays smooth with this many.
 pub const most_groceries = 64
 
-pub table Finger | label: Str {
-  index          | "Index"
-  middle         | "Middle"
-  ring           | "Ring"
-  little         | "Pinky"
+// A finger's strength is the most grams that it can carry without tiring.
+pub table Finger | label: Str | strength: u16 {
+  index          | "Index"    | 6000
+  middle         | "Middle"   | 7000
+  ring           | "Ring"     | 5000
+  little         | "Pinky"    | 3000
 }
 
 // A grocery has one place, so it can't be in two bags, or in a bag and on the ground.
@@ -29,7 +32,9 @@ pub type Haul {
   pub readonly groceries: List<Grocery> = [],
   pub readonly bags: List<Bag> = [],
   pub readonly grips: List<Grip> = [],
+  pub readonly staminas: [Stamina; 4] = [Stamina(); 4],  // These go from the index to the pinky.
   pub readonly has_left_car: Bool = false,
+  pub readonly has_reached_door: Bool = false,
 }
   claim @grips.size == @bags.size
   claim @bags.size <= 14 and @groceries.size <= 64
@@ -38,7 +43,11 @@ pub type Haul {
   // Nothing hangs by two snapped handles, and no finger has more bags than it has room for.
   claim every i, grip in @grips { grip == :loose or @bags[i].can_hang() }
   claim every finger: Finger { @grips.count(grip => grip == :finger(finger)) <= 2 }
+  claim every grip in @grips {
+    if grip is :finger(finger) { not @is_numb(finger) }
+  }
   claim every method { @follows(old self) }
+  claim every method except [tire] { @staminas == old @staminas }
   claim every method except [pull] { @has_same_plastic(old self) }
   claim every method except [move] { @has_same_places(old self) }
 
@@ -76,13 +85,27 @@ pub spec fn Haul.place_of(self, grocery: Int) -> Place {
   if grocery < @groceries.size { @groceries[grocery].place } else { :air }
 }
 
-// Each bag that was on a finger is still there, unless its last handle has snapped.
+// Whether each finger has had a tick's worth of tiring or rest, for the load that it had in
+// `earlier`. Neither happens at the car or the door.
+pub spec fn Haul.tired_by(self, earlier: Haul) -> Bool {
+  if not @has_left_car or @has_reached_door { return @staminas == earlier.staminas }
+  every finger: Finger {
+    @stamina(finger).tired_by(earlier.stamina(finger), earlier.grams_on(finger) - finger.strength)
+  }
+}
+
+// Each bag that was on a finger is still there, unless its last handle has snapped or that finger's
+// grip has reached 0.
 pub spec fn Haul.has_kept_bags_on_fingers(self, earlier: Haul) -> Bool {
   @grips.size >= earlier.grips.size and every bag, was in earlier.grips {
     if was is :finger(_) {
-      @grips[bag] == if @bags[bag].can_hang() { was } else { :loose }
+      @grips[bag] == if @bags[bag].can_hang() and not @has_let_go(was) { was } else { :loose }
     }
   }
+}
+
+pub spec fn Haul.has_let_go(self, grip: Grip) -> Bool {
+  grip is :finger(finger) and @stamina(finger).left == 0
 }
 
 // There's no going back and no new grocery. A bag on the rack stays there unless its handles snap,
@@ -103,6 +126,10 @@ spec fn Haul.has_place(self, place: Place) -> Bool {
 }
 
 pub fn Haul.leave_car(edit self) { @has_left_car = true }
+
+pub fn Haul.reach_door(edit self) { @has_reached_door = true }
+
+pub fn Haul.is_on_path(self) -> Bool { @has_left_car and not @has_reached_door }
 
 pub fn Haul.is_sold_out(self) -> Bool {
   claim result == (@groceries.size == 64)
@@ -157,17 +184,25 @@ pub fn Haul.has_room(self, finger: Finger) -> Bool {
   @grips.count(grip => grip == :finger(finger)) < bags_per_finger
 }
 
+pub fn Haul.stamina(self, finger: Finger) -> Stamina { @staminas[Int(finger)] }
+
+pub fn Haul.is_numb(self, finger: Finger) -> Bool { @stamina(finger).state == :numb }
+
+pub fn Haul.can_take_bag(self, finger: Finger) -> Bool {
+  @has_room(finger) and not @is_numb(finger)
+}
+
 pub fn Haul.can_grip(self, bag: Int, grip: Grip) -> Bool {
   if @has_left_car and (grip == :rack or @grips[bag] == :rack) { return false }
   match grip {
     :loose => true
-    :finger(finger) => @bags[bag].can_hang() and @has_room(finger)
+    :finger(finger) => @bags[bag].can_hang() and @can_take_bag(finger)
     :rack | :lifted => @bags[bag].can_hang()
   }
 }
 
-// Returns false, and changes nothing, if the bag has no handle left, the finger is full or the rack
-// is out of reach.
+// Returns false, and changes nothing, if the bag has no handle left, the finger is full or numb, or
+// the rack is out of reach.
 pub fn Haul.grip(edit self, bag: Int, grip: Grip) -> Bool {
   require 0 <= bag < @bags.size
   claim result == old @can_grip(bag, grip)
@@ -191,6 +226,22 @@ pub fn Haul.pull(edit self, bag: Int, lengths: [Length]) {
 
   @bags[bag].pull(lengths)
   if not @bags[bag].can_hang() { @grips[bag] = :loose }
+}
+
+// Tires or rests each finger for one tick. One that gives out drops its bags.
+pub fn Haul.tire(edit self) {
+  claim @tired_by(old self)
+  claim @bags == old @bags and @groceries == old @groceries
+  claim every bag, was in old @grips {
+    @grips[bag] == if @has_let_go(was) { :loose } else { was }
+  }
+
+  if not @is_on_path() { return }
+  overloads = Finger.all.map(finger => @grams_over(finger))
+  for i, edit stamina in @staminas { stamina.tick(overloads[i]) }
+  for edit grip in @grips {
+    if grip is :finger(finger) and @staminas[Int(finger)].left == 0 { grip = :loose }
+  }
 }
 
 pub fn Haul.count_at(self, place: Place) -> Int {
@@ -220,6 +271,9 @@ pub fn Haul.bags_on(self, finger: Finger) -> List<Int> {
 }
 
 pub fn Haul.grams_on(self, finger: Finger) -> Int { @bags_on(finger).sum(bag => @grams_in(bag)) }
+
+// This is negative if the finger has strength to spare.
+pub fn Haul.grams_over(self, finger: Finger) -> Int { @grams_on(finger) - finger.strength }
 
 // The groceries that are in bags on the fingers.
 pub fn Haul.carried(self) -> List<Grocery> {

@@ -102,7 +102,7 @@ pub fn on_the_way(from: Vec, to: Vec, progress: F64) -> Vec {
 pub fn landing(haul: Haul, hand: Hand, point: Vec, tips: Vec) -> Grip {
   near = if (point - hand.position).length() < hooking_distance { point } else { tips }
   if (near - hand.position).length() < hooking_distance {
-    free = Finger.all.filter(finger => haul.has_room(finger))
+    free = Finger.all.filter(finger => haul.can_take_bag(finger))
     if free.min_by(finger => (hand.crook(finger) - near).length()) is some(finger) {
       return :finger(finger)
     }

@@ -97,7 +97,8 @@ pub fn World.add_grocery(edit self, kind: Kind, position: Vec) {
   @motion.bodies.push(Body(kind, position))
 }
 
-// Returns false if the bag has no handle left, the finger is full or the rack is out of reach.
+// Returns false if the bag has no handle left, the finger is full or numb, or the rack is out of
+// reach.
 pub fn World.grip(edit self, bag: Int, grip: Grip, velocity: Vec = vec(0.0, 0.0)) -> Bool {
   if not @haul.grip(bag, grip) { return false }
   @glides[bag] = Glide {
@@ -151,10 +152,12 @@ pub fn World.tick(edit self, has_orders: Bool = false) {
   claim @springs_match_plastic()
   claim @has_placed_all(old @haul)
   claim @has_filled_bags_from_air(old @haul)
-  claim @has_dropped_only_broken_bags(old @haul)
+  claim @haul.tired_by(old @haul)
+  claim @has_dropped_only_lost_bags(old @haul)
   claim if old @lifted is some(:grocery(held)) { @lifted == :grocery(held) }
 
   @advance(has_orders)
+  @haul.tire()
   @wear()
   @locate_groceries()
 }
@@ -171,10 +174,12 @@ spec fn World.springs_match_plastic(self) -> Bool {
   every bag, net in @motion.nets { net.matches(@haul.bags[bag]) }
 }
 
-// A bag falls when its last handle snaps, and otherwise stays on whatever held it.
-spec fn World.has_dropped_only_broken_bags(self, earlier: Haul) -> Bool {
+// A bag falls when its last handle snaps or its finger's grip reaches 0, and otherwise stays on
+// whatever held it.
+spec fn World.has_dropped_only_lost_bags(self, earlier: Haul) -> Bool {
   @haul.bags.size == earlier.bags.size and every bag, was in earlier.grips {
-    @haul.grips[bag] == if @haul.bags[bag].can_hang() { was } else { :loose }
+    is_kept = @haul.bags[bag].can_hang() and not @haul.has_let_go(was)
+    @haul.grips[bag] == if is_kept { was } else { :loose }
   }
 }
 
@@ -217,6 +222,7 @@ fn World.advance(edit self, has_orders: Bool) {
   @ticks += 1
   @carrier.tick(@haul.carried_grams(), has_orders or @is_loading())
   if not @carrier.is_at_car() { @haul.leave_car() }
+  if @carrier.is_at_door() { @haul.reach_door() }
   @follow_pointer()
   if copy @grabbed is some(grabbed) { @grabbed = @follow_toss(grabbed) }
   for edit glide in @glides { glide.tick() }
@@ -253,7 +259,7 @@ fn World.wear(edit self) {
   }
 
   claim @springs_match_plastic()
-  claim @has_dropped_only_broken_bags(old @haul)
+  claim @has_dropped_only_lost_bags(old @haul)
 
   for bag in 0..@haul.bags.size {
     // The bags that are still to come are as they were.
