@@ -78,7 +78,7 @@ test "the hand waits for eight oranges and their bag, and then runs by itself" {
   expect not tab.has_text(role(:status), "Waiting")
   expect becomes_true(10s, () => tab.is_visible(role(:dialog)))
   expect tab.texts(css(".goods div")) == ["8 Oranges 2.4 kg", "Brought in 2.4 kg"]
-  expect tab.texts(css(".damage dd")) == ["0", "0", "0", "7.4 s"]
+  expect tab.texts(css(".damage dd")) == ["0", "0", "0", "0", "7.4 s"]
 }
 
 test "Stop calls off the departure, and leaves the orders" {

@@ -11,6 +11,7 @@ pub data Receipt {
   left_behind: Int,
   snapped_handles: Int,
   holes: Int,
+  give_outs: Int,
   seconds: F64,
 }
 
@@ -51,6 +52,7 @@ pub fn Receipt.new(haul: Haul, seconds: F64) -> Receipt {
     left_behind: haul.groceries.size - carried.size,
     snapped_handles: haul.bags.sum(bag => bag.snapped_handles()),
     holes: haul.bags.sum(bag => bag.holes()),
+    give_outs: haul.staminas.sum(stamina => stamina.give_outs),
     seconds,
   }
 }
@@ -90,5 +92,5 @@ pub fn Receipt.verdict(self) -> Str {
   if @delivered + @left_behind == 0 { return "You forgot to shop." }
   if @delivered == 0 { return "Well, you made it home." }
   if @left_behind > 0 { return "That's a second trip." }
-  if @snapped_handles + @holes > 0 { "One trip. Barely." } else { "One trip!" }
+  if @snapped_handles + @holes + @give_outs > 0 { "One trip. Barely." } else { "One trip!" }
 }

@@ -1,4 +1,5 @@
 import ./bag { only }
+import ./haul { Finger }
 
 // Two cans and a melon in a hooked bag, and milk in a bag on the rack.
 fn shopping() -> Haul {
@@ -49,4 +50,24 @@ test "the damage to every bag is counted, even one that was left behind" {
   for strand in [4, 5, 31, 37, 46] { haul.pull(0, only(strand, 2_000_000)) }
   receipt = Receipt(haul, 9.0)
   expect receipt.snapped_handles == 3 and receipt.holes == 4
+}
+
+test "each finger that gave out is counted each time, and spoils the verdict but not the record" {
+  var haul = shopping()
+  for _ in 0..2 {
+    haul.add_grocery(:melon)
+    haul.move(haul.groceries.size - 1, :bag(0))
+  }
+
+  expect haul.grip(1, :finger(:middle))
+  haul.leave_car()
+  for finger in [Finger.little, :ring, :little] {
+    expect haul.grip(0, :finger(finger))
+    for _ in 0..1200 { haul.tire() }
+  }
+
+  expect Receipt(haul, 9.0).verdict() == "That's a second trip." and haul.grip(0, :finger(:index))
+  receipt = Receipt(haul, 9.0)
+  expect receipt.give_outs == 3 and receipt.verdict() == "One trip. Barely."
+  expect receipt.record_after(700) == 16_100
 }

@@ -1,5 +1,5 @@
 // Helpers for page tests, which read the canvas in the world's centimeters.
-import test_tabs { BrowserTab, TestColor, css, open_tab, wait }
+import test_tabs { BrowserTab, TestColor, becomes_true, css, open_tab, role, wait }
 
 pub fn stage() -> Text { css(".stage") }
 
@@ -51,3 +51,21 @@ pub fn grocery_count(tab: BrowserTab) -> Int {
 }
 
 pub fn finger_loads(tab: BrowserTab) -> List<Text> { tab.texts(css(".finger small")) }
+
+pub fn status(tab: BrowserTab) -> Text { tab.texts(role(:status)).join(" ") }
+
+// Returns within a frame of the car's being left.
+pub fn wait_to_leave(tab: BrowserTab) {
+  for _ in 0..400 {
+    if tab.is_disabled("Pack can") { return }
+    wait(50ms)
+  }
+
+  panic("the hand never left the car")
+}
+
+// The verdict, the weight that was brought in, and each count of damage.
+pub fn receipt_at_door(tab: BrowserTab) -> List<Text> {
+  expect becomes_true(20s, () => tab.is_visible(role(:dialog)))
+  tab.texts(css(".receipt h2, .total dd, .damage div:not(:last-child)"))
+}

@@ -87,13 +87,14 @@ pub fn pass_time(real_seconds: F64) {
 fn tick() {
   was_at_door = @outing.world.carrier.is_at_door()
   if @outing.tick() is some(refusal) { announce(words.of_refusal(refusal)) }
-  for happening in @watching.watch(@outing.world) { react(happening) }
+  happenings = @watching.watch(@outing.world)
+  for happening in happenings { react(happening) }
+  if words.of_happenings(happenings) is some(news) { announce(news) }
   if @outing.world.carrier.is_at_door() and not was_at_door { arrive() }
 }
 
 fn react(happening: Happening) {
   audio.play(happening)
-  if words.of_happening(happening) is some(sentence) { announce(sentence) }
   if happening is :snap(at, _) { @tears.push(Burst { word: "SNAP!", at }) }
   if happening is :rip(at) { @tears.push(Burst { word: "RRIP", at }) }
 }

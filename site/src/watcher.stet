@@ -2,7 +2,8 @@
 import ./bag { Bag }
 import ./geometry { Vec }
 import ./goods { Kind }
-import ./haul { Grip }
+import ./haul { Finger, Grip }
+import ./stamina { State }
 import ./world { World }
 
 // A grocery whose velocity changes by this much in a tick has hit something.
@@ -14,8 +15,15 @@ pub type Happening =
   | thud(kind: Kind, speed: F64)
   | rustle
   | creak
+  | slip(Finger)
+  | give_out(Finger)
 
-pub type Watcher { bags: List<Bag> = [], grips: List<Grip> = [], velocities: List<Vec> = [] }
+pub type Watcher {
+  bags: List<Bag> = [],
+  grips: List<Grip> = [],
+  velocities: List<Vec> = [],
+  states: List<State> = [],
+}
 
 pub fn Watcher.new() -> Watcher { Watcher {} }
 
@@ -32,9 +40,16 @@ pub fn Watcher.watch(edit self, world: World) -> List<Happening> {
     if speed > least_thud { seen.push(:thud(body.kind, speed)) }
   }
 
+  for i, was in @states {
+    (finger, state) = (Finger.all[i], world.haul.staminas[i].state)
+    if state == :slipping and was != state { seen.push(:slip(finger)) }
+    if state == :numb and was != state { seen.push(:give_out(finger)) }
+  }
+
   if @bags != world.haul.bags { @bags = world.haul.bags }
   @grips = world.haul.grips
   @velocities = world.motion.bodies.map(body => body.velocity)
+  @states = world.haul.staminas.map(stamina => stamina.state)
   seen
 }
 

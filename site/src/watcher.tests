@@ -1,3 +1,4 @@
+import ./tiring { carrying, set_off }
 import ./world { hanging }
 
 // What's seen in ten seconds of jiggling.
@@ -29,4 +30,19 @@ test "a light bag is silent while it hangs, and doesn't tear when it's jiggled" 
   }
 
   expect while_jiggling(edit world).all(each => each is :thud(_, _) | :creak)
+}
+
+test "a finger is seen to slip and to give out, once each, and nothing is made of its recovery" {
+  var world = carrying([(:little, [:melon]), (:little, [:melon])]), watcher = Watcher()
+  set_off(edit world)
+  world.carrier.pace = :stand
+  var seen = List<(Int, Happening)>()
+  for tick in 2..20 * 120 {
+    world.tick()
+    for happening in watcher.watch(world) {
+      if happening is :slip(_) | :give_out(_) { seen.push((tick, happening)) }
+    }
+  }
+
+  expect seen == [(7 * 120, Happening.slip(:little)), (10 * 120, Happening.give_out(:little))]
 }

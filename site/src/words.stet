@@ -7,22 +7,33 @@ import ./world { World }
 
 pub const offer = "Press N again to start over."
 
+fn your(finger: Finger) -> Text { "Your {finger.label.lower_ascii()} finger" }
+
 pub fn of_refusal(refusal: Refusal) -> Text {
   match refusal {
     :out_of_bags => "That was the last bag on the roll."
     :sold_out => "The car is empty. That really is everything."
     :bag_is_empty => "Put something in the open bag first."
-    :finger_is_full(finger) => "Your {finger.label.lower_ascii()} finger has two bags already."
+    :finger_is_full(finger) => "{your(finger)} has two bags already."
     :nothing_in_reach => "Nothing within reach."
     :no_sound_bag => "No bag can take that."
   }
 }
 
-pub fn of_happening(happening: Happening) -> Str? {
+// What to say of one tick. Fingers that are overloaded alike slip together, so each one is named.
+pub fn of_happenings(happenings: [Happening]) -> Text? {
+  of_fingers = happenings.filter(happening => happening is :slip(_) | :give_out(_))
+  if of_fingers.is_empty() { return happenings.filter_map(of_happening).last() }
+  of_fingers.filter_map(of_happening).join(" ")
+}
+
+fn of_happening(happening: Happening) -> Text? {
   match happening {
     :snap(_, false) => "A handle has let go. That bag is hanging by the other one."
     :snap(_, true) => "That was its last handle."
     :rip(_) => "A bag has torn. Keep an eye on the oranges."
+    :slip(finger) => "{your(finger)} is slipping."
+    :give_out(finger) => "{your(finger)} gave out."
     :thud(_, _) | :rustle | :creak => none
   }
 }

@@ -1,5 +1,6 @@
 import ./world { hanging, pack, run }
 import ./carrier
+import ./geometry { vec }
 
 test "the advice doesn't ask for a finger or a bag that isn't there" {
   var world = World(1)
@@ -25,3 +26,8 @@ test "after a spill the advice mentions G, whatever is still carried and whereve
   run(edit world, 3.0)
   expect advice(world, true).starts_with("Press G")
 }
+
+expect of_happenings([:rustle, :creak]) is none
+
+expect of_happenings([:rip(vec(0.0, 0.0)), :slip(:ring), :give_out(:little)])
+  == "Your ring finger is slipping. Your pinky finger gave out."

@@ -25,6 +25,7 @@ pub view Till(receipt: Receipt) {
       <Row name="Left behind" figure="{receipt.left_behind}"/>
       <Row name="Handles snapped" figure="{receipt.snapped_handles}"/>
       <Row name="Holes" figure="{receipt.holes}"/>
+      <Row name="Fingers gave out" figure="{receipt.give_outs}"/>
       <Row name="Time" figure="{receipt.seconds.to_fixed(1)} s"/>
     </dl>
     <p class="record" class.beaten={trip.is_new_record}>

@@ -15,7 +15,7 @@ test "a careful walk brings everything in, and the record outlasts a reload" {
   expect tab.texts(css(".receipt h2")) == ["One trip!"]
   expect tab.texts(css(".goods div"))
     == ["10 Oranges 3.0 kg", "4 Cans 4.0 kg", "1 Box 1.2 kg", "1 Milk 2.1 kg", "Brought in 10.3 kg"]
-  expect tab.texts(css(".damage dd")) == ["0", "0", "0", "16.7 s"]
+  expect tab.texts(css(".damage dd")) == ["0", "0", "0", "0", "16.7 s"]
   expect tab.is_visible("Your heaviest single trip yet!")
   tab.click("Look around")
   wait(500ms)
@@ -82,7 +82,7 @@ test "the receipt lists an overloaded bag's handles and groceries as lost, and s
   expect becomes_true(20s, () => tab.is_visible(role(:dialog)))
   expect tab.texts(css(".goods div")) == ["1 Orange 0.3 kg", "Brought in 0.3 kg"]
   expect tab.texts(css(".damage div"))
-    == ["Left behind 3", "Handles snapped 2", "Holes 0", "Time 7.4 s"]
+    == ["Left behind 3", "Handles snapped 2", "Holes 0", "Fingers gave out 0", "Time 7.4 s"]
   expect tab.texts(css(".record")) == ["Leave nothing behind to set a record."]
   expect tab.stored(:local, "heaviest trip") is none
 }
