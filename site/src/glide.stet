@@ -23,6 +23,13 @@ pub fn Glide.is_over(self) -> Bool { @progress >= 1.0 }
 
 pub fn Glide.keeps_carrier(self) -> Bool { @is_awaited and not @is_over() }
 
+// How fast a handle is moving, as whatever holds it sees it.
+pub fn Glide.velocity_of(self, side: Side) -> Vec {
+  var next = copy self
+  next.tick()
+  (next.remaining(side) - @remaining(side)) / tick_seconds
+}
+
 // How far a handle still has to go.
 pub fn Glide.remaining(self, side: Side) -> Vec {
   start = if side == :left { @left } else { @right }

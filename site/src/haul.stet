@@ -33,6 +33,7 @@ pub type Haul {
   pub readonly bags: List<Bag> = [],
   pub readonly grips: List<Grip> = [],
   pub readonly staminas: [Stamina; 4] = [Stamina(); 4],  // These go from the index to the pinky.
+  pub readonly chosen: Finger? = none,  // This is the finger that's about to pass a bag.
   pub readonly has_left_car: Bool = false,
   pub readonly has_reached_door: Bool = false,
 }
@@ -43,9 +44,13 @@ pub type Haul {
   // Nothing hangs by two snapped handles, and no finger has more bags than it has room for.
   claim every i, grip in @grips { grip == :loose or @bags[i].can_hang() }
   claim every finger: Finger { @grips.count(grip => grip == :finger(finger)) <= 2 }
+
+  // A numb finger has no bag. A chosen one has, and is only chosen between the car and the door.
   claim every grip in @grips {
     if grip is :finger(finger) { not @is_numb(finger) }
   }
+  claim if @chosen is some(finger) { @is_on_path() and @grips.has(:finger(finger)) }
+
   claim every method { @follows(old self) }
   claim every method except [tire] { @staminas == old @staminas }
   claim every method except [pull] { @has_same_plastic(old self) }
@@ -127,7 +132,10 @@ spec fn Haul.has_place(self, place: Place) -> Bool {
 
 pub fn Haul.leave_car(edit self) { @has_left_car = true }
 
-pub fn Haul.reach_door(edit self) { @has_reached_door = true }
+pub fn Haul.reach_door(edit self) {
+  @has_reached_door = true
+  @chosen = none
+}
 
 pub fn Haul.is_on_path(self) -> Bool { @has_left_car and not @has_reached_door }
 
@@ -212,7 +220,27 @@ pub fn Haul.grip(edit self, bag: Int, grip: Grip) -> Bool {
 
   if not @can_grip(bag, grip) { return false }
   @grips[bag] = grip
+  @chosen = still_chosen(@chosen, @grips)
   true
+}
+
+// Two bags change fingers in one step, so that neither finger ever has a third.
+pub fn Haul.exchange(edit self, one: Int, other: Int) {
+  proved require @grips.get(one) is some(:finger(_)) and @grips.get(other) is some(:finger(_))
+
+  @grips.swap(one, other)
+}
+
+pub fn Haul.choose(edit self, finger: Finger?) {
+  proved require if finger is some(chosen) { @is_on_path() and @grips.has(:finger(chosen)) }
+
+  @chosen = finger
+}
+
+// A choice ends when that finger has no bag left.
+fn still_chosen(chosen: Finger?, grips: [Grip]) -> Finger? {
+  finger = try chosen
+  if grips.has(:finger(finger)) { finger } else { none }
 }
 
 // Holds each strand of a bag at its length for one tick. The bag falls if its last handle snaps.
@@ -226,6 +254,7 @@ pub fn Haul.pull(edit self, bag: Int, lengths: [Length]) {
 
   @bags[bag].pull(lengths)
   if not @bags[bag].can_hang() { @grips[bag] = :loose }
+  @chosen = still_chosen(@chosen, @grips)
 }
 
 // Tires or rests each finger for one tick. One that gives out drops its bags.
@@ -242,6 +271,8 @@ pub fn Haul.tire(edit self) {
   for edit grip in @grips {
     if grip is :finger(finger) and @staminas[Int(finger)].left == 0 { grip = :loose }
   }
+
+  @chosen = still_chosen(@chosen, @grips)
 }
 
 pub fn Haul.count_at(self, place: Place) -> Int {

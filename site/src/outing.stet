@@ -3,8 +3,10 @@
 import ./carrier { Pace }
 import ./geometry { Vec }
 import ./goods { Kind }
+import ./haul { Finger }
 import ./loads { Load }
 import ./packer { Order, Packer, Refusal }
+import ./passing { Snag }
 import ./world { World }
 
 pub type Outing { pub readonly world: World, packer: Packer }
@@ -42,6 +44,13 @@ pub fn Outing.tick(edit self) -> Refusal? {
 }
 
 pub fn Outing.order(edit self, order: Order) { @packer.order(@world, order) }
+
+// A finger's button or key hooks the open bag at the car, and after that it passes bags.
+pub fn Outing.press_finger(edit self, finger: Finger) -> Snag? {
+  if not @world.is_at_car() { return @world.press_finger(finger) }
+  @order(:hook(finger))
+  none
+}
 
 pub fn Outing.grab(edit self) -> Refusal? {
   // The press itself makes, loses and moves nothing, and leaves the pointer what it has.

@@ -19,6 +19,7 @@ type Move =
   | jiggle
   | order(Order)
   | press_g
+  | pass(from: Finger, to: Finger)
   | go(Pace)
   | grab(grocery: Nth)
   | grab_bag(bag: Nth)
@@ -44,6 +45,7 @@ fn play(edit outing: Outing, move: Move) {
     :jiggle => outing.jiggle()
     :order(order) => outing.order(order)
     :press_g => _ = outing.grab()
+    :pass(from, to) => for finger in [from, to] { _ = outing.press_finger(finger) }
     :go(pace) => if outing.world.carrier.pace != pace { outing.toggle_pace(pace) }
     :grab(nth) => if bodies.get(nth) is some(body) { grab_at(edit outing, body.position) }
     :grab_bag(nth) => grab_at(edit outing, nets[nth % nets.size].at(0))
@@ -116,6 +118,21 @@ test "the same holds when a spill is grabbed, at the car or on the move, whateve
   var spill: List<Move> = [:go(pace), :jiggle, :drop(1), :drop(2), :put_down, :put_down]
   for move in moves { spill += [Move.press_g, move, :press_g] }
   _ = play_trip(:usual, 1, spill)
+}
+
+test "the same holds when bags are passed about on the path" (passes: [(Finger, Finger); 4]) {
+  set_time_limit(240s)
+  var moves = List.filled(3, Move.go(:walk))
+  for (from, to) in passes { moves += [Move.pass(from, to)] }
+  _ = play_trip(:usual, 1, moves)
+}
+
+test "the same holds when a finger gives out, with its bags in the air or on the ground" {
+  set_time_limit(120s)
+  start: List<Move> = [:go(:walk), :put_down, :put_down, :go(:stand), :pass(:ring, :little)]
+  lowered: List<Move> = [:pass(:index, :little), :swing(0, each(0, 60))]
+  world = play_trip(:usual, 1, start + lowered + List.filled(36, Move.put_down))
+  expect world.haul.is_numb(:little)
 }
 
 // Each of the big shop's bags is dropped, and a bag of six oranges takes its place.

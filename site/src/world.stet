@@ -11,6 +11,7 @@ import ./haul { Finger, Grip, Grocery, Haul, most_groceries }
 import ./lift { Lift }
 import ./motion { Motion, Pin }
 import ./net { Net, tip_of }
+import ./passing { Snag }
 import ./path
 import ./rack
 import ./whereabouts
@@ -101,14 +102,32 @@ pub fn World.add_grocery(edit self, kind: Kind, position: Vec) {
 // reach.
 pub fn World.grip(edit self, bag: Int, grip: Grip, velocity: Vec = vec(0.0, 0.0)) -> Bool {
   if not @haul.grip(bag, grip) { return false }
+  @start_glide(bag, velocity)
+  true
+}
+
+// A press on a finger, to choose it or to pass it a bag.
+pub fn World.press_finger(edit self, finger: Finger) -> Snag? {
+  grips = copy @haul.grips
+  snag = passing.press(edit @haul, finger)
+  for bag, was in grips {
+    if @haul.grips[bag] == was { continue }
+
+    // A bag that was still on its way to its last finger keeps its speed.
+    side = if @haul.bags[bag].has_handle(:left) { Side.left } else { Side.right }
+    @start_glide(bag, @glides[bag].velocity_of(side))
+  }
+
+  snag
+}
+
+fn World.start_glide(edit self, bag: Int, velocity: Vec) {
   @glides[bag] = Glide {
     left: @way_to_go(bag, :left),
     right: @way_to_go(bag, :right),
     velocity,
-    is_awaited: grip is :finger(_),
+    is_awaited: @haul.grips[bag] is :finger(_),
   }
-
-  true
 }
 
 // Whether a bag's handles have reached whatever holds them.
