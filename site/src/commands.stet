@@ -6,7 +6,16 @@ import ./haul { Finger }
 import ./packer { Order }
 import ./trip
 
-pub type Deed = order(Order) | grab | jiggle | go(Pace) | slow_motion | sound | start_over | help
+pub type Deed =
+  | order(Order)
+  | finger(Finger)
+  | grab
+  | jiggle
+  | go(Pace)
+  | slow_motion
+  | sound
+  | start_over
+  | help
 
 fn command(keys: Keys, label: Str, id: Deed) -> Command<Deed> { Command { id, label, keys } }
 
@@ -16,10 +25,10 @@ pub const all: List<Command<Deed>> = [
   command("b", "Pack a box", :order(:pack(:box))),
   command("m", "Pack milk", :order(:pack(:milk))),
   command("e", "Pack a melon", :order(:pack(:melon))),
-  command("1", "Hook on index", :order(:hook(:index))),
-  command("2", "Hook on middle", :order(:hook(:middle))),
-  command("3", "Hook on ring", :order(:hook(:ring))),
-  command("4", "Hook on pinky", :order(:hook(:little))),
+  command("1", "Index: hook or pass", :finger(:index)),
+  command("2", "Middle: hook or pass", :finger(:middle)),
+  command("3", "Ring: hook or pass", :finger(:ring)),
+  command("4", "Pinky: hook or pass", :finger(:little)),
   command("g", "Grab what fell", :grab),
   command("j", "Jiggle", :jiggle),
   command("w", "Walk or stop", :go(:walk)),
@@ -46,6 +55,7 @@ pub fn press(event: KeyEvent, among: [Command<Deed>] = all) {
   if deed != :start_over { trip.end_offer() }
   match deed {
     :order(order) => trip.order(order)
+    :finger(finger) => trip.press_finger(finger)
     :grab => trip.grab()
     :jiggle => trip.jiggle()
     :go(pace) => trip.toggle_pace(pace)

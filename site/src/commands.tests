@@ -41,6 +41,9 @@ test "the trip waits while the help is open" {
   tab.press("?")
   wait(2s)
   expect tab.has_text(role(:dialog), "Pack a melon")
+  expect tab.has_text(role(:dialog), "tires")
+    and tab.has_text(role(:dialog), "pass its heavier bag")
+  expect tab.texts(css(".keys div", showing: "Pinky")) == ["Pinky: hook or pass 4"]
   expect tab.texts(css(".keys div", showing: "Grab")) == ["Grab what fell G"]
   tab.click("Got it")
   expect tab.is_visible("10 m to the door")

@@ -4,6 +4,7 @@ import ./audio
 import ./carrier { Pace }
 import ./geometry { Vec }
 import ./goods { Kind }
+import ./haul { Finger }
 import ./loads { Load }
 import ./outing { Outing }
 import ./packer { Order }
@@ -131,6 +132,12 @@ pub fn jiggle() {
 }
 
 pub fn order(wanted: Order) { @outing.order(wanted) }
+
+pub fn press_finger(finger: Finger) {
+  // An older notice would hide the question, or outlast the press that it was about.
+  if @outing.world.haul.is_on_path() { @notice = none }
+  if @outing.press_finger(finger) is some(snag) { announce(words.of_snag(snag)) }
+}
 
 pub fn grab() {
   if @outing.grab() is some(refusal) { announce(words.of_refusal(refusal)) }

@@ -1,7 +1,8 @@
 // What the page says to the player.
 import ./grab
-import ./haul { Finger }
+import ./haul { Finger, Haul }
 import ./packer { Refusal }
+import ./passing { Snag }
 import ./watcher { Happening }
 import ./world { World }
 
@@ -17,6 +18,13 @@ pub fn of_refusal(refusal: Refusal) -> Text {
     :finger_is_full(finger) => "{your(finger)} has two bags already."
     :nothing_in_reach => "Nothing within reach."
     :no_sound_bag => "No bag can take that."
+  }
+}
+
+pub fn of_snag(snag: Snag) -> Text {
+  match snag {
+    :no_bag => "Nothing on that finger."
+    :numb(finger) => "{your(finger)} is numb."
   }
 }
 
@@ -46,15 +54,26 @@ pub fn status(world: World, notice: Text?, has_swung: Bool) -> Text {
 }
 
 // The next thing to try.
-fn advice(world: World, has_swung: Bool) -> Str {
+fn advice(world: World, has_swung: Bool) -> Text {
+  if world.haul.chosen is not none { return "Pass to which finger?" }
   if world.lifted is some(:bag(_, _, _)) { return "Bring it up to a finger, and let go." }
   if world.carrier.is_at_door() { return "Home at last. Start over for another trip." }
   if world.carrier.is_at_car() { return advice_at_car(world, has_swung) }
+  if first_to_give_out(world.haul) is some(finger) {
+    return "{your(finger)} is overloaded and tiring. Press it, then another, to pass a bag."
+  }
+
   if not has_spilled(world) {
     return "Amber plastic is stretching for good, and red is about to go."
   }
 
   "Press G or drag what you've dropped into a bag, if you can still reach it."
+}
+
+fn first_to_give_out(haul: Haul) -> Finger? {
+  Finger.all
+    .filter(finger => haul.grams_over(finger) > 0)
+    .min_by(finger => haul.stamina(finger).left / haul.grams_over(finger))
 }
 
 fn has_spilled(world: World) -> Bool {

@@ -1,6 +1,8 @@
 import ./world { hanging, pack, run }
 import ./carrier
 import ./geometry { vec }
+import ./loads
+import ./tiring { set_off }
 
 test "the advice doesn't ask for a finger or a bag that isn't there" {
   var world = World(1)
@@ -31,3 +33,17 @@ expect of_happenings([:rustle, :creak]) is none
 
 expect of_happenings([:rip(vec(0.0, 0.0)), :slip(:ring), :give_out(:little)])
   == "Your ring finger is slipping. Your pinky finger gave out."
+
+test "on the path, the advice names the finger that will give out first, even after a spill" {
+  var world = loads.packed(:big_shop, 1)
+  expect not advice(world, true).contains("tiring")
+  set_off(edit world)
+  world.carrier.pace = :stand
+  expect advice(world, true)
+    == "Your ring finger is overloaded and tiring. Press it, then another, to pass a bag."
+  expect world.grip(6, :loose)
+  run(edit world, 2.0)
+  expect advice(world, true).starts_with("Your index finger is overloaded")
+  expect world.grip(4, :loose) and world.grip(5, :loose)
+  expect advice(world, true).starts_with("Press G")
+}

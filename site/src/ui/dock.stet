@@ -32,10 +32,11 @@ view Pack() {
 view Hook() {
   live open_grams =
     trip.outing.world.haul.find_bag(:rack).map(bag => trip.outing.world.haul.grams_in(bag))
+  live title = if trip.outing.world.haul.has_left_car { "Pass" } else { "Hook" }
 
-  <section class="hook" aria-label="Hook">
+  <section class="hook" aria-label={@title}>
     <h2>
-      "Hook "
+      "{@title} "
       if trip.outing.world.carrier.is_at_car() and @open_grams is some(grams) {
         <small>"{kilos(grams)} in the open bag"</small>
       }

@@ -6,8 +6,10 @@
 
 .tile { grid-column: 1 / -1; }
 
-/* The weight is still worth reading once there's nothing left to hook. */
+/* The weight is still worth reading at the door. */
 .tile:disabled { opacity: 1; background: none; }
+
+.tile.on small { color: inherit; }
 
 .slot {
   display: flex;

@@ -1,4 +1,5 @@
-// A button that hooks the open bag on a finger, and under it, the state of the bags that are there.
+// A button that hooks the open bag on a finger, or passes bags once the car has been left. Under it
+// is the state of the bags that are there.
 import ../bag { Side }
 import ../goods { kilos }
 import ../haul { Finger, bags_per_finger }
@@ -6,13 +7,24 @@ import ../trip
 
 pub view FingerTile(finger: Finger) {
   live bags = trip.outing.world.haul.bags_on(finger)
+  live has_left_car = trip.outing.world.haul.has_left_car
+  live is_chosen = trip.outing.world.haul.chosen == finger
+  live deed = if not @has_left_car {
+    "Hook on"
+  } else if trip.outing.world.haul.chosen is none or @is_chosen {
+    "Pass from"
+  } else {
+    "Pass to"
+  }
 
   <div class="finger">
     <button
       class="tile"
-      aria-label="Hook on {finger.label.lower_ascii()}"
-      disabled={not trip.outing.world.carrier.is_at_car()}
-      on.click={trip.order(:hook(finger))}
+      class.on={@is_chosen}
+      aria-label="{@deed} {finger.label.lower_ascii()}"
+      aria-pressed={if @has_left_car { @is_chosen } else { none }}
+      disabled={trip.outing.world.carrier.is_at_door()}
+      on.click={trip.press_finger(finger)}
     >
       {finger.label}
       <small>{kilos(trip.outing.world.haul.grams_on(finger))}</small>

@@ -21,6 +21,12 @@ pub view Help() {
         "Drag the hand, or hold the arrow keys, to swing it. Then walk to the door with as much as "
         "you can, and nothing left behind."
       </li>
+      <li>
+        <b>"Pass. "</b>
+        "On the way, a finger that carries more than its strength tires, and one with less recovers. "
+        "At a grip of 0 it drops its bags, and is numb for a few seconds. Press one finger's button "
+        "and then another's to pass its heavier bag. If that one has two, its lighter bag comes back."
+      </li>
     </ol>
     <p>
       "Plastic springs back from a small pull. When it turns " <b class="amber">"amber"</b>

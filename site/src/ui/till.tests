@@ -40,7 +40,7 @@ test "Stop stops, and there's no more packing once the car is behind" {
   tab.click("Stop")
   wait(3s)
   expect tab.is_visible("9 m to the door") and tab.is_visible("Walk")
-  expect tab.is_disabled("Pack can") and tab.is_disabled("Hook on pinky")
+  expect tab.is_disabled("Pack can") and tab.count("Hook on pinky") == 0
 }
 
 test "a drag that the receipt interrupts doesn't hold the hand on the next trip" {
