@@ -1,6 +1,8 @@
 // Tiring and passing on the page, from the keys to the receipt.
 import test_tabs { BrowserTab, becomes_true, css, role, wait }
-import ./screen { after_typing, finger_loads, opened, receipt_at_door, status, wait_to_leave }
+import ./screen {
+  after_typing, finger_loads, grips, opened, receipt_at_door, status, wait_to_leave,
+}
 
 with test_tabs
 
@@ -16,12 +18,17 @@ test "two melons slip from the pinky at seven seconds, and fall at ten" {
   set_time_limit(240s)
   tab = after_typing("e 4 e 4")
   wait(30s)
+  expect tab.texts(css(".finger .tile"))[3] == "Pinky 8.0 kg of 3 kg 100"
+  expect tab.texts(css(".finger .sr-only"))[3] == "Pinky: 8.0 kg of 3 kg, overloaded, grip 100"
+  expect tab.attribute("Hook on pinky", "aria-describedby") == "state-of-little"
+  expect tab.count(css(".finger svg")) == 1 and tab.count(css(".overloaded svg")) == 1
   tab.press("w")
   wait_to_leave(tab)
   expect_after(tab, 7s, "Your pinky finger is slipping.")
-  expect finger_loads(tab)[3] == "8.0 kg"
+  expect finger_loads(tab)[3] == "8.0 kg" and tab.has_text(css("#state-of-little"), ", slipping")
   expect_after(tab, 2.9s, "Your pinky finger gave out.")
-  expect finger_loads(tab)[3] == "0.0 kg"
+  expect tab.texts(css(".finger .tile"))[3] == "Pinky 0.0 kg of 3 kg numb"
+  expect tab.has_text(css("#state-of-little"), ", numb") and tab.count(css(".finger svg")) == 0
   wait(2s)
   expect status(tab) == "Your pinky finger gave out."
   expect receipt_at_door(tab) == [
@@ -32,6 +39,60 @@ test "two melons slip from the pinky at seven seconds, and fall at ten" {
     "Holes 0",
     "Fingers gave out 1",
   ]
+
+  tab.click("Shop again")
+  expect grips(tab) == [100, 100, 100, 100]
+}
+
+fn expect_grip(tab: BrowserTab, grip: Int) {
+  expect (grips(tab)[3] - grip).abs() <= 1 and grips(tab)[..3] == [100, 100, 100]
+  (fill, bar) = (tab.bounding_boxes(css(".grip .fill"))[3], tab.bounding_boxes(css(".grip"))[3])
+  expect (100.0 * fill.width / bar.width).is_near(F64(grip), 1.5)
+}
+
+fn stopped_with_melons() -> BrowserTab {
+  tab = after_typing("e 4 e 4 w")
+  wait_to_leave(tab)
+  tab.press("w")
+  tab
+}
+
+test "a finger tires while the hand stands still, and four times more slowly in slow motion" {
+  set_time_limit(120s)
+  tab = stopped_with_melons()
+  wait(2s)
+  expect_grip(tab, 80)
+  tab.press("s")
+  wait(4s)
+  expect_grip(tab, 70)
+}
+
+test "six cans get home on the pinky, whose grip then stays as it is" {
+  set_time_limit(240s)
+  (key, grip) = each(("w", 4), ("r", 59))
+  tab = after_typing("c c c 4 c c c 4 {key}")
+  wait_to_leave(tab)
+  receipt = receipt_at_door(tab)
+  expect receipt[1..3] == ["6.0 kg", "Left behind 0"] and receipt[5] == "Fingers gave out 0"
+  expect_grip(tab, grip)
+  wait(10s)
+  expect_grip(tab, grip)
+}
+
+test "passing one melon slows the pinky's tiring, and passing the other rests it" {
+  set_time_limit(240s)
+  tab = stopped_with_melons()
+  wait(5s)
+  expect_grip(tab, 50)
+  press_all(tab, "4 1")
+  expect finger_loads(tab) == ["4.0 kg", "0.0 kg", "0.0 kg", "4.0 kg"]
+  wait(5s)
+  expect_grip(tab, 40)
+  press_all(tab, "4 2")
+  for grip in [70, 100, 100] {
+    wait(5s)
+    expect_grip(tab, grip)
+  }
 }
 
 fn with_big_shop() -> BrowserTab {

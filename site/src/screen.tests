@@ -69,3 +69,11 @@ pub fn receipt_at_door(tab: BrowserTab) -> List<Text> {
   expect becomes_true(20s, () => tab.is_visible(role(:dialog)))
   tab.texts(css(".receipt h2, .total dd, .damage div:not(:last-child)"))
 }
+
+// Each finger's grip, as a screen reader is told it.
+pub fn grips(tab: BrowserTab) -> List<Int> {
+  tab.texts(css(".finger .sr-only")).map(text => {
+    (_, some(rest)) = text.cut_text("grip ") else panic("each finger has a grip")
+    rest.cut(',').0.to_int() else panic("a grip is a number")
+  })
+}

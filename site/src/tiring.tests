@@ -3,7 +3,6 @@ import ./carrier { Pace }
 import ./geometry { vec }
 import ./goods { Kind }
 import ./haul { Finger }
-import ./lining
 import ./loads
 import ./world { World, run }
 import ./stamina

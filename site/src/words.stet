@@ -1,4 +1,5 @@
 // What the page says to the player.
+import ./goods { kilos }
 import ./grab
 import ./haul { Finger, Haul }
 import ./packer { Refusal }
@@ -26,6 +27,15 @@ pub fn of_snag(snag: Snag) -> Text {
     :no_bag => "Nothing on that finger."
     :numb(finger) => "{your(finger)} is numb."
   }
+}
+
+// All that a finger's button shows, for a screen reader.
+pub fn of_finger(haul: Haul, finger: Finger) -> Text {
+  stamina = haul.stamina(finger)
+  load = "{kilos(haul.grams_on(finger))} of {finger.strength / 1000} kg"
+  warning = if haul.grams_over(finger) > 0 { ", overloaded" } else { "" }
+  state = if stamina.state == :firm { "" } else { ", {stamina.state.name}" }
+  "{finger.label}: {load}{warning}, grip {stamina.points()}{state}"
 }
 
 // What to say of one tick. Fingers that are overloaded alike slip together, so each one is named.

@@ -9,7 +9,7 @@
 
 section {
   display: grid;
-  grid-template-rows: auto 5.2rem;
+  grid-template-rows: auto minmax(5.2rem, 1fr);
   grid-template-columns: repeat(var(--across), var(--tile-width, 4.4rem));
   gap: 0.35rem;
 }
@@ -41,7 +41,7 @@ h2 small { float: right; font-size: inherit; font-weight: 400; letter-spacing: 0
 }
 
 @media (max-width: 63rem), (max-height: 32rem) {
-  section { grid-template-rows: auto 4.2rem; }
+  section { grid-template-rows: auto minmax(4.2rem, 1fr); }
   .dock :global(.tile) { font-size: 0.75rem; }
   .dock :global(.tile canvas) { width: 1.9rem; height: 1.9rem; }
 }

@@ -1,12 +1,15 @@
 // A button that hooks the open bag on a finger, or passes bags once the car has been left. Under it
 // is the state of the bags that are there.
+import icons { Icon }
 import ../bag { Side }
 import ../goods { kilos }
 import ../haul { Finger, bags_per_finger }
 import ../trip
+import ../words
 
 pub view FingerTile(finger: Finger) {
   live bags = trip.outing.world.haul.bags_on(finger)
+  live is_overloaded = trip.outing.world.haul.grams_over(finger) > 0
   live has_left_car = trip.outing.world.haul.has_left_car
   live is_chosen = trip.outing.world.haul.chosen == finger
   live deed = if not @has_left_car {
@@ -21,17 +24,43 @@ pub view FingerTile(finger: Finger) {
     <button
       class="tile"
       class.on={@is_chosen}
+      class.overloaded={@is_overloaded}
+      class.numb={trip.outing.world.haul.is_numb(finger)}
       aria-label="{@deed} {finger.label.lower_ascii()}"
+      aria-describedby="state-of-{finger.name}"
       aria-pressed={if @has_left_car { @is_chosen } else { none }}
       disabled={trip.outing.world.carrier.is_at_door()}
       on.click={trip.press_finger(finger)}
     >
       {finger.label}
       <small>{kilos(trip.outing.world.haul.grams_on(finger))}</small>
+      <span class="strength">
+        if @is_overloaded { <Icon name={icons.triangle_alert}/> }
+        "of {finger.strength / 1000}"
+        <span class="unit">" kg"</span>
+      </span>
+      <GripBar finger={finger}/>
     </button>
     for bag in @bags { <Gauge bag={bag}/> }
     for free in @bags.size..bags_per_finger { <span class="slot"></span> }
+
+    // A screen reader doesn't look inside a button that has a label.
+    <span id="state-of-{finger.name}" class="sr-only">
+      {words.of_finger(trip.outing.world.haul, finger)}
+    </span>
   </div>
+}
+
+view GripBar(finger: Finger) {
+  live points = trip.outing.world.haul.stamina(finger).points()
+  live state = trip.outing.world.haul.stamina(finger).state
+
+  <span class="grip" class.slipping={@state == :slipping}>
+    <span class="fill" style.width="{@points}%"></span>
+    <b>
+      if @state == :numb { "numb" } else { "{@points}" }
+    </b>
+  </span>
 }
 
 // Has a bar for each handle, which is as long as the handle is thick.

@@ -1,7 +1,7 @@
 import test_tabs { BoundingBox, BrowserTab, css, wait }
 import ../camera { Camera }
 import ../geometry { Vec, vec }
-import ../screen { opened, stage }
+import ../screen { after_typing, opened, stage, wait_to_leave }
 
 with test_tabs
 
@@ -47,5 +47,28 @@ test "nor on any narrow screen, with a long status line, wherever the hand is on
       // The camera looks further ahead once the car is behind, which puts the hand to the left.
       check_layout(tab, width, height, 0.0, 96.0)
     }
+  }
+}
+
+test "on a short phone, each finger's figures fit its button, and the advice on passing fits too" {
+  set_time_limit(120s)
+  (width, height) = each((375, 600), (320, 560))
+  tab = after_typing("e c 2 e c 2 w")
+  tab.resize(width, height)
+  stage_at_first = tab.bounding_box(stage())
+  wait_to_leave(tab)
+  expect tab.is_visible(css(".finger small", text: "10.0 kg"))
+  expect tab.has_text(css(".advice"), "middle finger is overloaded")
+  check_layout(tab, width, height, 0.0, 96.0)
+  expect tab.bounding_box(stage()) == stage_at_first
+  for i, tile in tab.bounding_boxes(css(".finger .tile")) {
+    var top = copy tile.y
+    for part in tab.bounding_boxes(css(".finger:nth-of-type({i + 1}) .tile > *")) {
+      expect tile.x <= part.x and part.x + part.width <= tile.x + tile.width
+      expect top <= part.y and part.height >= 12.0 and part.width >= 15.0
+      top = part.y + part.height - 0.1
+    }
+
+    expect top <= tile.y + tile.height
   }
 }

@@ -1,5 +1,5 @@
 import test_tabs { BrowserTab, becomes_true, css, role, wait }
-import ../screen { opened, stage }
+import ../screen { grips, opened, stage }
 
 with test_tabs
 
@@ -12,7 +12,7 @@ test "a careful walk brings everything in, and the record outlasts a reload" {
   set_time_limit(180s)
   tab = opened()
   walk_home(tab)
-  expect tab.texts(css(".receipt h2")) == ["One trip!"]
+  expect tab.texts(css(".receipt h2")) == ["One trip!"] and grips(tab) == [100, 100, 100, 100]
   expect tab.texts(css(".goods div"))
     == ["10 Oranges 3.0 kg", "4 Cans 4.0 kg", "1 Box 1.2 kg", "1 Milk 2.1 kg", "Brought in 10.3 kg"]
   expect tab.texts(css(".damage dd")) == ["0", "0", "0", "0", "16.7 s"]
