@@ -6,7 +6,7 @@ pub fn stage() -> Text { css(".stage") }
 // Software painting is slow, so the window is small and has few frames.
 pub fn opened() -> BrowserTab {
   tab = open_tab("/")
-  tab.resize(1100, 600)
+  tab.resize(1100, 608)
   tab.set_frame_rate(20)
   wait(100ms)
   tab

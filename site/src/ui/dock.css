@@ -9,7 +9,7 @@
 
 section {
   display: grid;
-  grid-template-rows: auto minmax(5.2rem, 1fr);
+  grid-template-rows: auto minmax(5.7rem, 1fr);
   grid-template-columns: repeat(var(--across), var(--tile-width, 4.4rem));
   gap: 0.35rem;
 }
