@@ -1,18 +1,33 @@
 // Paints the hand, palm forward, with its fingers curled toward the viewer. Handles go between the
 // two layers, so they look hooked.
 import browser
-import ../geometry { vec }
+import math { pi }
+import ../geometry { Vec, vec }
 import ../hand { Hand, crook_offset }
 import ../haul { Finger, Haul }
+import ../stamina { Stamina }
 import ./pen { Pen, line, outline, slab }
 
 const skin = "#e0a076"
+const numb_skin = "#ecc9b0"
 const crease = "#b9734f"
 const edge = "#6e3d2e"
 const finger_width = 5.7
 
 // A fingertip is as purple as it gets under this load.
-const numbing_grams = 9000.0
+const purpling_grams = 9000.0
+
+// How a finger is held. `slack` goes from 0 for a tight hook to 1 for one that's about to let go,
+// and `tremor` is how far it has shaken to the side. It's only painted so, and moves no handle.
+data Pose { slack: F64, tremor: F64, is_open: Bool }
+
+fn pose_of(tired: Stamina, ticks: Int) -> Pose {
+  Pose {
+    slack: 1.0 - F64(tired.left) / F64(stamina.full),
+    tremor: if tired.state == :slipping { 0.6 * (0.6 * F64(ticks)).sin() } else { 0.0 },
+    is_open: tired.state == :numb,
+  }
+}
 
 fn go_to(pen: Pen, hand: Hand) {
   pen.save()
@@ -20,19 +35,14 @@ fn go_to(pen: Pen, hand: Hand) {
   pen.rotate(hand.tilt)
 }
 
-pub fn paint_back(pen: Pen, hand: Hand) {
+pub fn paint_back(pen: Pen, hand: Hand, haul: Haul, ticks: Int) {
   go_to(pen, hand)
   for finger in Finger.all {
-    crook = crook_offset(finger)
-    slab(
-      pen,
-      "#cf8c63",
-      crook.x - finger_width / 2.0,
-      -14.0,
-      finger_width,
-      crook.y + 17.0,
-      rounding: 2.8,
-    )
+    pose = pose_of(haul.stamina(finger), ticks)
+    crook = crook_offset(finger) + vec(pose.tremor, 0.0)
+    color = if pose.is_open { numb_skin } else { "#cf8c63" }
+    length = crook.y + 17.0 + 4.0 * pose.slack
+    slab(pen, color, crook.x - finger_width / 2.0, -14.0, finger_width, length, rounding: 2.8)
     outline(pen, edge, 0.4)
   }
 
@@ -85,19 +95,40 @@ fn paint_sleeve(pen: Pen) {
   }
 }
 
-pub fn paint_fingertips(pen: Pen, hand: Hand, haul: Haul) {
+// A fingertip sinks as its finger uncurls, and its nail turns away.
+pub fn paint_fingertips(pen: Pen, hand: Hand, haul: Haul, ticks: Int) {
   go_to(pen, hand)
   for finger in Finger.all {
-    crook = crook_offset(finger)
-    numbness = min(F64(haul.grams_on(finger)) / numbing_grams, 1.0)
-    for color in [skin, "rgb(160 40 110 / {numbness * 0.8})"] {
-      slab(pen, color, crook.x - 2.7, crook.y - 4.6, 5.4, 8.6, rounding: 2.7)
+    pose = pose_of(haul.stamina(finger), ticks)
+    if pose.is_open {
+      paint_open_finger(pen, crook_offset(finger))
+      continue
+    }
+
+    tip = crook_offset(finger) + vec(pose.tremor, 5.0 * pose.slack)
+    purple = min(F64(haul.grams_on(finger)) / purpling_grams, 1.0)
+    for color in [skin, "rgb(160 40 110 / {purple * 0.8})"] {
+      slab(pen, color, tip.x - 2.7, tip.y - 4.6, 5.4, 8.6 - pose.slack, rounding: 2.7)
     }
 
     outline(pen, edge, 0.4)
-    slab(pen, "rgb(255 235 225 / 0.6)", crook.x - 1.6, crook.y - 3.8, 3.2, 3.5, rounding: 1.4)
-    line(pen, "rgb(110 61 46 / 0.45)", 0.3, [crook + vec(-1.2, 1.8), crook + vec(1.2, 1.8)])
+    nail = 3.5 - 2.0 * pose.slack
+    slab(pen, "rgb(255 235 225 / 0.6)", tip.x - 1.6, tip.y - 3.8, 3.2, nail, rounding: 1.4)
+    line(pen, "rgb(110 61 46 / 0.45)", 0.3, [tip + vec(-1.2, 1.8), tip + vec(1.2, 1.8)])
   }
 
   pen.restore()
+}
+
+// It hangs straight on down from its crook, in front of the other fingers' handles.
+fn paint_open_finger(pen: Pen, crook: Vec) {
+  radius = finger_width / 2.0
+  pen.begin_path()
+  pen.move_to(crook.x + radius, crook.y)
+  pen.arc(crook.x, crook.y + 9.0, radius, 0, pi)
+  pen.line_to(crook.x - radius, crook.y)
+  pen.fill_style = numb_skin
+  pen.fill()
+  outline(pen, edge, 0.4)
+  for y in [0.0, 6.0] { line(pen, crease, 0.4, [crook + vec(-1.7, y), crook + vec(1.7, y)]) }
 }

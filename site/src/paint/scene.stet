@@ -29,12 +29,12 @@ pub fn paint(pen: Pen, world: World, camera: Camera, density: F64) {
 
   paint_groceries(pen, world, :ground)
   hand = world.carrier.hand()
-  arm.paint_back(pen, hand)
+  arm.paint_back(pen, hand, world.haul, world.ticks)
   for bag, grip in world.haul.grips {
     if grip is :finger(_) | :lifted { paint_bag(pen, world, bag) }
   }
 
-  arm.paint_fingertips(pen, hand, world.haul)
+  arm.paint_fingertips(pen, hand, world.haul, world.ticks)
   paint_groceries(pen, world, :air)
   if world.landing() is some(:finger(finger)) { paint_target(pen, hand.crook(finger)) }
 }

@@ -1,5 +1,5 @@
-import test_tabs { BrowserTab, css, role, wait }
-import ../screen { color_at, opened, pixel, point_at, stage }
+import test_tabs { BrowserTab, TestColor, css, role, wait }
+import ../screen { after_typing, color_at, opened, pixel, point_at, stage, wait_to_leave }
 
 with test_tabs
 
@@ -102,6 +102,45 @@ test "no strand is painted between a fallen bag and the scraps of its handles" {
   wait(300ms)
   expect tab.texts(role(:status)) == ["That was its last handle."]
   expect red_across(tab, -80.0) + red_across(tab, -60.0) == 0
+}
+
+fn is_purple(color: TestColor) -> Bool { 160 < color.r < 200 and color.g < 90 }
+
+// How far down the purple tip of the pinky reaches, when the hand has stopped just past the car.
+fn end_of_pinky(tab: BrowserTab) -> F64 {
+  List.filled_by(30, i => -105.0 + 0.4 * F64(i)).last_where(y => is_purple(color_at(tab, 73.0, y)))
+    else panic("the pinky's tip is painted")
+}
+
+// Whether the pinky's outer edge moves from one frame to the next.
+fn is_trembling(tab: BrowserTab) -> Bool {
+  edges = List.filled_by(3, _ => {
+    wait(50ms)
+    List.filled_by(8, i => color_at(tab, 74.5 + 0.4 * F64(i), -107.0))
+  })
+
+  edges.any(edge => edge != edges[0])
+}
+
+fn is_hanging_open(tab: BrowserTab) -> Bool {
+  color_at(tab, 73.0, -95.5) == TestColor { r: 236, g: 201, b: 176, a: 255 }
+}
+
+test "a finger is painted uncurling as it tires, trembling as it slips, and open while it's numb" {
+  set_time_limit(240s)
+  tab = after_typing("e 4 e 4 w")
+  wait_to_leave(tab)
+  tab.press("w")
+  wait(1.5s)
+  fresh = end_of_pinky(tab)
+  wait(5s)
+  expect end_of_pinky(tab) > fresh + 1.5 and not is_trembling(tab)
+  wait(1s)
+  expect is_trembling(tab) and not is_hanging_open(tab)
+  wait(6s)
+  expect is_hanging_open(tab) and not is_trembling(tab)
+  wait(2s)
+  expect not is_hanging_open(tab)
 }
 
 test "the page survives random use" {
