@@ -106,11 +106,16 @@ fn with_big_shop() -> BrowserTab {
 test "the big shop is too much for the ring finger" {
   set_time_limit(240s)
   tab = with_big_shop()
+  tab.resize(320, 560)
   expect finger_loads(tab)[2] == "9.2 kg"
   expect_after(tab, 11.9s, "Your ring finger gave out.")
   receipt = receipt_at_door(tab)
   expect receipt[..3] == ["That's a second trip.", "16.5 kg", "Left behind 4"]
   expect receipt[5] == "Fingers gave out 1"
+
+  // This is as long as a receipt gets, and the phone is short.
+  (paper, again) = (tab.bounding_box(role(:dialog)), tab.bounding_box("Shop again"))
+  expect tab.bounding_box(css(".receipt h2")).y > paper.y + 7.0 and again.y + again.height < 560.0
 }
 
 test "a pass half way gets the big shop home" {

@@ -43,6 +43,13 @@ button:hover { background: #efe6d4; }
 button:focus-visible { outline-color: #c02236; }
 button.again { color: #fffaf0; background: #2a2433; }
 
+/* The verdict would otherwise scroll out of sight on a short phone. */
+@media (max-height: 40rem) {
+  .receipt { padding-block: 1.1rem 1.3rem; }
+  .barcode { display: none; }
+  footer { padding-top: 0; }
+}
+
 /* There's room to leave the hand in view. */
 @media (min-width: 62rem) {
   .receipt { margin-inline: calc(50vw - 30rem) auto; }
