@@ -95,8 +95,23 @@ pub spec fn Haul.place_of(self, grocery: Int) -> Place {
 pub spec fn Haul.tired_by(self, earlier: Haul) -> Bool {
   if not @has_left_car or @has_reached_door { return @staminas == earlier.staminas }
   every finger: Finger {
-    @stamina(finger).tired_by(earlier.stamina(finger), earlier.grams_on(finger) - finger.strength)
+    @stamina(finger).tired_by(earlier.stamina(finger), earlier.load_on(finger) - finger.strength)
   }
+}
+
+// The weight of what's in a finger's bags.
+pub spec fn Haul.load_on(self, finger: Finger) -> Int {
+  @groceries.sum(grocery => {
+    if grocery.place is :bag(bag) and @grips[bag] == :finger(finger) {
+      Int(grocery.kind.grams)
+    } else {
+      0
+    }
+  })
+}
+
+pub spec fn Haul.has_same_loads(self, earlier: Haul) -> Bool {
+  every finger: Finger { @load_on(finger) == earlier.load_on(finger) }
 }
 
 // Each bag that was on a finger is still there, unless its last handle has snapped or that finger's
@@ -156,6 +171,7 @@ pub fn Haul.add_grocery(edit self, kind: Kind) {
   proved require not @has_left_car and not @is_sold_out()
   claim @groceries == old @groceries + [Grocery { kind, place: :air }]
   claim @bags == old @bags
+  claim @has_same_loads(old self)
 
   @groceries.push(Grocery { kind, place: :air })
 }
@@ -163,6 +179,7 @@ pub fn Haul.add_grocery(edit self, kind: Kind) {
 pub fn Haul.add_bag(edit self) {
   proved require @bags_left() > 0
   claim @bags == old @bags + [Bag()] and @grips == old @grips + [Grip.rack]
+  claim @has_same_loads(old self)
 
   @bags.push(Bag())
   @grips.push(:rack)
@@ -301,7 +318,17 @@ pub fn Haul.bags_on(self, finger: Finger) -> List<Int> {
   found
 }
 
-pub fn Haul.grams_on(self, finger: Finger) -> Int { @bags_on(finger).sum(bag => @grams_in(bag)) }
+pub fn Haul.grams_on(self, finger: Finger) -> Int {
+  claim result == @load_on(finger)
+
+  var grams = 0
+  for grocery in @groceries {
+    :bag(bag) = grocery.place else continue
+    if @grips[bag] == :finger(finger) { grams += grocery.kind.grams }
+  }
+
+  grams
+}
 
 // This is negative if the finger has strength to spare.
 pub fn Haul.grams_over(self, finger: Finger) -> Int { @grams_on(finger) - finger.strength }

@@ -7,6 +7,7 @@ import ./haul { Finger }
 import ./loads { Load }
 import ./packer { Order, Packer, Refusal }
 import ./passing { Snag }
+import ./stamina { Stamina }
 import ./world { World }
 
 pub type Outing { pub readonly world: World, packer: Packer }
@@ -29,7 +30,14 @@ pub type Outing { pub readonly world: World, packer: Packer }
     if old @world.haul.has_left_car { @world.haul.has_left_rack_alone(old @world.haul) }
   }
 
+  // The record knows when the hand is at the door, and only a tick changes a finger's grip.
+  claim @world.haul.has_reached_door == @world.carrier.is_at_door()
+  claim every method except [tick] { @world.haul.staminas == old @world.haul.staminas }
+
 pub fn Outing.new(load: Load, seed: Int) -> Outing {
+  claim result.world.haul.chosen is none
+  claim every stamina in result.world.haul.staminas { stamina == Stamina() }
+
   Outing { world: loads.packed(load, seed), packer: Packer() }
 }
 
@@ -39,6 +47,16 @@ pub fn Outing.tick(edit self) -> Refusal? {
   // These cover the work at the rack too, which the world's own tick doesn't.
   claim @world.has_filled_bags_from_air(old @world.haul)
   claim @world.haul.has_kept_bags_on_fingers(old @world.haul)
+  claim @world.haul.tired_by(old @world.haul)
+
+  // A grip never falls unless its finger is overloaded, and never at the car or the door.
+  claim every finger: Finger {
+    if @world.haul.stamina(finger).left < (old @world.haul).stamina(finger).left {
+      (old @world.haul).load_on(finger) > finger.strength
+        and not @world.is_at_car()
+        and not @world.carrier.is_at_door()
+    }
+  }
 
   @packer.tick(edit @world)
 }
@@ -47,6 +65,16 @@ pub fn Outing.order(edit self, order: Order) { @packer.order(@world, order) }
 
 // A finger's button or key hooks the open bag at the car, and after that it passes bags.
 pub fn Outing.press_finger(edit self, finger: Finger) -> Snag? {
+  claim passing.has_answered(old @world.haul, @world.haul, finger, result)
+
+  // No press drops a bag, or changes what's in one or how worn it is.
+  claim every bag, was in old @world.haul.grips {
+    (@world.haul.grips[bag] is :finger(_)) == (was is :finger(_))
+  }
+
+  claim @world.haul.groceries == old @world.haul.groceries
+  claim @world.haul.bags == old @world.haul.bags
+
   if not @world.is_at_car() { return @world.press_finger(finger) }
   @order(:hook(finger))
   none

@@ -80,6 +80,9 @@ pub fn Packer.tick(edit self, edit world: World) -> Refusal? {
   claim world.carrier.is_at_car() or world.haul.has_left_car
   claim world.has_filled_bags_from_air(old world.haul)
   claim world.haul.has_kept_bags_on_fingers(old world.haul)
+  claim world.haul.tired_by(old world.haul)
+  claim world.haul.has_reached_door
+    == (old world.haul.has_reached_door or world.carrier.is_at_door())
 
   // Orders are taken in turn, and none is thrown away unless the bags have run out.
   spec waiting = (old @orders).items()
@@ -104,6 +107,11 @@ pub fn Packer.tick(edit self, edit world: World) -> Refusal? {
 fn Packer.work(edit self, edit world: World) -> Refusal? {
   proved require @is_in_reach(world)
   claim identical(world.lifted, old world.lifted)
+  claim world.haul.staminas == old world.haul.staminas
+  claim world.haul.has_reached_door == old world.haul.has_reached_door
+
+  // A load only changes here as a bag is hooked, and the carrier then waits for that bag.
+  claim (world.is_at_car() and world.is_loading()) or world.haul.has_same_loads(old world.haul)
 
   @ticks_since_drop += 1
   restock(edit world)
@@ -206,6 +214,8 @@ fn heap_top(world: World, bag: Int, x: F64, width: F64) -> F64 {
 
 // A new bag opens once the last one has been taken clear of the rack.
 fn restock(edit world: World) {
+  claim world.haul.has_same_loads(old world.haul)
+
   if world.haul.bags_left() <= 0 { return }
   for bag, grip in world.haul.grips {
     // The tip of a snapped handle lies wherever it fell.

@@ -1,6 +1,6 @@
 // What a trip came to, as it stood when the carrier reached the door.
 import ./goods { Kind }
-import ./haul { Grocery, Haul }
+import ./haul { Finger, Grocery, Haul }
 
 pub data Line { key kind: Kind, count: Int, grams: Int }
 
@@ -25,6 +25,7 @@ pub fn Receipt.new(haul: Haul, seconds: F64) -> Receipt {
   claim result.delivered == delivered.size
   claim result.delivered + result.left_behind == haul.groceries.size
   claim result.grams == delivered.sum(grocery => Int(grocery.kind.grams))
+  claim result.give_outs == Finger.all.sum(finger => haul.stamina(finger).give_outs)
 
   // Each line is right for its kind, and the lines add up to the totals.
   claim every line in result.lines {

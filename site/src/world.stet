@@ -108,6 +108,8 @@ pub fn World.grip(edit self, bag: Int, grip: Grip, velocity: Vec = vec(0.0, 0.0)
 
 // A press on a finger, to choose it or to pass it a bag.
 pub fn World.press_finger(edit self, finger: Finger) -> Snag? {
+  claim passing.has_answered(old @haul, @haul, finger, result)
+
   grips = copy @haul.grips
   snag = passing.press(edit @haul, finger)
   for bag, was in grips {
@@ -165,7 +167,8 @@ fn World.pins(self) -> List<Pin> {
 pub fn World.tick(edit self, has_orders: Bool = false) {
   claim never uses Haul.pull except [World.wear]
   claim @carrier.is_at_car() or @haul.has_left_car
-  claim if has_orders and old @is_at_car() { @is_at_car() }
+  claim if (has_orders or old @is_loading()) and old @is_at_car() { @is_at_car() }
+  claim @haul.has_reached_door == (old @haul.has_reached_door or @carrier.is_at_door())
   claim @carrier.x >= old @carrier.x
   claim @wore_by(old self, has_orders)
   claim @springs_match_plastic()
@@ -227,7 +230,7 @@ fn World.advanced(self, has_orders: Bool) -> World {
 }
 
 // Whether something is on its way to a finger, or is being packed or hooked with the pointer.
-fn World.is_loading(self) -> Bool {
+pub fn World.is_loading(self) -> Bool {
   (@lifted is not none and @is_lifted_from_car) or @glides.any(glide => glide.keeps_carrier())
 }
 
@@ -235,7 +238,8 @@ fn World.advance(edit self, has_orders: Bool) {
   claim @haul.grips == old @haul.grips and @haul.groceries == old @haul.groceries
   claim @carrier.x >= old @carrier.x
   claim @haul.has_left_car == (old @haul.has_left_car or not @carrier.is_at_car())
-  claim if has_orders and old @carrier.is_at_car() { @carrier.is_at_car() }
+  claim @haul.has_reached_door == (old @haul.has_reached_door or @carrier.is_at_door())
+  claim if (has_orders or old @is_loading()) and old @carrier.is_at_car() { @carrier.is_at_car() }
   claim if old @lifted is some(:grocery(held)) { @lifted == :grocery(held) }
 
   @ticks += 1

@@ -130,5 +130,7 @@ fn paint_open_finger(pen: Pen, crook: Vec) {
   pen.fill_style = numb_skin
   pen.fill()
   outline(pen, edge, 0.4)
-  for y in [0.0, 6.0] { line(pen, crease, 0.4, [crook + vec(-1.7, y), crook + vec(1.7, y)]) }
+  for y in [0.0, 6.0] {
+    line(pen, crease, 0.4, [crook + vec(-1.7, y), crook + vec(1.7, y)])
+  }
 }
