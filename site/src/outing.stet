@@ -5,7 +5,7 @@ import ./geometry { Vec }
 import ./goods { Kind }
 import ./haul { Finger }
 import ./loads { Load }
-import ./packer { Order, Packer, Refusal }
+import ./packer { Order, Packer, Report }
 import ./passing { Snag }
 import ./stamina { Stamina }
 import ./world { World }
@@ -41,7 +41,7 @@ pub fn Outing.new(load: Load, seed: Int) -> Outing {
   Outing { world: loads.packed(load, seed), packer: Packer() }
 }
 
-pub fn Outing.tick(edit self) -> Refusal? {
+pub fn Outing.tick(edit self) -> Report? {
   claim World.tick.calls.size == 1
 
   // These cover the work at the rack too, which the world's own tick doesn't.
@@ -80,7 +80,7 @@ pub fn Outing.press_finger(edit self, finger: Finger) -> Snag? {
   none
 }
 
-pub fn Outing.grab(edit self) -> Refusal? {
+pub fn Outing.grab(edit self) -> Report? {
   // The press itself makes, loses and moves nothing, and leaves the pointer what it has.
   claim identical(@world.haul, old @world.haul) and identical(@world.motion, old @world.motion)
   claim identical(@world.lifted, old @world.lifted)

@@ -3,14 +3,14 @@ import ./geometry { vec }
 import ./grab { stand }
 import ./haul { Finger, Place, Tally }
 
-// Returns the refusals.
-fn pass(edit outing: Outing, seconds: F64) -> List<Refusal> {
-  var refusals = List<Refusal>()
+// Returns the reports.
+fn pass(edit outing: Outing, seconds: F64) -> List<Report> {
+  var reports = List<Report>()
   for _ in 0..(seconds * 120.0).to_int_clamped() {
-    if outing.tick() is some(refusal) { refusals.push(refusal) }
+    if outing.tick() is some(report) { reports.push(report) }
   }
 
-  refusals
+  reports
 }
 
 // Groceries stand this far uphill of the hand.

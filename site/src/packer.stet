@@ -17,7 +17,8 @@ const ticks_to_land = 60
 
 pub type Order = pack(Kind) | hook(Finger) | grab
 
-pub type Refusal =
+// What the player is told of the work.
+pub type Report =
   | out_of_bags
   | sold_out
   | bag_is_empty
@@ -43,7 +44,7 @@ pub fn Packer.order(edit self, world: World, order: Order) {
 }
 
 // A press of G.
-pub fn Packer.grab(edit self, edit world: World) -> Refusal? {
+pub fn Packer.grab(edit self, edit world: World) -> Report? {
   spec was = old world
   spec has_open_bag =
     was.haul.bags.size < 14 or was.haul.grips.has(:rack) or was.haul.grips.has(:lifted)
@@ -70,7 +71,7 @@ fn is_out_of_bags(world: World) -> Bool {
 
 // Works for a tick and then runs the world for it, so that the carrier always knows whether to
 // wait.
-pub fn Packer.tick(edit self, edit world: World) -> Refusal? {
+pub fn Packer.tick(edit self, edit world: World) -> Report? {
   proved require @is_in_reach(world)
   claim @is_in_reach(world)
 
@@ -97,14 +98,14 @@ pub fn Packer.tick(edit self, edit world: World) -> Refusal? {
   claim if result == :sold_out { world.haul.groceries.size == 64 }
   claim if result == :out_of_bags { world.haul.bags.size == 14 }
 
-  refusal = @work(edit world)
+  report = @work(edit world)
   world.tick(has_orders: not @orders.is_empty() or @ticks_since_drop < ticks_to_land)
-  refusal
+  report
 }
 
 // Carries out the next order if it can. One that can never be carried out is dropped, and this says
 // why.
-fn Packer.work(edit self, edit world: World) -> Refusal? {
+fn Packer.work(edit self, edit world: World) -> Report? {
   proved require @is_in_reach(world)
   claim identical(world.lifted, old world.lifted)
   claim world.haul.staminas == old world.haul.staminas
@@ -142,7 +143,7 @@ fn Packer.work(edit self, edit world: World) -> Refusal? {
   }
 }
 
-fn Packer.drop(edit self, edit world: World, bag: Int, kind: Kind) -> Refusal? {
+fn Packer.drop(edit self, edit world: World, bag: Int, kind: Kind) -> Report? {
   proved require world.is_at_car()
 
   if world.haul.is_sold_out() { return :sold_out }
@@ -152,14 +153,14 @@ fn Packer.drop(edit self, edit world: World, bag: Int, kind: Kind) -> Refusal? {
 }
 
 // The grocery isn't dropped until it has been brought to the bag.
-fn Packer.grab_in_turn(edit self, edit world: World) -> Refusal? {
+fn Packer.grab_in_turn(edit self, edit world: World) -> Report? {
   refusal = fetch(edit world)
   if refusal is none { @ticks_since_drop = -(lift.fetch_ticks + lift.toss_ticks) }
   refusal
 }
 
 // Starts the nearest fallen grocery on its way to the open bag, or else to one on the hand.
-fn fetch(edit world: World) -> Refusal? {
+fn fetch(edit world: World) -> Report? {
   claim has_fetched(old world, world, result)
 
   grocery = world.nearest_fallen() else return :nothing_in_reach
@@ -171,7 +172,7 @@ fn fetch(edit world: World) -> Refusal? {
 
 // Whether G has started the right grocery toward the right bag, or else has said why not and
 // changed nothing.
-spec fn has_fetched(was: World, now: World, refusal: Refusal?) -> Bool {
+spec fn has_fetched(was: World, now: World, refusal: Report?) -> Bool {
   (haul, x, held) = (was.haul, was.carrier.x, was.lifted?.held_grocery())
   has_open_bag = was.is_at_car() and haul.grips.has(:rack)
   match refusal {

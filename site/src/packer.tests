@@ -5,15 +5,15 @@ import ./loads
 import ./receipt { Receipt }
 import ./world { hanging, run, snap }
 
-// Gives all the orders at once, and returns the refusals of the next `seconds`.
-fn carry_out(edit world: World, orders: [Order], seconds: Int) -> List<Refusal> {
-  var packer = Packer(), refusals = List<Refusal>()
+// Gives all the orders at once, and returns the reports of the next `seconds`.
+fn carry_out(edit world: World, orders: [Order], seconds: Int) -> List<Report> {
+  var packer = Packer(), reports = List<Report>()
   for order in orders { packer.order(world, order) }
   for _ in 0..seconds * 120 {
-    if packer.tick(edit world) is some(refusal) { refusals.push(refusal) }
+    if packer.tick(edit world) is some(report) { reports.push(report) }
   }
 
-  refusals
+  reports
 }
 
 test "orders that are given all at once fill two bags in turn" {

@@ -87,7 +87,7 @@ pub fn pass_time(real_seconds: F64) {
 
 fn tick() {
   was_at_door = @outing.world.carrier.is_at_door()
-  if @outing.tick() is some(refusal) { announce(words.of_refusal(refusal)) }
+  if @outing.tick() is some(report) { announce(words.of_report(report)) }
   happenings = @watching.watch(@outing.world)
   for happening in happenings { react(happening) }
   if words.of_happenings(happenings) is some(news) { announce(news) }
@@ -140,7 +140,7 @@ pub fn press_finger(finger: Finger) {
 }
 
 pub fn grab() {
-  if @outing.grab() is some(refusal) { announce(words.of_refusal(refusal)) }
+  if @outing.grab() is some(report) { announce(words.of_report(report)) }
 }
 
 pub fn drop_bag(bag: Int) { @outing.drop_bag(bag) }
@@ -152,7 +152,7 @@ pub fn pick_up() -> Bool { @outing.pick_up() }
 
 pub fn pick_up_new(kind: Kind) {
   if @outing.pick_up_new(kind) { return }
-  if @outing.world.is_at_car() { announce(words.of_refusal(:sold_out)) }
+  if @outing.world.is_at_car() { announce(words.of_report(:sold_out)) }
 }
 
 pub fn put_down() { @outing.put_down() }

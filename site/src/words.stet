@@ -2,7 +2,7 @@
 import ./goods { kilos }
 import ./grab
 import ./haul { Finger, Haul }
-import ./packer { Refusal }
+import ./packer { Report }
 import ./passing { Snag }
 import ./watcher { Happening }
 import ./world { World }
@@ -11,8 +11,8 @@ pub const offer = "Press N again to start over."
 
 fn your(finger: Finger) -> Text { "Your {finger.label.lower_ascii()} finger" }
 
-pub fn of_refusal(refusal: Refusal) -> Text {
-  match refusal {
+pub fn of_report(report: Report) -> Text {
+  match report {
     :out_of_bags => "That was the last bag on the roll."
     :sold_out => "The car is empty. That really is everything."
     :bag_is_empty => "Put something in the open bag first."
