@@ -4,7 +4,7 @@ import ./grab { stand }
 import ./haul { Finger, Place, Tally }
 
 // Returns the reports.
-fn pass(edit outing: Outing, seconds: F64) -> List<Report> {
+pub fn pass(edit outing: Outing, seconds: F64) -> List<Report> {
   var reports = List<Report>()
   for _ in 0..(seconds * 120.0).to_int_clamped() {
     if outing.tick() is some(report) { reports.push(report) }
@@ -14,7 +14,7 @@ fn pass(edit outing: Outing, seconds: F64) -> List<Report> {
 }
 
 // Groceries stand this far uphill of the hand.
-fn among(world: World, litter: [(Kind, F64)]) -> Outing {
+pub fn among(world: World, litter: [(Kind, F64)]) -> Outing {
   var strewn = copy world
   for (kind, offset) in litter { stand(edit strewn, kind, world.carrier.x + offset) }
   var outing = Outing { world: strewn, packer: Packer() }
@@ -59,12 +59,13 @@ test "G stops a hand that's setting off, until its grocery is in the open bag" {
   var outing = among(empty_handed(), [(:can, 60.0)])
   outing.toggle_pace(:run)
   expect pass(edit outing, each(0.0, 0.3, 0.6)) == [] and outing.grab() is none
-  for _ in 0..3 * 120 {
-    expect outing.tick() is none
+  var reports = List<Report>()
+  for _ in 0..5 * 120 {
+    if outing.tick() is some(report) { reports.push(report) }
     expect outing.world.is_at_car() or places(outing) == [:bag(0)]
   }
 
-  expect not outing.world.is_at_car()
+  expect not outing.world.is_at_car() and reports == [:took_last_bag(:middle)]
 }
 
 test "G works when all 64 groceries are out" {

@@ -1,10 +1,12 @@
 // Works the rack by the car. It drops groceries into the open bag, hangs that on a finger, and
 // opens another. Orders wait their turn, so the player can press buttons as fast as they like. It
-// also grabs what fell, which is only an order while there's an open bag to come.
+// also grabs what fell, which is only an order while there's an open bag to come, and hooks the
+// last bag unasked when the hand is told to go.
 import ./geometry { Vec, vec }
 import ./goods { Kind }
 import ./grab
 import ./haul { Finger }
+import ./last_bag
 import ./lift
 import ./net
 import ./rack
@@ -25,6 +27,7 @@ pub type Report =
   | finger_is_full(Finger)
   | nothing_in_reach
   | no_sound_bag
+  | took_last_bag(Finger)
 
 pub type Packer { orders: Deque<Order> = Deque(), ticks_since_drop: Int = ticks_to_land }
 
@@ -99,9 +102,11 @@ pub fn Packer.tick(edit self, edit world: World) -> Report? {
   claim if result == :out_of_bags { world.haul.bags.size == 14 }
 
   report = @work(edit world)
-  world.tick(has_orders: not @orders.is_empty() or @ticks_since_drop < ticks_to_land)
+  world.tick(has_orders: @is_busy() or (world.is_at_car() and last_bag.is_due(world.haul)))
   report
 }
+
+fn Packer.is_busy(self) -> Bool { not @orders.is_empty() or @ticks_since_drop < ticks_to_land }
 
 // Carries out the next order if it can. One that can never be carried out is dropped, and this says
 // why.
@@ -116,7 +121,7 @@ fn Packer.work(edit self, edit world: World) -> Report? {
 
   @ticks_since_drop += 1
   restock(edit world)
-  order = try @orders.first()
+  order = @orders.first() else return @hook_last_bag(edit world)
   pause = if order is :hook(_) { ticks_to_land } else { ticks_between_drops }
   if @ticks_since_drop < pause or world.grabbed is not none { return none }
 
@@ -141,6 +146,17 @@ fn Packer.work(edit self, edit world: World) -> Report? {
     :hook(_) if world.haul.grams_in(bag) == 0 => :bag_is_empty
     :hook(finger) => if world.grip(bag, :finger(finger)) { none } else { :finger_is_full(finger) }
   }
+}
+
+// This is no order. It's decided afresh in each tick, so it comes after whatever is ordered in the
+// meantime, and Stop has nothing to take back.
+fn Packer.hook_last_bag(self, edit world: World) -> Report? {
+  if world.carrier.pace == :stand or not world.is_at_car() or @is_busy() { return none }
+  bag = try last_bag.find(world.haul)
+  finger = try last_bag.taker(world.haul)
+  if not world.has_arrived(bag) { return none }
+  if not world.grip(bag, :finger(finger)) { panic("the finger can take a bag") }
+  :took_last_bag(finger)
 }
 
 fn Packer.drop(edit self, edit world: World, bag: Int, kind: Kind) -> Report? {

@@ -82,10 +82,11 @@ fn run_checking(edit packer: Packer, edit world: World, ticks: Int) {
     if world.carrier.is_at_car() { continue }
     expect packer.orders.is_empty() and are_bags_on_fingers(world)
     expect world.haul.count_at(:air) == 0
+    expect world.haul.carried().size == world.haul.groceries.size
   }
 }
 
-test "however orders and paces are mixed, the hand leaves, and only once the orders are done" (
+test "however orders and paces are mixed, the hand leaves, and only once it has everything" (
   first_pace: Pace,
   requests: [(Pause, Request); 5],
 ) {
@@ -142,8 +143,8 @@ test "a scrap of handle that lies by the rack doesn't keep the hand waiting for 
   packer.order(world, :pack(:orange))
   world.carrier.pace = :walk
   for _ in 0..4 * 120 { _ = packer.tick(edit world) }
-  expect world.haul.grips == [:finger(:middle), :rack] and world.haul.grams_in(1) == 300
-  expect not world.is_at_car()
+  expect world.haul.grips == [:finger(:middle), :finger(:index), :rack]
+  expect world.haul.grams_in(1) == 300 and not world.is_at_car()
 }
 
 type Swing = Int where -95 <= it <= 95

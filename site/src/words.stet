@@ -19,6 +19,7 @@ pub fn of_report(report: Report) -> Text {
     :finger_is_full(finger) => "{your(finger)} has two bags already."
     :nothing_in_reach => "Nothing within reach."
     :no_sound_bag => "No bag can take that."
+    :took_last_bag(finger) => "{your(finger)} took the last bag."
   }
 }
 

@@ -21,10 +21,11 @@ test "a careful walk brings everything in, and the record outlasts a reload" {
   wait(500ms)
   expect not tab.is_visible(role(:dialog)) and tab.is_disabled("Walk") and tab.is_visible("Home")
 
-  // The second trip is heavier, but leaves a can on the rack.
+  // The second trip is heavier, but leaves a can on the ground.
   tab.reload()
-  for button in ["Pack melon", "Hook on pinky", "Pack can"] { tab.click(button) }
-  wait(3s)
+  for button in ["Pack melon", "Hook on pinky", "Pack can", "Hook on pinky"] { tab.click(button) }
+  wait(4s)
+  tab.click(css("[aria-label^='Drop the 1.0 kg bag']"))
   walk_home(tab)
   expect tab.texts(css(".receipt h2")) == ["That's a second trip."]
   expect tab.texts(css(".total dd")) == ["14.3 kg"] and tab.texts(css(".damage dd"))[0] == "1"

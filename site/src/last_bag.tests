@@ -1,0 +1,133 @@
+// What setting off does with the open bag, over a whole trip.
+import ./carrier { Pace }
+import ./goods { Kind }
+import ./loads
+import ./outing { Outing, among, pass }
+import ./packer { Order, Report }
+import ./receipt { Receipt }
+import ./tiring { carrying }
+import ./world { World, snap }
+
+fn order_all(edit outing: Outing, kinds: [Kind]) {
+  for kind in kinds { outing.order(:pack(kind)) }
+}
+
+// The hand has these bags, and the open one has a can that has landed.
+fn with_last_can(bags: [(Finger, List<Kind>)]) -> Outing {
+  var outing = among(carrying(bags), [])
+  outing.order(:pack(:can))
+  expect pass(edit outing, 1.0) == []
+  outing
+}
+
+// Returns the reports, in the tick in which the car is left.
+fn leave(edit outing: Outing) -> List<Report> {
+  var reports = List<Report>()
+  for _ in 0..20 * 120 {
+    if outing.tick() is some(report) { reports.push(report) }
+    if not outing.world.is_at_car() { return reports }
+  }
+
+  panic("the hand never left the car")
+}
+
+fn receipt_at_door(edit outing: Outing) -> Receipt {
+  while not outing.world.carrier.is_at_door() { expect outing.tick() is none }
+  Receipt(outing.world.haul, outing.world.carrier.seconds_out)
+}
+
+expect taker(carrying([]).haul) == :middle
+expect taker(carrying([(:middle, [:can])]).haul) == :index
+expect taker(carrying([(:index, [:can]), (:middle, [:can, :can])]).haul) == :index
+
+expect taker(carrying([(:index, [:melon]), (:middle, [:melon]), (:ring, [:can, :can])]).haul)
+  == :middle
+
+test "if every finger is overloaded, the one that's least so takes the bag" {
+  heavy: List<Kind> = [:melon, :melon]
+  bags = [
+    (Finger.index, heavy),
+    (Finger.middle, heavy + [Kind.can]),
+    (Finger.ring, heavy),
+    (:little, [:melon]),
+  ]
+  expect taker(carrying(bags).haul) == :little
+}
+
+test "a finger that has two bags is passed over, however light they are" {
+  var outing = with_last_can([(:middle, [:orange]), (:middle, [:orange]), (:index, [:milk])])
+  outing.toggle_pace(:walk)
+  expect leave(edit outing) == [:took_last_bag(:ring)]
+  expect outing.world.haul.grams_on(:ring) == 1000
+}
+
+test "the last bag comes along at either pace, and the wait isn't timed" {
+  pace = each(Pace.walk, :run)
+  var outing = Outing(:nothing, each(1..=3)), unladen = Outing(:nothing, 1)
+  order_all(edit outing, [:can, :can])
+  outing.toggle_pace(pace)
+  unladen.toggle_pace(pace)
+  expect leave(edit outing) == [:took_last_bag(:middle)] and outing.world.has_arrived(0)
+  receipt = receipt_at_door(edit outing)
+  expect receipt.grams == 2000 and receipt.verdict() == "One trip!"
+  expect receipt.seconds == receipt_at_door(edit unladen).seconds
+}
+
+test "the finger is chosen after the orders that came later than Walk" {
+  var outing = Outing(:nothing, 1)
+  outing.order(:pack(:melon))
+  outing.toggle_pace(:walk)
+  for order in [Order.hook(:middle), :pack(:can)] { outing.order(order) }
+  expect leave(edit outing) == [:took_last_bag(:index)]
+  expect Finger.all.map(finger => outing.world.haul.grams_on(finger)) == [1000, 4000, 0, 0]
+}
+
+test "what's packed while the last bag is on its way comes too, in a bag of its own" {
+  var outing = with_last_can([])
+  outing.toggle_pace(:walk)
+  expect outing.tick() == :took_last_bag(:middle)
+  outing.order(:pack(:orange))
+  expect leave(edit outing) == [:took_last_bag(:index)]
+  expect outing.world.haul.carried_grams() == 1300
+}
+
+test "an empty bag stays on the rack with no delay, and what's on the ground stays there" {
+  var outing = among(loads.packed(:usual, 1), [(:can, 60.0)])
+  grips = copy outing.world.haul.grips
+  outing.toggle_pace(:walk)
+  while outing.world.is_at_car() {
+    expect outing.tick() is none and not outing.world.carrier.is_waiting()
+  }
+
+  expect outing.world.haul.grips == grips and outing.world.haul.count_at(:ground) == 1
+}
+
+test "a worn bag comes along as worn as it was" {
+  var world = copy with_last_can([]).world
+  snap(edit world, 0, :left)
+  var outing = among(world, [])
+  worn = copy outing.world.haul.bags[0]
+  outing.toggle_pace(:walk)
+  expect leave(edit outing) == [:took_last_bag(:middle)]
+  expect outing.world.haul.bags[0] == worn and outing.world.haul.carried_grams() == 1000
+}
+
+test "Stop leaves a bag that's on its way on its finger" {
+  var outing = with_last_can([])
+  outing.toggle_pace(:run)
+  expect outing.tick() == :took_last_bag(:middle)
+  outing.toggle_pace(:run)
+  expect pass(edit outing, 3.0) == [] and outing.world.is_at_car()
+  expect outing.world.haul.grams_on(:middle) == 1000 and outing.world.has_arrived(0)
+}
+
+test "a hand that's stopped at the last moment doesn't coast away from the bag" {
+  var outing = Outing(:nothing, 1)
+  outing.toggle_pace(:run)
+  expect pass(edit outing, 0.6) == []
+  outing.order(:pack(:can))
+  outing.toggle_pace(:run)
+  expect pass(edit outing, 3.0) == [] and outing.world.haul.grips == [:rack]
+  outing.toggle_pace(:run)
+  expect leave(edit outing) == [:took_last_bag(:middle)]
+}
