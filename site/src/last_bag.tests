@@ -1,5 +1,6 @@
 // What setting off does with the open bag, over a whole trip.
 import ./carrier { Pace }
+import ./geometry { Vec, vec }
 import ./goods { Kind }
 import ./loads
 import ./outing { Outing, among, pass }
@@ -130,4 +131,112 @@ test "a hand that's stopped at the last moment doesn't coast away from the bag" 
   expect pass(edit outing, 3.0) == [] and outing.world.haul.grips == [:rack]
   outing.toggle_pace(:run)
   expect leave(edit outing) == [:took_last_bag(:middle)]
+}
+
+fn point_at(edit outing: Outing, spot: Vec) {
+  outing.point_at(spot - outing.world.carrier.outlook())
+}
+
+type Across = Int where -8 <= it <= 8
+type Height = Int where 10 <= it <= 200
+type HeadStart = Int where 0 <= it <= 70
+
+// Run is pressed, and `head_start` ticks later an orange is dragged from the dock to `spot`.
+fn check_drop(spot: Vec, head_start: Int, has_can: Bool) {
+  var outing = Outing(:nothing, 1)
+  if has_can { order_all(edit outing, [:can]) }
+  outing.toggle_pace(:run)
+  for _ in 0..head_start { _ = outing.tick() }
+  point_at(edit outing, spot)
+  expect outing.pick_up_new(:orange)
+  for _ in 0..120 {
+    point_at(edit outing, spot)
+    expect outing.tick() is none
+  }
+
+  outing.put_down()
+
+  // An orange can bounce right out again, so a hand that stays put shows what the bag would get.
+  var staying = copy outing
+  staying.toggle_pace(:run)
+  expect pass(edit staying, 4.0) == []
+  grams = staying.world.haul.grams_in(0)
+  expect leave(edit outing) == if grams > 0 { [Report.took_last_bag(:middle)] } else { [] }
+  expect outing.world.haul.carried_grams() == grams
+}
+
+test "the bag waits for a grocery that's dragged from the dock, from however high it falls" (
+  spot: (Across, Height),
+  head_start: HeadStart,
+  has_can: Bool,
+) {
+  set_time_limit(240s)
+  check_drop(vec(F64(spot.0), -F64(spot.1)), head_start, has_can)
+}
+
+test "the bag waits for an orange that bounces up to its rim, and back in" {
+  check_drop(vec(0.0, -107.0), 0, true)
+}
+
+test "the bag waits for a can that's lobbed at it from the side" {
+  var outing = with_last_can([])
+  outing.toggle_pace(:walk)
+  point_at(edit outing, vec(110.0, -40.0))
+  expect outing.pick_up_new(:can)
+  for tick in 0..30 {
+    point_at(edit outing, vec(110.0 - 0.9 * F64(tick), -40.0 - 2.5 * F64(tick)))
+    expect outing.tick() is none
+  }
+
+  outing.put_down()
+  expect outing.world.motion.bodies[1].position.x > 60.0
+  expect leave(edit outing) == [:took_last_bag(:middle)]
+  expect outing.world.haul.carried_grams() == 2000
+}
+
+test "the bag waits for a fallen can that has just been put in it, or let go over it" {
+  var outing = among(loads.packed(:nothing, 1), [(:can, 60.0)])
+  point_at(edit outing, outing.world.motion.bodies[0].position)
+  expect outing.pick_up()
+  for height in [90.0, each(12.0, 90.0)] {
+    point_at(edit outing, vec(0.0, -height))
+    expect pass(edit outing, 1.0) == []
+  }
+
+  outing.put_down()
+  outing.toggle_pace(:run)
+  expect leave(edit outing) == [:took_last_bag(:middle)]
+  expect outing.world.haul.carried_grams() == 1000
+}
+
+test "a grocery that's let fall beside an empty bag doesn't keep the hand waiting" {
+  var outing = Outing(:nothing, 1)
+  point_at(edit outing, vec(40.0, -120.0))
+  expect outing.pick_up_new(:orange) and pass(edit outing, 0.5) == []
+  outing.put_down()
+  outing.toggle_pace(:walk)
+  while outing.world.is_at_car() {
+    expect outing.tick() is none and not outing.world.carrier.is_waiting()
+  }
+}
+
+test "a bag that's put back on the rack after Walk is hooked once it's there" {
+  var outing = with_last_can([])
+  point_at(edit outing, vec(0.0, -42.0))
+  expect outing.pick_up()
+  point_at(edit outing, vec(0.0, -100.0))
+  outing.toggle_pace(:walk)
+  expect pass(edit outing, 1.0) == []
+  outing.put_down()
+  expect pass(edit outing, 0.5) == [] and outing.world.haul.grips == [:rack]
+  expect leave(edit outing) == [:took_last_bag(:middle)]
+  expect outing.world.haul.carried_grams() == 1000
+}
+
+test "groceries that are perched on an overfilled bag don't keep the hand waiting for ever" {
+  set_time_limit(120s)
+  var outing = Outing(:nothing, each(1, 2))
+  order_all(edit outing, List.filled(14, each(Kind.all)))
+  outing.toggle_pace(:walk)
+  expect leave(edit outing).first() == :took_last_bag(:middle)
 }

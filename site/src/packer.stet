@@ -29,7 +29,13 @@ pub type Report =
   | no_sound_bag
   | took_last_bag(Finger)
 
-pub type Packer { orders: Deque<Order> = Deque(), ticks_since_drop: Int = ticks_to_land }
+pub type Packer {
+  orders: Deque<Order> = Deque(),
+  ticks_since_drop: Int = ticks_to_land,
+
+  // This also counts what the player drops or throws at the open bag. No order waits for it.
+  ticks_since_filling: Int = ticks_to_land,
+}
 
 pub fn Packer.new() -> Packer { Packer {} }
 
@@ -106,7 +112,10 @@ pub fn Packer.tick(edit self, edit world: World) -> Report? {
   report
 }
 
-fn Packer.is_busy(self) -> Bool { not @orders.is_empty() or @ticks_since_drop < ticks_to_land }
+// Whether an order is waiting, or a grocery has yet to land.
+fn Packer.is_busy(self) -> Bool {
+  not @orders.is_empty() or min(@ticks_since_drop, @ticks_since_filling) < ticks_to_land
+}
 
 // Carries out the next order if it can. One that can never be carried out is dropped, and this says
 // why.
@@ -120,6 +129,8 @@ fn Packer.work(edit self, edit world: World) -> Report? {
   claim (world.is_at_car() and world.is_loading()) or world.haul.has_same_loads(old world.haul)
 
   @ticks_since_drop += 1
+  @ticks_since_filling += 1
+  if world.is_at_car() and world.is_filling_open_bag() { @ticks_since_filling = 0 }
   restock(edit world)
   order = @orders.first() else return @hook_last_bag(edit world)
   pause = if order is :hook(_) { ticks_to_land } else { ticks_between_drops }
@@ -154,7 +165,7 @@ fn Packer.hook_last_bag(self, edit world: World) -> Report? {
   if world.carrier.pace == :stand or not world.is_at_car() or @is_busy() { return none }
   bag = try last_bag.find(world.haul)
   finger = try last_bag.taker(world.haul)
-  if not world.has_arrived(bag) { return none }
+  if world.is_dragging_from_car() or not world.has_arrived(bag) { return none }
   if not world.grip(bag, :finger(finger)) { panic("the finger can take a bag") }
   :took_last_bag(finger)
 }

@@ -1,7 +1,9 @@
 // The wire rack by the car, which holds a new bag open with its bottom just on the ground.
 import ./bag { Side }
+import ./body { Body }
 import ./geometry { Gap, Vec, vec }
 import ./net
+import ./physics { gravity }
 
 pub const base = vec(0.0, -0.6)
 
@@ -9,6 +11,15 @@ pub const base = vec(0.0, -0.6)
 pub const half_width = 15.5
 
 pub fn peg(side: Side) -> Vec { base + vec(side.sign * net.width / 2.0, -net.height) }
+
+// Whether a grocery that's flying freely will come down in the open bag's mouth, or on its rim.
+pub fn may_catch(body: Body) -> Bool {
+  (position, velocity) = (body.position, body.velocity)
+  height = base.y - net.width - position.y
+  if height < 0.0 { return false }
+  seconds = ((velocity.y * velocity.y + 2.0 * gravity * height).sqrt() - velocity.y) / gravity
+  (position.x + velocity.x * seconds - base.x).abs() < half_width + body.radius
+}
 
 // The gap from the nearer post to a point that's between them.
 pub fn gap(point: Vec) -> Gap {

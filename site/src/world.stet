@@ -16,6 +16,11 @@ import ./path
 import ./rack
 import ./whereabouts
 
+// A perched grocery is in the air too, and one in a jammed heap never stops trembling. So one that's
+// flying has to be this fast, and this far from any other.
+const least_flying_speed = 30.0
+const least_flying_gap = 3.0
+
 pub type World {
   pub readonly haul: Haul = Haul(),
   pub readonly motion: Motion = Motion {},
@@ -231,7 +236,27 @@ fn World.advanced(self, has_orders: Bool) -> World {
 
 // Whether something is on its way to a finger, or is being packed or hooked with the pointer.
 pub fn World.is_loading(self) -> Bool {
-  (@lifted is not none and @is_lifted_from_car) or @glides.any(glide => glide.keeps_carrier())
+  @is_dragging_from_car() or @glides.any(glide => glide.keeps_carrier())
+}
+
+pub fn World.is_dragging_from_car(self) -> Bool { @lifted is not none and @is_lifted_from_car }
+
+// Whether a grocery is on its way into the open bag, or has been brought over it from the dock.
+pub fn World.is_filling_open_bag(self) -> Bool {
+  bag = @haul.find_bag(:rack) else return false
+  if @lifted is some(:toss(_, target, _)) and target == bag { return true }
+  any grocery, body in @motion.bodies {
+    @haul.groceries[grocery].place == :air
+      and rack.may_catch(body)
+      and if @lifted == :grocery(grocery) { @is_lifted_from_car } else { @is_flying(grocery) }
+  }
+}
+
+fn World.is_flying(self, grocery: Int) -> Bool {
+  body = @motion.bodies[grocery]
+  body.velocity.length() > least_flying_speed and every i, other in @motion.bodies {
+    i == grocery or body.distance_to(other) > least_flying_gap
+  }
 }
 
 fn World.advance(edit self, has_orders: Bool) {
