@@ -12,6 +12,3 @@ pub fn find(haul: Haul) -> Int? {
 pub fn taker(haul: Haul) -> Finger? {
   Finger.all.filter(finger => haul.can_take_bag(finger)).min_by(finger => haul.grams_over(finger))
 }
-
-// Whether there's a bag to bring, and a finger for it.
-pub fn is_due(haul: Haul) -> Bool { find(haul) is not none and taker(haul) is not none }

@@ -62,6 +62,18 @@ test "a finger that has two bags is passed over, however light they are" {
   expect outing.world.haul.grams_on(:ring) == 1000
 }
 
+test "with two bags on every finger, the hand sets off without the last one, and says so once" {
+  var outing =
+    with_last_can(List.filled_by(8, i => (Finger.all[i % 4], List.filled(1, Kind.orange))))
+  outing.toggle_pace(:walk)
+  expect outing.tick() is none and not outing.world.carrier.is_waiting()
+  expect leave(edit outing) == [:left_last_bag]
+
+  // Room that's made once the car has been left comes too late.
+  outing.drop_bag(0)
+  expect pass(edit outing, 1.0) == [] and outing.world.haul.grips[8] == :rack
+}
+
 test "the last bag comes along at either pace, and the wait isn't timed" {
   pace = each(Pace.walk, :run)
   var outing = Outing(:nothing, each(1..=3)), unladen = Outing(:nothing, 1)

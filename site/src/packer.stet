@@ -28,6 +28,7 @@ pub type Report =
   | nothing_in_reach
   | no_sound_bag
   | took_last_bag(Finger)
+  | left_last_bag
 
 pub type Packer {
   orders: Deque<Order> = Deque(),
@@ -108,7 +109,9 @@ pub fn Packer.tick(edit self, edit world: World) -> Report? {
   claim if result == :out_of_bags { world.haul.bags.size == 14 }
 
   report = @work(edit world)
-  world.tick(has_orders: @is_busy() or (world.is_at_car() and last_bag.is_due(world.haul)))
+  has_last_bag = world.is_at_car() and last_bag.find(world.haul) is not none
+  world.tick(has_orders: @is_busy() or (has_last_bag and last_bag.taker(world.haul) is not none))
+  if report is none and has_last_bag and not world.is_at_car() { return :left_last_bag }
   report
 }
 

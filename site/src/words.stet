@@ -20,6 +20,7 @@ pub fn of_report(report: Report) -> Text {
     :nothing_in_reach => "Nothing within reach."
     :no_sound_bag => "No bag can take that."
     :took_last_bag(finger) => "{your(finger)} took the last bag."
+    :left_last_bag => "No finger had room for the last bag."
   }
 }
 
