@@ -43,6 +43,7 @@ test "the trip waits while the help is open" {
   expect tab.has_text(role(:dialog), "Pack a melon")
   expect tab.has_text(role(:dialog), "tires")
     and tab.has_text(role(:dialog), "pass its heavier bag")
+  expect tab.has_text(role(:dialog), "Walk and Run hook the last bag for you")
   expect tab.texts(css(".keys div", showing: "Pinky")) == ["Pinky: hook or pass 4"]
   expect tab.texts(css(".keys div", showing: "Grab")) == ["Grab what fell G"]
   tab.click("Got it")

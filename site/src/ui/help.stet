@@ -19,7 +19,8 @@ pub view Help() {
       <li>
         <b>"Go. "</b>
         "Drag the hand, or hold the arrow keys, to swing it. Then walk to the door with as much as "
-        "you can, and nothing left behind."
+        "you can, and nothing left behind. Walk and Run hook the last bag for you, on the finger "
+        "with the most strength to spare."
       </li>
       <li>
         <b>"Pass. "</b>

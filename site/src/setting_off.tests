@@ -1,0 +1,117 @@
+// The last bag on the page, from the keys to the receipt.
+import test_tabs { BrowserTab, becomes_true, css, role, wait }
+import ./screen {
+  after_typing, finger_loads, opened, point_at, receipt_at_door, status, wait_to_leave,
+}
+
+with test_tabs
+
+fn expect_taken_by(tab: BrowserTab, finger: Str) {
+  expect becomes_true(10s, () => tab.has_text(role(:status), "took the last bag"))
+  expect status(tab)
+    == "Your {finger} finger took the last bag. Waiting at the car to finish packing."
+  expect tab.is_enabled("Pack can")
+}
+
+fn expect_one_trip(tab: BrowserTab, weight: Str) {
+  wait_to_leave(tab)
+  expect receipt_at_door(tab)[..3] == ["One trip!", weight, "Left behind 0"]
+}
+
+fn bag_count(tab: BrowserTab) -> Int { tab.count(css("button.slot")) }
+
+test "two cans come along on the middle finger, and the wait isn't timed" {
+  set_time_limit(180s)
+  (key, time) = each(("w", "16.7 s"), ("r", "7.4 s"))
+  tab = after_typing("c c {key}")
+  expect_taken_by(tab, "middle")
+  expect finger_loads(tab) == ["0.0 kg", "2.0 kg", "0.0 kg", "0.0 kg"]
+  wait_to_leave(tab)
+  expect status(tab) == "Your middle finger took the last bag."
+  expect_one_trip(tab, "2.0 kg")
+  expect tab.texts(css(".damage dd")).last() == time
+}
+
+test "the finger with the most to spare takes the last bag, and a tie goes toward the thumb" {
+  set_time_limit(240s)
+  (keys, finger, loads, weight) = each(
+    ("c 2 m w", "index", "2.1 kg, 1.0 kg, 0.0 kg, 0.0 kg", "3.1 kg"),
+    ("e 1 e o 2 m 3 c w", "pinky", "4.0 kg, 4.3 kg, 2.1 kg, 1.0 kg", "11.4 kg"),
+  )
+
+  tab = after_typing(keys)
+  expect_taken_by(tab, finger)
+  expect finger_loads(tab).join(", ") == loads
+  wait_to_leave(tab)
+  expect receipt_at_door(tab)[1..3] == [weight, "Left behind 0"]
+}
+
+test "the usual brings an extra can along, and without one it sets off at once" {
+  set_time_limit(240s)
+  tab = opened()
+  for key in ["c", "w"] { tab.press(key) }
+  expect_taken_by(tab, "middle")
+  expect finger_loads(tab) == ["3.3 kg", "3.4 kg", "4.6 kg", "0.0 kg"]
+  expect_one_trip(tab, "11.3 kg")
+  tab.click("Shop again")
+  tab.press("w")
+  wait(800ms)
+  expect tab.is_disabled("Pack can") and bag_count(tab) == 3
+  expect_one_trip(tab, "10.3 kg")
+}
+
+test "what's packed just after Walk goes in the same last bag" {
+  set_time_limit(120s)
+  tab = after_typing("c w o o")
+  expect_taken_by(tab, "middle")
+  expect finger_loads(tab)[1] == "1.6 kg"
+  expect_one_trip(tab, "1.6 kg")
+  expect bag_count(tab) == 1
+}
+
+test "nothing is said of a last bag that was hooked by hand" {
+  set_time_limit(120s)
+  tab = after_typing("c 1 w")
+  for _ in 0..80 {
+    expect not status(tab).contains("last bag")
+    wait(50ms)
+  }
+
+  expect finger_loads(tab) == ["1.0 kg", "0.0 kg", "0.0 kg", "0.0 kg"] and bag_count(tab) == 1
+  expect tab.is_disabled("Pack can")
+}
+
+test "Stop leaves the last bag on the rack, until Walk is pressed again" {
+  set_time_limit(120s)
+  tab = after_typing("o o o o o o w w")
+  wait(5s)
+  expect tab.is_visible("1.8 kg in the open bag") and bag_count(tab) == 0
+  expect tab.is_enabled("Pack can")
+  tab.press("w")
+  expect_taken_by(tab, "middle")
+  expect_one_trip(tab, "1.8 kg")
+}
+
+test "a can that was dragged from the dock comes along when Run is clicked" {
+  set_time_limit(120s)
+  tab = after_typing("")
+  tab.hover("Pack can")
+  tab.pointer_down()
+  point_at(tab, 0.0, -12.0)
+  wait(1s)
+  tab.pointer_up()
+  wait(1.5s)
+  tab.click("Run")
+  expect_taken_by(tab, "middle")
+  expect_one_trip(tab, "1.0 kg")
+}
+
+test "the status line says so when every finger is full" {
+  set_time_limit(120s)
+  tab = opened()
+  tab.type("Shopping", "The big shop")
+  tab.focus("Jiggle")
+  for key in "o 4 o w".words() { tab.press(key) }
+  wait_to_leave(tab)
+  expect status(tab) == "No finger had room for the last bag." and bag_count(tab) == 8
+}
