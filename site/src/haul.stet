@@ -51,6 +51,9 @@ pub type Haul {
   }
   claim if @chosen is some(finger) { @is_on_path() and @grips.has(:finger(finger)) }
 
+  // No finger is numb at the car, so only having two bags keeps one from taking the last.
+  claim @has_left_car or every finger: Finger { not @is_numb(finger) }
+
   claim every method { @follows(old self) }
   claim every method except [tire] { @staminas == old @staminas }
   claim every method except [pull] { @has_same_plastic(old self) }

@@ -90,6 +90,9 @@ pub fn Outing.grab(edit self) -> Report? {
 
 // Asking again for the present pace stops the carrier.
 pub fn Outing.toggle_pace(edit self, pace: Pace) {
+  // The press itself hooks nothing, and Stop takes no bag off a finger.
+  claim identical(@world.haul, old @world.haul)
+
   @world.carrier.pace = if @world.carrier.pace == pace { :stand } else { pace }
 }
 

@@ -108,11 +108,39 @@ pub fn Packer.tick(edit self, edit world: World) -> Report? {
   claim if result == :sold_out { world.haul.groceries.size == 64 }
   claim if result == :out_of_bags { world.haul.bags.size == 14 }
 
+  // The last bag is only hooked after the orders, for a hand that's been told to go.
+  spec was = old world
+  claim if taker_in(result) is some(finger) {
+    waiting.is_empty()
+      and was.carrier.pace != :stand
+      and last_bag.is_waiting(was.haul)
+      and last_bag.is_taker(was.haul, finger)
+      and world.is_at_car()
+  }
+
+  // With no order, no other bag moves, unless its last handle snaps or its finger gives out.
+  claim if waiting.is_empty() {
+    every bag in 0..was.haul.bags.size {
+      grip = last_bag.grip_after(was.haul, taker_in(result), bag)
+      is_kept = world.haul.bags[bag].can_hang() and not world.haul.has_let_go(grip)
+      world.haul.grips[bag] == if is_kept { grip } else { :loose }
+    }
+  }
+
+  // Nobody walks off without the bag that they've packed, unless every finger is full.
+  claim if was.is_at_car() and not world.is_at_car() and last_bag.is_waiting(was.haul) {
+    last_bag.is_hand_full(was.haul)
+  }
+
   report = @work(edit world)
   has_last_bag = world.is_at_car() and last_bag.find(world.haul) is not none
   world.tick(has_orders: @is_busy() or (has_last_bag and last_bag.taker(world.haul) is not none))
   if report is none and has_last_bag and not world.is_at_car() { return :left_last_bag }
   report
+}
+
+spec fn taker_in(report: Report?) -> Finger? {
+  if report is some(:took_last_bag(finger)) { finger } else { none }
 }
 
 // Whether an order is waiting, or a grocery has yet to land.
@@ -130,6 +158,34 @@ fn Packer.work(edit self, edit world: World) -> Report? {
 
   // A load only changes here as a bag is hooked, and the carrier then waits for that bag.
   claim (world.is_at_car() and world.is_loading()) or world.haul.has_same_loads(old world.haul)
+
+  // A bag that's hooked unasked keeps its groceries and its wear.
+  claim if taker_in(result) is not none {
+    world.haul.groceries == old world.haul.groceries and world.haul.bags == old world.haul.bags
+  }
+
+  // A tick's claims on the last bag rest on these.
+  spec was = old world
+  claim world.is_at_car() == was.is_at_car()
+  claim every bag, grip in was.haul.grips { grip == :rack or world.haul.grips[bag] == grip }
+  claim if taker_in(result) is some(finger) {
+    (old @orders).is_empty()
+      and was.carrier.pace != :stand
+      and last_bag.is_waiting(was.haul)
+      and last_bag.is_taker(was.haul, finger)
+      and world.is_at_car()
+      and world.is_loading()
+  }
+
+  claim if (old @orders).is_empty() {
+    every bag in 0..was.haul.bags.size {
+      world.haul.grips[bag] == last_bag.grip_after(was.haul, taker_in(result), bag)
+    }
+  }
+
+  claim if last_bag.is_waiting(was.haul) and not world.is_loading() {
+    last_bag.is_waiting(world.haul) and world.haul.grips == was.haul.grips
+  }
 
   @ticks_since_drop += 1
   @ticks_since_filling += 1
@@ -165,6 +221,12 @@ fn Packer.work(edit self, edit world: World) -> Report? {
 // This is no order. It's decided afresh in each tick, so it comes after whatever is ordered in the
 // meantime, and Stop has nothing to take back.
 fn Packer.hook_last_bag(self, edit world: World) -> Report? {
+  claim if result is none {
+    identical(world, old world)
+  } else {
+    world.is_at_car() and world.is_loading()
+  }
+
   if world.carrier.pace == :stand or not world.is_at_car() or @is_busy() { return none }
   bag = try last_bag.find(world.haul)
   finger = try last_bag.taker(world.haul)

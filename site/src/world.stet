@@ -16,8 +16,8 @@ import ./path
 import ./rack
 import ./whereabouts
 
-// A perched grocery is in the air too, and one in a jammed heap never stops trembling. So one that's
-// flying has to be this fast, and this far from any other.
+// A perched grocery is in the air too, and one in a jammed heap never stops trembling. So one
+// that's flying has to be this fast, and this far from any other.
 const least_flying_speed = 30.0
 const least_flying_gap = 3.0
 
