@@ -61,3 +61,55 @@ test "an arrow chooses a load once the list is reached with Tab, even if it was 
   tab.press("down")
   expect tab.value("Shopping") == "oranges" and grocery_count(tab) == 36
 }
+
+type Step = click | tap | tab_while_open | tab_away_and_back | help | tab_in_help | other_window
+
+// Each step leaves the list closed, and with the focus.
+fn take_step(tab: BrowserTab, step: Step) {
+  if step is :click | :tab_while_open { tab.click("Shopping") }
+  if step == :tap { tab.tap("Shopping") }
+
+  // This is all that the list hears while another window or tab is visited.
+  if step == :other_window {
+    tab.press("alt+tab")
+    tab.fire_event("Shopping", "blur")
+    tab.fire_event("Shopping", "focus")
+  }
+
+  keys = match step {
+    :click | :tap => "escape"
+    :tab_while_open => "tab"
+    :tab_away_and_back => "tab shift+tab"
+    :help => "? escape"
+    :tab_in_help => "? tab escape"
+    :other_window => "ctrl+tab"
+  }
+
+  for key in keys.words() { tab.press(key) }
+  expect tab.is_focused("Shopping")
+}
+
+// These would move a closed list from its middle load, if it took them.
+const moving_keys = "up down left right home end pageup pagedown t shift+end ctrl+home"
+
+test "whatever has come between, a closed list takes keys just if it was last reached with Tab" {
+  set_time_limit(120s)
+  reach = each(Step.click, :tap, :tab_away_and_back)
+  tab = opened()
+  tab.set_frame_rate(1)
+  for between in Step.all {
+    tab.type("Shopping", "All corners")
+    for step in [Step.click, reach, between] { take_step(tab, step) }
+    last_reach = if between is :help | :tab_in_help | :other_window { reach } else { between }
+    if last_reach == :tab_away_and_back {
+      tab.press("end")
+      expect tab.value("Shopping") == "nothing"
+      continue
+    }
+
+    for key in moving_keys.words() {
+      tab.press(key)
+      expect tab.value("Shopping") == "corners"
+    }
+  }
+}
