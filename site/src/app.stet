@@ -41,6 +41,7 @@ view Page() {
     on.pointerup={audio.wake()}
     on.keydown={
       audio.wake()
+      heading.note_key(event)
       keys.press(event)
       commands.press(event)
     }

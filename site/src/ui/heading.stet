@@ -7,6 +7,21 @@ import ../keys
 import ../loads { Load }
 import ../trip
 
+// Whether the list of loads has been clicked or tapped since the focus was last moved with Tab.
+// Losing the focus doesn't end this, since a dialog or another window hands the focus back.
+var was_clicked = false
+
+// This hears every key that's pressed outside a dialog.
+pub fn note_key(event: KeyEvent) {
+  if event.key == "Tab" and not is_for_browser(event) { @was_clicked = false }
+}
+
+fn is_for_browser(event: KeyEvent) -> Bool { event.ctrl or event.meta or event.alt }
+
+fn moves_through_list(key: Str) -> Bool {
+  key.starts_with("Arrow") or key is "Home" | "End" | "PageUp" | "PageDown"
+}
+
 pub view Heading() {
   <header class="heading">
     <h1>"All the Bags " <em>"at Once"</em></h1>
@@ -18,19 +33,17 @@ pub view Heading() {
 
 view Tools() {
   // A select keeps the keys while it has the focus, so the stage takes that back after a click.
-  var was_clicked = false
-
   fn choose(load: Load) {
     trip.start_with(load)
     if @was_clicked { Window.focus("stage") }
   }
 
-  // It keeps the focus if it's closed without a new choice, and would then take a letter or an
-  // arrow as one, and throw the trip away. It gets the arrows only if it was reached by keyboard.
+  // It keeps the focus if it's closed without a new choice, and would then take a key as one, and
+  // throw the trip away. So it never gets a letter, and only moves if it was reached with Tab.
   fn pass_to_game(event: KeyEvent) {
-    if event.ctrl or event.meta or event.alt { return }
+    if is_for_browser(event) { return }
     is_letter = event.key.char_count() == 1 and event.key != " "
-    if not is_letter and not (@was_clicked and event.key.starts_with("Arrow")) { return }
+    if not is_letter and not (@was_clicked and moves_through_list(event.key)) { return }
     event.prevent_default()
     plain = KeyEvent { ..event, in_text_field: false }
     keys.press(plain)
@@ -42,7 +55,6 @@ view Tools() {
       aria-label="Shopping"
       value={trip.load}
       on.pointerdown={@was_clicked = true}
-      on.blur={@was_clicked = false}
       on.keydown={pass_to_game(event)}
       on.change={choose(value)}
     >
