@@ -1,4 +1,4 @@
-import test_tabs { BoundingBox, BrowserTab, css, wait }
+import test_tabs { BoundingBox, BrowserTab, TestColor, css, open_blank_tab, wait }
 import ../camera { Camera }
 import ../geometry { Vec, vec }
 import ../screen { after_typing, opened, stage, wait_to_leave }
@@ -71,4 +71,68 @@ test "on a short phone, each finger's figures fit its button, and the advice on 
 
     expect top <= tile.y + tile.height
   }
+}
+
+fn with_big_shop(has_touch: Bool) -> BrowserTab {
+  tab = open_blank_tab()
+  if has_touch { tab.add_touch_screen() }
+  tab.visit("/")
+  tab.set_frame_rate(10)
+  tab.type("Shopping", "The big shop")
+  tab
+}
+
+// The hand rests over `x`, and its bags reach this far to each side.
+const bags_reach = 44.0
+
+fn check_hand_is_clear(tab: BrowserTab, width: Int, height: Int, xs: [F64]) {
+  tab.resize(width, height)
+  parts = xs.flat_map(x => [
+    on_screen(tab, vec(x - 20.0, -138.0), vec(x + 14.0, -90.0)),
+    on_screen(tab, vec(x - bags_reach, -104.0), vec(x + bags_reach, -35.0)),
+  ])
+
+  for box in tab.bounding_boxes(css("h1 em, h2, .advice, .tally, button, select")) {
+    if parts.any(part => box.overlaps(part)) { panic("it's covered at {width} by {height}") }
+    expect box.x >= 0.0 and box.x + box.width <= F64(width)
+    expect box.y >= 0.0 and box.y + box.height <= F64(height)
+  }
+}
+
+// The middle of the palm on the stage, when the hand is this far uphill of where it rests.
+fn palm(tab: BrowserTab, across: F64) -> Vec {
+  box = tab.bounding_box(stage())
+  Camera(vec(box.width, box.height), vec(44.0, -2.64)).to_pixel(vec(70.0 + across, -118.0))
+}
+
+fn is_skin(tab: BrowserTab, at: Vec) -> Bool {
+  tab.color_at(stage(), at.x, at.y) == TestColor { r: 224, g: 160, b: 118, a: 255 }
+}
+
+test "on a sideways phone, a tablet or a small window, the big shop is clear and can be dragged" {
+  set_time_limit(120s)
+  (width, height, has_touch) = each(
+    (780, 360, true),
+    (720, 400, true),
+    (1024, 768, true),
+    (800, 600, false),
+    (960, 1000, false),
+  )
+
+  tab = with_big_shop(has_touch)
+  check_hand_is_clear(tab, width, height, [66.0])
+  wait(500ms)
+  (from, to) = (palm(tab, 0.0), palm(tab, -30.0))
+  expect is_skin(tab, from) and not is_skin(tab, to)
+  if has_touch {
+    tab.finger_down(stage(), from.x, from.y)
+    tab.finger_move(stage(), to.x, to.y)
+  } else {
+    tab.point_at(stage(), from.x, from.y)
+    tab.pointer_down()
+    tab.point_at(stage(), to.x, to.y)
+  }
+
+  wait(1.5s)
+  expect is_skin(tab, to) and not is_skin(tab, from)
 }
