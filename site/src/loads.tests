@@ -9,6 +9,21 @@ test "every load hangs for half a minute without losing anything" {
   expect world.haul.bags.all(bag => bag.snapped_handles() == 0 and bag.holes() == 0)
 }
 
+// The layout's tests keep this many centimeters clear on each side of the hand.
+pub const bags_reach = 45.0
+
+test "once a load has settled, its bags hang within the room that the layout leaves them" {
+  var world = packed(each(Load.all), 1)
+  run(edit world, 4.0)
+  for bag, net in world.motion.nets {
+    if world.haul.grips[bag] == :rack { continue }
+    for knot in net.knots {
+      expect (knot.position.x - world.carrier.x).abs() < bags_reach
+      expect -104.0 < knot.position.y < -35.0
+    }
+  }
+}
+
 fn carried_home(load: Load, pace: carrier.Pace) -> Int {
   var world = packed(load, 1)
   run(edit world, 2.0)

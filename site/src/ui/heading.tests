@@ -1,6 +1,7 @@
 import test_tabs { BoundingBox, BrowserTab, TestColor, css, open_blank_tab, wait }
 import ../camera { Camera }
 import ../geometry { Vec, vec }
+import ../loads { bags_reach }
 import ../screen { after_typing, opened, stage, wait_to_leave }
 
 with test_tabs
@@ -82,9 +83,7 @@ fn with_big_shop(has_touch: Bool) -> BrowserTab {
   tab
 }
 
-// The hand rests over `x`, and its bags reach this far to each side.
-const bags_reach = 44.0
-
+// The hand may rest over any of `xs`.
 fn check_hand_is_clear(tab: BrowserTab, width: Int, height: Int, xs: [F64]) {
   tab.resize(width, height)
   parts = xs.flat_map(x => [
@@ -135,4 +134,22 @@ test "on a sideways phone, a tablet or a small window, the big shop is clear and
 
   wait(1.5s)
   expect is_skin(tab, to) and not is_skin(tab, from)
+}
+
+test "at every size, with a mouse or touch, nothing covers the hand wherever it rests" {
+  set_time_limit(180s)
+  tab = with_big_shop(each(false, true))
+  for key in ["4", "o", "o", "o", "w"] { tab.press(key) }
+  wait(100ms)
+  expect tab.has_text(css(".advice"), "first. Waiting")
+
+  // The style sheets change just past 704 and 1008 across, and 512 down.
+  var widths = List.filled_by(18, i => 760 + 60 * i)
+  widths.extend([320, 480, 640, 704, 705, 1008, 1009, 2560])
+  for height in [360, 420, 512, 513, 560, 640, 720, 800, 1000, 1440] {
+    for width in widths.filter(width => width >= 640 or height >= 560) {
+      // The camera looks further ahead once the car is behind, which puts the hand to the left.
+      check_hand_is_clear(tab, width, height, [66.0, 32.0])
+    }
+  }
 }
