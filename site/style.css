@@ -37,9 +37,16 @@ main {
 
 .stage.dragging { cursor: grabbing; }
 
-/* The heading has the first row, and the padding is for the advice. */
-@media (max-width: 44rem) {
-  .scene { display: grid; grid-template: auto 1fr / minmax(0, 1fr); padding-bottom: 1.2rem; }
+/* The heading has the first row, and the padding is for the advice. Both are larger on a tablet
+   than on a phone. ui/heading.css explains the condition. */
+@media (max-width: 44rem), (max-width: calc(35rem + 88vh)) {
+  .scene {
+    display: grid;
+    grid-template: auto 1fr / minmax(0, 1fr);
+    padding-bottom: 1.2em;
+    font-size: clamp(1rem, min(2.2vw, 2.6vh), 1.3rem);
+  }
+
   .stage { grid-area: 2 / 1 / 3 / 2; }
 }
 

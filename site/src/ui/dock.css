@@ -31,7 +31,7 @@ h2 small { float: right; font-size: inherit; font-weight: 400; letter-spacing: 0
 .go { --across: 3; }
 
 /* On a narrow screen the groceries have the first row, and the other two sections share the second. */
-@media (max-width: 63rem) {
+@media (max-width: 63.75rem) {
   .dock { gap: 0.35rem 0.7rem; padding: 0.4rem 0.6rem 0.6rem; }
   section { grid-template-columns: repeat(var(--across), minmax(0, 1fr)); gap: 0.25rem; }
   .pack { flex: 5 1 18rem; }
@@ -40,7 +40,7 @@ h2 small { float: right; font-size: inherit; font-weight: 400; letter-spacing: 0
   h2 { font-size: 0.68rem; white-space: nowrap; }
 }
 
-@media (max-width: 63rem), (max-height: 32rem) {
+@media (max-width: 63.75rem), (max-height: 32rem) {
   section { grid-template-rows: auto minmax(4.2rem, 1fr); }
   .dock :global(.tile) { font-size: 0.75rem; }
   .dock :global(.tile canvas) { width: 1.9rem; height: 1.9rem; }

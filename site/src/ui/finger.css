@@ -37,7 +37,7 @@
 .slipping .fill { background: #d13b2e; }
 .numb .fill { background: #6f6694; }
 
-@media (max-width: 63rem) {
+@media (max-width: 63.75rem) {
   .unit { display: none; }
 }
 

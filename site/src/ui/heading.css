@@ -17,7 +17,7 @@ h1 {
   font-weight: 900;
   line-height: 1.1;
   letter-spacing: -0.02em;
-  align-self: center;
+  place-self: center start;
   text-shadow: 0 2px 0 rgb(20 14 45 / 0.6);
 }
 
@@ -25,7 +25,9 @@ h1 em { color: var(--gold); font-style: normal; }
 
 .advice {
   grid-area: advice;
-  max-width: min(25rem, 36vw);
+
+  /* The last of these keeps it off the bags once the camera looks ahead. */
+  max-width: min(25rem, 36vw, 50vw - 30vh - 1.5rem);
   margin: 0;
   font-size: 1.05rem;
   line-height: 1.35;
@@ -63,27 +65,28 @@ h1 em { color: var(--gold); font-style: normal; }
   .tally dd { font-size: 0.95rem; }
 }
 
-/* A narrow screen has no room beside the hand. So the heading goes above the stage, and the advice
-   goes along the foot of it, under the path. */
-@media (max-width: 44rem) {
+/* The picture grows with the window's height, so a window that's narrow, or tall for its width, has
+   no room for the counts beside the bags. The heading then goes above the stage, and the advice
+   goes along the foot of it, under the path. style.css has this condition too. */
+@media (max-width: 44rem), (max-width: calc(35rem + 88vh)) {
   .heading {
     position: static;
     display: flex;
     flex-wrap: wrap;
     align-items: center;
-    gap: 0.25rem 0.6rem;
-    padding: 0.3rem 0.6rem;
+    gap: 0.25em 0.6em;
+    padding: 0.3em 0.6em;
   }
 
-  h1 { font-size: clamp(0.8rem, 4vw, 0.95rem); white-space: nowrap; }
+  h1 { font-size: clamp(0.8em, 4vw, 0.95em); white-space: nowrap; }
   h1 em { display: block; }
   .tools { order: 1; flex: 1 1 16rem; gap: 0.25rem; }
   .tools > * { min-height: 2.25rem; background-color: var(--panel); }
-  .tools select { flex: 1; width: 0; padding-inline: 0.5rem 1.6rem; font-size: 0.8rem; }
+  .tools select { flex: 1; width: 0; padding-inline: 0.5rem 1.6rem; font-size: 0.8em; }
   .tools button { width: 2.25rem; min-width: 0; }
-  .tally { flex: 1; justify-content: space-around; gap: 0.3rem; padding: 0; line-height: 1.15; }
-  .tally dt { font-size: 0.62rem; }
-  .tally dd { font-size: 0.9rem; }
+  .tally { flex: 1; justify-content: space-around; gap: 0.3em; padding: 0; line-height: 1.15; }
+  .tally dt { font-size: 0.62em; }
+  .tally dd { font-size: 0.9em; }
 
   .advice {
     position: absolute;
@@ -91,7 +94,7 @@ h1 em { color: var(--gold); font-style: normal; }
     max-width: none;
     padding: 0.2rem 0.6rem 0;
     background: var(--night);
-    font-size: 0.78rem;
+    font-size: 0.78em;
     line-height: 1.15;
     text-align: center;
   }

@@ -6,10 +6,12 @@ import ../screen { after_typing, opened, stage, wait_to_leave }
 
 with test_tabs
 
-// Where a part of the world is in the window, before anyone has walked.
-fn on_screen(tab: BrowserTab, corner: Vec, far_corner: Vec) -> BoundingBox {
-  box = tab.bounding_box(stage())
-  camera = Camera(vec(box.width, box.height), vec(44.0, -2.64))
+// The camera of a stage that has this box, before anyone has walked.
+fn camera_in(box: BoundingBox) -> Camera { Camera(vec(box.width, box.height), vec(44.0, -2.64)) }
+
+// Where a part of the world is in the window.
+fn on_screen(box: BoundingBox, corner: Vec, far_corner: Vec) -> BoundingBox {
+  camera = camera_in(box)
   (at, size) = (camera.to_pixel(corner), (far_corner - corner) * camera.scale)
   BoundingBox { x: box.x + at.x, y: box.y + at.y, width: size.x, height: size.y }
 }
@@ -17,7 +19,8 @@ fn on_screen(tab: BrowserTab, corner: Vec, far_corner: Vec) -> BoundingBox {
 // The palm, the fingers and the bags are between `left` and `right`. The path has to show too.
 fn check_layout(tab: BrowserTab, width: Int, height: Int, left: F64, right: F64) {
   tab.resize(width, height)
-  hand_and_bags = on_screen(tab, vec(left, -133.0), vec(right, -48.0))
+  picture = tab.bounding_box(stage())
+  hand_and_bags = on_screen(picture, vec(left, -133.0), vec(right, -48.0))
   for box in tab.bounding_boxes(css("h1, h2, .advice, .tally, .tally div, button, select")) {
     expect not box.overlaps(hand_and_bags)
     expect box.x >= 0.0 and box.x + box.width <= F64(width)
@@ -25,7 +28,7 @@ fn check_layout(tab: BrowserTab, width: Int, height: Int, left: F64, right: F64)
   }
 
   expect not tab.bounding_box(css(".advice"))
-    .overlaps(on_screen(tab, vec(-20.0, -10.0), vec(110.0, 1.0)))
+    .overlaps(on_screen(picture, vec(-20.0, -10.0), vec(110.0, 1.0)))
 
   // The title's second half is one line, of at most 17 pixels.
   line = tab.bounding_box(css("h1 em")).height
@@ -86,12 +89,13 @@ fn with_big_shop(has_touch: Bool) -> BrowserTab {
 // The hand may rest over any of `xs`.
 fn check_hand_is_clear(tab: BrowserTab, width: Int, height: Int, xs: [F64]) {
   tab.resize(width, height)
+  picture = tab.bounding_box(stage())
   parts = xs.flat_map(x => [
-    on_screen(tab, vec(x - 20.0, -138.0), vec(x + 14.0, -90.0)),
-    on_screen(tab, vec(x - bags_reach, -104.0), vec(x + bags_reach, -35.0)),
+    on_screen(picture, vec(x - 20.0, -138.0), vec(x + 14.0, -90.0)),
+    on_screen(picture, vec(x - bags_reach, -104.0), vec(x + bags_reach, -35.0)),
   ])
 
-  for box in tab.bounding_boxes(css("h1 em, h2, .advice, .tally, button, select")) {
+  for box in tab.bounding_boxes(css("h1, h2, .advice, .tally, button, select")) {
     if parts.any(part => box.overlaps(part)) { panic("it's covered at {width} by {height}") }
     expect box.x >= 0.0 and box.x + box.width <= F64(width)
     expect box.y >= 0.0 and box.y + box.height <= F64(height)
@@ -100,8 +104,7 @@ fn check_hand_is_clear(tab: BrowserTab, width: Int, height: Int, xs: [F64]) {
 
 // The middle of the palm on the stage, when the hand is this far uphill of where it rests.
 fn palm(tab: BrowserTab, across: F64) -> Vec {
-  box = tab.bounding_box(stage())
-  Camera(vec(box.width, box.height), vec(44.0, -2.64)).to_pixel(vec(70.0 + across, -118.0))
+  camera_in(tab.bounding_box(stage())).to_pixel(vec(70.0 + across, -118.0))
 }
 
 fn is_skin(tab: BrowserTab, at: Vec) -> Bool {
@@ -137,17 +140,19 @@ test "on a sideways phone, a tablet or a small window, the big shop is clear and
 }
 
 test "at every size, with a mouse or touch, nothing covers the hand wherever it rests" {
-  set_time_limit(180s)
+  set_time_limit(300s)
   tab = with_big_shop(each(false, true))
   for key in ["4", "o", "o", "o", "w"] { tab.press(key) }
   wait(100ms)
   expect tab.has_text(css(".advice"), "first. Waiting")
 
-  // The style sheets change just past 704 and 1008 across, and 512 down.
+  // The style sheets change just past 704 and 1020 across, and 512 down, and along a diagonal.
   var widths = List.filled_by(18, i => 760 + 60 * i)
-  widths.extend([320, 480, 640, 704, 705, 1008, 1009, 2560])
+  widths.extend([320, 480, 640, 704, 705, 1009, 1020, 1021, 2560])
   for height in [360, 420, 512, 513, 560, 640, 720, 800, 1000, 1440] {
-    for width in widths.filter(width => width >= 640 or height >= 560) {
+    for width in widths + [561 + height * 88 / 100] {
+      if width < 640 and height < 560 { continue }
+
       // The camera looks further ahead once the car is behind, which puts the hand to the left.
       check_hand_is_clear(tab, width, height, [66.0, 32.0])
     }
