@@ -252,3 +252,36 @@ test "groceries that are perched on an overfilled bag don't keep the hand waitin
   outing.toggle_pace(:walk)
   expect leave(edit outing).first() == :took_last_bag(:middle)
 }
+
+// The pointer takes a grocery from wherever it is, and holds it over the open bag.
+fn lift_over_bag(edit outing: Outing, grocery: Int) {
+  point_at(edit outing, outing.world.motion.bodies[grocery].position)
+  expect outing.pick_up() and outing.world.lifted == :grocery(grocery)
+  point_at(edit outing, vec(0.0, -60.0))
+}
+
+test "the hand waits for a can that's lifted out of the open bag, or off the ground" {
+  var outing = each(with_last_can([]), among(loads.packed(:nothing, 1), [(:can, 60.0)]))
+  lift_over_bag(edit outing, 0)
+  outing.toggle_pace(:walk)
+  expect pass(edit outing, 3.0) == [] and outing.world.carrier.is_waiting()
+  outing.put_down()
+  expect leave(edit outing) == [:took_last_bag(:middle)]
+  receipt = receipt_at_door(edit outing)
+  expect receipt.grams == 1000 and receipt.left_behind == 0 and receipt.seconds.is_near(16.7, 0.1)
+}
+
+test "the last bag stays on the rack while one of its cans is held, and then goes without it" {
+  var outing = with_last_can([])
+  outing.order(:pack(:can))
+  expect pass(edit outing, 1.0) == []
+  lift_over_bag(edit outing, 1)
+  outing.toggle_pace(:walk)
+  expect pass(edit outing, 3.0) == [] and outing.world.haul.grips == [:rack]
+  point_at(edit outing, vec(110.0, -12.0))
+  expect pass(edit outing, 1.0) == []
+  outing.put_down()
+  expect leave(edit outing) == [:took_last_bag(:middle)]
+  receipt = receipt_at_door(edit outing)
+  expect receipt.grams == 1000 and receipt.left_behind == 1
+}

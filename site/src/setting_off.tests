@@ -115,3 +115,20 @@ test "the status line says so when every finger is full" {
   wait_to_leave(tab)
   expect status(tab) == "No finger had room for the last bag." and bag_count(tab) == 8
 }
+
+test "the hand waits for a can that's been lifted out of the open bag, and then brings it" {
+  set_time_limit(180s)
+  tab = after_typing("c")
+  wait(1s)
+  point_at(tab, -9.0, -7.0)
+  tab.pointer_down()
+  point_at(tab, 0.0, -60.0)
+  tab.press("w")
+  wait(3s)
+  expect tab.is_enabled("Pack can") and status(tab) == "Waiting at the car to finish packing."
+  expect tab.is_visible("0.0 kg in the open bag")
+  tab.pointer_up()
+  expect_taken_by(tab, "middle")
+  expect_one_trip(tab, "1.0 kg")
+  expect tab.texts(css(".damage dd")).last() == "16.7 s"
+}
