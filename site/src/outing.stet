@@ -24,6 +24,11 @@ pub type Outing { pub readonly world: World, packer: Packer }
   // There's no walking back.
   claim every method { @world.carrier.x >= old @world.carrier.x }
 
+  // The hand never leaves the car while the pointer holds a grocery.
+  claim every method {
+    if old @world.is_at_car() and old @world.lifted is some(:grocery(_)) { @world.is_at_car() }
+  }
+
   // The record knows when the hand is away. Nothing is then packed at the rack, or hooked from it.
   claim @world.carrier.is_at_car() or @world.haul.has_left_car
   claim every method {

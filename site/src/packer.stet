@@ -118,6 +118,11 @@ pub fn Packer.tick(edit self, edit world: World) -> Report? {
       and world.is_at_car()
   }
 
+  // Nor is it hooked, or the car left, while the pointer holds a grocery.
+  claim if was.is_at_car() and was.lifted is some(:grocery(_)) {
+    taker_in(result) is none and world.is_at_car()
+  }
+
   // With no order, no other bag moves, unless its last handle snaps or its finger gives out.
   claim if waiting.is_empty() {
     every bag in 0..was.haul.bags.size {
