@@ -114,7 +114,7 @@ test "the hand waits for a bag that's being dragged from the rack, until it's on
   expect not world.is_at_car() and world.haul.grams_on(:index) == 1000
 }
 
-test "the hand waits for a grocery that's being dragged from the dock, but not for a fallen one" {
+test "the hand waits for a grocery that's being dragged from the dock, and for a fallen one" {
   var world = World(1)
   _ = world.add_bag()
   world.add_grocery(:box, vec(60.0, -12.0))
@@ -128,6 +128,9 @@ test "the hand waits for a grocery that's being dragged from the dock, but not f
   world.pointer = vec(60.0, -12.0) - world.carrier.outlook()
   expect world.pick_up()
   run(edit world, 1.0)
+  expect world.carrier.is_waiting()
+  world.put_down()
+  run(edit world, 1.0)
   expect not world.is_at_car() and world.haul.grams_in(0) == 1000
 }
 
@@ -136,14 +139,21 @@ test "no grocery can be taken from the dock once the car has been left" {
   expect not world.pick_up_new(:can) and world.haul.groceries.size == 2 and world.lifted is none
 }
 
+// The last grocery is picked up as soon as the car has been left, or at once if the hand stands.
+fn set_off_and_pick_up(edit world: World, pace: Pace) {
+  world.carrier.pace = pace
+  while pace != :stand and world.is_at_car() { world.tick() }
+  grocery = world.motion.bodies.size - 1
+  world.pointer = world.motion.bodies[grocery].position - world.carrier.outlook()
+  expect world.pick_up() and world.lifted == :grocery(grocery)
+}
+
 // A grocery is picked off the path, held for so many ticks of the way, and let go in front of the
 // hand's one bag.
 fn rescuing(kind: Kind, pace: Pace, ticks: Int) -> World {
   var world = hanging([:can])
   world.add_grocery(kind, vec(120.0, -20.0))
-  world.pointer = vec(120.0, -20.0) - world.carrier.outlook()
-  expect world.pick_up()
-  world.carrier.pace = pace
+  set_off_and_pick_up(edit world, pace)
   for _ in 0..ticks {
     world.tick()
     world.pointer = lining.middle(world.motion.nets[0]) - world.carrier.outlook()
@@ -154,13 +164,13 @@ fn rescuing(kind: Kind, pace: Pace, ticks: Int) -> World {
 }
 
 test "a box that's dragged into a bag at a run goes in" {
-  var world = rescuing(:box, :run, each(150, 200, 250, 300))
+  var world = rescuing(:box, :run, each(76, 126, 176, 226))
   run(edit world, 0.8)
   expect world.haul.grams_on(:middle) == 2200
 }
 
 test "an orange gets in though the mouth whips forward just as it's let fall" {
-  var world = rescuing(:orange, :run, 473)
+  var world = rescuing(:orange, :run, 399)
   run(edit world, 0.8)
   expect world.haul.grams_on(:middle) == 1300
 }
@@ -180,12 +190,13 @@ test "at any pace, a grocery that's let go in front of a bag gets into it" (
   expect world.haul.groceries[1].place == :bag(0)
 }
 
-test "at any pace, a grocery that's held stays under the pointer" {
+test "at any pace, a grocery that's held on the path stays under the pointer, and stops nobody" {
   var world = World(1)
+  world.add_grocery(each(Kind.all), vec(120.0, -20.0))
+  pace = each(Pace.all)
+  set_off_and_pick_up(edit world, pace)
   world.pointer = vec(30.0, -60.0)
-  world.add_grocery(each(Kind.all), world.carrier.outlook() + world.pointer)
-  expect world.pick_up()
-  world.carrier.pace = each(Pace.all)
   run(edit world, 4.0)
+  expect world.carrier.speed == pace.speed
   expect (world.motion.bodies[0].position - world.carrier.outlook()).x.is_near(30.0, 1.5)
 }

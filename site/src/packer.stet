@@ -235,7 +235,7 @@ fn Packer.hook_last_bag(self, edit world: World) -> Report? {
   if world.carrier.pace == :stand or not world.is_at_car() or @is_busy() { return none }
   bag = try last_bag.find(world.haul)
   finger = try last_bag.taker(world.haul)
-  if world.is_dragging_from_car() or not world.has_arrived(bag) { return none }
+  if world.is_pointer_packing() or not world.has_arrived(bag) { return none }
   if not world.grip(bag, :finger(finger)) { panic("the finger can take a bag") }
   :took_last_bag(finger)
 }

@@ -32,8 +32,8 @@ pub type World {
   // This is measured from the carrier's outlook, so that it moves with the camera.
   pub pointer: Vec = vec(0.0, 0.0),
 
-  // Whether what's lifted came from the dock or the rack.
-  is_lifted_from_car: Bool = false,
+  // Whether the bag that's lifted came from the rack.
+  is_lifted_from_rack: Bool = false,
   glides: List<Glide> = [],
   rng: Rng,
 }
@@ -236,19 +236,23 @@ fn World.advanced(self, has_orders: Bool) -> World {
 
 // Whether something is on its way to a finger, or is being packed or hooked with the pointer.
 pub fn World.is_loading(self) -> Bool {
-  @is_dragging_from_car() or @glides.any(glide => glide.keeps_carrier())
+  @is_pointer_packing() or @glides.any(glide => glide.keeps_carrier())
 }
 
-pub fn World.is_dragging_from_car(self) -> Bool { @lifted is not none and @is_lifted_from_car }
+// Whether the pointer has a grocery, wherever that came from, or the bag from the rack.
+pub fn World.is_pointer_packing(self) -> Bool {
+  lifted = @lifted else return false
+  lifted is not :bag(_, _, _) or @is_lifted_from_rack
+}
 
-// Whether a grocery is on its way into the open bag, or has been brought over it from the dock.
+// Whether a grocery is on its way into the open bag, or is being held over it.
 pub fn World.is_filling_open_bag(self) -> Bool {
   bag = @haul.find_bag(:rack) else return false
   if @lifted is some(:toss(_, target, _)) and target == bag { return true }
   any grocery, body in @motion.bodies {
     @haul.groceries[grocery].place == :air
       and rack.may_catch(body)
-      and if @lifted == :grocery(grocery) { @is_lifted_from_car } else { @is_flying(grocery) }
+      and (@lifted == :grocery(grocery) or @is_flying(grocery))
   }
 }
 
@@ -334,7 +338,7 @@ pub fn World.pick_up(edit self) -> Bool {
   picked = lift.pick(@haul, @motion, @pointer_place()) else return false
   @lifted = copy picked
   if picked is :grocery(grocery) and @grabbed?.moves(grocery) == true { @grabbed = none }
-  @is_lifted_from_car = picked is :bag(bag, _, _) and @haul.grips[bag] == :rack
+  @is_lifted_from_rack = picked is :bag(bag, _, _) and @haul.grips[bag] == :rack
   if picked is :bag(bag, _, _) { _ = @grip(bag, :lifted) }
   true
 }
@@ -353,7 +357,6 @@ pub fn World.pick_up_new(edit self, kind: Kind) -> Bool {
   @put_down()
   @add_grocery(kind, @pointer_place() - vec(0.0, kind.height / 2.0))
   @lifted = :grocery(@haul.groceries.size - 1)
-  @is_lifted_from_car = true
   true
 }
 
