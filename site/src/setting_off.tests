@@ -132,3 +132,31 @@ test "the hand waits for a can that's been lifted out of the open bag, and then 
   expect_one_trip(tab, "1.0 kg")
   expect tab.texts(css(".damage dd")).last() == "16.7 s"
 }
+
+fn drop_can_at(tab: BrowserTab, x: F64, y: F64) {
+  tab.hover("Pack can")
+  tab.pointer_down()
+  point_at(tab, x, y)
+  wait(500ms)
+  tab.pointer_up()
+}
+
+test "a finger waits for a can that has just been dropped in the bag, and not for one beside it" {
+  set_time_limit(120s)
+  refusal = "Put something in the open bag first."
+  tab = after_typing("")
+  drop_can_at(tab, 0.0, -28.0)
+  wait(100ms)
+  tab.press("1")
+  for _ in 0..40 {
+    wait(50ms)
+    expect status(tab) != refusal
+  }
+
+  expect finger_loads(tab) == ["1.0 kg", "0.0 kg", "0.0 kg", "0.0 kg"]
+  tab.click("Start over")
+  drop_can_at(tab, 110.0, -40.0)
+  tab.press("1")
+  wait(50ms)
+  expect status(tab) == refusal and bag_count(tab) == 0
+}
