@@ -34,8 +34,11 @@ pub type Packer {
   orders: Deque<Order> = Deque(),
   ticks_since_drop: Int = ticks_to_land,
 
-  // This also counts what the player drops or throws at the open bag. No order waits for it.
+  // This counts anything that's on its way into the open bag, and the last bag waits for it.
   ticks_since_filling: Int = ticks_to_land,
+
+  // Whether what the player dropped or threw at the open bag has yet to land.
+  is_awaiting_throw: Bool = false,
 }
 
 pub fn Packer.new() -> Packer { Packer {} }
@@ -195,8 +198,11 @@ fn Packer.work(edit self, edit world: World) -> Report? {
   @ticks_since_drop += 1
   @ticks_since_filling += 1
   if world.is_at_car() and world.is_filling_open_bag() { @ticks_since_filling = 0 }
+  if world.has_just_thrown { @is_awaiting_throw = true }
+  if @ticks_since_filling >= ticks_to_land { @is_awaiting_throw = false }
   restock(edit world)
   order = @orders.first() else return @hook_last_bag(edit world)
+  if order is :hook(_) and @is_awaiting_throw { return none }
   pause = if order is :hook(_) { ticks_to_land } else { ticks_between_drops }
   if @ticks_since_drop < pause or world.grabbed is not none { return none }
 

@@ -12,13 +12,16 @@ pub const half_width = 15.5
 
 pub fn peg(side: Side) -> Vec { base + vec(side.sign * net.width / 2.0, -net.height) }
 
+// This is negative for a grocery that's below the open bag's mouth.
+pub fn height_above(body: Body) -> F64 { base.y - net.width - body.position.y }
+
 // Whether a grocery that's flying freely will come down in the open bag's mouth, or on its rim.
 pub fn may_catch(body: Body) -> Bool {
   (position, velocity) = (body.position, body.velocity)
-  height = base.y - net.width - position.y
-  if height < 0.0 { return false }
-  seconds = ((velocity.y * velocity.y + 2.0 * gravity * height).sqrt() - velocity.y) / gravity
-  (position.x + velocity.x * seconds - base.x).abs() < half_width + body.radius
+  squared_speed_at_mouth = velocity.y * velocity.y + 2.0 * gravity * height_above(body)
+  if squared_speed_at_mouth < 0.0 { return false }
+  seconds = (squared_speed_at_mouth.sqrt() - velocity.y) / gravity
+  seconds >= 0.0 and (position.x + velocity.x * seconds - base.x).abs() < half_width + body.radius
 }
 
 // The gap from the nearer post to a point that's between them.

@@ -32,6 +32,9 @@ pub type World {
   // This is measured from the carrier's outlook, so that it moves with the camera.
   pub pointer: Vec = vec(0.0, 0.0),
 
+  // Whether the pointer has dropped or thrown a grocery toward the open bag since the last tick.
+  pub readonly has_just_thrown: Bool = false,
+
   // Whether the bag that's lifted came from the rack.
   is_lifted_from_rack: Bool = false,
   glides: List<Glide> = [],
@@ -245,14 +248,18 @@ pub fn World.is_pointer_packing(self) -> Bool {
   lifted is not :bag(_, _, _) or @is_lifted_from_rack
 }
 
-// Whether a grocery is on its way into the open bag, or is being held over it.
+// Whether a grocery is on its way into the open bag. One that's being held isn't, and nor is one
+// that has yet to bounce up to it.
 pub fn World.is_filling_open_bag(self) -> Bool {
+  if @has_just_thrown { return true }
   bag = @haul.find_bag(:rack) else return false
   if @lifted is some(:toss(_, target, _)) and target == bag { return true }
   any grocery, body in @motion.bodies {
     @haul.groceries[grocery].place == :air
+      and @lifted != :grocery(grocery)
+      and rack.height_above(body) >= 0.0
       and rack.may_catch(body)
-      and (@lifted == :grocery(grocery) or @is_flying(grocery))
+      and @is_flying(grocery)
   }
 }
 
@@ -272,6 +279,7 @@ fn World.advance(edit self, has_orders: Bool) {
   claim if old @lifted is some(:grocery(held)) { @lifted == :grocery(held) }
 
   @ticks += 1
+  @has_just_thrown = false
   @carrier.tick(@haul.carried_grams(), has_orders or @is_loading())
   if not @carrier.is_at_car() { @haul.leave_car() }
   if @carrier.is_at_door() { @haul.reach_door() }
@@ -382,9 +390,13 @@ pub fn World.landing(self) -> Grip? {
 pub fn World.put_down(edit self) {
   match copy @lifted {
     some(:grocery(grocery)) => {
-      ends_at = @ticks + lift.toss_ticks
-      @lifted =
-        lift.bag_at(@haul, @motion, @pointer_place()).map(bag => Lift.toss(grocery, bag, ends_at))
+      if lift.bag_at(@haul, @motion, @pointer_place()) is some(bag) {
+        @lifted = :toss(grocery, bag, @ticks + lift.toss_ticks)
+        if @haul.grips[bag] == :rack { @has_just_thrown = true }
+      } else {
+        @lifted = none
+        if rack.may_catch(@motion.bodies[grocery]) { @has_just_thrown = true }
+      }
     }
     some(:bag(bag, tips, _)) => {
       _ = @grip(bag, @landing() else :loose, velocity: tips.velocity)
