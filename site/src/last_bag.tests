@@ -285,3 +285,28 @@ test "the last bag stays on the rack while one of its cans is held, and then goe
   receipt = receipt_at_door(edit outing)
   expect receipt.grams == 1000 and receipt.left_behind == 1
 }
+
+test "packing after Stop isn't timed" {
+  var outing = Outing(:nothing, 1)
+  outing.toggle_pace(:walk)
+  expect pass(edit outing, 0.2) == []
+  outing.toggle_pace(:walk)
+  outing.order(:pack(:can))
+  expect pass(edit outing, 30.0) == []
+  outing.toggle_pace(:walk)
+  expect leave(edit outing) == [:took_last_bag(:middle)]
+  receipt = receipt_at_door(edit outing)
+  expect receipt.grams == 1000 and 16.5 <= receipt.seconds <= 17.2
+}
+
+test "a stop on the path is timed" {
+  var outing = with_last_can([])
+  outing.toggle_pace(:walk)
+  expect leave(edit outing) == [:took_last_bag(:middle)]
+  for seconds in [2.0, 5.0] {
+    expect pass(edit outing, seconds) == []
+    outing.toggle_pace(:walk)
+  }
+
+  expect receipt_at_door(edit outing).seconds.is_near(21.7, 0.1)
+}
