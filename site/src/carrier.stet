@@ -41,6 +41,11 @@ pub type Carrier {
   claim @x >= start_x and 0.0 <= @speed <= 151.0
   claim every method { @x >= old @x }
 
+  // The clock never runs while they stand at the car.
+  claim every method {
+    if is_by_car(@x) and @x == old @x { identical(@seconds_out, old @seconds_out) }
+  }
+
 pub fn Carrier.new() -> Carrier { Carrier {} }
 
 pub fn Carrier.aim_at(edit self, offset: Vec) { @aim = offset.max(reach_least).min(reach_most) }
@@ -71,6 +76,11 @@ pub fn Carrier.tick(edit self, grams: Int, is_packing: Bool) {
   // The wait isn't timed, and nothing but an order at the car makes them wait.
   claim @is_waiting() == (is_packing and old @is_at_car() and @pace != :stand)
   claim if @is_waiting() { identical(@seconds_out, old @seconds_out) }
+
+  // Between the car and the door, every tick counts.
+  claim if not @is_at_car() and not old @is_at_door() {
+    identical(@seconds_out, old @seconds_out + tick_seconds)
+  }
 
   @is_kept_at_car = is_packing and @is_at_car()
   @step_forward()
