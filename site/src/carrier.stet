@@ -31,7 +31,7 @@ pub type Carrier {
   pub pace: Pace = :stand,
   pub readonly speed: F64 = 0.0,
   strides: F64 = 0.0,
-  pub readonly seconds_out: F64 = 0.0,  // This is the time from setting off to reaching the door.
+  pub readonly seconds_out: F64 = 0.0,  // This is the trip's time, less any wait at the car.
   aim: Vec = vec(0.0, 0.0),             // This is where the hand should be, from where it rests.
   swing: Chaser = Chaser { position: vec(0.0, 0.0) },
   jiggle_left: F64 = 0.0,
@@ -102,10 +102,10 @@ fn Carrier.step_forward(edit self) {
   @speed += change.clamp(-acceleration * tick_seconds, acceleration * tick_seconds)
 
   // An order can come when they're already moving, and too fast to slow down in time.
-  next_x = @x + @speed * tick_seconds
+  (last_x, next_x) = (copy @x, @x + @speed * tick_seconds)
   if is_by_car(next_x) or not @is_kept_at_car { @x = next_x }
   @strides += (1.3 + @speed / 110.0) * tick_seconds
-  if @x > start_x and not @is_waiting() { @seconds_out += tick_seconds }
+  if not @is_at_car() or (@x > last_x and not @is_waiting()) { @seconds_out += tick_seconds }
 }
 
 // The hand bobs at each stride, and more the faster they go.
