@@ -1,11 +1,36 @@
 import test_tabs { becomes_true, css, role, wait }
-import ./screen { grocery_count, has_hand_at, opened, pixel, point_at, stage, tally }
+import ./screen {
+  after_typing, finger_loads, grocery_count, has_hand_at, opened, pixel, point_at, press_all,
+  receipt_at_door, stage, status, tally, time_on_receipt, wait_to_leave,
+}
 
 with test_tabs
 
 test "the page opens with three bags on the hand" {
   tab = opened()
   expect tally(tab) == ["10.3 kg", "16", "0", "0"] and has_hand_at(tab, 0.0, 0.0)
+}
+
+test "two cans and a milk get home in one trip, whose record outlasts a lighter one" {
+  set_time_limit(240s)
+  tab = after_typing("c c 1 m w")
+  expect tab.has_text(css(".hook h2"), "Hook") and tab.is_visible("13 spare bags")
+  wait_to_leave(tab)
+  expect finger_loads(tab) == ["2.0 kg", "2.1 kg", "0.0 kg", "0.0 kg"]
+  expect status(tab) == "Your middle finger took the last bag."
+  expect tab.is_visible("No going back now") and tab.texts(css(".hook h2")) == ["Pass"]
+  expect receipt_at_door(tab)[..3] == ["One trip!", "4.1 kg", "Left behind 0"]
+  expect tab.texts(css(".goods div")) == ["2 Cans 2.0 kg", "1 Milk 2.1 kg", "Brought in 4.1 kg"]
+  expect time_on_receipt(tab) == "16.7 s" and tab.is_visible("Your heaviest single trip yet!")
+
+  tab.press("space")
+  expect tally(tab) == ["0.0 kg", "0", "0", "0"] and tab.is_visible("13 spare bags")
+  press_all(tab, "o w")
+  expect receipt_at_door(tab)[1] == "0.3 kg"
+  expect tab.is_visible("Your heaviest single trip is 4.1 kg.")
+  tab.press("escape")
+  expect not tab.is_visible(role(:dialog)) and finger_loads(tab)[1] == "0.3 kg"
+  expect status(tab) == "Home at last. Start over for another trip."
 }
 
 test "the hand follows a drag, and goes back when it's let go" {
@@ -43,6 +68,19 @@ test "an arrow key swings the hand while it's held" {
   tab.key_up("right")
   wait(1s)
   expect has_hand_at(tab, 0.0, 0.0)
+}
+
+test "two arrow keys add up, and each is let go by itself" {
+  tab = after_typing("")
+  for key in ["right", "down"] { tab.key_down(key) }
+  wait(1s)
+  expect has_hand_at(tab, 37.0, 30.0) and not has_hand_at(tab, 0.0, 30.0)
+  tab.key_up("right")
+  wait(1s)
+  expect has_hand_at(tab, 0.0, 30.0) and not has_hand_at(tab, 37.0, 30.0)
+  tab.key_up("down")
+  wait(1s)
+  expect has_hand_at(tab, 0.0, 0.0) and not has_hand_at(tab, 0.0, 30.0)
 }
 
 test "enough jiggling spills the groceries, and every one is still counted" {

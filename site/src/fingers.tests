@@ -1,7 +1,7 @@
 // Tiring and passing on the page, from the keys to the receipt.
 import test_tabs { BrowserTab, becomes_true, css, role, wait }
 import ./screen {
-  after_typing, finger_loads, grips, opened, receipt_at_door, status, wait_to_leave,
+  after_typing, finger_loads, grips, opened, press_all, receipt_at_door, status, wait_to_leave,
 }
 
 with test_tabs
@@ -126,10 +126,6 @@ test "a pass half way gets the big shop home" {
   expect finger_loads(tab)[2..] == ["4.2 kg", "7.8 kg"]
   receipt = receipt_at_door(tab)
   expect receipt[1..3] == ["25.7 kg", "Left behind 0"] and receipt[5] == "Fingers gave out 0"
-}
-
-fn press_all(tab: BrowserTab, keys: Str) {
-  for key in keys.words() { tab.press(key) }
 }
 
 fn marked(tab: BrowserTab) -> List<Text> {

@@ -12,12 +12,17 @@ pub fn opened() -> BrowserTab {
   tab
 }
 
+// Presses each of these keys in turn, with no pause.
+pub fn press_all(tab: BrowserTab, keys: Str) {
+  for key in keys.words() { tab.press(key) }
+}
+
 // Starts empty-handed, and types the keys with no pause.
 pub fn after_typing(keys: Str) -> BrowserTab {
   tab = opened()
   tab.type("Shopping", "Empty-handed")
   tab.focus("Jiggle")
-  for key in keys.words() { tab.press(key) }
+  press_all(tab, keys)
   tab
 }
 
@@ -68,6 +73,10 @@ pub fn wait_to_leave(tab: BrowserTab) {
 pub fn receipt_at_door(tab: BrowserTab) -> List<Text> {
   expect becomes_true(20s, () => tab.is_visible(role(:dialog)))
   tab.texts(css(".receipt h2, .total dd, .damage div:not(:last-child)"))
+}
+
+pub fn time_on_receipt(tab: BrowserTab) -> Text {
+  tab.texts(css(".damage div:last-child dd")).join(" ")
 }
 
 // Each finger's grip, as a screen reader is told it.

@@ -1,7 +1,8 @@
 // The last bag on the page, from the keys to the receipt.
 import test_tabs { BrowserTab, becomes_true, css, role, wait }
 import ./screen {
-  after_typing, finger_loads, opened, point_at, receipt_at_door, status, wait_to_leave,
+  after_typing, finger_loads, grocery_count, opened, point_at, press_all, receipt_at_door, status,
+  time_on_receipt, wait_to_leave,
 }
 
 with test_tabs
@@ -116,6 +117,25 @@ test "the status line says so when every finger is full" {
   expect status(tab) == "No finger had room for the last bag." and bag_count(tab) == 8
 }
 
+test "a bag that a full finger has refused is still the last bag" {
+  set_time_limit(180s)
+  tab = after_typing("c 1 c 1 c 1")
+  expect becomes_true(10s, () => status(tab) == "Your index finger has two bags already.")
+  expect finger_loads(tab)[0] == "2.0 kg" and tab.is_visible("1.0 kg in the open bag")
+  tab.press("w")
+  expect_taken_by(tab, "middle")
+  expect_one_trip(tab, "3.0 kg")
+}
+
+test "a last bag that breaks on its way up doesn't stop the hand" {
+  set_time_limit(180s)
+  tab = after_typing("e e c w")
+  wait_to_leave(tab)
+  expect receipt_at_door(tab)[..4]
+    == ["Well, you made it home.", "0.0 kg", "Left behind 3", "Handles snapped 2"]
+  expect time_on_receipt(tab) == "16.7 s"
+}
+
 test "the hand waits for a can that's been lifted out of the open bag, and then brings it" {
   set_time_limit(180s)
   tab = after_typing("c")
@@ -159,4 +179,28 @@ test "a finger waits for a can that has just been dropped in the bag, and not fo
   tab.press("1")
   wait(50ms)
   expect status(tab) == refusal and bag_count(tab) == 0
+}
+
+test "no new bag opens while a hanging one is held by the rack, and Walk waits for that" {
+  set_time_limit(240s)
+  tab = after_typing("")
+  tab.key_down("left")
+  wait(1s)
+  press_all(tab, "c 1 c w")
+  wait(10s)
+  expect grocery_count(tab) == 1 and not tab.has_text(css(".hook h2"), "in the open bag")
+  expect status(tab) == "Waiting at the car to finish packing."
+  tab.key_up("left")
+  expect_taken_by(tab, "middle")
+  expect_one_trip(tab, "2.0 kg")
+  expect time_on_receipt(tab) == "16.7 s"
+}
+
+test "a finger waits for a can that's falling from high up, though an orange was ordered since" {
+  set_time_limit(120s)
+  tab = after_typing("")
+  drop_can_at(tab, 0.0, -100.0)
+  press_all(tab, "o 1")
+  wait(4s)
+  expect finger_loads(tab)[0] == "1.3 kg" and tab.is_visible("0.0 kg in the open bag")
 }
