@@ -70,11 +70,11 @@ pub fn Carrier.is_at_door(self) -> Bool { @x >= path.door_x }
 
 pub fn Carrier.meters_to_go(self) -> Int { ((path.door_x - @x) / 100.0).ceil().to_int_clamped(0) }
 
-pub fn Carrier.tick(edit self, grams: Int, is_packing: Bool) {
-  claim if is_packing and old @is_at_car() { @is_at_car() }
+pub fn Carrier.tick(edit self, grams: Int, must_wait: Bool) {
+  claim if must_wait and old @is_at_car() { @is_at_car() }
 
-  // The wait isn't timed, and nothing but an order at the car makes them wait.
-  claim @is_waiting() == (is_packing and old @is_at_car() and @pace != :stand)
+  // They only wait at the car, and only when they're told to. The wait isn't timed.
+  claim @is_waiting() == (must_wait and old @is_at_car() and @pace != :stand)
   claim if @is_waiting() { identical(@seconds_out, old @seconds_out) }
 
   // Between the car and the door, every tick counts.
@@ -82,7 +82,7 @@ pub fn Carrier.tick(edit self, grams: Int, is_packing: Bool) {
     identical(@seconds_out, old @seconds_out + tick_seconds)
   }
 
-  @is_kept_at_car = is_packing and @is_at_car()
+  @is_kept_at_car = must_wait and @is_at_car()
   @step_forward()
   @jiggle_left = max(@jiggle_left - tick_seconds, 0.0)
   turn = tau * @jiggle_left / jiggle_seconds

@@ -169,6 +169,11 @@ pub fn Haul.bags_left(self) -> Int {
   bags_on_roll - @bags.size
 }
 
+// A bag that's being dragged could yet be put on the rack.
+pub fn Haul.is_out_of_bags(self) -> Bool {
+  @bags_left() == 0 and not @grips.any(grip => grip is :rack | :lifted)
+}
+
 pub fn Haul.add_grocery(edit self, kind: Kind) {
   require not @has_left_car
   proved require not @has_left_car and not @is_sold_out()

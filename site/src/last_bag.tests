@@ -310,3 +310,34 @@ test "a stop on the path is timed" {
 
   expect receipt_at_door(edit outing).seconds.is_near(21.7, 0.1)
 }
+
+test "the hand waits for a bag that's being dragged from the rack, until it's on a finger" {
+  var outing = with_last_can([])
+  point_at(edit outing, vec(0.0, -42.0))
+  expect outing.pick_up()
+  outing.toggle_pace(:run)
+  expect pass(edit outing, 2.0) == []
+  point_at(edit outing, outing.world.carrier.hand().crook(:index))
+  outing.put_down()
+  expect pass(edit outing, 1.0) == []
+  expect outing.world.carrier.is_waiting() and outing.world.carrier.x == carrier.start_x
+  expect pass(edit outing, 2.0) == []
+  expect not outing.world.is_at_car() and outing.world.haul.grams_on(:index) == 1000
+}
+
+test "the hand waits for a grocery that's being dragged from the dock, and for a fallen one" {
+  var outing = among(loads.packed(:nothing, 1), [(:box, -6.0)])
+  point_at(edit outing, vec(0.0, -12.0))
+  expect outing.pick_up_new(:can)
+  outing.toggle_pace(:run)
+  expect pass(edit outing, 2.0) == [] and outing.world.carrier.is_waiting()
+  outing.put_down()
+  expect pass(edit outing, 0.7) == []
+  point_at(edit outing, vec(60.0, -12.0))
+  expect outing.pick_up() and pass(edit outing, 1.0) == [] and outing.world.carrier.is_waiting()
+  outing.put_down()
+  expect outing.tick() == :took_last_bag(:middle)
+  while outing.world.is_bag_rising() { expect outing.tick() is none }
+  expect pass(edit outing, 1.0) == []
+  expect not outing.world.is_at_car() and outing.world.haul.grams_in(0) == 1000
+}

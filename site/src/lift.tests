@@ -1,5 +1,6 @@
 import ./carrier { Pace }
 import ./goods { Kind }
+import ./outing { among }
 import ./world { World, hanging, pack, run, snap }
 
 fn drag(edit world: World, from: Vec, to: Vec, seconds: F64) {
@@ -99,44 +100,10 @@ test "nor does it take a grocery, whether that's let go over it or in front of i
   expect world.haul.groceries.map(grocery => grocery.place) == [:bag(0), :ground]
 }
 
-test "the hand waits for a bag that's being dragged from the rack, until it's on a finger" {
-  var world = World(1)
-  _ = pack(edit world, [:can])
-  world.pointer = vec(0.0, -42.0) - world.carrier.outlook()
-  expect world.pick_up()
-  world.carrier.pace = :run
-  run(edit world, 2.0)
-  world.pointer = world.carrier.hand().crook(:index) - world.carrier.outlook()
-  world.put_down()
-  run(edit world, 1.0)
-  expect world.carrier.is_waiting() and world.carrier.x == carrier.start_x
-  run(edit world, 2.0)
-  expect not world.is_at_car() and world.haul.grams_on(:index) == 1000
-}
-
-test "the hand waits for a grocery that's being dragged from the dock, and for a fallen one" {
-  var world = World(1)
-  _ = world.add_bag()
-  world.add_grocery(:box, vec(60.0, -12.0))
-  world.pointer = vec(0.0, -12.0) - world.carrier.outlook()
-  expect world.pick_up_new(:can)
-  world.carrier.pace = :run
-  run(edit world, 2.0)
-  expect world.carrier.is_waiting()
-  world.put_down()
-  run(edit world, 0.7)
-  world.pointer = vec(60.0, -12.0) - world.carrier.outlook()
-  expect world.pick_up()
-  run(edit world, 1.0)
-  expect world.carrier.is_waiting()
-  world.put_down()
-  run(edit world, 1.0)
-  expect not world.is_at_car() and world.haul.grams_in(0) == 1000
-}
-
 test "no grocery can be taken from the dock once the car has been left" {
-  var world = just_left()
-  expect not world.pick_up_new(:can) and world.haul.groceries.size == 2 and world.lifted is none
+  var outing = among(just_left(), [])
+  expect not outing.pick_up_new(:can)
+  expect outing.world.haul.groceries.size == 2 and outing.world.lifted is none
 }
 
 // The last grocery is picked up as soon as the car has been left, or at once if the hand stands.

@@ -3,7 +3,7 @@
 import ./carrier { Pace }
 import ./geometry { Vec }
 import ./goods { Kind }
-import ./haul { Finger }
+import ./haul { Finger, Grocery }
 import ./loads { Load }
 import ./packer { Order, Packer, Report }
 import ./passing { Snag }
@@ -111,9 +111,30 @@ pub fn Outing.drop_bag(edit self, bag: Int) { _ = @world.grip(bag, :loose) }
 pub fn Outing.point_at(edit self, place: Vec) { @world.pointer = place }
 
 // Returns false if there's nothing under the pointer to pick up.
-pub fn Outing.pick_up(edit self) -> Bool { @world.pick_up() }
+pub fn Outing.pick_up(edit self) -> Bool {
+  @put_down()
+  @world.pick_up()
+}
 
 // Returns false if the car is empty or has been left.
-pub fn Outing.pick_up_new(edit self, kind: Kind) -> Bool { @world.pick_up_new(kind) }
+pub fn Outing.pick_up_new(edit self, kind: Kind) -> Bool {
+  spec was = old @world
+  claim result == (was.is_at_car() and was.haul.groceries.size < 64)
+  claim if result {
+    @world.haul.groceries == was.haul.groceries + [Grocery { kind, place: :air }]
+      and @world.lifted == :grocery(was.haul.groceries.size)
+  } else {
+    identical(self, old self)
+  }
 
-pub fn Outing.put_down(edit self) { @world.put_down() }
+  if not @world.is_at_car() or @world.haul.is_sold_out() { return false }
+  @put_down()
+  @world.pick_up_new(kind)
+  true
+}
+
+pub fn Outing.put_down(edit self) {
+  held = copy @world.lifted
+  @world.put_down()
+  if held is some(:grocery(grocery)) { @packer.waits.note_release(@world, grocery) }
+}

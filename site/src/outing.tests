@@ -2,15 +2,26 @@
 import ./geometry { vec }
 import ./grab { stand }
 import ./haul { Finger, Place, Tally }
+import ./world { swing_held }
 
 // Returns the reports.
-pub fn pass(edit outing: Outing, seconds: F64) -> List<Report> {
+pub fn play_ticks(edit outing: Outing, ticks: Int) -> List<Report> {
   var reports = List<Report>()
-  for _ in 0..(seconds * 120.0).to_int_clamped() {
+  for _ in 0..ticks {
     if outing.tick() is some(report) { reports.push(report) }
   }
 
   reports
+}
+
+pub fn pass(edit outing: Outing, seconds: F64) -> List<Report> {
+  play_ticks(edit outing, (seconds * 120.0).to_int_clamped())
+}
+
+// The pointer lets go of its grocery, just as that has this position and velocity.
+pub fn fling(edit outing: Outing, position: Vec, velocity: Vec) {
+  swing_held(edit outing.world, position, velocity)
+  outing.put_down()
 }
 
 // Groceries stand this far uphill of the hand.

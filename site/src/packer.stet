@@ -10,12 +10,8 @@ import ./last_bag
 import ./lift
 import ./net
 import ./rack
+import ./waiting { Waits }
 import ./world { World }
-
-const ticks_between_drops = 32
-
-// A grocery has landed by this time, so its bag can be lifted.
-const ticks_to_land = 60
 
 pub type Order = pack(Kind) | hook(Finger) | grab
 
@@ -30,16 +26,7 @@ pub type Report =
   | took_last_bag(Finger)
   | left_last_bag
 
-pub type Packer {
-  orders: Deque<Order> = Deque(),
-  ticks_since_drop: Int = ticks_to_land,
-
-  // This counts anything that's on its way into the open bag, and the last bag waits for it.
-  ticks_since_filling: Int = ticks_to_land,
-
-  // Whether what the player dropped or threw at the open bag has yet to land.
-  is_awaiting_throw: Bool = false,
-}
+pub type Packer { orders: Deque<Order> = Deque(), pub waits: Waits = Waits() }
 
 pub fn Packer.new() -> Packer { Packer {} }
 
@@ -69,17 +56,12 @@ pub fn Packer.grab(edit self, edit world: World) -> Report? {
     has_fetched(was, world, result)
   }
 
-  if world.is_at_car() and not is_out_of_bags(world) {
+  if world.is_at_car() and not world.haul.is_out_of_bags() {
     @order(world, :grab)
     return none
   }
 
   if world.grabbed is none { fetch(edit world) } else { none }
-}
-
-// A bag that's being dragged could yet be put on the rack.
-fn is_out_of_bags(world: World) -> Bool {
-  world.haul.bags_left() == 0 and not world.haul.grips.any(grip => grip is :rack | :lifted)
 }
 
 // Works for a tick and then runs the world for it, so that the carrier always knows whether to
@@ -99,10 +81,10 @@ pub fn Packer.tick(edit self, edit world: World) -> Report? {
     == (old world.haul.has_reached_door or world.carrier.is_at_door())
 
   // Orders are taken in turn, and none is thrown away unless the bags have run out.
-  spec waiting = (old @orders).items()
+  spec queued = (old @orders).items()
   claim result == :out_of_bags
-    or @orders.items() == waiting
-    or (not waiting.is_empty() and @orders.items() == waiting[1..])
+    or @orders.items() == queued
+    or (not queued.is_empty() and @orders.items() == queued[1..])
 
   // It never makes the pointer let go of a grocery.
   claim if old world.lifted is some(:grocery(held)) { world.lifted == :grocery(held) }
@@ -114,7 +96,7 @@ pub fn Packer.tick(edit self, edit world: World) -> Report? {
   // The last bag is only hooked after the orders, for a hand that's been told to go.
   spec was = old world
   claim if taker_in(result) is some(finger) {
-    waiting.is_empty()
+    queued.is_empty()
       and was.carrier.pace != :stand
       and last_bag.is_waiting(was.haul)
       and last_bag.is_taker(was.haul, finger)
@@ -126,8 +108,13 @@ pub fn Packer.tick(edit self, edit world: World) -> Report? {
     taker_in(result) is none and world.is_at_car()
   }
 
+  // The hand waits for whatever the pointer is packing, and for a bag on its way to a finger.
+  claim if was.is_at_car() and (was.has_grocery_or_open_bag() or was.is_bag_rising()) {
+    world.is_at_car()
+  }
+
   // With no order, no other bag moves, unless its last handle snaps or its finger gives out.
-  claim if waiting.is_empty() {
+  claim if queued.is_empty() {
     every bag in 0..was.haul.bags.size {
       grip = last_bag.grip_after(was.haul, taker_in(result), bag)
       is_kept = world.haul.bags[bag].can_hang() and not world.haul.has_let_go(grip)
@@ -140,9 +127,10 @@ pub fn Packer.tick(edit self, edit world: World) -> Report? {
     last_bag.is_hand_full(was.haul)
   }
 
+  @waits.watch(world)
   report = @work(edit world)
   has_last_bag = world.is_at_car() and last_bag.find(world.haul) is not none
-  world.tick(has_orders: @is_busy() or (has_last_bag and last_bag.taker(world.haul) is not none))
+  world.tick(must_wait: not @orders.is_empty() or @waits.delays_hand(world))
   if report is none and has_last_bag and not world.is_at_car() { return :left_last_bag }
   report
 }
@@ -151,13 +139,7 @@ spec fn taker_in(report: Report?) -> Finger? {
   if report is some(:took_last_bag(finger)) { finger } else { none }
 }
 
-// Whether an order is waiting, or a grocery has yet to land.
-fn Packer.is_busy(self) -> Bool {
-  not @orders.is_empty() or min(@ticks_since_drop, @ticks_since_filling) < ticks_to_land
-}
-
-// Carries out the next order if it can. One that can never be carried out is dropped, and this says
-// why.
+// All that's done at the rack in one tick.
 fn Packer.work(edit self, edit world: World) -> Report? {
   proved require @is_in_reach(world)
   claim identical(world.lifted, old world.lifted)
@@ -165,7 +147,7 @@ fn Packer.work(edit self, edit world: World) -> Report? {
   claim world.haul.has_reached_door == old world.haul.has_reached_door
 
   // A load only changes here as a bag is hooked, and the carrier then waits for that bag.
-  claim (world.is_at_car() and world.is_loading()) or world.haul.has_same_loads(old world.haul)
+  claim (world.is_at_car() and world.is_bag_rising()) or world.haul.has_same_loads(old world.haul)
 
   // A bag that's hooked unasked keeps its groceries and its wear.
   claim if taker_in(result) is not none {
@@ -182,7 +164,7 @@ fn Packer.work(edit self, edit world: World) -> Report? {
       and last_bag.is_waiting(was.haul)
       and last_bag.is_taker(was.haul, finger)
       and world.is_at_car()
-      and world.is_loading()
+      and world.is_bag_rising()
   }
 
   claim if (old @orders).is_empty() {
@@ -191,42 +173,43 @@ fn Packer.work(edit self, edit world: World) -> Report? {
     }
   }
 
-  claim if last_bag.is_waiting(was.haul) and not world.is_loading() {
+  claim if last_bag.is_waiting(was.haul) and not world.is_bag_rising() {
     last_bag.is_waiting(world.haul) and world.haul.grips == was.haul.grips
   }
 
-  @ticks_since_drop += 1
-  @ticks_since_filling += 1
-  if world.is_at_car() and world.is_filling_open_bag() { @ticks_since_filling = 0 }
-  if world.has_just_thrown { @is_awaiting_throw = true }
-  if @ticks_since_filling >= ticks_to_land { @is_awaiting_throw = false }
   restock(edit world)
-  order = @orders.first() else return @hook_last_bag(edit world)
-  if order is :hook(_) and @is_awaiting_throw { return none }
-  pause = if order is :hook(_) { ticks_to_land } else { ticks_between_drops }
-  if @ticks_since_drop < pause or world.grabbed is not none { return none }
+  if @orders.is_empty() { @hook_last_bag(edit world) } else { @take_next_order(edit world) }
+}
 
-  bag = world.haul.find_bag(:rack) else {
-    if not is_out_of_bags(world) { return none }
+// Carries out the next order, unless it has to wait. One that can never be carried out is dropped,
+// and this says why.
+fn Packer.take_next_order(edit self, edit world: World) -> Report? {
+  proved require world.is_at_car()
 
-    // A grab can still go to a bag on the hand.
-    if order == :grab {
-      @orders.pop_front()
-      return @grab_in_turn(edit world)
+  order = copy try @orders.first()
+  must_wait = if order is :hook(_) {
+    @waits.delays_finger(world)
+  } else {
+    @waits.delays_drop(world)
+  }
+
+  if must_wait { return none }
+  @orders.pop_front()
+  match (order, world.haul.find_bag(:rack)) {
+    (:grab, _) => @grab_in_turn(edit world)
+    (:pack(kind), some(bag)) => @drop(edit world, bag, kind)
+    (:hook(finger), some(bag)) => hook(edit world, bag, finger)
+    (_, none) => {
+      // A grab can still go to a bag on the hand.
+      @orders.retain(later => later == :grab)
+      :out_of_bags
     }
-
-    @orders.retain(waiting => waiting == :grab)
-    return :out_of_bags
   }
+}
 
-  // A bag that has been put back may still be on its way.
-  if not world.has_arrived(bag) { return none }
-  match try @orders.pop_front() {
-    :pack(kind) => @drop(edit world, bag, kind)
-    :grab => @grab_in_turn(edit world)
-    :hook(_) if world.haul.grams_in(bag) == 0 => :bag_is_empty
-    :hook(finger) => if world.grip(bag, :finger(finger)) { none } else { :finger_is_full(finger) }
-  }
+fn hook(edit world: World, bag: Int, finger: Finger) -> Report? {
+  if world.haul.grams_in(bag) == 0 { return :bag_is_empty }
+  if world.grip(bag, :finger(finger)) { none } else { :finger_is_full(finger) }
 }
 
 // This is no order. It's decided afresh in each tick, so it comes after whatever is ordered in the
@@ -235,13 +218,13 @@ fn Packer.hook_last_bag(self, edit world: World) -> Report? {
   claim if result is none {
     identical(world, old world)
   } else {
-    world.is_at_car() and world.is_loading()
+    world.is_at_car() and world.is_bag_rising()
   }
 
-  if world.carrier.pace == :stand or not world.is_at_car() or @is_busy() { return none }
+  if world.carrier.pace == :stand or not world.is_at_car() { return none }
+  if @waits.delays_last_bag(world) { return none }
   bag = try last_bag.find(world.haul)
   finger = try last_bag.taker(world.haul)
-  if world.is_pointer_packing() or not world.has_arrived(bag) { return none }
   if not world.grip(bag, :finger(finger)) { panic("the finger can take a bag") }
   :took_last_bag(finger)
 }
@@ -251,14 +234,17 @@ fn Packer.drop(edit self, edit world: World, bag: Int, kind: Kind) -> Report? {
 
   if world.haul.is_sold_out() { return :sold_out }
   world.add_grocery(kind, drop_point(world, bag, kind))
-  @ticks_since_drop = 0
+  @waits.note_drop(world.ticks)
   none
 }
 
 // The grocery isn't dropped until it has been brought to the bag.
 fn Packer.grab_in_turn(edit self, edit world: World) -> Report? {
   refusal = fetch(edit world)
-  if refusal is none { @ticks_since_drop = -(lift.fetch_ticks + lift.toss_ticks) }
+  if refusal is none {
+    @waits.note_drop(world.ticks + lift.fetch_ticks + lift.toss_ticks)
+  }
+
   refusal
 }
 

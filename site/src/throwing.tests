@@ -1,10 +1,9 @@
 // What's hooked while a grocery that the pointer has let go is still on its way to the open bag.
 import ./geometry { Vec, vec }
 import ./goods { Kind }
-import ./loads
-import ./packer { Packer, Report }
+import ./outing { Outing, fling, play_ticks }
+import ./packer { Report }
 import ./physics { gravity }
-import ./world { World, fling }
 
 type Across = Int where -70 <= it <= 70
 type Height = Int where 12 <= it <= 150
@@ -12,23 +11,14 @@ type Rise = Int where 0 <= it <= 80
 type Aim = Int where -8 <= it <= 8
 type Pause = Int where 0 <= it <= 50
 
-fn pass(edit packer: Packer, edit world: World, ticks: Int) -> List<Report> {
-  var reports = List<Report>()
-  for _ in 0..ticks {
-    if packer.tick(edit world) is some(report) { reports.push(report) }
-  }
-
-  reports
-}
-
 // A grocery is taken from the dock to `spot`, and the open bag may have a can in it already.
-fn holding(kind: Kind, spot: Vec, has_can: Bool) -> (Packer, World) {
-  var packer = Packer(), world = loads.packed(:nothing, 1)
-  if has_can { packer.order(world, :pack(:can)) }
-  expect pass(edit packer, edit world, 70) == []
-  world.pointer = spot - world.carrier.outlook()
-  expect world.pick_up_new(kind)
-  (packer, world)
+fn holding(kind: Kind, spot: Vec, has_can: Bool) -> Outing {
+  var outing = Outing(:nothing, 1)
+  if has_can { outing.order(:pack(:can)) }
+  expect play_ticks(edit outing, 70) == []
+  outing.point_at(spot - outing.world.carrier.outlook())
+  expect outing.pick_up_new(kind)
+  outing
 }
 
 // The velocity that takes a grocery from `spot` up to `rise` above that or the mouth, whichever is
@@ -41,22 +31,22 @@ fn lob(spot: Vec, rise: F64, aim: F64) -> Vec {
 
 // A finger or Walk is pressed `pause` ticks after the grocery is let go.
 fn check_throw(kind: Kind, spot: Vec, velocity: Vec, has_can: Bool, pause: Int, is_walk: Bool) {
-  var (packer, world) = holding(kind, spot, has_can)
-  fling(edit world, spot, velocity)
-  expect pass(edit packer, edit world, pause) == []
+  var outing = holding(kind, spot, has_can)
+  fling(edit outing, spot, velocity)
+  expect play_ticks(edit outing, pause) == []
 
   // A grocery can miss or bounce out, so a bag that's left alone shows what this one should get.
-  var idle = copy packer, alone = copy world
-  expect pass(edit idle, edit alone, 480) == []
-  grams = alone.haul.grams_in(0)
+  var alone = copy outing
+  expect play_ticks(edit alone, 480) == []
+  grams = alone.world.haul.grams_in(0)
 
-  if is_walk { world.carrier.pace = :walk } else { packer.order(world, :hook(:middle)) }
+  if is_walk { outing.toggle_pace(:walk) } else { outing.order(:hook(:middle)) }
   var reports = List<Report>()
   for _ in 0..480 {
-    if world.haul.grips[0] == :rack { reports += pass(edit packer, edit world, 1) }
+    if outing.world.haul.grips[0] == :rack { reports += play_ticks(edit outing, 1) }
   }
 
-  expect world.haul.grams_on(:middle) == grams
+  expect outing.world.haul.grams_on(:middle) == grams
   expect reports.has(:bag_is_empty) == (grams == 0 and not is_walk)
 }
 
@@ -86,10 +76,10 @@ test "a finger doesn't wait for a grocery that's still held, wherever that is" (
   has_can: Bool,
   pause: Pause,
 ) {
-  var (packer, world) = holding(kind, vec(F64(at.0), -F64(at.1)), has_can)
-  expect pass(edit packer, edit world, pause) == []
-  is_empty = world.haul.grams_in(0) == 0
-  packer.order(world, :hook(:index))
-  expect pass(edit packer, edit world, 1) == if is_empty { [Report.bag_is_empty] } else { [] }
-  expect (world.haul.grips[0] == :rack) == is_empty
+  var outing = holding(kind, vec(F64(at.0), -F64(at.1)), has_can)
+  expect play_ticks(edit outing, pause) == []
+  is_empty = outing.world.haul.grams_in(0) == 0
+  outing.order(:hook(:index))
+  expect play_ticks(edit outing, 1) == if is_empty { [Report.bag_is_empty] } else { [] }
+  expect (outing.world.haul.grips[0] == :rack) == is_empty
 }

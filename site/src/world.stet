@@ -7,7 +7,7 @@ import ./geometry { Vec, vec }
 import ./glide { Glide }
 import ./goods { Kind }
 import ./grab
-import ./haul { Finger, Grip, Grocery, Haul, most_groceries }
+import ./haul { Finger, Grip, Haul, most_groceries }
 import ./lift { Lift }
 import ./motion { Motion, Pin }
 import ./net { Net, tip_of }
@@ -15,11 +15,6 @@ import ./passing { Snag }
 import ./path
 import ./rack
 import ./whereabouts
-
-// A perched grocery is in the air too, and one in a jammed heap never stops trembling. So one
-// that's flying has to be this fast, and this far from any other.
-const least_flying_speed = 30.0
-const least_flying_gap = 3.0
 
 pub type World {
   pub readonly haul: Haul = Haul(),
@@ -31,9 +26,6 @@ pub type World {
 
   // This is measured from the carrier's outlook, so that it moves with the camera.
   pub pointer: Vec = vec(0.0, 0.0),
-
-  // Whether the pointer has dropped or thrown a grocery toward the open bag since the last tick.
-  pub readonly has_just_thrown: Bool = false,
 
   // Whether the bag that's lifted came from the rack.
   is_lifted_from_rack: Bool = false,
@@ -171,14 +163,14 @@ fn World.pins(self) -> List<Pin> {
   pins
 }
 
-// The carrier doesn't leave the car while `has_orders`, or while it's still being loaded.
-pub fn World.tick(edit self, has_orders: Bool = false) {
+// The carrier doesn't leave the car while they `must_wait`, which waiting.stet decides.
+pub fn World.tick(edit self, must_wait: Bool = false) {
   claim never uses Haul.pull except [World.wear]
   claim @carrier.is_at_car() or @haul.has_left_car
-  claim if (has_orders or old @is_loading()) and old @is_at_car() { @is_at_car() }
+  claim if must_wait and old @is_at_car() { @is_at_car() }
   claim @haul.has_reached_door == (old @haul.has_reached_door or @carrier.is_at_door())
   claim @carrier.x >= old @carrier.x
-  claim @wore_by(old self, has_orders)
+  claim @wore_by(old self, must_wait)
   claim @springs_match_plastic()
   claim @has_placed_all(old @haul)
   claim @has_filled_bags_from_air(old @haul)
@@ -186,7 +178,7 @@ pub fn World.tick(edit self, has_orders: Bool = false) {
   claim @has_dropped_only_lost_bags(old @haul)
   claim if old @lifted is some(:grocery(held)) { @lifted == :grocery(held) }
 
-  @advance(has_orders)
+  @advance(must_wait)
   @haul.tire()
   @wear()
   @locate_groceries()
@@ -194,8 +186,8 @@ pub fn World.tick(edit self, has_orders: Bool = false) {
 
 // Whether every bag has been worn, just once, by the lengths that its own springs reached in the
 // tick after `earlier`.
-pub spec fn World.wore_by(self, earlier: World, has_orders: Bool) -> Bool {
-  nets = earlier.advanced(has_orders).motion.nets
+pub spec fn World.wore_by(self, earlier: World, must_wait: Bool) -> Bool {
+  nets = earlier.advanced(must_wait).motion.nets
   @haul.bags.size == earlier.haul.bags.size
     and every bag, was in earlier.haul.bags { @haul.bags[bag].wore_by(was, nets[bag].lengths()) }
 }
@@ -231,56 +223,31 @@ pub spec fn World.has_filled_bags_from_air(self, earlier: Haul) -> Bool {
 }
 
 // The world in the middle of a tick, when it has moved and hasn't yet been worn. It's for claims.
-fn World.advanced(self, has_orders: Bool) -> World {
+fn World.advanced(self, must_wait: Bool) -> World {
   var moved = copy self
-  moved.advance(has_orders)
+  moved.advance(must_wait)
   moved
 }
 
-// Whether something is on its way to a finger, or is being packed or hooked with the pointer.
-pub fn World.is_loading(self) -> Bool {
-  @is_pointer_packing() or @glides.any(glide => glide.keeps_carrier())
-}
+// Whether a bag is on its way to a finger.
+pub fn World.is_bag_rising(self) -> Bool { @glides.any(glide => glide.keeps_carrier()) }
 
 // Whether the pointer has a grocery, wherever that came from, or the bag from the rack.
-pub fn World.is_pointer_packing(self) -> Bool {
+pub fn World.has_grocery_or_open_bag(self) -> Bool {
   lifted = @lifted else return false
   lifted is not :bag(_, _, _) or @is_lifted_from_rack
 }
 
-// Whether a grocery is on its way into the open bag. One that's being held isn't, and nor is one
-// that has yet to bounce up to it.
-pub fn World.is_filling_open_bag(self) -> Bool {
-  if @has_just_thrown { return true }
-  bag = @haul.find_bag(:rack) else return false
-  if @lifted is some(:toss(_, target, _)) and target == bag { return true }
-  any grocery, body in @motion.bodies {
-    @haul.groceries[grocery].place == :air
-      and @lifted != :grocery(grocery)
-      and rack.height_above(body) >= 0.0
-      and rack.may_catch(body)
-      and @is_flying(grocery)
-  }
-}
-
-fn World.is_flying(self, grocery: Int) -> Bool {
-  body = @motion.bodies[grocery]
-  body.velocity.length() > least_flying_speed and every i, other in @motion.bodies {
-    i == grocery or body.distance_to(other) > least_flying_gap
-  }
-}
-
-fn World.advance(edit self, has_orders: Bool) {
+fn World.advance(edit self, must_wait: Bool) {
   claim @haul.grips == old @haul.grips and @haul.groceries == old @haul.groceries
   claim @carrier.x >= old @carrier.x
   claim @haul.has_left_car == (old @haul.has_left_car or not @carrier.is_at_car())
   claim @haul.has_reached_door == (old @haul.has_reached_door or @carrier.is_at_door())
-  claim if (has_orders or old @is_loading()) and old @carrier.is_at_car() { @carrier.is_at_car() }
+  claim if must_wait and old @carrier.is_at_car() { @carrier.is_at_car() }
   claim if old @lifted is some(:grocery(held)) { @lifted == :grocery(held) }
 
   @ticks += 1
-  @has_just_thrown = false
-  @carrier.tick(@haul.carried_grams(), has_orders or @is_loading())
+  @carrier.tick(@haul.carried_grams(), must_wait)
   if not @carrier.is_at_car() { @haul.leave_car() }
   if @carrier.is_at_door() { @haul.reach_door() }
   @follow_pointer()
@@ -340,9 +307,12 @@ fn World.pointer_place(self) -> Vec {
   vec(x, min(point.y, path.ground_y(x) - 2.0))
 }
 
+pub spec fn World.is_pointer_free(self) -> Bool { @lifted is not some(:grocery(_) | :bag(_, _, _)) }
+
 // Picks up whatever is under the pointer, and returns false if there's nothing.
 pub fn World.pick_up(edit self) -> Bool {
-  @put_down()
+  proved require @is_pointer_free()
+
   picked = lift.pick(@haul, @motion, @pointer_place()) else return false
   @lifted = copy picked
   if picked is :grocery(grocery) and @grabbed?.moves(grocery) == true { @grabbed = none }
@@ -351,21 +321,12 @@ pub fn World.pick_up(edit self) -> Bool {
   true
 }
 
-// Puts a new grocery in the player's grasp. It returns false if the car is empty or has been left.
-pub fn World.pick_up_new(edit self, kind: Kind) -> Bool {
-  claim result == (old @is_at_car() and old @haul.groceries.size < 64)
-  claim if result {
-    @haul.groceries == old @haul.groceries + [Grocery { kind, place: :air }]
-      and @lifted == :grocery(old @haul.groceries.size)
-  } else {
-    identical(self, old self)
-  }
+// Puts a new grocery in the player's grasp.
+pub fn World.pick_up_new(edit self, kind: Kind) {
+  proved require @is_pointer_free() and @is_at_car() and not @haul.is_sold_out()
 
-  if not @is_at_car() or @haul.is_sold_out() { return false }
-  @put_down()
   @add_grocery(kind, @pointer_place() - vec(0.0, kind.height / 2.0))
   @lifted = :grocery(@haul.groceries.size - 1)
-  true
 }
 
 // The grocery that G would take now.
@@ -392,10 +353,8 @@ pub fn World.put_down(edit self) {
     some(:grocery(grocery)) => {
       if lift.bag_at(@haul, @motion, @pointer_place()) is some(bag) {
         @lifted = :toss(grocery, bag, @ticks + lift.toss_ticks)
-        if @haul.grips[bag] == :rack { @has_just_thrown = true }
       } else {
         @lifted = none
-        if rack.may_catch(@motion.bodies[grocery]) { @has_just_thrown = true }
       }
     }
     some(:bag(bag, tips, _)) => {

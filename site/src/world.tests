@@ -36,12 +36,11 @@ pub fn shake(edit world: World, height: F64, seconds: F64) {
   }
 }
 
-// The pointer lets go of its grocery, just as that has this position and velocity.
-pub fn fling(edit world: World, position: Vec, velocity: Vec) {
+// Gives the grocery that the pointer holds this position and velocity.
+pub fn swing_held(edit world: World, position: Vec, velocity: Vec) {
   some(:grocery(held)) = copy world.lifted else panic("a grocery is held")
   world.motion.bodies[held].position = position
   world.motion.bodies[held].velocity = velocity
-  world.put_down()
 }
 
 pub fn tear(edit world: World, bag: Int, strand: Int) {
