@@ -3,7 +3,7 @@
 import ./geometry { Gap, Vec, at_most, corner_gap, vec }
 import ./goods { Kind }
 import ./path
-import ./physics { Surface, Touch, gravity, step_seconds, top_speed }
+import ./physics { Surface, Touch, gravity, step_seconds, tick_seconds, top_speed }
 
 // Groceries rest this far above the ground, which leaves room for a bag beneath them.
 const clearance = 0.3
@@ -77,6 +77,14 @@ pub fn Body.give(self, point: Vec, direction: Vec) -> F64 {
 pub fn Body.push(edit self, point: Vec, impulse: Vec) {
   @velocity += impulse * @inverse_mass
   @spin += (point - @position).cross(impulse) * @inverse_inertia
+}
+
+// Draws it toward `target` for one tick, and turns it upright. The target is going up the path at
+// `speed`. It keeps its own speed when it's let go, so it can be thrown.
+pub fn Body.draw_toward(edit self, target: Vec, speed: F64) {
+  wanted = vec(speed, 0.0) + at_most((target - @position) * 22.0, 650.0)
+  @velocity += at_most(wanted - @velocity, 12.0 * gravity * tick_seconds)
+  @spin = -@facing.y.atan2(@facing.x) * 9.0
 }
 
 // Moves it for one step, and then lets gravity act.

@@ -2,12 +2,12 @@
 // opens another. Orders wait their turn, so the player can press buttons as fast as they like. It
 // also grabs what fell, which is only an order while there's an open bag to come, and hooks the
 // last bag unasked when the hand is told to go.
+import ./flight { Flight }
 import ./geometry { Vec, vec }
 import ./goods { Kind }
 import ./grab
 import ./haul { Finger }
 import ./last_bag
-import ./lift
 import ./net
 import ./rack
 import ./waiting { Waits }
@@ -241,9 +241,7 @@ fn Packer.drop(edit self, edit world: World, bag: Int, kind: Kind) -> Report? {
 // The grocery isn't dropped until it has been brought to the bag.
 fn Packer.grab_in_turn(edit self, edit world: World) -> Report? {
   refusal = fetch(edit world)
-  if refusal is none {
-    @waits.note_drop(world.ticks + lift.fetch_ticks + lift.toss_ticks)
-  }
+  if refusal is none { @waits.note_drop(world.ticks + flight.ticks_until_let_fall) }
 
   refusal
 }
@@ -265,7 +263,7 @@ spec fn has_fetched(was: World, now: World, refusal: Report?) -> Bool {
   (haul, x, held) = (was.haul, was.carrier.x, was.lifted?.held_grocery())
   has_open_bag = was.is_at_car() and haul.grips.has(:rack)
   match refusal {
-    none => now.grabbed is some(:fetch(grocery, bag, _, _))
+    none => now.grabbed is some(Flight { grocery, bag, leg: :fetch(_), .. })
       and grab.is_nearest(haul, was.motion, x, held, grocery)
       and if has_open_bag { haul.grips.get(bag) == :rack } else { grab.is_lightest(haul, bag) }
     some(:nothing_in_reach) =>

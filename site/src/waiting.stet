@@ -71,8 +71,8 @@ pub fn Waits.note_drop(edit self, tick: Int) {
 // The pointer has just let go of this grocery. If that's toward the open bag, it's a throw, however
 // slow or low it is.
 pub fn Waits.note_release(edit self, world: World, grocery: Int) {
-  is_throw = if world.lifted is some(:toss(_, bag, _)) {
-    world.haul.grips[bag] == :rack
+  is_throw = if world.lifted is some(:tossed(toss)) {
+    world.haul.grips[toss.bag] == :rack
   } else {
     rack.may_catch(world.motion.bodies[grocery])
   }
@@ -93,7 +93,7 @@ pub fn Waits.watch(edit self, world: World) {
 // This is a guess. It leaves out a grocery that's being held, and one that has yet to bounce up.
 fn is_anything_flying_in(world: World) -> Bool {
   bag = world.haul.find_bag(:rack) else return false
-  if world.lifted is some(:toss(_, target, _)) and target == bag { return true }
+  if world.lifted is some(:tossed(toss)) and toss.leg is :toss and toss.bag == bag { return true }
   any grocery, body in world.motion.bodies {
     world.haul.groceries[grocery].place == :air
       and world.lifted != :grocery(grocery)

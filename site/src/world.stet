@@ -3,6 +3,7 @@ import random { Rng }
 import ./bag { Side }
 import ./body { Body }
 import ./carrier { Carrier }
+import ./flight { Flight }
 import ./geometry { Vec, vec }
 import ./glide { Glide }
 import ./goods { Kind }
@@ -21,8 +22,8 @@ pub type World {
   pub readonly motion: Motion = Motion {},
   pub carrier: Carrier = Carrier(),
   pub readonly ticks: Int = 0,
-  pub readonly lifted: Lift? = none,   // This is what the pointer has.
-  pub readonly grabbed: Lift? = none,  // This is the grocery that G has on its way to a bag.
+  pub readonly lifted: Lift? = none,     // This is what the pointer has.
+  pub readonly grabbed: Flight? = none,  // This is the grocery that G has on its way to a bag.
 
   // This is measured from the carrier's outlook, so that it moves with the camera.
   pub pointer: Vec = vec(0.0, 0.0),
@@ -251,7 +252,10 @@ fn World.advance(edit self, must_wait: Bool) {
   if not @carrier.is_at_car() { @haul.leave_car() }
   if @carrier.is_at_door() { @haul.reach_door() }
   @follow_pointer()
-  if copy @grabbed is some(grabbed) { @grabbed = @follow_toss(grabbed) }
+  if copy @grabbed is some(grabbed) {
+    @grabbed = grabbed.steer(edit @motion, @haul, @carrier.speed, @ticks)
+  }
+
   for edit glide in @glides { glide.tick() }
   @motion.tick(@haul, @pins())
 }
@@ -262,7 +266,7 @@ fn World.held_groceries(self) -> List<Int> {
       == (@lifted?.held_grocery() == grocery or @grabbed?.held_grocery() == grocery)
   }
 
-  [@lifted, @grabbed].filter_map(lift => lift?.held_grocery())
+  [@lifted?.held_grocery(), @grabbed?.held_grocery()].filter_map(held => held)
 }
 
 fn World.locate_groceries(edit self) {
@@ -315,7 +319,7 @@ pub fn World.pick_up(edit self) -> Bool {
 
   picked = lift.pick(@haul, @motion, @pointer_place()) else return false
   @lifted = copy picked
-  if picked is :grocery(grocery) and @grabbed?.moves(grocery) == true { @grabbed = none }
+  if picked is :grocery(grocery) and @grabbed?.grocery == grocery { @grabbed = none }
   @is_lifted_from_rack = picked is :bag(bag, _, _) and @haul.grips[bag] == :rack
   if picked is :bag(bag, _, _) { _ = @grip(bag, :lifted) }
   true
@@ -338,8 +342,7 @@ pub fn World.nearest_fallen(self) -> Int? {
 pub fn World.fetch(edit self, grocery: Int, bag: Int) {
   proved require grocery < @haul.groceries.size and @lifted?.held_grocery() != grocery
 
-  from = @motion.bodies[grocery].position
-  @grabbed = :fetch(grocery, bag, from, @ticks + lift.fetch_ticks)
+  @grabbed = flight.fetch(grocery, bag, @motion.bodies[grocery].position, @ticks)
 }
 
 // What would take the bag that's being lifted, if it were let go now.
@@ -352,7 +355,7 @@ pub fn World.put_down(edit self) {
   match copy @lifted {
     some(:grocery(grocery)) => {
       if lift.bag_at(@haul, @motion, @pointer_place()) is some(bag) {
-        @lifted = :toss(grocery, bag, @ticks + lift.toss_ticks)
+        @lifted = :tossed(flight.toss(grocery, bag, @ticks))
       } else {
         @lifted = none
       }
@@ -370,38 +373,11 @@ fn World.follow_pointer(edit self) {
   point = @pointer_place()
   if edit @lifted is some(:bag(_, tips, offset)) { tips.chase(point + offset, 0.45) }
   if @lifted is some(:grocery(grocery)) {
-    lift.steer(edit @motion.bodies[grocery], point, @carrier.speed)
+    @motion.bodies[grocery].draw_toward(point, @carrier.speed)
   }
 
-  if copy @lifted is some(lifted) { @lifted = @follow_toss(lifted) }
-}
-
-// Steers a grocery that's on its way to a bag for one tick, and returns what's left of its journey.
-fn World.follow_toss(edit self, toss: Lift) -> Lift? {
-  match toss {
-    :fetch(grocery, bag, from, ends_at) => {
-      progress = 1.0 - F64(ends_at - @ticks) / F64(lift.fetch_ticks)
-      target = lift.on_the_way(from, lift.above_mouth(@motion.nets[bag]), progress)
-      lift.steer(edit @motion.bodies[grocery], target, @carrier.speed * progress)
-      if @ticks >= ends_at { return :toss(grocery, bag, ends_at + lift.toss_ticks) }
-    }
-    :toss(grocery, bag, ends_at) => {
-      @steer_to_bag(grocery, bag)
-      if @ticks >= ends_at { return :fall(grocery, bag, ends_at + lift.fall_ticks) }
-    }
-    :fall(grocery, bag, ends_at) => {
-      falling_speed = copy @motion.bodies[grocery].velocity.y
-      @steer_to_bag(grocery, bag)
-      @motion.bodies[grocery].velocity.y = falling_speed
-      if @ticks >= ends_at or @haul.groceries[grocery].place != :air { return none }
-    }
-    :grocery(_) | :bag(_, _, _) => {}
+  if copy @lifted is some(:tossed(tossed)) {
+    @lifted =
+      tossed.steer(edit @motion, @haul, @carrier.speed, @ticks).map(rest => Lift.tossed(rest))
   }
-
-  toss
-}
-
-fn World.steer_to_bag(edit self, grocery: Int, bag: Int) {
-  speed = if @haul.grips[bag] is :finger(_) { @carrier.speed } else { 0.0 }
-  lift.steer(edit @motion.bodies[grocery], lift.above_mouth(@motion.nets[bag]), speed)
 }
