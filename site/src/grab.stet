@@ -1,6 +1,7 @@
 // Which grocery G takes, and which bag on the hand it's aimed at.
 import ./haul { Grip, Haul }
 import ./motion { Motion }
+import ./world { World }
 
 const reach = 100.0
 
@@ -11,6 +12,11 @@ pub fn has_fallen(haul: Haul, motion: Motion, grocery: Int) -> Bool {
     :air => false
     :bag(bag) => haul.grips[bag] == :loose and motion.nets[bag].has_landed
   }
+}
+
+// The grocery that G would take now.
+pub fn nearest_now(world: World) -> Int? {
+  nearest(world.haul, world.motion, world.carrier.x, world.grasp.held_grocery())
 }
 
 // The fallen grocery that's nearest along the path to `x`, other than the one that's `held`.

@@ -107,9 +107,9 @@ test "the pointer can catch a fetched grocery, and it's then the pointer's alone
   stand(edit world, :can, 120.0)
   world.fetch(0, 0)
   run(edit world, each(0.0, 0.3, 0.7, 0.9))
-  world.pointer = world.motion.bodies[0].position - world.carrier.outlook()
-  expect world.pick_up() and world.lifted == :grocery(0) and world.grabbed is none
-  world.pointer = vec(60.0, -20.0)
+  world.point_at(world.motion.bodies[0].position - world.carrier.outlook())
+  expect world.pick_up() and world.grasp.lifted == :grocery(0) and world.grabbed is none
+  world.point_at(vec(60.0, -20.0))
   run(edit world, 1.0)
   world.put_down()
   run(edit world, 1.0)
@@ -120,7 +120,7 @@ test "the pointer can pick up and put down something else while a grocery is fet
   var world = carrying([])
   for x in [60.0, 120.0] { stand(edit world, :can, x) }
   world.fetch(0, 0)
-  world.pointer = world.motion.bodies[1].position - world.carrier.outlook()
+  world.point_at(world.motion.bodies[1].position - world.carrier.outlook())
   expect world.pick_up()
   run(edit world, 0.2)
   expect world.haul.count_at(:air) == 2

@@ -256,7 +256,7 @@ test "groceries that are perched on an overfilled bag don't keep the hand waitin
 // The pointer takes a grocery from wherever it is, and holds it over the open bag.
 fn lift_over_bag(edit outing: Outing, grocery: Int) {
   point_at(edit outing, outing.world.motion.bodies[grocery].position)
-  expect outing.pick_up() and outing.world.lifted == :grocery(grocery)
+  expect outing.pick_up() and outing.world.grasp.lifted == :grocery(grocery)
   point_at(edit outing, vec(0.0, -60.0))
 }
 

@@ -26,7 +26,9 @@ pub type Outing { pub readonly world: World, packer: Packer }
 
   // The hand never leaves the car while the pointer holds a grocery.
   claim every method {
-    if old @world.is_at_car() and old @world.lifted is some(:grocery(_)) { @world.is_at_car() }
+    if old @world.is_at_car() and old @world.grasp.lifted is some(:grocery(_)) {
+      @world.is_at_car()
+    }
   }
 
   // The record knows when the hand is away. Nothing is then packed at the rack, or hooked from it.
@@ -88,7 +90,7 @@ pub fn Outing.press_finger(edit self, finger: Finger) -> Snag? {
 pub fn Outing.grab(edit self) -> Report? {
   // The press itself makes, loses and moves nothing, and leaves the pointer what it has.
   claim identical(@world.haul, old @world.haul) and identical(@world.motion, old @world.motion)
-  claim identical(@world.lifted, old @world.lifted)
+  claim identical(@world.grasp, old @world.grasp)
 
   @packer.grab(edit @world)
 }
@@ -108,7 +110,7 @@ pub fn Outing.jiggle(edit self) { @world.carrier.jiggle() }
 
 pub fn Outing.drop_bag(edit self, bag: Int) { _ = @world.grip(bag, :loose) }
 
-pub fn Outing.point_at(edit self, place: Vec) { @world.pointer = place }
+pub fn Outing.point_at(edit self, place: Vec) { @world.point_at(place) }
 
 // Returns false if there's nothing under the pointer to pick up.
 pub fn Outing.pick_up(edit self) -> Bool {
@@ -122,7 +124,7 @@ pub fn Outing.pick_up_new(edit self, kind: Kind) -> Bool {
   claim result == (was.is_at_car() and was.haul.groceries.size < 64)
   claim if result {
     @world.haul.groceries == was.haul.groceries + [Grocery { kind, place: :air }]
-      and @world.lifted == :grocery(was.haul.groceries.size)
+      and @world.grasp.lifted == :grocery(was.haul.groceries.size)
   } else {
     identical(self, old self)
   }
@@ -134,7 +136,7 @@ pub fn Outing.pick_up_new(edit self, kind: Kind) -> Bool {
 }
 
 pub fn Outing.put_down(edit self) {
-  held = copy @world.lifted
+  held = copy @world.grasp.lifted
   @world.put_down()
   if held is some(:grocery(grocery)) { @packer.waits.note_release(@world, grocery) }
 }

@@ -139,6 +139,6 @@ test "G leaves the pointer what it's holding, even if that was only just picked 
   var outing = past_the_car(world)
   outing.point_at(outing.world.motion.bodies[0].position - outing.world.carrier.outlook())
   expect outing.pick_up() and outing.grab() is none and pass(edit outing, 2.0) == []
-  expect outing.world.lifted == :grocery(0) and places(outing) == [:air, :bag(1)]
+  expect outing.world.grasp.lifted == :grocery(0) and places(outing) == [:air, :bag(1)]
   expect outing.grab() == :nothing_in_reach
 }

@@ -87,7 +87,7 @@ pub fn Packer.tick(edit self, edit world: World) -> Report? {
     or (not queued.is_empty() and @orders.items() == queued[1..])
 
   // It never makes the pointer let go of a grocery.
-  claim if old world.lifted is some(:grocery(held)) { world.lifted == :grocery(held) }
+  claim if old world.grasp.lifted is some(:grocery(held)) { world.grasp.lifted == :grocery(held) }
 
   // It doesn't run out early.
   claim if result == :sold_out { world.haul.groceries.size == 64 }
@@ -104,12 +104,12 @@ pub fn Packer.tick(edit self, edit world: World) -> Report? {
   }
 
   // Nor is it hooked, or the car left, while the pointer holds a grocery.
-  claim if was.is_at_car() and was.lifted is some(:grocery(_)) {
+  claim if was.is_at_car() and was.grasp.lifted is some(:grocery(_)) {
     taker_in(result) is none and world.is_at_car()
   }
 
   // The hand waits for whatever the pointer is packing, and for a bag on its way to a finger.
-  claim if was.is_at_car() and (was.has_grocery_or_open_bag() or was.is_bag_rising()) {
+  claim if was.is_at_car() and (was.grasp.has_grocery_or_open_bag() or was.is_bag_rising()) {
     world.is_at_car()
   }
 
@@ -142,7 +142,7 @@ spec fn taker_in(report: Report?) -> Finger? {
 // All that's done at the rack in one tick.
 fn Packer.work(edit self, edit world: World) -> Report? {
   proved require @is_in_reach(world)
-  claim identical(world.lifted, old world.lifted)
+  claim identical(world.grasp, old world.grasp)
   claim world.haul.staminas == old world.haul.staminas
   claim world.haul.has_reached_door == old world.haul.has_reached_door
 
@@ -250,7 +250,7 @@ fn Packer.grab_in_turn(edit self, edit world: World) -> Report? {
 fn fetch(edit world: World) -> Report? {
   claim has_fetched(old world, world, result)
 
-  grocery = world.nearest_fallen() else return :nothing_in_reach
+  grocery = grab.nearest_now(world) else return :nothing_in_reach
   open_bag = if world.is_at_car() { world.haul.find_bag(:rack) } else { none }
   bag = open_bag else (grab.lightest_bag(world.haul) else return :no_sound_bag)
   world.fetch(grocery, bag)
@@ -260,7 +260,7 @@ fn fetch(edit world: World) -> Report? {
 // Whether G has started the right grocery toward the right bag, or else has said why not and
 // changed nothing.
 spec fn has_fetched(was: World, now: World, refusal: Report?) -> Bool {
-  (haul, x, held) = (was.haul, was.carrier.x, was.lifted?.held_grocery())
+  (haul, x, held) = (was.haul, was.carrier.x, was.grasp.held_grocery())
   has_open_bag = was.is_at_car() and haul.grips.has(:rack)
   match refusal {
     none => now.grabbed is some(Flight { grocery, bag, leg: :fetch(_), .. })

@@ -200,9 +200,9 @@ test "whatever the pauses between them, five small groceries all land in the ope
 fn with_bag_lifted(spot: Vec) -> World {
   var world = loads.packed(:nothing, 1)
   expect carry_out(edit world, [:pack(:can)], 1) == []
-  world.pointer = vec(0.0, -42.0) - world.carrier.outlook()
+  world.point_at(vec(0.0, -42.0) - world.carrier.outlook())
   expect world.pick_up()
-  world.pointer = spot - world.carrier.outlook()
+  world.point_at(spot - world.carrier.outlook())
   run(edit world, 1.0)
   world
 }
@@ -226,7 +226,7 @@ test "wherever the open bag is taken and put back, what's ordered before or afte
   set_time_limit(240s)
   var world = with_bag_lifted(vec(F64(away.0), -F64(away.1))), packer = Packer()
   packer.order(world, :pack(:orange))
-  world.pointer = vec(F64(back.0), -F64(back.1)) - world.carrier.outlook()
+  world.point_at(vec(F64(back.0), -F64(back.1)) - world.carrier.outlook())
   for _ in 0..pauses.0 { _ = packer.tick(edit world) }
   world.put_down()
   for _ in 0..pauses.1 { _ = packer.tick(edit world) }

@@ -2,8 +2,8 @@
 import ./bag { Side }
 import ./geometry { vec }
 import ./goods { Kind }
+import ./grasp
 import ./haul { Tally }
-import ./lift
 import ./silhouette
 import ./survey
 import ./world { World, hanging, run, tear }
@@ -46,7 +46,7 @@ test "a press on a scrap of handle doesn't pick up its bag from further along th
   run(edit world, 1.0)
   scrap = world.motion.nets[0].at(0)
   expect world.carrier.x - scrap.x > 200.0
-  expect lift.pick(world.haul, world.motion, scrap - vec(0.0, 2.0)) is not some(:bag(_, _, _))
+  expect grasp.pick(world.haul, world.motion, scrap - vec(0.0, 2.0)) is not some(:bag(_))
 }
 
 type SkinStrand = Int where 5 <= it < 32
@@ -88,7 +88,7 @@ test "however a bag is torn, it's painted, filled, landed and picked up only whe
   for knot in world.motion.nets[0].knots {
     for share in [0.3, 0.6, 1.0] {
       point = edge[0].mix(knot.position, share) - vec(0.0, 0.5)
-      if lift.pick(world.haul, world.motion, point) is some(:bag(_, _, _)) {
+      if grasp.pick(world.haul, world.motion, point) is some(:bag(_)) {
         expect edge.any(plastic => (plastic - point).length() < 25.0)
       }
     }

@@ -29,11 +29,11 @@ fn with_flat_bag() -> World {
   var world = hanging([:orange])
   expect world.grip(0, :loose)
   run(edit world, 3.0)
-  world.pointer = world.motion.bodies[0].position - world.carrier.outlook()
+  world.point_at(world.motion.bodies[0].position - world.carrier.outlook())
   expect world.pick_up()
-  world.pointer.y -= 50.0
+  world.point_at(world.motion.bodies[0].position - world.carrier.outlook() - vec(0.0, 50.0))
   run(edit world, 0.5)
-  world.pointer = vec(-100.0, -10.0)
+  world.point_at(vec(-100.0, -10.0))
   run(edit world, 1.0)
   world.put_down()
   run(edit world, 5.0)
@@ -55,9 +55,9 @@ fn lift_to_hand(edit world: World, bag: Int) {
     world.motion.bodies.all(body => body.gap(knot.position).distance > 4.0)
   }) else panic("the bag is covered")
 
-  world.pointer = bare.position - world.carrier.outlook()
+  world.point_at(bare.position - world.carrier.outlook())
   expect world.pick_up() and world.haul.grips[bag] == :lifted
-  world.pointer = world.carrier.hand().crook(:ring) - world.carrier.outlook()
+  world.point_at(world.carrier.hand().crook(:ring) - world.carrier.outlook())
   run(edit world, 1.0)
   world.put_down()
   run(edit world, 2.5)

@@ -226,7 +226,7 @@ fn check_place(was: World, now: World, grocery: Int, is_settled: Bool) {
   (from, place) = (place_in(was, grocery), place_in(now, grocery))
   at = now.motion.bodies[grocery].position
   expect path.curb_x < at.x < path.end_x and at.y < path.ground_y(at.x)
-  if now.lifted?.held_grocery() == grocery or now.grabbed?.held_grocery() == grocery {
+  if now.grasp.held_grocery() == grocery or now.grabbed?.held_grocery() == grocery {
     expect place == :air
     return
   }

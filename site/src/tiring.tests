@@ -89,10 +89,10 @@ pub fn with_numb_pinky(others: [Finger]) -> World {
 // Lets the first bag lie for a while, and then drags it by its handle to the pinky.
 fn drag_to_pinky(edit world: World, seconds: F64) {
   run(edit world, seconds)
-  world.pointer = world.motion.nets[0].at(0) - world.carrier.outlook()
+  world.point_at(world.motion.nets[0].at(0) - world.carrier.outlook())
   expect world.pick_up()
-  some(:bag(bag, _, _)) = copy world.lifted else panic("a bag was picked up")
-  world.pointer = world.carrier.hand().crook(:little) - world.carrier.outlook()
+  expect world.grasp.lifted is some(:bag(_))
+  world.point_at(world.carrier.hand().crook(:little) - world.carrier.outlook())
   run(edit world, 1.0)
   world.put_down()
 }

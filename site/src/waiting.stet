@@ -53,7 +53,7 @@ pub fn Waits.delays_hand(self, world: World) -> Bool {
 }
 
 fn Waits.is_more_coming(self, world: World) -> Bool {
-  world.ticks < max(@order_lands_at, @anything_lands_at) or world.has_grocery_or_open_bag()
+  world.ticks < max(@order_lands_at, @anything_lands_at) or world.grasp.has_grocery_or_open_bag()
 }
 
 // Whether the open bag is on its way back to the rack, or there's none yet and will be one.
@@ -71,7 +71,7 @@ pub fn Waits.note_drop(edit self, tick: Int) {
 // The pointer has just let go of this grocery. If that's toward the open bag, it's a throw, however
 // slow or low it is.
 pub fn Waits.note_release(edit self, world: World, grocery: Int) {
-  is_throw = if world.lifted is some(:tossed(toss)) {
+  is_throw = if world.grasp.lifted is some(:tossed(toss)) {
     world.haul.grips[toss.bag] == :rack
   } else {
     rack.may_catch(world.motion.bodies[grocery])
@@ -93,10 +93,13 @@ pub fn Waits.watch(edit self, world: World) {
 // This is a guess. It leaves out a grocery that's being held, and one that has yet to bounce up.
 fn is_anything_flying_in(world: World) -> Bool {
   bag = world.haul.find_bag(:rack) else return false
-  if world.lifted is some(:tossed(toss)) and toss.leg is :toss and toss.bag == bag { return true }
+  if world.grasp.lifted is some(:tossed(toss)) and toss.leg is :toss and toss.bag == bag {
+    return true
+  }
+
   any grocery, body in world.motion.bodies {
     world.haul.groceries[grocery].place == :air
-      and world.lifted != :grocery(grocery)
+      and world.grasp.lifted != :grocery(grocery)
       and rack.height_above(body) >= 0.0
       and rack.may_catch(body)
       and is_flying(world.motion.bodies, grocery)

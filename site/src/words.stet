@@ -68,7 +68,7 @@ pub fn status(world: World, notice: Text?, has_swung: Bool) -> Text {
 // The next thing to try.
 fn advice(world: World, has_swung: Bool) -> Text {
   if world.haul.chosen is not none { return "Pass to which finger?" }
-  if world.lifted is some(:bag(_, _, _)) { return "Bring it up to a finger, and let go." }
+  if world.grasp.lifted is some(:bag(_)) { return "Bring it up to a finger, and let go." }
   if world.carrier.is_at_door() { return "Home at last. Start over for another trip." }
   if world.carrier.is_at_car() { return advice_at_car(world, has_swung) }
   if first_to_give_out(world.haul) is some(finger) {
@@ -112,7 +112,7 @@ fn advice_at_car(world: World, has_swung: Bool) -> Str {
     return "Drop some groceries into the open bag."
   }
 
-  if world.nearest_fallen() is not none { return "Press G or drag what fell into a bag." }
+  if grab.nearest_now(world) is not none { return "Press G or drag what fell into a bag." }
   if not has_swung {
     return "Drag the hand around, and see what the plastic can take."
   }

@@ -7,13 +7,11 @@ import ./flight { Flight }
 import ./geometry { Vec, vec }
 import ./glide { Glide }
 import ./goods { Kind }
-import ./grab
+import ./grasp { Grasp }
 import ./haul { Finger, Grip, Haul, most_groceries }
-import ./lift { Lift }
 import ./motion { Motion, Pin }
 import ./net { Net, tip_of }
 import ./passing { Snag }
-import ./path
 import ./rack
 import ./whereabouts
 
@@ -22,14 +20,8 @@ pub type World {
   pub readonly motion: Motion = Motion {},
   pub carrier: Carrier = Carrier(),
   pub readonly ticks: Int = 0,
-  pub readonly lifted: Lift? = none,     // This is what the pointer has.
+  pub readonly grasp: Grasp = Grasp(),   // This is what the pointer has.
   pub readonly grabbed: Flight? = none,  // This is the grocery that G has on its way to a bag.
-
-  // This is measured from the carrier's outlook, so that it moves with the camera.
-  pub pointer: Vec = vec(0.0, 0.0),
-
-  // Whether the bag that's lifted came from the rack.
-  is_lifted_from_rack: Bool = false,
   glides: List<Glide> = [],
   rng: Rng,
 }
@@ -40,7 +32,7 @@ pub type World {
 
   // G and the pointer never hold the same grocery.
   claim if @grabbed?.held_grocery() is some(grocery) {
-    grocery < @haul.groceries.size and @lifted?.held_grocery() != grocery
+    grocery < @haul.groceries.size and @grasp.held_grocery() != grocery
   }
 
   // Whatever the player does, no grocery vanishes, and no plastic shrinks back or mends.
@@ -136,6 +128,9 @@ fn World.start_glide(edit self, bag: Int, velocity: Vec) {
 // Whether a bag's handles have reached whatever holds them.
 pub fn World.has_arrived(self, bag: Int) -> Bool { @glides[bag].is_over() }
 
+// Whether a bag is on its way to a finger.
+pub fn World.is_bag_rising(self) -> Bool { @glides.any(glide => glide.keeps_carrier()) }
+
 fn World.way_to_go(self, bag: Int, side: Side) -> Vec {
   anchor = @anchor(bag, side) else return vec(0.0, 0.0)
   @motion.nets[bag].at(tip_of(side)) - anchor
@@ -147,7 +142,7 @@ fn World.anchor(self, bag: Int, side: Side) -> Vec? {
   match @haul.grips[bag] {
     :rack => rack.peg(side)
     :finger(finger) => @carrier.hand().crook(finger) + vec(side.sign * 1.3, 0.0)
-    :lifted if @lifted is some(:bag(_, tips, _)) => tips.position + vec(side.sign * 1.3, 0.0)
+    :lifted if @grasp.lifted is some(:bag(held)) => held.tips.position + vec(side.sign * 1.3, 0.0)
     :lifted | :loose => none
   }
 }
@@ -177,7 +172,7 @@ pub fn World.tick(edit self, must_wait: Bool = false) {
   claim @has_filled_bags_from_air(old @haul)
   claim @haul.tired_by(old @haul)
   claim @has_dropped_only_lost_bags(old @haul)
-  claim if old @lifted is some(:grocery(held)) { @lifted == :grocery(held) }
+  claim if old @grasp.lifted is some(:grocery(held)) { @grasp.lifted == :grocery(held) }
 
   @advance(must_wait)
   @haul.tire()
@@ -230,28 +225,19 @@ fn World.advanced(self, must_wait: Bool) -> World {
   moved
 }
 
-// Whether a bag is on its way to a finger.
-pub fn World.is_bag_rising(self) -> Bool { @glides.any(glide => glide.keeps_carrier()) }
-
-// Whether the pointer has a grocery, wherever that came from, or the bag from the rack.
-pub fn World.has_grocery_or_open_bag(self) -> Bool {
-  lifted = @lifted else return false
-  lifted is not :bag(_, _, _) or @is_lifted_from_rack
-}
-
 fn World.advance(edit self, must_wait: Bool) {
   claim @haul.grips == old @haul.grips and @haul.groceries == old @haul.groceries
   claim @carrier.x >= old @carrier.x
   claim @haul.has_left_car == (old @haul.has_left_car or not @carrier.is_at_car())
   claim @haul.has_reached_door == (old @haul.has_reached_door or @carrier.is_at_door())
   claim if must_wait and old @carrier.is_at_car() { @carrier.is_at_car() }
-  claim if old @lifted is some(:grocery(held)) { @lifted == :grocery(held) }
+  claim if old @grasp.lifted is some(:grocery(held)) { @grasp.lifted == :grocery(held) }
 
   @ticks += 1
   @carrier.tick(@haul.carried_grams(), must_wait)
   if not @carrier.is_at_car() { @haul.leave_car() }
   if @carrier.is_at_door() { @haul.reach_door() }
-  @follow_pointer()
+  @grasp.tick(edit @motion, @haul, @carrier, @ticks)
   if copy @grabbed is some(grabbed) {
     @grabbed = grabbed.steer(edit @motion, @haul, @carrier.speed, @ticks)
   }
@@ -262,11 +248,10 @@ fn World.advance(edit self, must_wait: Bool) {
 
 fn World.held_groceries(self) -> List<Int> {
   claim every grocery: Int {
-    result.has(grocery)
-      == (@lifted?.held_grocery() == grocery or @grabbed?.held_grocery() == grocery)
+    result.has(grocery) == (@grasp.held_grocery() == grocery or @grabbed?.held_grocery() == grocery)
   }
 
-  [@lifted?.held_grocery(), @grabbed?.held_grocery()].filter_map(held => held)
+  [@grasp.held_grocery(), @grabbed?.held_grocery()].filter_map(held => held)
 }
 
 fn World.locate_groceries(edit self) {
@@ -304,80 +289,37 @@ fn World.wear(edit self) {
   }
 }
 
-// Where the pointer is in the world. It can't drag anything underground.
-fn World.pointer_place(self) -> Vec {
-  point = @carrier.outlook() + @pointer
-  x = point.x.clamp(path.curb_x + 15.0, path.end_x - 15.0)
-  vec(x, min(point.y, path.ground_y(x) - 2.0))
-}
-
-pub spec fn World.is_pointer_free(self) -> Bool { @lifted is not some(:grocery(_) | :bag(_, _, _)) }
+pub fn World.point_at(edit self, place: Vec) { @grasp.point_at(place) }
 
 // Picks up whatever is under the pointer, and returns false if there's nothing.
 pub fn World.pick_up(edit self) -> Bool {
-  proved require @is_pointer_free()
+  proved require @grasp.is_free()
 
-  picked = lift.pick(@haul, @motion, @pointer_place()) else return false
-  @lifted = copy picked
+  picked = @grasp.pick_up(@haul, @motion, @carrier) else return false
   if picked is :grocery(grocery) and @grabbed?.grocery == grocery { @grabbed = none }
-  @is_lifted_from_rack = picked is :bag(bag, _, _) and @haul.grips[bag] == :rack
-  if picked is :bag(bag, _, _) { _ = @grip(bag, :lifted) }
+  if picked is :bag(held) { _ = @grip(held.bag, :lifted) }
   true
 }
 
 // Puts a new grocery in the player's grasp.
 pub fn World.pick_up_new(edit self, kind: Kind) {
-  proved require @is_pointer_free() and @is_at_car() and not @haul.is_sold_out()
+  proved require @grasp.is_free() and @is_at_car() and not @haul.is_sold_out()
 
-  @add_grocery(kind, @pointer_place() - vec(0.0, kind.height / 2.0))
-  @lifted = :grocery(@haul.groceries.size - 1)
+  @add_grocery(kind, @grasp.place(@carrier) - vec(0.0, kind.height / 2.0))
+  @grasp.hold(@haul.groceries.size - 1)
 }
 
-// The grocery that G would take now.
-pub fn World.nearest_fallen(self) -> Int? {
-  grab.nearest(@haul, @motion, @carrier.x, @lifted?.held_grocery())
+pub fn World.put_down(edit self) {
+  if copy @grasp.lifted is some(:bag(held)) {
+    _ = @grip(held.bag, @grasp.landing(@haul, @carrier) else :loose, velocity: held.tips.velocity)
+  }
+
+  @grasp.let_go(@haul, @motion, @carrier, @ticks)
 }
 
 // Starts a grocery on its way to a bag's mouth.
 pub fn World.fetch(edit self, grocery: Int, bag: Int) {
-  proved require grocery < @haul.groceries.size and @lifted?.held_grocery() != grocery
+  proved require grocery < @haul.groceries.size and @grasp.held_grocery() != grocery
 
   @grabbed = flight.fetch(grocery, bag, @motion.bodies[grocery].position, @ticks)
-}
-
-// What would take the bag that's being lifted, if it were let go now.
-pub fn World.landing(self) -> Grip? {
-  some(:bag(_, _, offset)) = @lifted else return none
-  lift.landing(@haul, @carrier.hand(), @pointer_place(), @pointer_place() + offset)
-}
-
-pub fn World.put_down(edit self) {
-  match copy @lifted {
-    some(:grocery(grocery)) => {
-      if lift.bag_at(@haul, @motion, @pointer_place()) is some(bag) {
-        @lifted = :tossed(flight.toss(grocery, bag, @ticks))
-      } else {
-        @lifted = none
-      }
-    }
-    some(:bag(bag, tips, _)) => {
-      _ = @grip(bag, @landing() else :loose, velocity: tips.velocity)
-      @lifted = none
-    }
-    else => return
-  }
-}
-
-fn World.follow_pointer(edit self) {
-  if @lifted is some(:bag(bag, _, _)) and @haul.grips[bag] != :lifted { @lifted = none }
-  point = @pointer_place()
-  if edit @lifted is some(:bag(_, tips, offset)) { tips.chase(point + offset, 0.45) }
-  if @lifted is some(:grocery(grocery)) {
-    @motion.bodies[grocery].draw_toward(point, @carrier.speed)
-  }
-
-  if copy @lifted is some(:tossed(tossed)) {
-    @lifted =
-      tossed.steer(edit @motion, @haul, @carrier.speed, @ticks).map(rest => Lift.tossed(rest))
-  }
 }

@@ -38,7 +38,7 @@ pub fn shake(edit world: World, height: F64, seconds: F64) {
 
 // Gives the grocery that the pointer holds this position and velocity.
 pub fn swing_held(edit world: World, position: Vec, velocity: Vec) {
-  some(:grocery(held)) = copy world.lifted else panic("a grocery is held")
+  some(:grocery(held)) = copy world.grasp.lifted else panic("a grocery is held")
   world.motion.bodies[held].position = position
   world.motion.bodies[held].velocity = velocity
 }

@@ -36,7 +36,9 @@ pub fn paint(pen: Pen, world: World, camera: Camera, density: F64) {
 
   arm.paint_fingertips(pen, hand, world.haul, world.ticks)
   paint_groceries(pen, world, :air)
-  if world.landing() is some(:finger(finger)) { paint_target(pen, hand.crook(finger)) }
+  if world.grasp.landing(world.haul, world.carrier) is some(:finger(finger)) {
+    paint_target(pen, hand.crook(finger))
+  }
 }
 
 fn paint_bag(pen: Pen, world: World, bag: Int) {

@@ -4,9 +4,9 @@ import ./outing { among }
 import ./world { World, hanging, pack, run, snap }
 
 fn drag(edit world: World, from: Vec, to: Vec, seconds: F64) {
-  world.pointer = from - world.carrier.outlook()
+  world.point_at(from - world.carrier.outlook())
   expect world.pick_up()
-  world.pointer = to - world.carrier.outlook()
+  world.point_at(to - world.carrier.outlook())
   run(edit world, seconds)
   world.put_down()
   run(edit world, 2.5)
@@ -37,7 +37,9 @@ test "a bag with one handle is lifted by that one, and not by the scrap of the o
   run(edit world, 2.0)
   expect world.grip(0, :loose)
   tip = world.motion.nets[0].at(whole_tip)
-  expect pick(world.haul, world.motion, tip) is some(:bag(0, tips, _)) and tips.position.y == tip.y
+  expect pick(world.haul, world.motion, tip) is some(:bag(held))
+    and held.bag == 0
+    and held.tips.position.y == tip.y
 }
 
 test "a grocery that's let go in front of a hanging bag goes in by its mouth" {
@@ -53,8 +55,8 @@ test "a rolling orange can be caught, even as it passes in front of a box" {
   world.add_grocery(:orange, vec(100.0, -9.0))
   while world.motion.bodies[1].position.x > 60.0 and world.ticks < 600 { world.tick() }
   expect world.motion.bodies[1].velocity.x < -20.0
-  world.pointer = world.motion.bodies[1].position - vec(0.0, 2.0) - world.carrier.outlook()
-  expect world.pick_up() and world.lifted == :grocery(1)
+  world.point_at(world.motion.bodies[1].position - vec(0.0, 2.0) - world.carrier.outlook())
+  expect world.pick_up() and world.grasp.lifted == :grocery(1)
 }
 
 test "a press on a hanging bag picks nothing up" {
@@ -65,14 +67,16 @@ test "a press on a hanging bag picks nothing up" {
 test "a bag whose handles snap while it's being dragged is no longer held" {
   var world = World(1)
   bag = pack(edit world, [:melon, :milk, :milk])
-  world.pointer = vec(0.0, -42.0) - world.carrier.outlook()
+  world.point_at(vec(0.0, -42.0) - world.carrier.outlook())
   expect world.pick_up()
   for i in 0..40 {
-    world.pointer = vec(-44.0, if i % 2 == 0 { -200.0 } else { -150.0 })
+    world.point_at(vec(-44.0, if i % 2 == 0 { -200.0 } else { -150.0 }))
     run(edit world, 0.5)
   }
 
-  expect not world.haul.bags[bag].can_hang() and world.lifted is none and world.landing() is none
+  expect not world.haul.bags[bag].can_hang()
+    and world.grasp.lifted is none
+    and world.grasp.landing(world.haul, world.carrier) is none
 }
 
 // The hand has stopped just past the car, with a can left in the rack's bag and one on the ground.
@@ -90,7 +94,7 @@ fn just_left() -> World {
 
 test "the bag on the rack can't be taken once the car has been left" {
   var world = just_left()
-  world.pointer = vec(0.0, -42.0) - world.carrier.outlook()
+  world.point_at(vec(0.0, -42.0) - world.carrier.outlook())
   expect not world.pick_up() and world.haul.grips == [:rack]
 }
 
@@ -103,7 +107,7 @@ test "nor does it take a grocery, whether that's let go over it or in front of i
 test "no grocery can be taken from the dock once the car has been left" {
   var outing = among(just_left(), [])
   expect not outing.pick_up_new(:can)
-  expect outing.world.haul.groceries.size == 2 and outing.world.lifted is none
+  expect outing.world.haul.groceries.size == 2 and outing.world.grasp.lifted is none
 }
 
 // The last grocery is picked up as soon as the car has been left, or at once if the hand stands.
@@ -111,8 +115,8 @@ fn set_off_and_pick_up(edit world: World, pace: Pace) {
   world.carrier.pace = pace
   while pace != :stand and world.is_at_car() { world.tick() }
   grocery = world.motion.bodies.size - 1
-  world.pointer = world.motion.bodies[grocery].position - world.carrier.outlook()
-  expect world.pick_up() and world.lifted == :grocery(grocery)
+  world.point_at(world.motion.bodies[grocery].position - world.carrier.outlook())
+  expect world.pick_up() and world.grasp.lifted == :grocery(grocery)
 }
 
 // A grocery is picked off the path, held for so many ticks of the way, and let go in front of the
@@ -123,7 +127,7 @@ fn rescuing(kind: Kind, pace: Pace, ticks: Int) -> World {
   set_off_and_pick_up(edit world, pace)
   for _ in 0..ticks {
     world.tick()
-    world.pointer = lining.middle(world.motion.nets[0]) - world.carrier.outlook()
+    world.point_at(lining.middle(world.motion.nets[0]) - world.carrier.outlook())
   }
 
   world.put_down()
@@ -162,7 +166,7 @@ test "at any pace, a grocery that's held on the path stays under the pointer, an
   world.add_grocery(each(Kind.all), vec(120.0, -20.0))
   pace = each(Pace.all)
   set_off_and_pick_up(edit world, pace)
-  world.pointer = vec(30.0, -60.0)
+  world.point_at(vec(30.0, -60.0))
   run(edit world, 4.0)
   expect world.carrier.speed == pace.speed
   expect (world.motion.bodies[0].position - world.carrier.outlook()).x.is_near(30.0, 1.5)
