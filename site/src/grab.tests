@@ -3,9 +3,7 @@ import ./body { Body }
 import ./carrier { Pace }
 import ./geometry { vec }
 import ./goods { Kind }
-import ./haul { Finger }
-import ./path
-import ./world { World, hanging, run, tear }
+import ./world { World, carrying, empty_handed, hanging, move_pointer, run, stand, tear }
 
 // Which is taken, of cans that lie this far up the path from the hand.
 fn nearest_of(offsets: [F64], held: Int? = none) -> Int? {
@@ -35,30 +33,23 @@ test "a grocery isn't taken from a bag until that has fallen and landed" {
   expect world.grip(0, :lifted) and not has_fallen(world.haul, world.motion, 0)
 }
 
-// There's an empty bag on the rack too.
-fn carrying(bags: [(Finger, Kind)]) -> World {
-  var world = World(1)
-  for (finger, kind) in bags { world.add_hanging_bag(finger, [kind]) }
-  _ = world.add_bag()
-  world
-}
+expect lightest_bag(empty_handed().haul) is none
 
-expect lightest_bag(carrying([]).haul) is none
-expect lightest_bag(carrying([(:index, :box), (:little, :can), (:ring, :milk)]).haul) == 1
-expect lightest_bag(carrying([(:little, :can), (:middle, :can), (:middle, :can)]).haul) == 1
+expect lightest_bag(
+  carrying([(:index, [:box]), (:little, [:can]), (:ring, [:milk])], has_open_bag: true).haul
+) == 1
+
+expect lightest_bag(
+  carrying([(:little, [:can]), (:middle, [:can]), (:middle, [:can])], has_open_bag: true).haul
+) == 1
 
 test "a bag with a snapped handle or a hole is passed over" {
-  var world = carrying([(:index, :orange), (:ring, :melon)])
+  var world = carrying([(:index, [:orange]), (:ring, [:melon])], has_open_bag: true)
   strand = each(Int(Side.left.first_strand), Int(Side.right.first_strand), skin_start + 13)
   tear(edit world, 0, strand)
   expect lightest_bag(world.haul) == 1
   tear(edit world, 1, strand)
   expect lightest_bag(world.haul) is none
-}
-
-// Stands a grocery on the path at `x`.
-pub fn stand(edit world: World, kind: Kind, x: F64) {
-  world.add_grocery(kind, vec(x, path.ground_y(x) - kind.height / 2.0 - 0.6))
 }
 
 type Spot = Int where 170 <= it <= 820
@@ -72,7 +63,7 @@ test "at any pace, a fetched grocery travels through the air and gets into its b
   offset: Offset,
 ) {
   set_time_limit(240s)
-  var world = carrying([(:middle, :can)])
+  var world = carrying([(:middle, [:can])], has_open_bag: true)
   stand(edit world, kind, F64(spot))
   world.carrier.pace = if pace == :stand { :run } else { pace }
   while world.motion.bodies[1].position.x - world.carrier.x > F64(offset) { world.tick() }
@@ -90,7 +81,7 @@ test "at any pace, a fetched grocery travels through the air and gets into its b
 }
 
 test "a fetched grocery goes over what's standing in its way" {
-  var world = carrying([])
+  var world = empty_handed()
   for (kind, x) in [(Kind.box, 84.0), (:milk, 70.0), (:box, 40.0)] { stand(edit world, kind, x) }
   run(edit world, 1.0)
   before = copy world.motion.bodies
@@ -103,11 +94,11 @@ test "a fetched grocery goes over what's standing in its way" {
 }
 
 test "the pointer can catch a fetched grocery, and it's then the pointer's alone" {
-  var world = carrying([])
+  var world = empty_handed()
   stand(edit world, :can, 120.0)
   world.fetch(0, 0)
   run(edit world, each(0.0, 0.3, 0.7, 0.9))
-  world.point_at(world.motion.bodies[0].position - world.carrier.outlook())
+  move_pointer(edit world, world.motion.bodies[0].position)
   expect world.pick_up() and world.grasp.lifted == :grocery(0) and world.grabbed is none
   world.point_at(vec(60.0, -20.0))
   run(edit world, 1.0)
@@ -117,10 +108,10 @@ test "the pointer can catch a fetched grocery, and it's then the pointer's alone
 }
 
 test "the pointer can pick up and put down something else while a grocery is fetched" {
-  var world = carrying([])
+  var world = empty_handed()
   for x in [60.0, 120.0] { stand(edit world, :can, x) }
   world.fetch(0, 0)
-  world.point_at(world.motion.bodies[1].position - world.carrier.outlook())
+  move_pointer(edit world, world.motion.bodies[1].position)
   expect world.pick_up()
   run(edit world, 0.2)
   expect world.haul.count_at(:air) == 2

@@ -1,12 +1,12 @@
 import ./carrier { Pace }
 import ./goods { Kind }
 import ./outing { among }
-import ./world { World, hanging, pack, run, snap }
+import ./world { World, hanging, move_pointer, pack, run, snap }
 
 fn drag(edit world: World, from: Vec, to: Vec, seconds: F64) {
-  world.point_at(from - world.carrier.outlook())
+  move_pointer(edit world, from)
   expect world.pick_up()
-  world.point_at(to - world.carrier.outlook())
+  move_pointer(edit world, to)
   run(edit world, seconds)
   world.put_down()
   run(edit world, 2.5)
@@ -55,7 +55,7 @@ test "a rolling orange can be caught, even as it passes in front of a box" {
   world.add_grocery(:orange, vec(100.0, -9.0))
   while world.motion.bodies[1].position.x > 60.0 and world.ticks < 600 { world.tick() }
   expect world.motion.bodies[1].velocity.x < -20.0
-  world.point_at(world.motion.bodies[1].position - vec(0.0, 2.0) - world.carrier.outlook())
+  move_pointer(edit world, world.motion.bodies[1].position - vec(0.0, 2.0))
   expect world.pick_up() and world.grasp.lifted == :grocery(1)
 }
 
@@ -67,7 +67,7 @@ test "a press on a hanging bag picks nothing up" {
 test "a bag whose handles snap while it's being dragged is no longer held" {
   var world = World(1)
   bag = pack(edit world, [:melon, :milk, :milk])
-  world.point_at(vec(0.0, -42.0) - world.carrier.outlook())
+  move_pointer(edit world, vec(0.0, -42.0))
   expect world.pick_up()
   for i in 0..40 {
     world.point_at(vec(-44.0, if i % 2 == 0 { -200.0 } else { -150.0 }))
@@ -94,7 +94,7 @@ fn just_left() -> World {
 
 test "the bag on the rack can't be taken once the car has been left" {
   var world = just_left()
-  world.point_at(vec(0.0, -42.0) - world.carrier.outlook())
+  move_pointer(edit world, vec(0.0, -42.0))
   expect not world.pick_up() and world.haul.grips == [:rack]
 }
 
@@ -115,7 +115,7 @@ fn set_off_and_pick_up(edit world: World, pace: Pace) {
   world.carrier.pace = pace
   while pace != :stand and world.is_at_car() { world.tick() }
   grocery = world.motion.bodies.size - 1
-  world.point_at(world.motion.bodies[grocery].position - world.carrier.outlook())
+  move_pointer(edit world, world.motion.bodies[grocery].position)
   expect world.pick_up() and world.grasp.lifted == :grocery(grocery)
 }
 
@@ -127,7 +127,7 @@ fn rescuing(kind: Kind, pace: Pace, ticks: Int) -> World {
   set_off_and_pick_up(edit world, pace)
   for _ in 0..ticks {
     world.tick()
-    world.point_at(lining.middle(world.motion.nets[0]) - world.carrier.outlook())
+    move_pointer(edit world, lining.middle(world.motion.nets[0]))
   }
 
   world.put_down()

@@ -3,21 +3,16 @@ import ./carrier { Pace }
 import ./geometry { Vec, vec }
 import ./goods { Kind }
 import ./loads
-import ./outing { Outing, among, pass }
+import ./outing { Outing, among, move_pointer, order_all, play, play_ticks }
 import ./packer { Order, Report }
 import ./receipt { Receipt }
-import ./tiring { carrying }
-import ./world { World, snap }
-
-fn order_all(edit outing: Outing, kinds: [Kind]) {
-  for kind in kinds { outing.order(:pack(kind)) }
-}
+import ./world { World, carrying, empty_handed, snap }
 
 // The hand has these bags, and the open one has a can that has landed.
 fn with_last_can(bags: [(Finger, List<Kind>)]) -> Outing {
   var outing = among(carrying(bags), [])
   outing.order(:pack(:can))
-  expect pass(edit outing, 1.0) == []
+  expect play(edit outing, 1.0) == []
   outing
 }
 
@@ -25,7 +20,7 @@ fn with_last_can(bags: [(Finger, List<Kind>)]) -> Outing {
 fn leave(edit outing: Outing) -> List<Report> {
   var reports = List<Report>()
   for _ in 0..20 * 120 {
-    if outing.tick() is some(report) { reports.push(report) }
+    reports += play_ticks(edit outing, 1)
     if not outing.world.is_at_car() { return reports }
   }
 
@@ -71,13 +66,13 @@ test "with two bags on every finger, the hand sets off without the last one, and
 
   // Room that's made once the car has been left comes too late.
   outing.drop_bag(0)
-  expect pass(edit outing, 1.0) == [] and outing.world.haul.grips[8] == :rack
+  expect play(edit outing, 1.0) == [] and outing.world.haul.grips[8] == :rack
 }
 
 test "the last bag comes along at either pace, and the wait isn't timed" {
   pace = each(Pace.walk, :run)
   var outing = Outing(:nothing, each(1..=3)), unladen = Outing(:nothing, 1)
-  order_all(edit outing, [:can, :can])
+  order_all(edit outing, [:pack(:can), :pack(:can)])
   outing.toggle_pace(pace)
   unladen.toggle_pace(pace)
   expect leave(edit outing) == [:took_last_bag(:middle)] and outing.world.has_arrived(0)
@@ -90,7 +85,7 @@ test "the finger is chosen after the orders that came later than Walk" {
   var outing = Outing(:nothing, 1)
   outing.order(:pack(:melon))
   outing.toggle_pace(:walk)
-  for order in [Order.hook(:middle), :pack(:can)] { outing.order(order) }
+  order_all(edit outing, [:hook(:middle), :pack(:can)])
   expect leave(edit outing) == [:took_last_bag(:index)]
   expect Finger.all.map(finger => outing.world.haul.grams_on(finger)) == [1000, 4000, 0, 0]
 }
@@ -130,23 +125,19 @@ test "Stop leaves a bag that's on its way on its finger" {
   outing.toggle_pace(:run)
   expect outing.tick() == :took_last_bag(:middle)
   outing.toggle_pace(:run)
-  expect pass(edit outing, 3.0) == [] and outing.world.is_at_car()
+  expect play(edit outing, 3.0) == [] and outing.world.is_at_car()
   expect outing.world.haul.grams_on(:middle) == 1000 and outing.world.has_arrived(0)
 }
 
 test "a hand that's stopped at the last moment doesn't coast away from the bag" {
   var outing = Outing(:nothing, 1)
   outing.toggle_pace(:run)
-  expect pass(edit outing, 0.6) == []
+  expect play(edit outing, 0.6) == []
   outing.order(:pack(:can))
   outing.toggle_pace(:run)
-  expect pass(edit outing, 3.0) == [] and outing.world.haul.grips == [:rack]
+  expect play(edit outing, 3.0) == [] and outing.world.haul.grips == [:rack]
   outing.toggle_pace(:run)
   expect leave(edit outing) == [:took_last_bag(:middle)]
-}
-
-fn point_at(edit outing: Outing, spot: Vec) {
-  outing.point_at(spot - outing.world.carrier.outlook())
 }
 
 type Across = Int where -8 <= it <= 8
@@ -156,13 +147,13 @@ type HeadStart = Int where 0 <= it <= 70
 // Run is pressed, and `head_start` ticks later an orange is dragged from the dock to `spot`.
 fn check_drop(spot: Vec, head_start: Int, has_can: Bool) {
   var outing = Outing(:nothing, 1)
-  if has_can { order_all(edit outing, [:can]) }
+  if has_can { outing.order(:pack(:can)) }
   outing.toggle_pace(:run)
-  for _ in 0..head_start { _ = outing.tick() }
-  point_at(edit outing, spot)
+  _ = play_ticks(edit outing, head_start)
+  move_pointer(edit outing, spot)
   expect outing.pick_up_new(:orange)
   for _ in 0..120 {
-    point_at(edit outing, spot)
+    move_pointer(edit outing, spot)
     expect outing.tick() is none
   }
 
@@ -171,7 +162,7 @@ fn check_drop(spot: Vec, head_start: Int, has_can: Bool) {
   // An orange can bounce right out again, so a hand that stays put shows what the bag would get.
   var staying = copy outing
   staying.toggle_pace(:run)
-  expect pass(edit staying, 4.0) == []
+  expect play(edit staying, 4.0) == []
   grams = staying.world.haul.grams_in(0)
   expect leave(edit outing) == if grams > 0 { [Report.took_last_bag(:middle)] } else { [] }
   expect outing.world.haul.carried_grams() == grams
@@ -193,10 +184,10 @@ test "the bag waits for an orange that bounces up to its rim, and back in" {
 test "the bag waits for a can that's lobbed at it from the side" {
   var outing = with_last_can([])
   outing.toggle_pace(:walk)
-  point_at(edit outing, vec(110.0, -40.0))
+  move_pointer(edit outing, vec(110.0, -40.0))
   expect outing.pick_up_new(:can)
   for tick in 0..30 {
-    point_at(edit outing, vec(110.0 - 0.9 * F64(tick), -40.0 - 2.5 * F64(tick)))
+    move_pointer(edit outing, vec(110.0 - 0.9 * F64(tick), -40.0 - 2.5 * F64(tick)))
     expect outing.tick() is none
   }
 
@@ -207,12 +198,12 @@ test "the bag waits for a can that's lobbed at it from the side" {
 }
 
 test "the bag waits for a fallen can that has just been put in it, or let go over it" {
-  var outing = among(loads.packed(:nothing, 1), [(:can, 60.0)])
-  point_at(edit outing, outing.world.motion.bodies[0].position)
+  var outing = among(empty_handed(), [(:can, 60.0)])
+  move_pointer(edit outing, outing.world.motion.bodies[0].position)
   expect outing.pick_up()
   for height in [90.0, each(12.0, 90.0)] {
-    point_at(edit outing, vec(0.0, -height))
-    expect pass(edit outing, 1.0) == []
+    move_pointer(edit outing, vec(0.0, -height))
+    expect play(edit outing, 1.0) == []
   }
 
   outing.put_down()
@@ -223,8 +214,8 @@ test "the bag waits for a fallen can that has just been put in it, or let go ove
 
 test "a grocery that's let fall beside an empty bag doesn't keep the hand waiting" {
   var outing = Outing(:nothing, 1)
-  point_at(edit outing, vec(40.0, -120.0))
-  expect outing.pick_up_new(:orange) and pass(edit outing, 0.5) == []
+  move_pointer(edit outing, vec(40.0, -120.0))
+  expect outing.pick_up_new(:orange) and play(edit outing, 0.5) == []
   outing.put_down()
   outing.toggle_pace(:walk)
   while outing.world.is_at_car() {
@@ -234,13 +225,13 @@ test "a grocery that's let fall beside an empty bag doesn't keep the hand waitin
 
 test "a bag that's put back on the rack after Walk is hooked once it's there" {
   var outing = with_last_can([])
-  point_at(edit outing, vec(0.0, -42.0))
+  move_pointer(edit outing, vec(0.0, -42.0))
   expect outing.pick_up()
-  point_at(edit outing, vec(0.0, -100.0))
+  move_pointer(edit outing, vec(0.0, -100.0))
   outing.toggle_pace(:walk)
-  expect pass(edit outing, 1.0) == []
+  expect play(edit outing, 1.0) == []
   outing.put_down()
-  expect pass(edit outing, 0.5) == [] and outing.world.haul.grips == [:rack]
+  expect play(edit outing, 0.5) == [] and outing.world.haul.grips == [:rack]
   expect leave(edit outing) == [:took_last_bag(:middle)]
   expect outing.world.haul.carried_grams() == 1000
 }
@@ -248,23 +239,23 @@ test "a bag that's put back on the rack after Walk is hooked once it's there" {
 test "groceries that are perched on an overfilled bag don't keep the hand waiting for ever" {
   set_time_limit(120s)
   var outing = Outing(:nothing, each(1, 2))
-  order_all(edit outing, List.filled(14, each(Kind.all)))
+  order_all(edit outing, List.filled(14, Order.pack(each(Kind.all))))
   outing.toggle_pace(:walk)
   expect leave(edit outing).first() == :took_last_bag(:middle)
 }
 
 // The pointer takes a grocery from wherever it is, and holds it over the open bag.
 fn lift_over_bag(edit outing: Outing, grocery: Int) {
-  point_at(edit outing, outing.world.motion.bodies[grocery].position)
+  move_pointer(edit outing, outing.world.motion.bodies[grocery].position)
   expect outing.pick_up() and outing.world.grasp.lifted == :grocery(grocery)
-  point_at(edit outing, vec(0.0, -60.0))
+  move_pointer(edit outing, vec(0.0, -60.0))
 }
 
 test "the hand waits for a can that's lifted out of the open bag, or off the ground" {
-  var outing = each(with_last_can([]), among(loads.packed(:nothing, 1), [(:can, 60.0)]))
+  var outing = each(with_last_can([]), among(empty_handed(), [(:can, 60.0)]))
   lift_over_bag(edit outing, 0)
   outing.toggle_pace(:walk)
-  expect pass(edit outing, 3.0) == [] and outing.world.carrier.is_waiting()
+  expect play(edit outing, 3.0) == [] and outing.world.carrier.is_waiting()
   outing.put_down()
   expect leave(edit outing) == [:took_last_bag(:middle)]
   receipt = receipt_at_door(edit outing)
@@ -274,12 +265,12 @@ test "the hand waits for a can that's lifted out of the open bag, or off the gro
 test "the last bag stays on the rack while one of its cans is held, and then goes without it" {
   var outing = with_last_can([])
   outing.order(:pack(:can))
-  expect pass(edit outing, 1.0) == []
+  expect play(edit outing, 1.0) == []
   lift_over_bag(edit outing, 1)
   outing.toggle_pace(:walk)
-  expect pass(edit outing, 3.0) == [] and outing.world.haul.grips == [:rack]
-  point_at(edit outing, vec(110.0, -12.0))
-  expect pass(edit outing, 1.0) == []
+  expect play(edit outing, 3.0) == [] and outing.world.haul.grips == [:rack]
+  move_pointer(edit outing, vec(110.0, -12.0))
+  expect play(edit outing, 1.0) == []
   outing.put_down()
   expect leave(edit outing) == [:took_last_bag(:middle)]
   receipt = receipt_at_door(edit outing)
@@ -289,10 +280,10 @@ test "the last bag stays on the rack while one of its cans is held, and then goe
 test "packing after Stop isn't timed" {
   var outing = Outing(:nothing, 1)
   outing.toggle_pace(:walk)
-  expect pass(edit outing, 0.2) == []
+  expect play(edit outing, 0.2) == []
   outing.toggle_pace(:walk)
   outing.order(:pack(:can))
-  expect pass(edit outing, 30.0) == []
+  expect play(edit outing, 30.0) == []
   outing.toggle_pace(:walk)
   expect leave(edit outing) == [:took_last_bag(:middle)]
   receipt = receipt_at_door(edit outing)
@@ -304,7 +295,7 @@ test "a stop on the path is timed" {
   outing.toggle_pace(:walk)
   expect leave(edit outing) == [:took_last_bag(:middle)]
   for seconds in [2.0, 5.0] {
-    expect pass(edit outing, seconds) == []
+    expect play(edit outing, seconds) == []
     outing.toggle_pace(:walk)
   }
 
@@ -313,31 +304,31 @@ test "a stop on the path is timed" {
 
 test "the hand waits for a bag that's being dragged from the rack, until it's on a finger" {
   var outing = with_last_can([])
-  point_at(edit outing, vec(0.0, -42.0))
+  move_pointer(edit outing, vec(0.0, -42.0))
   expect outing.pick_up()
   outing.toggle_pace(:run)
-  expect pass(edit outing, 2.0) == []
-  point_at(edit outing, outing.world.carrier.hand().crook(:index))
+  expect play(edit outing, 2.0) == []
+  move_pointer(edit outing, outing.world.carrier.hand().crook(:index))
   outing.put_down()
-  expect pass(edit outing, 1.0) == []
+  expect play(edit outing, 1.0) == []
   expect outing.world.carrier.is_waiting() and outing.world.carrier.x == carrier.start_x
-  expect pass(edit outing, 2.0) == []
+  expect play(edit outing, 2.0) == []
   expect not outing.world.is_at_car() and outing.world.haul.grams_on(:index) == 1000
 }
 
 test "the hand waits for a grocery that's being dragged from the dock, and for a fallen one" {
-  var outing = among(loads.packed(:nothing, 1), [(:box, -6.0)])
-  point_at(edit outing, vec(0.0, -12.0))
+  var outing = among(empty_handed(), [(:box, -6.0)])
+  move_pointer(edit outing, vec(0.0, -12.0))
   expect outing.pick_up_new(:can)
   outing.toggle_pace(:run)
-  expect pass(edit outing, 2.0) == [] and outing.world.carrier.is_waiting()
+  expect play(edit outing, 2.0) == [] and outing.world.carrier.is_waiting()
   outing.put_down()
-  expect pass(edit outing, 0.7) == []
-  point_at(edit outing, vec(60.0, -12.0))
-  expect outing.pick_up() and pass(edit outing, 1.0) == [] and outing.world.carrier.is_waiting()
+  expect play(edit outing, 0.7) == []
+  move_pointer(edit outing, vec(60.0, -12.0))
+  expect outing.pick_up() and play(edit outing, 1.0) == [] and outing.world.carrier.is_waiting()
   outing.put_down()
   expect outing.tick() == :took_last_bag(:middle)
   while outing.world.is_bag_rising() { expect outing.tick() is none }
-  expect pass(edit outing, 1.0) == []
+  expect play(edit outing, 1.0) == []
   expect not outing.world.is_at_car() and outing.world.haul.grams_in(0) == 1000
 }

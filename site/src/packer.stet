@@ -26,7 +26,7 @@ pub type Report =
   | took_last_bag(Finger)
   | left_last_bag
 
-pub type Packer { orders: Deque<Order> = Deque(), pub waits: Waits = Waits() }
+pub type Packer { pub readonly orders: Deque<Order> = Deque(), pub waits: Waits = Waits() }
 
 pub fn Packer.new() -> Packer { Packer {} }
 

@@ -4,8 +4,8 @@ import ./geometry { Vec }
 import ./goods { Kind }
 import ./loads
 import ./net { tip_of }
-import ./tiring { carrying, set_off, with_numb_pinky }
-import ./world { World, run, snap }
+import ./tiring { with_numb_pinky }
+import ./world { World, carrying, run, set_off, snap }
 
 // Each bag has one grocery, and the hand has just left the car.
 fn on_path(bags: [(Finger, Kind)]) -> World {
@@ -15,7 +15,7 @@ fn on_path(bags: [(Finger, Kind)]) -> World {
   world
 }
 
-fn pass(edit world: World, from: Finger, to: Finger) {
+fn pass_bag(edit world: World, from: Finger, to: Finger) {
   expect world.press_finger(from) is none and world.haul.chosen == from
   expect world.press_finger(to) is none and world.haul.chosen is none
 }
@@ -26,17 +26,17 @@ fn bags_by_finger(world: World) -> List<List<Int>> {
 
 test "the heavier bag is passed, and the lighter comes back only from a finger that has two" {
   var world = on_path([(:index, :can), (:index, :melon), (:middle, :milk), (:middle, :orange)])
-  pass(edit world, :index, :middle)
+  pass_bag(edit world, :index, :middle)
   expect bags_by_finger(world) == [[0, 3], [1, 2], [], []]
-  pass(edit world, :middle, :ring)
-  pass(edit world, :index, :ring)
+  pass_bag(edit world, :middle, :ring)
+  pass_bag(edit world, :index, :ring)
   expect bags_by_finger(world) == [[3], [2], [0, 1], []]
 }
 
 test "a tie goes to the older bag, both ways, whichever came to the finger first" {
   var world = on_path([(:ring, :can), (:index, :can), (:little, :box), (:little, :box)])
-  pass(edit world, :ring, :index)
-  pass(edit world, :index, :little)
+  pass_bag(edit world, :ring, :index)
+  pass_bag(edit world, :index, :little)
   expect bags_by_finger(world) == [[1, 2], [], [], [0, 3]]
 }
 
@@ -44,7 +44,7 @@ test "an empty finger isn't chosen, and a second press on the chosen one moves n
   var world = on_path([(:index, :can)])
   before = copy world.haul
   expect world.press_finger(:ring) == :no_bag and world.haul == before
-  pass(edit world, :index, :index)
+  pass_bag(edit world, :index, :index)
   expect world.haul == before
 }
 
@@ -101,8 +101,8 @@ test "a bag slides across without a jerk, even if it's passed on before it gets 
   side = if snapped == :left { Side.right } else { Side.left }
   var tips = List<Vec>()
   for tick in 0..250 {
-    if tick == 3 { pass(edit world, :index, :little) }
-    if tick == 3 + pause { pass(edit world, :little, :middle) }
+    if tick == 3 { pass_bag(edit world, :index, :little) }
+    if tick == 3 + pause { pass_bag(edit world, :little, :middle) }
     world.tick()
     tips.push(tip_from(world, :middle, side))
   }
@@ -121,7 +121,7 @@ test "the big shop gets home whole if the ring passes to the pinky half way" {
   var world = loads.packed(:big_shop, each(1..=4))
   world.carrier.pace = :walk
   while world.carrier.meters_to_go() > 5 { world.tick() }
-  pass(edit world, :ring, :little)
+  pass_bag(edit world, :ring, :little)
   expect world.haul.grams_on(:ring) == 4200 and world.haul.grams_on(:little) == 7800
   while not world.carrier.is_at_door() { world.tick() }
   expect world.haul.carried_grams() == 25_700

@@ -5,7 +5,7 @@ import ./haul { Tally }
 import ./loads { Load, spilled }
 import ./path
 import ./rack
-import ./world { World, hanging, is_within_plastic, run, skin_of }
+import ./world { World, empty_handed, hanging, is_within_plastic, move_pointer, run, skin_of }
 import ./lining
 import ./goods { Kind }
 
@@ -29,9 +29,9 @@ fn with_flat_bag() -> World {
   var world = hanging([:orange])
   expect world.grip(0, :loose)
   run(edit world, 3.0)
-  world.point_at(world.motion.bodies[0].position - world.carrier.outlook())
+  move_pointer(edit world, world.motion.bodies[0].position)
   expect world.pick_up()
-  world.point_at(world.motion.bodies[0].position - world.carrier.outlook() - vec(0.0, 50.0))
+  move_pointer(edit world, world.motion.bodies[0].position - vec(0.0, 50.0))
   run(edit world, 0.5)
   world.point_at(vec(-100.0, -10.0))
   run(edit world, 1.0)
@@ -55,9 +55,9 @@ fn lift_to_hand(edit world: World, bag: Int) {
     world.motion.bodies.all(body => body.gap(knot.position).distance > 4.0)
   }) else panic("the bag is covered")
 
-  world.point_at(bare.position - world.carrier.outlook())
+  move_pointer(edit world, bare.position)
   expect world.pick_up() and world.haul.grips[bag] == :lifted
-  world.point_at(world.carrier.hand().crook(:ring) - world.carrier.outlook())
+  move_pointer(edit world, world.carrier.hand().crook(:ring))
   run(edit world, 1.0)
   world.put_down()
   run(edit world, 2.5)
@@ -94,7 +94,7 @@ test "a bag keeps its heap while it's falling" {
 fn is_past_the_rack(body: Body) -> Bool { body.position.x < rack.base.x - rack.half_width }
 
 test "an orange bounces, and gets past a can that's standing in its way" {
-  var world = loads.packed(:nothing, 1)
+  var world = empty_handed()
   hand = world.carrier.hand().position
   world.add_grocery(:can, vec(hand.x, path.ground_y(hand.x) - 6.2))
   run(edit world, 1.0)

@@ -1,7 +1,7 @@
 // What's hooked while a grocery that the pointer has let go is still on its way to the open bag.
 import ./geometry { Vec, vec }
 import ./goods { Kind }
-import ./outing { Outing, fling, play_ticks }
+import ./outing { Outing, fling, move_pointer, play_ticks }
 import ./packer { Report }
 import ./physics { gravity }
 
@@ -16,7 +16,7 @@ fn holding(kind: Kind, spot: Vec, has_can: Bool) -> Outing {
   var outing = Outing(:nothing, 1)
   if has_can { outing.order(:pack(:can)) }
   expect play_ticks(edit outing, 70) == []
-  outing.point_at(spot - outing.world.carrier.outlook())
+  move_pointer(edit outing, spot)
   expect outing.pick_up_new(kind)
   outing
 }

@@ -1,23 +1,11 @@
 // How the fingers tire over a whole trip.
-import ./carrier { Pace }
 import ./geometry { vec }
+import ./carrier { Pace }
 import ./goods { Kind }
 import ./haul { Finger }
 import ./loads
-import ./world { World, run }
+import ./world { World, carrying, move_pointer, run, set_off }
 import ./stamina
-
-pub fn carrying(bags: [(Finger, List<Kind>)]) -> World {
-  var world = World(1)
-  for (finger, kinds) in bags { world.add_hanging_bag(finger, kinds) }
-  world
-}
-
-// Returns in the tick in which the car is left.
-pub fn set_off(edit world: World, pace: Pace = :walk) {
-  world.carrier.pace = pace
-  while world.is_at_car() { world.tick() }
-}
 
 pub fn points(world: World) -> List<Int> { world.haul.staminas.map(stamina => stamina.points()) }
 
@@ -89,10 +77,10 @@ pub fn with_numb_pinky(others: [Finger]) -> World {
 // Lets the first bag lie for a while, and then drags it by its handle to the pinky.
 fn drag_to_pinky(edit world: World, seconds: F64) {
   run(edit world, seconds)
-  world.point_at(world.motion.nets[0].at(0) - world.carrier.outlook())
+  move_pointer(edit world, world.motion.nets[0].at(0))
   expect world.pick_up()
   expect world.grasp.lifted is some(:bag(_))
-  world.point_at(world.carrier.hand().crook(:little) - world.carrier.outlook())
+  move_pointer(edit world, world.carrier.hand().crook(:little))
   run(edit world, 1.0)
   world.put_down()
 }

@@ -1,5 +1,4 @@
-import ./tiring { carrying, set_off }
-import ./world { hanging }
+import ./world { carrying, hanging, set_off }
 
 // What's seen in ten seconds of jiggling.
 fn while_jiggling(edit world: World) -> List<Happening> {

@@ -4,7 +4,7 @@ import ./geometry { Vec, vec }
 import ./goods { Kind }
 import ./haul { Finger }
 import ./loads { Load }
-import ./outing { Outing }
+import ./outing { Outing, move_pointer, set_pace }
 import ./packer { Order }
 import ./path
 import ./survey
@@ -29,16 +29,12 @@ type Move =
   | put_down
   | drop(bag: Nth)
 
-fn point_at(edit outing: Outing, point: Vec) {
-  outing.point_at(point - outing.world.carrier.outlook())
-}
-
 fn grab_at(edit outing: Outing, point: Vec) {
-  point_at(edit outing, point)
+  move_pointer(edit outing, point)
   _ = outing.pick_up()
 }
 
-fn play(edit outing: Outing, move: Move) {
+fn make_move(edit outing: Outing, move: Move) {
   (bodies, nets) = (copy outing.world.motion.bodies, copy outing.world.motion.nets)
   match move {
     :swing(across, down) => outing.aim_hand(vec(F64(across), F64(down)))
@@ -46,13 +42,13 @@ fn play(edit outing: Outing, move: Move) {
     :order(order) => outing.order(order)
     :press_g => _ = outing.grab()
     :pass(from, to) => for finger in [from, to] { _ = outing.press_finger(finger) }
-    :go(pace) => if outing.world.carrier.pace != pace { outing.toggle_pace(pace) }
+    :go(pace) => set_pace(edit outing, pace)
     :grab(nth) => if bodies.get(nth) is some(body) { grab_at(edit outing, body.position) }
     :grab_bag(nth) => grab_at(edit outing, nets[nth % nets.size].at(0))
     :take_out(kind) => _ = outing.pick_up_new(kind)
     :drag(across, down) => outing.point_at(vec(F64(across), F64(down) - 70.0))
     :drag_to_bag(nth, up) =>
-      point_at(edit outing, lining.middle(nets[nth % nets.size]) - vec(0.0, F64(up)))
+      move_pointer(edit outing, lining.middle(nets[nth % nets.size]) - vec(0.0, F64(up)))
     :put_down => outing.put_down()
     :drop(nth) => outing.drop_bag(nth % nets.size)
   }
@@ -61,7 +57,7 @@ fn play(edit outing: Outing, move: Move) {
 fn play_trip(load: Load, seed: Int, moves: [Move]) -> World {
   var outing = Outing(load, seed), settled = Set<Int>()
   for move in moves {
-    play(edit outing, move)
+    make_move(edit outing, move)
     for _ in 0..40 {
       before = copy outing.world
       _ = outing.tick()

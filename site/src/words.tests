@@ -1,8 +1,7 @@
-import ./world { hanging, pack, run }
+import ./world { hanging, pack, run, set_off }
 import ./carrier
 import ./geometry { vec }
 import ./loads
-import ./tiring { set_off }
 
 test "the advice doesn't ask for a finger or a bag that isn't there" {
   var world = World(1)

@@ -1,4 +1,6 @@
 import ./bag { only, skin_end, skin_start }
+import ./carrier { Pace }
+import ./path
 import ./physics { ticks_per_second }
 import ./plastic
 import ./silhouette
@@ -27,6 +29,30 @@ pub fn hanging(kinds: [Kind], seed: Int = 1) -> World {
   run(edit world, 2.0)
   world
 }
+
+// The bags are hung ready-made. There's no bag on the rack unless one is asked for.
+pub fn carrying(bags: [(Finger, List<Kind>)], has_open_bag: Bool = false) -> World {
+  var world = World(1)
+  for (finger, kinds) in bags { world.add_hanging_bag(finger, kinds) }
+  if has_open_bag { _ = world.add_bag() }
+  world
+}
+
+pub fn empty_handed() -> World { carrying([], has_open_bag: true) }
+
+// Stands a grocery on the path at `x`.
+pub fn stand(edit world: World, kind: Kind, x: F64) {
+  world.add_grocery(kind, vec(x, path.ground_y(x) - kind.height / 2.0 - 0.6))
+}
+
+// Returns in the tick in which the car is left.
+pub fn set_off(edit world: World, pace: Pace = :walk) {
+  world.carrier.pace = pace
+  while world.is_at_car() { world.tick() }
+}
+
+// The pointer is measured from the camera, and this takes a spot in the world.
+pub fn move_pointer(edit world: World, spot: Vec) { world.point_at(spot - world.carrier.outlook()) }
 
 // Shakes the hand up and down by `height`, three times a second.
 pub fn shake(edit world: World, height: F64, seconds: F64) {
