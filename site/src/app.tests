@@ -99,7 +99,7 @@ test "a handle that snaps is announced, and its gauge shows it" {
   set_time_limit(120s)
   tab = opened()
   tab.click("Run")
-  expect becomes_true(7s, () => tab.has_text(role(:status), "A handle has let go"))
+  expect becomes_true(7s, () => status(tab).contains("A handle has let go"))
   expect tab.count(css(".snapped")) == 1
   expect (tab.attribute(css("button.slot:has(.snapped)"), "aria-label") else "").contains("4.6 kg")
 }

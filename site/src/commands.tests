@@ -1,23 +1,22 @@
 import test_tabs { becomes_true, css, role, wait }
-import ./screen { after_typing, finger_loads, grocery_count, has_hand_at, opened, tally }
+import ./screen {
+  after_typing, finger_loads, grocery_count, has_hand_at, opened, press_all, status, tally,
+}
 
 with test_tabs
 
 test "an empty hand can be loaded from the keyboard alone, however fast the keys come" {
   set_time_limit(120s)
-  tab = opened()
-  tab.type("Shopping", "Empty-handed")
+  tab = after_typing("")
   expect tally(tab) == ["0.0 kg", "0", "0", "0"]
-  expect tab.texts(role(:status)) == ["Drop some groceries into the open bag."]
-  tab.focus("Jiggle")
-  for key in ["o", "c", "1", "b", "2", "m", "3", "e", "4"] { tab.press(key) }
+  expect status(tab) == "Drop some groceries into the open bag."
+  press_all(tab, "o c 1 b 2 m 3 e 4")
   wait(7s)
   expect finger_loads(tab) == ["1.3 kg", "1.2 kg", "2.1 kg", "4.0 kg"]
 }
 
 test "starting over brings back the chosen load, and forgets orders that were waiting" {
-  tab = opened()
-  tab.type("Shopping", "Oranges were on sale")
+  tab = after_typing("", load: "Oranges were on sale")
   for button in ["Pack can", "Pack can", "Pack can", "Walk", "Start over"] { tab.click(button) }
   wait(1s)
   expect tally(tab) == ["10.8 kg", "36", "0", "0"] and tab.is_visible("Walk")
@@ -76,10 +75,10 @@ test "the hand waits for eight oranges and their bag, and then runs by itself" {
   expect tab.is_visible("10 m to the door")
     and tab.is_visible("Stop")
     and tab.is_enabled("Pack can")
-  expect tab.texts(role(:status)) == ["Waiting at the car to finish packing."]
+  expect status(tab) == "Waiting at the car to finish packing."
   expect becomes_true(5s, () => tab.is_disabled("Pack can"))
   expect tally(tab) == ["2.4 kg", "8", "0", "0"] and finger_loads(tab)[0] == "2.4 kg"
-  expect not tab.has_text(role(:status), "Waiting")
+  expect not status(tab).contains("Waiting")
   expect becomes_true(10s, () => tab.is_visible(role(:dialog)))
   expect tab.texts(css(".goods div")) == ["8 Oranges 2.4 kg", "Brought in 2.4 kg"]
   expect tab.texts(css(".damage dd")) == ["0", "0", "0", "0", "7.4 s"]
@@ -93,14 +92,14 @@ test "Stop calls off the departure, and leaves the orders" {
   wait(10s)
   expect tally(tab) == ["2.4 kg", "8", "0", "0"] and finger_loads(tab)[0] == "2.4 kg"
   expect tab.is_visible("10 m to the door") and tab.is_visible("Run") and tab.is_enabled("Pack can")
-  expect not tab.has_text(role(:status), "Waiting")
+  expect not status(tab).contains("Waiting")
 }
 
 test "an order that's refused doesn't hold up the hand" {
   set_time_limit(180s)
   tab = after_typing("1 w")
   wait(100ms)
-  expect tab.texts(role(:status)) == ["Put something in the open bag first."]
+  expect status(tab) == "Put something in the open bag first."
   expect becomes_true(17s, () => tab.is_visible(role(:dialog)))
   expect tab.texts(css(".receipt h2")) == ["You forgot to shop."]
 }
@@ -108,8 +107,7 @@ test "an order that's refused doesn't hold up the hand" {
 test "a refusal doesn't hide why the hand is waiting" {
   tab = after_typing("1 o o 1 w")
   wait(200ms)
-  expect tab.texts(role(:status))
-    == ["Put something in the open bag first. Waiting at the car to finish packing."]
+  expect status(tab) == "Put something in the open bag first. Waiting at the car to finish packing."
 }
 
 test "a look at the list of loads doesn't let the next key throw the trip away" {
@@ -126,7 +124,7 @@ test "whichever control has the focus, the keys pack and don't change the load" 
   set_time_limit(120s)
   tab = opened()
   tab.focus(each("Shopping", "Start over", "Mute", "Pack can", "Hook on ring", "Walk"))
-  for key in ["o", "c", "b", "m", "e", "a", "t"] { tab.press(key) }
+  press_all(tab, "o c b m e a t")
   wait(1.5s)
   expect tab.value("Shopping") == "usual" and grocery_count(tab) == 21
 }
@@ -144,7 +142,7 @@ test "the arrows choose a load while the list is open, or if it was reached by t
   tab = opened()
   if each(true, false) {
     tab.click("Shopping")
-    for key in ["down", "enter"] { tab.press(key) }
+    press_all(tab, "down enter")
   } else {
     tab.press_in("Shopping", "down")
   }

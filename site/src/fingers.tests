@@ -96,9 +96,7 @@ test "passing one melon slows the pinky's tiring, and passing the other rests it
 }
 
 fn with_big_shop() -> BrowserTab {
-  tab = opened()
-  tab.type("Shopping", "The big shop")
-  tab.press_in("Jiggle", "w")
+  tab = after_typing("w", load: "The big shop")
   wait_to_leave(tab)
   tab
 }

@@ -1,6 +1,6 @@
 // Which keys the list of loads takes. A new load throws the trip away.
 import test_tabs { BrowserTab, becomes_true, role, wait }
-import ./screen { grocery_count, has_hand_at, opened, tally, wait_to_leave }
+import ./screen { grocery_count, has_hand_at, opened, press_all, tally, wait_to_leave }
 
 with test_tabs
 
@@ -18,11 +18,11 @@ fn is_under_way(tab: BrowserTab, weight: Str) -> Bool {
 test "after the help, an arrow swings the hand, and no key ends the trip" {
   set_time_limit(120s)
   tab = after_a_look_at_the_list()
-  for key in "e 4 w".words() { tab.press(key) }
+  press_all(tab, "e 4 w")
   wait_to_leave(tab)
 
   tab.press("w")
-  for key in ["?", "escape"] { tab.press(key) }
+  press_all(tab, "? escape")
   tab.key_down("right")
   wait(1s)
   expect is_under_way(tab, "14.3 kg") and has_hand_at(tab, 35.0, 0.0)
@@ -38,7 +38,7 @@ test "after a receipt, an arrow doesn't end the second trip" {
   tab.press("r")
   expect becomes_true(10s, () => tab.is_visible(role(:dialog)))
   tab.click("Shop again")
-  for key in "c 4 w".words() { tab.press(key) }
+  press_all(tab, "c 4 w")
   wait_to_leave(tab)
   tab.press("down")
   expect is_under_way(tab, "11.3 kg")
@@ -52,11 +52,7 @@ test "End and Page Down leave the load alone, with nothing in between" {
 
 test "an arrow chooses a load once the list is reached with Tab, even if it was clicked before" {
   tab = if each(true, false) { after_a_look_at_the_list() } else { opened() }
-  if tab.is_focused("Shopping") {
-    for key in ["tab", "shift+tab"] { tab.press(key) }
-  } else {
-    tab.press("tab")
-  }
+  if tab.is_focused("Shopping") { press_all(tab, "tab shift+tab") } else { tab.press("tab") }
 
   tab.press("down")
   expect tab.value("Shopping") == "oranges" and grocery_count(tab) == 36
@@ -85,7 +81,7 @@ fn take_step(tab: BrowserTab, step: Step) {
     :other_window => "ctrl+tab"
   }
 
-  for key in keys.words() { tab.press(key) }
+  press_all(tab, keys)
   expect tab.is_focused("Shopping")
 }
 

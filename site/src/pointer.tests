@@ -1,5 +1,7 @@
-import test_tabs { BrowserTab, becomes_true, css, role, wait }
-import ./screen { finger_loads, grocery_count, opened, point_at, tally }
+import test_tabs { BrowserTab, becomes_true, css, wait }
+import ./screen {
+  after_typing, drag_from_dock, finger_loads, grocery_count, opened, point_at, status, tally,
+}
 
 with test_tabs
 
@@ -14,9 +16,7 @@ fn drag_across(tab: BrowserTab, from: (F64, F64), to: (F64, F64)) {
 
 test "a grocery that's dragged from the dock is in the air until it's let go over the bag" {
   tab = opened()
-  tab.hover("Pack milk")
-  tab.pointer_down()
-  point_at(tab, 0.0, -12.0)
+  drag_from_dock(tab, "milk", 0.0, -12.0)
   wait(1s)
   expect tally(tab)[1..] == ["16", "1", "0"]
   tab.pointer_up()
@@ -41,7 +41,7 @@ test "a bag that's dragged by its handles goes on the finger that it's let go at
   wait(1s)
   point_at(tab, 0.0, -42.0)
   tab.pointer_down()
-  expect tab.texts(role(:status)) == ["Bring it up to a finger, and let go."]
+  expect status(tab) == "Bring it up to a finger, and let go."
   point_at(tab, 77.0, -100.0)
   tab.pointer_up()
   wait(2s)
@@ -56,16 +56,13 @@ test "a bag that's only clicked stays on the rack" {
 
 test "a can that's let fall on a flat bag is counted on the ground" {
   set_time_limit(120s)
-  tab = opened()
-  tab.type("Shopping", "Empty-handed")
+  tab = after_typing("")
   for button in ["Pack orange", "Hook on middle"] { tab.click(button) }
   wait(3s)
   tab.click(css("button.slot"))
   wait(5s)
   expect tally(tab)[1..] == ["0", "0", "1"]
-  tab.hover("Pack can")
-  tab.pointer_down()
-  point_at(tab, 64.0, -33.0)
+  drag_from_dock(tab, "can", 64.0, -33.0)
   wait(1s)
   tab.pointer_up()
   wait(2s)
@@ -74,15 +71,10 @@ test "a can that's let fall on a flat bag is counted on the ground" {
 
 test "the sixty-fifth grocery is refused, whether it's clicked or dragged" {
   set_time_limit(120s)
-  tab = opened()
-  tab.type("Shopping", "Oranges were on sale")
-  tab.focus("Jiggle")
-  for _ in 0..29 { tab.press("o") }
-  expect becomes_true(9s, () => tab.has_text(role(:status), "The car is empty."))
+  tab = after_typing("o ".repeat(29), load: "Oranges were on sale")
+  expect becomes_true(9s, () => status(tab).contains("The car is empty."))
   expect grocery_count(tab) == 64
-  expect becomes_true(5s, () => not tab.has_text(role(:status), "The car is empty."))
-  tab.hover("Pack can")
-  tab.pointer_down()
-  point_at(tab, 0.0, -60.0)
-  expect tab.has_text(role(:status), "The car is empty.") and grocery_count(tab) == 64
+  expect becomes_true(5s, () => not status(tab).contains("The car is empty."))
+  drag_from_dock(tab, "can", 0.0, -60.0)
+  expect status(tab).contains("The car is empty.") and grocery_count(tab) == 64
 }

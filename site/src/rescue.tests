@@ -1,6 +1,6 @@
 // G on the page, from the key to the receipt.
 import test_tabs { BrowserTab, becomes_true, css, role, wait }
-import ./screen { after_typing, finger_loads, point_at, tally }
+import ./screen { after_typing, drag_from_dock, finger_loads, press_all, status, tally }
 
 with test_tabs
 
@@ -21,11 +21,11 @@ fn after_a_spill() -> BrowserTab {
 test "a spill at the car is rescued with keys alone, and the hand waits for it" {
   set_time_limit(180s)
   tab = after_a_spill()
-  expect tab.texts(role(:status)) == ["Press G or drag what fell into the open bag, or start over."]
-  for key in ["g", "g", "2", "w"] { tab.press(key) }
+  expect status(tab) == "Press G or drag what fell into the open bag, or start over."
+  press_all(tab, "g g 2 w")
   wait(500ms)
   expect tally(tab)[2] == "1"
-  expect tab.texts(role(:status)) == ["Waiting at the car to finish packing."]
+  expect status(tab) == "Waiting at the car to finish packing."
   expect becomes_true(8s, () => tab.is_disabled("Pack can"))
   expect tally(tab) == ["3.1 kg", "2", "0", "0"] and finger_loads(tab)[1] == "3.1 kg"
   expect becomes_true(20s, () => tab.is_visible(role(:dialog)))
@@ -48,10 +48,8 @@ test "G that's held down is one press" {
 test "G takes the can and then the milk, and can't reach the box" {
   set_time_limit(180s)
   tab = after_typing("")
-  for (button, x, y) in [("can", 86.0, -11.0), ("milk", 126.0, -17.0), ("box", 186.0, -18.0)] {
-    tab.hover("Pack {button}")
-    tab.pointer_down()
-    point_at(tab, x, y)
+  for (name, x, y) in [("can", 86.0, -11.0), ("milk", 126.0, -17.0), ("box", 186.0, -18.0)] {
+    drag_from_dock(tab, name, x, y)
     wait(700ms)
     tab.pointer_up()
     wait(300ms)
@@ -65,7 +63,7 @@ test "G takes the can and then the milk, and can't reach the box" {
 
   tab.press("g")
   wait(100ms)
-  expect tab.texts(role(:status)) == ["Nothing within reach."]
+  expect status(tab) == "Nothing within reach."
   expect tally(tab)[1..] == ["2", "0", "1"]
 }
 
@@ -86,7 +84,7 @@ fn with_can_dropped(keys: Str) -> BrowserTab {
 test "on the path, G puts a dropped can in the bag on the hand, standing or walking" {
   set_time_limit(180s)
   tab = with_can_dropped("o 1 c 4")
-  expect tab.has_text(role(:status), "Press G")
+  expect status(tab).contains("Press G")
   if each(false, true) { tab.press("w") }
   tab.press("g")
   wait(3s)
@@ -99,7 +97,7 @@ fn expect_refusal(tab: BrowserTab, sentence: Str) {
   tab.press("g")
   for _ in 0..10 {
     wait(200ms)
-    expect tab.texts(role(:status)) == [sentence] and tally(tab) == before
+    expect status(tab) == sentence and tally(tab) == before
   }
 }
 

@@ -17,10 +17,10 @@ pub fn press_all(tab: BrowserTab, keys: Str) {
   for key in keys.words() { tab.press(key) }
 }
 
-// Starts empty-handed, and types the keys with no pause.
-pub fn after_typing(keys: Str) -> BrowserTab {
+// Starts with this load, and types the keys with no pause.
+pub fn after_typing(keys: Str, load: Str = "Empty-handed") -> BrowserTab {
   tab = opened()
-  tab.type("Shopping", "Empty-handed")
+  tab.type("Shopping", load)
   tab.focus("Jiggle")
   press_all(tab, keys)
   tab
@@ -36,6 +36,13 @@ pub fn pixel(tab: BrowserTab, x: F64, y: F64) -> (F64, F64) {
 pub fn point_at(tab: BrowserTab, x: F64, y: F64) {
   (across, down) = pixel(tab, x, y)
   tab.point_at(stage(), across, down)
+}
+
+// Drags a grocery, such as a "can", from the dock, and goes on holding it.
+pub fn drag_from_dock(tab: BrowserTab, name: Str, x: F64, y: F64) {
+  tab.hover("Pack {name}")
+  tab.pointer_down()
+  point_at(tab, x, y)
 }
 
 pub fn color_at(tab: BrowserTab, x: F64, y: F64) -> TestColor {
@@ -57,7 +64,10 @@ pub fn grocery_count(tab: BrowserTab) -> Int {
 
 pub fn finger_loads(tab: BrowserTab) -> List<Text> { tab.texts(css(".finger small")) }
 
-pub fn status(tab: BrowserTab) -> Text { tab.texts(role(:status)).join(" ") }
+pub fn status(tab: BrowserTab) -> Text {
+  [line] = tab.texts(role(:status)) else panic("there's one status line")
+  line
+}
 
 // Returns within a frame of the car's being left.
 pub fn wait_to_leave(tab: BrowserTab) {

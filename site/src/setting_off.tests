@@ -1,14 +1,14 @@
 // The last bag on the page, from the keys to the receipt.
-import test_tabs { BrowserTab, becomes_true, css, role, wait }
+import test_tabs { BrowserTab, becomes_true, css, wait }
 import ./screen {
-  after_typing, finger_loads, grocery_count, opened, point_at, press_all, receipt_at_door, status,
-  time_on_receipt, wait_to_leave,
+  after_typing, drag_from_dock, finger_loads, grocery_count, opened, point_at, press_all,
+  receipt_at_door, status, time_on_receipt, wait_to_leave,
 }
 
 with test_tabs
 
 fn expect_taken_by(tab: BrowserTab, finger: Str) {
-  expect becomes_true(10s, () => tab.has_text(role(:status), "took the last bag"))
+  expect becomes_true(10s, () => status(tab).contains("took the last bag"))
   expect status(tab)
     == "Your {finger} finger took the last bag. Waiting at the car to finish packing."
   expect tab.is_enabled("Pack can")
@@ -30,7 +30,7 @@ test "two cans come along on the middle finger, and the wait isn't timed" {
   wait_to_leave(tab)
   expect status(tab) == "Your middle finger took the last bag."
   expect_one_trip(tab, "2.0 kg")
-  expect tab.texts(css(".damage dd")).last() == time
+  expect time_on_receipt(tab) == time
 }
 
 test "the finger with the most to spare takes the last bag, and a tie goes toward the thumb" {
@@ -50,7 +50,7 @@ test "the finger with the most to spare takes the last bag, and a tie goes towar
 test "the usual brings an extra can along, and without one it sets off at once" {
   set_time_limit(240s)
   tab = opened()
-  for key in ["c", "w"] { tab.press(key) }
+  press_all(tab, "c w")
   expect_taken_by(tab, "middle")
   expect finger_loads(tab) == ["3.3 kg", "3.4 kg", "4.6 kg", "0.0 kg"]
   expect_one_trip(tab, "11.3 kg")
@@ -96,9 +96,7 @@ test "Stop leaves the last bag on the rack, until Walk is pressed again" {
 test "a can that was dragged from the dock comes along when Run is clicked" {
   set_time_limit(120s)
   tab = after_typing("")
-  tab.hover("Pack can")
-  tab.pointer_down()
-  point_at(tab, 0.0, -12.0)
+  drag_from_dock(tab, "can", 0.0, -12.0)
   wait(1s)
   tab.pointer_up()
   wait(1.5s)
@@ -109,10 +107,7 @@ test "a can that was dragged from the dock comes along when Run is clicked" {
 
 test "the status line says so when every finger is full" {
   set_time_limit(120s)
-  tab = opened()
-  tab.type("Shopping", "The big shop")
-  tab.focus("Jiggle")
-  for key in "o 4 o w".words() { tab.press(key) }
+  tab = after_typing("o 4 o w", load: "The big shop")
   wait_to_leave(tab)
   expect status(tab) == "No finger had room for the last bag." and bag_count(tab) == 8
 }
@@ -150,13 +145,11 @@ test "the hand waits for a can that's been lifted out of the open bag, and then 
   tab.pointer_up()
   expect_taken_by(tab, "middle")
   expect_one_trip(tab, "1.0 kg")
-  expect tab.texts(css(".damage dd")).last() == "16.7 s"
+  expect time_on_receipt(tab) == "16.7 s"
 }
 
 fn drop_can_at(tab: BrowserTab, x: F64, y: F64) {
-  tab.hover("Pack can")
-  tab.pointer_down()
-  point_at(tab, x, y)
+  drag_from_dock(tab, "can", x, y)
   wait(500ms)
   tab.pointer_up()
 }

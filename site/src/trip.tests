@@ -1,5 +1,5 @@
 import test_tabs { BrowserTab, becomes_true, role, wait }
-import ./screen { after_typing, grocery_count, opened, tally }
+import ./screen { after_typing, grocery_count, opened, press_all, status, tally }
 
 with test_tabs
 
@@ -13,9 +13,7 @@ fn is_as_packed(tab: BrowserTab) -> Bool { tally(tab) == ["5.3 kg", "4", "0", "0
 
 fn is_empty(tab: BrowserTab) -> Bool { tally(tab) == ["0.0 kg", "0", "0", "0"] }
 
-fn is_offering(tab: BrowserTab) -> Bool {
-  tab.texts(role(:status)) == ["Press N again to start over."]
-}
+fn is_offering(tab: BrowserTab) -> Bool { status(tab) == "Press N again to start over." }
 
 test "the first N asks, and the second starts over" {
   set_time_limit(120s)
@@ -92,11 +90,10 @@ test "a later notice doesn't hide the offer, and the offer doesn't hide why the 
   wait(2.5s)
   expect is_offering(tab)
   wait(1s)
-  expect tab.texts(role(:status)) == ["Put something in the open bag first."]
-  for key in ["o", "w", "n"] { tab.press(key) }
+  expect status(tab) == "Put something in the open bag first."
+  press_all(tab, "o w n")
   wait(100ms)
-  expect tab.texts(role(:status))
-    == ["Press N again to start over. Waiting at the car to finish packing."]
+  expect status(tab) == "Press N again to start over. Waiting at the car to finish packing."
 }
 
 test "N asks on the way, and at the door one is enough, with or without the receipt" {

@@ -1,4 +1,4 @@
-import test_tabs { BrowserTab, css, role, wait }
+import test_tabs { css, role, wait }
 import ../screen {
   after_typing, color_at, finger_loads, grocery_count, opened, press_all, status, tally,
 }
@@ -12,7 +12,7 @@ test "a packed bag is carried only once it's hooked" {
   for button in ["Pack can", "Pack milk"] { tab.click(button) }
   wait(1s)
   expect tally(tab) == ["10.3 kg", "18", "0", "0"]
-  expect tab.has_text(role(:status), "Hook that bag") and tab.is_visible("3.1 kg in the open bag")
+  expect status(tab).contains("Hook that bag") and tab.is_visible("3.1 kg in the open bag")
   tab.click("Hook on pinky")
   wait(1.5s)
   expect finger_loads(tab) == ["3.3 kg", "2.4 kg", "4.6 kg", "3.1 kg"]
@@ -32,11 +32,11 @@ test "hooking an empty bag is refused, and the page says why for a while" {
   tab = opened()
   tab.click("Hook on pinky")
   wait(100ms)
-  expect tab.texts(role(:status)) == ["Put something in the open bag first."]
+  expect status(tab) == "Put something in the open bag first."
   expect tab.count(css("button.slot")) == 3
   tab.set_frame_rate(2)
   wait(4s)
-  expect tab.has_text(role(:status), "Drag the hand")
+  expect status(tab).contains("Drag the hand")
 }
 
 test "a bag's gauge drops that bag" {

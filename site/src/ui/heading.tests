@@ -2,7 +2,7 @@ import test_tabs { BoundingBox, BrowserTab, TestColor, css, open_blank_tab, wait
 import ../camera { Camera }
 import ../geometry { Vec, vec }
 import ../loads { bags_reach }
-import ../screen { after_typing, opened, stage, wait_to_leave }
+import ../screen { after_typing, opened, press_all, stage, status, wait_to_leave }
 
 with test_tabs
 
@@ -43,9 +43,9 @@ test "on a short phone, nothing covers the hand or its bags" {
 test "nor on any narrow screen, with a long status line, wherever the hand is on the path" {
   set_time_limit(120s)
   tab = opened()
-  for key in ["4", "o", "o", "o", "w"] { tab.press(key) }
+  press_all(tab, "4 o o o w")
   wait(100ms)
-  expect tab.has_text(css(".advice"), "first. Waiting")
+  expect status(tab).contains("first. Waiting")
   for width in [320, 360, 375, 414, 560, 700] {
     for height in [560, 600, 667, 740, 900] {
       // The camera looks further ahead once the car is behind, which puts the hand to the left.
@@ -62,7 +62,7 @@ test "on a short phone, each finger's figures fit its button, and the advice on 
   stage_at_first = tab.bounding_box(stage())
   wait_to_leave(tab)
   expect tab.is_visible(css(".finger small", text: "10.0 kg"))
-  expect tab.has_text(css(".advice"), "middle finger is overloaded")
+  expect status(tab).contains("middle finger is overloaded")
   check_layout(tab, width, height, 0.0, 96.0)
   expect tab.bounding_box(stage()) == stage_at_first
   for i, tile in tab.bounding_boxes(css(".finger .tile")) {
@@ -142,9 +142,9 @@ test "on a sideways phone, a tablet or a small window, the big shop is clear and
 test "at every size, with a mouse or touch, nothing covers the hand wherever it rests" {
   set_time_limit(300s)
   tab = with_big_shop(each(false, true))
-  for key in ["4", "o", "o", "o", "w"] { tab.press(key) }
+  press_all(tab, "4 o o o w")
   wait(100ms)
-  expect tab.has_text(css(".advice"), "first. Waiting")
+  expect status(tab).contains("first. Waiting")
 
   // The style sheets change just past 704 and 1020 across, and 512 down, and along a diagonal.
   var widths = List.filled_by(18, i => 760 + 60 * i)

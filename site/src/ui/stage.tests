@@ -1,5 +1,7 @@
-import test_tabs { BrowserTab, TestColor, css, role, wait }
-import ../screen { after_typing, color_at, opened, pixel, point_at, stage, wait_to_leave }
+import test_tabs { BrowserTab, TestColor, css, wait }
+import ../screen {
+  after_typing, color_at, drag_from_dock, opened, pixel, press_all, stage, status, wait_to_leave,
+}
 
 with test_tabs
 
@@ -34,9 +36,7 @@ test "handles that have been jiggled are painted thinner, and their bars are sho
 test "milk that's put down on the path is painted there" {
   tab = opened()
   expect color_at(tab, 130.0, -20.0).r < 100
-  tab.hover("Pack milk")
-  tab.pointer_down()
-  point_at(tab, 130.0, -17.0)
+  drag_from_dock(tab, "milk", 130.0, -17.0)
   wait(1s)
   tab.pointer_up()
   wait(1s)
@@ -47,9 +47,7 @@ test "milk that's put down on the path is painted there" {
 test "milk that's held in the air is painted there" {
   tab = opened()
   before = color_at(tab, 130.0, -63.0)
-  tab.hover("Pack milk")
-  tab.pointer_down()
-  point_at(tab, 130.0, -60.0)
+  drag_from_dock(tab, "milk", 130.0, -60.0)
   wait(1s)
   color = color_at(tab, 130.0, -63.0)
   expect before.g < 200 and color.r > 240 and color.g > 240 and color.b > 230
@@ -62,17 +60,16 @@ fn drop_from(tab: BrowserTab, finger: Int) {
 
 test "the last bag on the roll is painted on its finger, with its melon" {
   set_time_limit(180s)
-  tab = opened()
-  tab.type("Shopping", "The big shop")
+  tab = after_typing("", load: "The big shop")
   for finger in [1, 1, 2, 2, 3, 3, 4] { drop_from(tab, finger) }
   for _ in 0..6 {
-    for key in ["c", "1"] { tab.press(key) }
+    press_all(tab, "c 1")
     wait(1.7s)
     drop_from(tab, 1)
   }
 
   expect tab.is_visible("0 spare bags")
-  for key in ["e", "4"] { tab.press(key) }
+  press_all(tab, "e 4")
   wait(4s)
   under_hand = List.filled_by(20, i => color_at(tab, 55.0 + 2.0 * F64(i), -62.0))
   expect under_hand.any(color => color.g > 170 and color.r < 130)
@@ -88,10 +85,7 @@ fn red_across(tab: BrowserTab, y: F64) -> Int {
 
 test "no strand is painted between a fallen bag and the scraps of its handles" {
   set_time_limit(120s)
-  tab = opened()
-  tab.type("Shopping", "Empty-handed")
-  tab.focus("Jiggle")
-  for key in ["m", "c", "c", "c", "2"] { tab.press(key) }
+  tab = after_typing("m c c c 2")
   wait(4s)
   for _ in 0..100 {
     if tab.count(css("button.slot")) == 0 { break }
@@ -100,7 +94,7 @@ test "no strand is painted between a fallen bag and the scraps of its handles" {
   }
 
   wait(300ms)
-  expect tab.texts(role(:status)) == ["That was its last handle."]
+  expect status(tab) == "That was its last handle."
   expect red_across(tab, -80.0) + red_across(tab, -60.0) == 0
 }
 

@@ -1,5 +1,5 @@
 import test_tabs { BrowserTab, becomes_true, css, role, wait }
-import ../screen { grips, opened, stage }
+import ../screen { after_typing, grips, opened, stage }
 
 with test_tabs
 
@@ -63,8 +63,7 @@ test "one orange beats a lighter record, and leaves an equal or a heavier one as
     ("9000", "9000", "Your heaviest single trip is 9.0 kg."),
   )
 
-  tab = opened()
-  tab.type("Shopping", "Empty-handed")
+  tab = after_typing("")
   for button in ["Pack orange", "Hook on index", "Run"] { tab.click(button) }
 
   // Another tab sets the record while this one is on its way.
@@ -76,10 +75,7 @@ test "one orange beats a lighter record, and leaves an equal or a heavier one as
 
 test "the receipt lists an overloaded bag's handles and groceries as lost, and sets no record" {
   set_time_limit(120s)
-  tab = opened()
-  tab.type("Shopping", "Empty-handed")
-  tab.focus("Jiggle")
-  for key in "o 4 m m m 1 r".words() { tab.press(key) }
+  tab = after_typing("o 4 m m m 1 r")
   expect becomes_true(20s, () => tab.is_visible(role(:dialog)))
   expect tab.texts(css(".goods div")) == ["1 Orange 0.3 kg", "Brought in 0.3 kg"]
   expect tab.texts(css(".damage div"))
