@@ -1,4 +1,4 @@
-import test_tabs { becomes_true, css, role, wait }
+import test_tabs { css, role, wait }
 import ./screen {
   after_typing, finger_loads, grocery_count, has_hand_at, opened, press_all, status, tally,
 }
@@ -66,48 +66,6 @@ test "the page fits a phone, either way up" {
   expect not tab.overflows_horizontally(css("html"))
   run = tab.bounding_box("Run")
   expect run.y + run.height <= F64(height) and run.width >= 36.0
-}
-
-test "the hand waits for eight oranges and their bag, and then runs by itself" {
-  set_time_limit(180s)
-  tab = after_typing("o o o o o o o o 1 r")
-  wait(1.5s)
-  expect tab.is_visible("10 m to the door")
-    and tab.is_visible("Stop")
-    and tab.is_enabled("Pack can")
-  expect status(tab) == "Waiting at the car to finish packing."
-  expect becomes_true(5s, () => tab.is_disabled("Pack can"))
-  expect tally(tab) == ["2.4 kg", "8", "0", "0"] and finger_loads(tab)[0] == "2.4 kg"
-  expect not status(tab).contains("Waiting")
-  expect becomes_true(10s, () => tab.is_visible(role(:dialog)))
-  expect tab.texts(css(".goods div")) == ["8 Oranges 2.4 kg", "Brought in 2.4 kg"]
-  expect tab.texts(css(".damage dd")) == ["0", "0", "0", "0", "7.4 s"]
-}
-
-test "Stop calls off the departure, and leaves the orders" {
-  set_time_limit(120s)
-  tab = after_typing("o o o o o o o o 1 r")
-  wait(1.5s)
-  tab.press("r")
-  wait(10s)
-  expect tally(tab) == ["2.4 kg", "8", "0", "0"] and finger_loads(tab)[0] == "2.4 kg"
-  expect tab.is_visible("10 m to the door") and tab.is_visible("Run") and tab.is_enabled("Pack can")
-  expect not status(tab).contains("Waiting")
-}
-
-test "an order that's refused doesn't hold up the hand" {
-  set_time_limit(180s)
-  tab = after_typing("1 w")
-  wait(100ms)
-  expect status(tab) == "Put something in the open bag first."
-  expect becomes_true(17s, () => tab.is_visible(role(:dialog)))
-  expect tab.texts(css(".receipt h2")) == ["You forgot to shop."]
-}
-
-test "a refusal doesn't hide why the hand is waiting" {
-  tab = after_typing("1 o o 1 w")
-  wait(200ms)
-  expect status(tab) == "Put something in the open bag first. Waiting at the car to finish packing."
 }
 
 test "a look at the list of loads doesn't let the next key throw the trip away" {

@@ -1,36 +1,13 @@
-// What setting off does with the open bag, over a whole trip.
-import ./carrier { Pace }
-import ./geometry { Vec, vec }
+// What setting off does with the open bag. waiting.tests has what it waits for first.
+import test_tabs { BrowserTab, becomes_true, wait }
 import ./goods { Kind }
 import ./loads
-import ./outing { Outing, among, move_pointer, order_all, play, play_ticks }
-import ./packer { Order, Report }
-import ./receipt { Receipt }
-import ./world { World, carrying, empty_handed, snap }
-
-// The hand has these bags, and the open one has a can that has landed.
-fn with_last_can(bags: [(Finger, List<Kind>)]) -> Outing {
-  var outing = among(carrying(bags), [])
-  outing.order(:pack(:can))
-  expect play(edit outing, 1.0) == []
-  outing
+import ./outing { Outing, among, finish, leave, order_all, play, with_last_can }
+import ./screen {
+  after_typing, bag_count, drag_from_dock, finger_loads, opened, press_all, receipt_at_door, status,
+  time_on_receipt, wait_to_leave,
 }
-
-// Returns the reports, in the tick in which the car is left.
-fn leave(edit outing: Outing) -> List<Report> {
-  var reports = List<Report>()
-  for _ in 0..20 * 120 {
-    reports += play_ticks(edit outing, 1)
-    if not outing.world.is_at_car() { return reports }
-  }
-
-  panic("the hand never left the car")
-}
-
-fn receipt_at_door(edit outing: Outing) -> Receipt {
-  while not outing.world.carrier.is_at_door() { expect outing.tick() is none }
-  Receipt(outing.world.haul, outing.world.carrier.seconds_out)
-}
+import ./world { carrying, snap }
 
 expect taker(carrying([]).haul) == :middle
 expect taker(carrying([(:middle, [:can])]).haul) == :index
@@ -67,18 +44,6 @@ test "with two bags on every finger, the hand sets off without the last one, and
   // Room that's made once the car has been left comes too late.
   outing.drop_bag(0)
   expect play(edit outing, 1.0) == [] and outing.world.haul.grips[8] == :rack
-}
-
-test "the last bag comes along at either pace, and the wait isn't timed" {
-  pace = each(Pace.walk, :run)
-  var outing = Outing(:nothing, each(1..=3)), unladen = Outing(:nothing, 1)
-  order_all(edit outing, [:pack(:can), :pack(:can)])
-  outing.toggle_pace(pace)
-  unladen.toggle_pace(pace)
-  expect leave(edit outing) == [:took_last_bag(:middle)] and outing.world.has_arrived(0)
-  receipt = receipt_at_door(edit outing)
-  expect receipt.grams == 2000 and receipt.verdict() == "One trip!"
-  expect receipt.seconds == receipt_at_door(edit unladen).seconds
 }
 
 test "the finger is chosen after the orders that came later than Walk" {
@@ -129,206 +94,127 @@ test "Stop leaves a bag that's on its way on its finger" {
   expect outing.world.haul.grams_on(:middle) == 1000 and outing.world.has_arrived(0)
 }
 
-test "a hand that's stopped at the last moment doesn't coast away from the bag" {
-  var outing = Outing(:nothing, 1)
-  outing.toggle_pace(:run)
-  expect play(edit outing, 0.6) == []
-  outing.order(:pack(:can))
-  outing.toggle_pace(:run)
-  expect play(edit outing, 3.0) == [] and outing.world.haul.grips == [:rack]
-  outing.toggle_pace(:run)
-  expect leave(edit outing) == [:took_last_bag(:middle)]
+// The rest are played on the page.
+
+pub fn expect_taken_by(tab: BrowserTab, finger: Str) {
+  expect becomes_true(10s, () => status(tab).contains("took the last bag"))
+  expect status(tab)
+    == "Your {finger} finger took the last bag. Waiting at the car to finish packing."
+  expect tab.is_enabled("Pack can")
 }
 
-type Across = Int where -8 <= it <= 8
-type Height = Int where 10 <= it <= 200
-type HeadStart = Int where 0 <= it <= 70
-
-// Run is pressed, and `head_start` ticks later an orange is dragged from the dock to `spot`.
-fn check_drop(spot: Vec, head_start: Int, has_can: Bool) {
-  var outing = Outing(:nothing, 1)
-  if has_can { outing.order(:pack(:can)) }
-  outing.toggle_pace(:run)
-  _ = play_ticks(edit outing, head_start)
-  move_pointer(edit outing, spot)
-  expect outing.pick_up_new(:orange)
-  for _ in 0..120 {
-    move_pointer(edit outing, spot)
-    expect outing.tick() is none
-  }
-
-  outing.put_down()
-
-  // An orange can bounce right out again, so a hand that stays put shows what the bag would get.
-  var staying = copy outing
-  staying.toggle_pace(:run)
-  expect play(edit staying, 4.0) == []
-  grams = staying.world.haul.grams_in(0)
-  expect leave(edit outing) == if grams > 0 { [Report.took_last_bag(:middle)] } else { [] }
-  expect outing.world.haul.carried_grams() == grams
+pub fn expect_one_trip(tab: BrowserTab, weight: Str) {
+  wait_to_leave(tab)
+  expect receipt_at_door(tab)[..3] == ["One trip!", weight, "Left behind 0"]
 }
 
-test "the bag waits for a grocery that's dragged from the dock, from however high it falls" (
-  spot: (Across, Height),
-  head_start: HeadStart,
-  has_can: Bool,
-) {
+test "two cans come along on the middle finger, and the wait isn't timed" with test_tabs {
+  set_time_limit(180s)
+  (key, time) = each(("w", "16.7 s"), ("r", "7.4 s"))
+  tab = after_typing("c c {key}")
+  expect_taken_by(tab, "middle")
+  expect finger_loads(tab) == ["0.0 kg", "2.0 kg", "0.0 kg", "0.0 kg"]
+  wait_to_leave(tab)
+  expect status(tab) == "Your middle finger took the last bag."
+  expect_one_trip(tab, "2.0 kg")
+  expect time_on_receipt(tab) == time
+}
+
+test "the finger with the most to spare takes the last bag, and a tie goes toward the thumb"
+    with test_tabs {
   set_time_limit(240s)
-  check_drop(vec(F64(spot.0), -F64(spot.1)), head_start, has_can)
+  (keys, finger, loads, weight) = each(
+    ("c 2 m w", "index", "2.1 kg, 1.0 kg, 0.0 kg, 0.0 kg", "3.1 kg"),
+    ("e 1 e o 2 m 3 c w", "pinky", "4.0 kg, 4.3 kg, 2.1 kg, 1.0 kg", "11.4 kg"),
+  )
+
+  tab = after_typing(keys)
+  expect_taken_by(tab, finger)
+  expect finger_loads(tab).join(", ") == loads
+  wait_to_leave(tab)
+  expect receipt_at_door(tab)[1..3] == [weight, "Left behind 0"]
 }
 
-test "the bag waits for an orange that bounces up to its rim, and back in" {
-  check_drop(vec(0.0, -107.0), 0, true)
+test "the usual brings an extra can along, and without one it sets off at once" with test_tabs {
+  set_time_limit(240s)
+  tab = opened()
+  press_all(tab, "c w")
+  expect_taken_by(tab, "middle")
+  expect finger_loads(tab) == ["3.3 kg", "3.4 kg", "4.6 kg", "0.0 kg"]
+  expect_one_trip(tab, "11.3 kg")
+  tab.click("Shop again")
+  tab.press("w")
+  wait(800ms)
+  expect tab.is_disabled("Pack can") and bag_count(tab) == 3
+  expect_one_trip(tab, "10.3 kg")
 }
 
-test "the bag waits for a can that's lobbed at it from the side" {
-  var outing = with_last_can([])
-  outing.toggle_pace(:walk)
-  move_pointer(edit outing, vec(110.0, -40.0))
-  expect outing.pick_up_new(:can)
-  for tick in 0..30 {
-    move_pointer(edit outing, vec(110.0 - 0.9 * F64(tick), -40.0 - 2.5 * F64(tick)))
-    expect outing.tick() is none
-  }
-
-  outing.put_down()
-  expect outing.world.motion.bodies[1].position.x > 60.0
-  expect leave(edit outing) == [:took_last_bag(:middle)]
-  expect outing.world.haul.carried_grams() == 2000
-}
-
-test "the bag waits for a fallen can that has just been put in it, or let go over it" {
-  var outing = among(empty_handed(), [(:can, 60.0)])
-  move_pointer(edit outing, outing.world.motion.bodies[0].position)
-  expect outing.pick_up()
-  for height in [90.0, each(12.0, 90.0)] {
-    move_pointer(edit outing, vec(0.0, -height))
-    expect play(edit outing, 1.0) == []
-  }
-
-  outing.put_down()
-  outing.toggle_pace(:run)
-  expect leave(edit outing) == [:took_last_bag(:middle)]
-  expect outing.world.haul.carried_grams() == 1000
-}
-
-test "a grocery that's let fall beside an empty bag doesn't keep the hand waiting" {
-  var outing = Outing(:nothing, 1)
-  move_pointer(edit outing, vec(40.0, -120.0))
-  expect outing.pick_up_new(:orange) and play(edit outing, 0.5) == []
-  outing.put_down()
-  outing.toggle_pace(:walk)
-  while outing.world.is_at_car() {
-    expect outing.tick() is none and not outing.world.carrier.is_waiting()
-  }
-}
-
-test "a bag that's put back on the rack after Walk is hooked once it's there" {
-  var outing = with_last_can([])
-  move_pointer(edit outing, vec(0.0, -42.0))
-  expect outing.pick_up()
-  move_pointer(edit outing, vec(0.0, -100.0))
-  outing.toggle_pace(:walk)
-  expect play(edit outing, 1.0) == []
-  outing.put_down()
-  expect play(edit outing, 0.5) == [] and outing.world.haul.grips == [:rack]
-  expect leave(edit outing) == [:took_last_bag(:middle)]
-  expect outing.world.haul.carried_grams() == 1000
-}
-
-test "groceries that are perched on an overfilled bag don't keep the hand waiting for ever" {
+test "what's packed just after Walk goes in the same last bag" with test_tabs {
   set_time_limit(120s)
-  var outing = Outing(:nothing, each(1, 2))
-  order_all(edit outing, List.filled(14, Order.pack(each(Kind.all))))
-  outing.toggle_pace(:walk)
-  expect leave(edit outing).first() == :took_last_bag(:middle)
+  tab = after_typing("c w o o")
+  expect_taken_by(tab, "middle")
+  expect finger_loads(tab)[1] == "1.6 kg"
+  expect_one_trip(tab, "1.6 kg")
+  expect bag_count(tab) == 1
 }
 
-// The pointer takes a grocery from wherever it is, and holds it over the open bag.
-fn lift_over_bag(edit outing: Outing, grocery: Int) {
-  move_pointer(edit outing, outing.world.motion.bodies[grocery].position)
-  expect outing.pick_up() and outing.world.grasp.lifted == :grocery(grocery)
-  move_pointer(edit outing, vec(0.0, -60.0))
-}
-
-test "the hand waits for a can that's lifted out of the open bag, or off the ground" {
-  var outing = each(with_last_can([]), among(empty_handed(), [(:can, 60.0)]))
-  lift_over_bag(edit outing, 0)
-  outing.toggle_pace(:walk)
-  expect play(edit outing, 3.0) == [] and outing.world.carrier.is_waiting()
-  outing.put_down()
-  expect leave(edit outing) == [:took_last_bag(:middle)]
-  receipt = receipt_at_door(edit outing)
-  expect receipt.grams == 1000 and receipt.left_behind == 0 and receipt.seconds.is_near(16.7, 0.1)
-}
-
-test "the last bag stays on the rack while one of its cans is held, and then goes without it" {
-  var outing = with_last_can([])
-  outing.order(:pack(:can))
-  expect play(edit outing, 1.0) == []
-  lift_over_bag(edit outing, 1)
-  outing.toggle_pace(:walk)
-  expect play(edit outing, 3.0) == [] and outing.world.haul.grips == [:rack]
-  move_pointer(edit outing, vec(110.0, -12.0))
-  expect play(edit outing, 1.0) == []
-  outing.put_down()
-  expect leave(edit outing) == [:took_last_bag(:middle)]
-  receipt = receipt_at_door(edit outing)
-  expect receipt.grams == 1000 and receipt.left_behind == 1
-}
-
-test "packing after Stop isn't timed" {
-  var outing = Outing(:nothing, 1)
-  outing.toggle_pace(:walk)
-  expect play(edit outing, 0.2) == []
-  outing.toggle_pace(:walk)
-  outing.order(:pack(:can))
-  expect play(edit outing, 30.0) == []
-  outing.toggle_pace(:walk)
-  expect leave(edit outing) == [:took_last_bag(:middle)]
-  receipt = receipt_at_door(edit outing)
-  expect receipt.grams == 1000 and 16.5 <= receipt.seconds <= 17.2
-}
-
-test "a stop on the path is timed" {
-  var outing = with_last_can([])
-  outing.toggle_pace(:walk)
-  expect leave(edit outing) == [:took_last_bag(:middle)]
-  for seconds in [2.0, 5.0] {
-    expect play(edit outing, seconds) == []
-    outing.toggle_pace(:walk)
+test "nothing is said of a last bag that was hooked by hand" with test_tabs {
+  set_time_limit(120s)
+  tab = after_typing("c 1 w")
+  for _ in 0..80 {
+    expect not status(tab).contains("last bag")
+    wait(50ms)
   }
 
-  expect receipt_at_door(edit outing).seconds.is_near(21.7, 0.1)
+  expect finger_loads(tab) == ["1.0 kg", "0.0 kg", "0.0 kg", "0.0 kg"] and bag_count(tab) == 1
+  expect tab.is_disabled("Pack can")
 }
 
-test "the hand waits for a bag that's being dragged from the rack, until it's on a finger" {
-  var outing = with_last_can([])
-  move_pointer(edit outing, vec(0.0, -42.0))
-  expect outing.pick_up()
-  outing.toggle_pace(:run)
-  expect play(edit outing, 2.0) == []
-  move_pointer(edit outing, outing.world.carrier.hand().crook(:index))
-  outing.put_down()
-  expect play(edit outing, 1.0) == []
-  expect outing.world.carrier.is_waiting() and outing.world.carrier.x == carrier.start_x
-  expect play(edit outing, 2.0) == []
-  expect not outing.world.is_at_car() and outing.world.haul.grams_on(:index) == 1000
+test "Stop leaves the last bag on the rack, until Walk is pressed again" with test_tabs {
+  set_time_limit(120s)
+  tab = after_typing("o o o o o o w w")
+  wait(5s)
+  expect tab.is_visible("1.8 kg in the open bag") and bag_count(tab) == 0
+  expect tab.is_enabled("Pack can")
+  tab.press("w")
+  expect_taken_by(tab, "middle")
+  expect_one_trip(tab, "1.8 kg")
 }
 
-test "the hand waits for a grocery that's being dragged from the dock, and for a fallen one" {
-  var outing = among(empty_handed(), [(:box, -6.0)])
-  move_pointer(edit outing, vec(0.0, -12.0))
-  expect outing.pick_up_new(:can)
-  outing.toggle_pace(:run)
-  expect play(edit outing, 2.0) == [] and outing.world.carrier.is_waiting()
-  outing.put_down()
-  expect play(edit outing, 0.7) == []
-  move_pointer(edit outing, vec(60.0, -12.0))
-  expect outing.pick_up() and play(edit outing, 1.0) == [] and outing.world.carrier.is_waiting()
-  outing.put_down()
-  expect outing.tick() == :took_last_bag(:middle)
-  while outing.world.is_bag_rising() { expect outing.tick() is none }
-  expect play(edit outing, 1.0) == []
-  expect not outing.world.is_at_car() and outing.world.haul.grams_in(0) == 1000
+test "a can that was dragged from the dock comes along when Run is clicked" with test_tabs {
+  set_time_limit(120s)
+  tab = after_typing("")
+  drag_from_dock(tab, "can", 0.0, -12.0)
+  wait(1s)
+  tab.pointer_up()
+  wait(1.5s)
+  tab.click("Run")
+  expect_taken_by(tab, "middle")
+  expect_one_trip(tab, "1.0 kg")
+}
+
+test "the status line says so when every finger is full" with test_tabs {
+  set_time_limit(120s)
+  tab = after_typing("o 4 o w", load: "The big shop")
+  wait_to_leave(tab)
+  expect status(tab) == "No finger had room for the last bag." and bag_count(tab) == 8
+}
+
+test "a bag that a full finger has refused is still the last bag" with test_tabs {
+  set_time_limit(180s)
+  tab = after_typing("c 1 c 1 c 1")
+  expect becomes_true(10s, () => status(tab) == "Your index finger has two bags already.")
+  expect finger_loads(tab)[0] == "2.0 kg" and tab.is_visible("1.0 kg in the open bag")
+  tab.press("w")
+  expect_taken_by(tab, "middle")
+  expect_one_trip(tab, "3.0 kg")
+}
+
+test "a last bag that breaks on its way up doesn't stop the hand" with test_tabs {
+  set_time_limit(180s)
+  tab = after_typing("e e c w")
+  wait_to_leave(tab)
+  expect receipt_at_door(tab)[..4]
+    == ["Well, you made it home.", "0.0 kg", "Left behind 3", "Handles snapped 2"]
+  expect time_on_receipt(tab) == "16.7 s"
 }

@@ -1,7 +1,8 @@
 // What a press of G does to a whole trip.
+import ./receipt { Receipt }
 import ./geometry { vec }
 import ./haul { Finger, Place, Tally }
-import ./world { empty_handed, stand, swing_held }
+import ./world { carrying, empty_handed, stand, swing_held }
 
 // Returns the reports.
 pub fn play_ticks(edit outing: Outing, ticks: Int) -> List<Report> {
@@ -32,6 +33,31 @@ pub fn among(world: World, litter: [(Kind, F64)]) -> Outing {
   var outing = outing_in(strewn)
   expect play(edit outing, 0.5) == []
   outing
+}
+
+// The hand has these bags, and the open one has a can that has landed.
+pub fn with_last_can(bags: [(Finger, List<Kind>)]) -> Outing {
+  var outing = among(carrying(bags), [])
+  outing.order(:pack(:can))
+  expect play(edit outing, 1.0) == []
+  outing
+}
+
+// Returns the reports, in the tick in which the car is left.
+pub fn leave(edit outing: Outing) -> List<Report> {
+  var reports = List<Report>()
+  for _ in 0..20 * 120 {
+    reports += play_ticks(edit outing, 1)
+    if not outing.world.is_at_car() { return reports }
+  }
+
+  panic("the hand never left the car")
+}
+
+// Plays on to the door, with nothing more to report.
+pub fn finish(edit outing: Outing) -> Receipt {
+  while not outing.world.carrier.is_at_door() { expect outing.tick() is none }
+  Receipt(outing.world.haul, outing.world.carrier.seconds_out)
 }
 
 pub fn order_all(edit outing: Outing, orders: [Order]) {

@@ -64,6 +64,8 @@ pub fn grocery_count(tab: BrowserTab) -> Int {
 
 pub fn finger_loads(tab: BrowserTab) -> List<Text> { tab.texts(css(".finger small")) }
 
+pub fn bag_count(tab: BrowserTab) -> Int { tab.count(css("button.slot")) }
+
 pub fn status(tab: BrowserTab) -> Text {
   [line] = tab.texts(role(:status)) else panic("there's one status line")
   line
