@@ -1,9 +1,13 @@
+import test_tabs { BrowserTab, becomes_true, css, wait }
 import ./bag { Side }
 import ./carrier { Pace }
 import ./geometry { Vec }
 import ./goods { Kind }
 import ./loads
 import ./net { tip_of }
+import ./screen {
+  after_typing, finger_loads, opened, press_all, receipt_at_door, status, wait_to_leave,
+}
 import ./tiring { with_numb_pinky }
 import ./world { World, carrying, run, set_off, snap }
 
@@ -126,4 +130,93 @@ test "the big shop gets home whole if the ring passes to the pinky half way" {
   while not world.carrier.is_at_door() { world.tick() }
   expect world.haul.carried_grams() == 25_700
   expect world.haul.bags.all(bag => bag.snapped_handles() == 0 and bag.holes() == 0)
+}
+
+// The rest are played on the page.
+
+test "a pass half way gets the big shop home" with test_tabs {
+  set_time_limit(240s)
+  tab = after_typing("w", load: "The big shop")
+  wait_to_leave(tab)
+  expect becomes_true(10s, () => tab.is_visible("5 m to the door"))
+  press_all(tab, "3 4")
+  expect finger_loads(tab)[2..] == ["4.2 kg", "7.8 kg"]
+  receipt = receipt_at_door(tab)
+  expect receipt[1..3] == ["25.7 kg", "Left behind 0"] and receipt[5] == "Fingers gave out 0"
+}
+
+fn marked(tab: BrowserTab) -> List<Text> {
+  if tab.count(css(".finger .on")) == 0 { return [] }
+  [tab.name_of(css(".finger .on[aria-pressed=true]"))]
+}
+
+test "bags are passed and exchanged on the move, by the keys or the buttons" with test_tabs {
+  set_time_limit(240s)
+  tab = after_typing("e 1 c 1 m 2 o 2 w")
+  by_key = each(true, false)
+  wait_to_leave(tab)
+  steps = [
+    ("1", "Pass from index", "Pass to which finger?", "5.0 2.4 0.0 0.0"),
+    ("2", "Pass to middle", "Amber", "1.3 6.1 0.0 0.0"),
+    ("2", "Pass from middle", "Pass to which finger?", "1.3 6.1 0.0 0.0"),
+    ("3", "Pass to ring", "Amber", "1.3 2.1 4.0 0.0"),
+    ("4", "Pass from pinky", "Nothing on that finger.", "1.3 2.1 4.0 0.0"),
+    ("1", "Pass from index", "Pass to which finger?", "1.3 2.1 4.0 0.0"),
+    ("1", "Pass from index", "Amber", "1.3 2.1 4.0 0.0"),
+  ]
+
+  for i, (key, button, sentence, loads) in steps {
+    if by_key { tab.press(key) } else { tab.click(button) }
+    expect status(tab).starts_with(sentence)
+    expect finger_loads(tab) == loads.words().list().map(load => "{load} kg")
+    expect marked(tab) == if sentence == "Pass to which finger?" { ["{button}"] } else { [] }
+    if i == 1 {
+      expect tab.count(css(".finger:nth-of-type(-n+2) button.slot")) == 4
+    }
+
+    wait(300ms)
+  }
+
+  expect receipt_at_door(tab)[1..3] == ["7.4 kg", "Left behind 0"]
+}
+
+test "the question stays for as long as the choice, which a dropped bag or a new trip ends"
+    with test_tabs {
+  set_time_limit(120s)
+  tab = opened()
+  tab.press("w")
+  wait_to_leave(tab)
+  press_all(tab, "w 4 2")
+  wait(5s)
+  expect status(tab) == "Pass to which finger?" and marked(tab) == ["Pass from middle"]
+  tab.click(each(css("[aria-label^='Drop the 2.4 kg bag']"), "Start over"))
+  expect marked(tab) == [] and status(tab) != "Pass to which finger?"
+}
+
+test "nothing is chosen or passed at the door" with test_tabs {
+  set_time_limit(120s)
+  tab = after_typing("o 1 r")
+  wait_to_leave(tab)
+  tab.press("1")
+  expect receipt_at_door(tab)[1] == "0.3 kg"
+  tab.click("Look around")
+  press_all(tab, "2 1")
+  expect marked(tab) == []
+    and finger_loads(tab)[0] == "0.3 kg"
+    and tab.is_disabled("Pass from index")
+  expect status(tab) == "Home at last. Start over for another trip."
+}
+
+test "a numb pinky is passed nothing, until it has recovered" with test_tabs {
+  set_time_limit(240s)
+  tab = after_typing("c 1 e 4 e 4 w")
+  wait_to_leave(tab)
+  tab.press("w")
+  expect becomes_true(11s, () => status(tab) == "Your pinky finger gave out.")
+  press_all(tab, "1 4")
+  expect status(tab) == "Your pinky finger is numb." and marked(tab) == []
+  expect finger_loads(tab) == ["1.0 kg", "0.0 kg", "0.0 kg", "0.0 kg"]
+  wait(6s)
+  press_all(tab, "1 4")
+  expect finger_loads(tab) == ["0.0 kg", "0.0 kg", "0.0 kg", "1.0 kg"]
 }

@@ -1,11 +1,15 @@
 // How the fingers tire over a whole trip.
-import ./geometry { vec }
+import test_tabs { BrowserTab, css, role, wait }
 import ./carrier { Pace }
+import ./geometry { vec }
 import ./goods { Kind }
 import ./haul { Finger }
 import ./loads
-import ./world { World, carrying, move_pointer, run, set_off }
+import ./screen {
+  after_typing, finger_loads, grips, press_all, receipt_at_door, status, wait_to_leave,
+}
 import ./stamina
+import ./world { World, carrying, move_pointer, run, set_off }
 
 pub fn points(world: World) -> List<Int> { world.haul.staminas.map(stamina => stamina.points()) }
 
@@ -100,4 +104,112 @@ test "five seconds after it gave out, the pinky takes a bag again" {
   var world = with_numb_pinky([])
   drag_to_pinky(edit world, 4.1)
   expect world.haul.bags_on(:little).size == 1
+}
+
+// The rest are played on the page.
+
+// Sees that the status line comes to say this after `time`, to within 0.2 seconds.
+fn expect_after(tab: BrowserTab, time: Duration, sentence: Str) {
+  wait(time - 200ms)
+  expect status(tab) != sentence
+  wait(300ms)
+  expect status(tab) == sentence
+}
+
+test "two melons slip from the pinky at seven seconds, and fall at ten" with test_tabs {
+  set_time_limit(240s)
+  tab = after_typing("e 4 e 4")
+  wait(30s)
+  expect tab.texts(css(".finger .tile"))[3] == "Pinky 8.0 kg of 3 kg 100"
+  expect tab.texts(css(".finger .sr-only"))[3] == "Pinky: 8.0 kg of 3 kg, overloaded, grip 100"
+  expect tab.attribute("Hook on pinky", "aria-describedby") == "state-of-little"
+  expect tab.count(css(".finger svg")) == 1 and tab.count(css(".overloaded svg")) == 1
+  tab.press("w")
+  wait_to_leave(tab)
+  expect_after(tab, 7s, "Your pinky finger is slipping.")
+  expect finger_loads(tab)[3] == "8.0 kg" and tab.has_text(css("#state-of-little"), ", slipping")
+  expect_after(tab, 2.9s, "Your pinky finger gave out.")
+  expect tab.texts(css(".finger .tile"))[3] == "Pinky 0.0 kg of 3 kg numb"
+  expect tab.has_text(css("#state-of-little"), ", numb") and tab.count(css(".finger svg")) == 0
+  wait(2s)
+  expect status(tab) == "Your pinky finger gave out."
+  expect receipt_at_door(tab) == [
+    "Well, you made it home.",
+    "0.0 kg",
+    "Left behind 2",
+    "Handles snapped 0",
+    "Holes 0",
+    "Fingers gave out 1",
+  ]
+
+  tab.click("Shop again")
+  expect grips(tab) == [100, 100, 100, 100]
+}
+
+fn expect_grip(tab: BrowserTab, grip: Int) {
+  expect (grips(tab)[3] - grip).abs() <= 1 and grips(tab)[..3] == [100, 100, 100]
+  (fill, bar) = (tab.bounding_boxes(css(".grip .fill"))[3], tab.bounding_boxes(css(".grip"))[3])
+  expect (100.0 * fill.width / bar.width).is_near(F64(grip), 1.5)
+}
+
+fn stopped_with_melons() -> BrowserTab {
+  tab = after_typing("e 4 e 4 w")
+  wait_to_leave(tab)
+  tab.press("w")
+  tab
+}
+
+test "a finger tires while the hand stands still, and four times more slowly in slow motion"
+    with test_tabs {
+  set_time_limit(120s)
+  tab = stopped_with_melons()
+  wait(2s)
+  expect_grip(tab, 80)
+  tab.press("s")
+  wait(4s)
+  expect_grip(tab, 70)
+}
+
+test "six cans get home on the pinky, whose grip then stays as it is" with test_tabs {
+  set_time_limit(240s)
+  (key, grip) = each(("w", 4), ("r", 59))
+  tab = after_typing("c c c 4 c c c 4 {key}")
+  wait_to_leave(tab)
+  receipt = receipt_at_door(tab)
+  expect receipt[1..3] == ["6.0 kg", "Left behind 0"] and receipt[5] == "Fingers gave out 0"
+  expect_grip(tab, grip)
+  wait(10s)
+  expect_grip(tab, grip)
+}
+
+test "passing one melon slows the pinky's tiring, and passing the other rests it" with test_tabs {
+  set_time_limit(240s)
+  tab = stopped_with_melons()
+  wait(5s)
+  expect_grip(tab, 50)
+  press_all(tab, "4 1")
+  expect finger_loads(tab) == ["4.0 kg", "0.0 kg", "0.0 kg", "4.0 kg"]
+  wait(5s)
+  expect_grip(tab, 40)
+  press_all(tab, "4 2")
+  for grip in [70, 100, 100] {
+    wait(5s)
+    expect_grip(tab, grip)
+  }
+}
+
+test "the big shop is too much for the ring finger" with test_tabs {
+  set_time_limit(240s)
+  tab = after_typing("w", load: "The big shop")
+  wait_to_leave(tab)
+  tab.resize(320, 560)
+  expect finger_loads(tab)[2] == "9.2 kg"
+  expect_after(tab, 11.9s, "Your ring finger gave out.")
+  receipt = receipt_at_door(tab)
+  expect receipt[..3] == ["That's a second trip.", "16.5 kg", "Left behind 4"]
+  expect receipt[5] == "Fingers gave out 1"
+
+  // This is as long as a receipt gets, and the phone is short.
+  (paper, again) = (tab.bounding_box(role(:dialog)), tab.bounding_box("Shop again"))
+  expect tab.bounding_box(css(".receipt h2")).y > paper.y + 7.0 and again.y + again.height < 560.0
 }
