@@ -1,7 +1,7 @@
 import test_tabs { becomes_true, css, role, wait }
 import ./screen {
-  after_typing, finger_loads, grocery_count, has_hand_at, opened, pixel, point_at, press_all,
-  receipt_at_door, stage, status, tally, time_on_receipt, wait_to_leave,
+  after_typing, finger_loads, grocery_count, has_hand_at, opened, press_all, receipt_at_door,
+  status, tally, time_on_receipt, wait_to_leave,
 }
 
 with test_tabs
@@ -31,56 +31,6 @@ test "two cans and a milk get home in one trip, whose record outlasts a lighter 
   tab.press("escape")
   expect not tab.is_visible(role(:dialog)) and finger_loads(tab)[1] == "0.3 kg"
   expect status(tab) == "Home at last. Start over for another trip."
-}
-
-test "the hand follows a drag, and goes back when it's let go" {
-  tab = opened()
-  point_at(tab, 66.0, -110.0)
-  tab.pointer_down()
-  point_at(tab, 96.0, -80.0)
-  wait(1s)
-  expect has_hand_at(tab, 28.0, 30.0) and not has_hand_at(tab, 0.0, 0.0)
-  tab.pointer_up()
-  wait(1s)
-  expect has_hand_at(tab, 0.0, 0.0)
-}
-
-test "a second finger doesn't take over the hand, and an interrupted touch lets it go" {
-  tab = opened()
-  (x, y) = pixel(tab, 66.0, -110.0)
-  tab.finger_down(stage(), x, y)
-  tab.finger_move(stage(), x, pixel(tab, 66.0, -80.0).1)
-  tab.finger_down(stage(), x + 100.0, y, finger: 2)
-  tab.finger_move(stage(), x + 300.0, y, finger: 2)
-  tab.finger_up(finger: 2)
-  wait(1s)
-  expect has_hand_at(tab, 0.0, 30.0)
-  tab.cancel_touch()
-  wait(1s)
-  expect has_hand_at(tab, 0.0, 0.0)
-}
-
-test "an arrow key swings the hand while it's held" {
-  tab = opened()
-  tab.key_down("right")
-  wait(1s)
-  expect has_hand_at(tab, 37.0, 0.0) and not has_hand_at(tab, 0.0, 0.0)
-  tab.key_up("right")
-  wait(1s)
-  expect has_hand_at(tab, 0.0, 0.0)
-}
-
-test "two arrow keys add up, and each is let go by itself" {
-  tab = after_typing("")
-  for key in ["right", "down"] { tab.key_down(key) }
-  wait(1s)
-  expect has_hand_at(tab, 37.0, 30.0) and not has_hand_at(tab, 0.0, 30.0)
-  tab.key_up("right")
-  wait(1s)
-  expect has_hand_at(tab, 0.0, 30.0) and not has_hand_at(tab, 37.0, 30.0)
-  tab.key_up("down")
-  wait(1s)
-  expect has_hand_at(tab, 0.0, 0.0) and not has_hand_at(tab, 0.0, 30.0)
 }
 
 test "enough jiggling spills the groceries, and every one is still counted" {

@@ -40,3 +40,11 @@ test "a page that was muted before a reload is silent until it's unmuted" {
   wait(1s)
   expect Sounds.start.calls.size > 0
 }
+
+test "muting outlasts a reload" {
+  tab = opened()
+  expect tab.attribute("Mute", "aria-pressed") == "false"
+  tab.click("Mute")
+  tab.reload()
+  expect tab.attribute("Mute", "aria-pressed") == "true"
+}

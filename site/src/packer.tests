@@ -1,6 +1,8 @@
+import test_tabs { becomes_true, css, wait }
 import ./bag { Side }
 import ./haul { bags_on_roll, most_groceries }
 import ./outing { Outing, has_orders, order_all, outing_in, play, play_ticks, set_pace }
+import ./screen { after_typing, drag_from_dock, grocery_count, press_all, status }
 import ./world { hanging, run, snap }
 
 test "orders that are given all at once fill two bags in turn" {
@@ -112,4 +114,31 @@ test "whatever the pauses between them, five small groceries all land in the ope
   timed =
     orders.map(((pause, light)) => (Int(pause), if light == :can { Kind.can } else { :orange }))
   expect packed_after_pauses(timed) == 5
+}
+
+// The rest are played on the page.
+
+test "the roll has 14 bags, and the page says when they've run out" with test_tabs {
+  set_time_limit(240s)
+  tab = after_typing("")
+  for _ in 0..14 {
+    press_all(tab, "o 1")
+    wait(2s)
+    tab.click(css("button.slot"))
+  }
+
+  expect tab.is_visible("0 spare bags") and status(tab) == "No more bags. Start over?"
+  tab.press("c")
+  wait(100ms)
+  expect status(tab) == "That was the last bag on the roll." and grocery_count(tab) == 14
+}
+
+test "the sixty-fifth grocery is refused, whether it's clicked or dragged" with test_tabs {
+  set_time_limit(120s)
+  tab = after_typing("o ".repeat(29), load: "Oranges were on sale")
+  expect becomes_true(9s, () => status(tab).contains("The car is empty."))
+  expect grocery_count(tab) == 64
+  expect becomes_true(5s, () => not status(tab).contains("The car is empty."))
+  drag_from_dock(tab, "can", 0.0, -60.0)
+  expect status(tab).contains("The car is empty.") and grocery_count(tab) == 64
 }

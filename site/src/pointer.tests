@@ -1,6 +1,7 @@
-import test_tabs { BrowserTab, becomes_true, css, wait }
+import test_tabs { BrowserTab, css, wait }
 import ./screen {
-  after_typing, drag_from_dock, finger_loads, grocery_count, opened, point_at, status, tally,
+  after_typing, drag_from_dock, finger_loads, has_hand_at, opened, pixel, point_at, stage, status,
+  tally,
 }
 
 with test_tabs
@@ -12,6 +13,33 @@ fn drag_across(tab: BrowserTab, from: (F64, F64), to: (F64, F64)) {
   wait(500ms)
   tab.pointer_up()
   wait(1s)
+}
+
+test "the hand follows a drag, and goes back when it's let go" {
+  tab = opened()
+  point_at(tab, 66.0, -110.0)
+  tab.pointer_down()
+  point_at(tab, 96.0, -80.0)
+  wait(1s)
+  expect has_hand_at(tab, 28.0, 30.0) and not has_hand_at(tab, 0.0, 0.0)
+  tab.pointer_up()
+  wait(1s)
+  expect has_hand_at(tab, 0.0, 0.0)
+}
+
+test "a second finger doesn't take over the hand, and an interrupted touch lets it go" {
+  tab = opened()
+  (x, y) = pixel(tab, 66.0, -110.0)
+  tab.finger_down(stage(), x, y)
+  tab.finger_move(stage(), x, pixel(tab, 66.0, -80.0).1)
+  tab.finger_down(stage(), x + 100.0, y, finger: 2)
+  tab.finger_move(stage(), x + 300.0, y, finger: 2)
+  tab.finger_up(finger: 2)
+  wait(1s)
+  expect has_hand_at(tab, 0.0, 30.0)
+  tab.cancel_touch()
+  wait(1s)
+  expect has_hand_at(tab, 0.0, 0.0)
 }
 
 test "a grocery that's dragged from the dock is in the air until it's let go over the bag" {
@@ -67,14 +95,4 @@ test "a can that's let fall on a flat bag is counted on the ground" {
   tab.pointer_up()
   wait(2s)
   expect tally(tab)[1..] == ["0", "0", "2"]
-}
-
-test "the sixty-fifth grocery is refused, whether it's clicked or dragged" {
-  set_time_limit(120s)
-  tab = after_typing("o ".repeat(29), load: "Oranges were on sale")
-  expect becomes_true(9s, () => status(tab).contains("The car is empty."))
-  expect grocery_count(tab) == 64
-  expect becomes_true(5s, () => not status(tab).contains("The car is empty."))
-  drag_from_dock(tab, "can", 0.0, -60.0)
-  expect status(tab).contains("The car is empty.") and grocery_count(tab) == 64
 }

@@ -108,3 +108,22 @@ test "N asks on the way, and at the door one is enough, with or without the rece
   tab.press("n")
   expect is_empty(tab) and tab.is_visible("10 m to the door") and not tab.is_visible(role(:dialog))
 }
+
+test "starting over brings back the chosen load, and forgets orders that were waiting" {
+  tab = after_typing("", load: "Oranges were on sale")
+  for button in ["Pack can", "Pack can", "Pack can", "Walk", "Start over"] { tab.click(button) }
+  wait(1s)
+  expect tally(tab) == ["10.8 kg", "36", "0", "0"] and tab.is_visible("Walk")
+}
+
+test "slow motion keeps a grocery in the air for longer" {
+  tab = opened()
+  tab.press("s")
+  expect tab.attribute("Slow motion", "aria-pressed") == "true"
+  tab.press("c")
+  wait(300ms)
+  expect tally(tab)[2] == "1"
+  tab.click("Slow motion")
+  wait(300ms)
+  expect tally(tab)[2] == "0"
+}

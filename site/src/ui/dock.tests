@@ -1,7 +1,5 @@
 import test_tabs { css, role, wait }
-import ../screen {
-  after_typing, color_at, finger_loads, grocery_count, opened, press_all, status, tally,
-}
+import ../screen { color_at, finger_loads, opened, status, tally }
 
 with test_tabs
 
@@ -50,19 +48,4 @@ test "resting on a gauge says what it is" {
   tab.hover(css("[aria-label^='Drop the 2.4 kg bag']"))
   wait(500ms)
   expect tab.has_text(role(:tooltip), "Drop the 2.4 kg bag (handles ")
-}
-
-test "the roll has 14 bags, and the page says when they've run out" {
-  set_time_limit(240s)
-  tab = after_typing("")
-  for _ in 0..14 {
-    press_all(tab, "o 1")
-    wait(2s)
-    tab.click(css("button.slot"))
-  }
-
-  expect tab.is_visible("0 spare bags") and status(tab) == "No more bags. Start over?"
-  tab.press("c")
-  wait(100ms)
-  expect status(tab) == "That was the last bag on the roll." and grocery_count(tab) == 14
 }

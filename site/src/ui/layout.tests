@@ -1,3 +1,4 @@
+// What fits in the window, and stays clear of the hand, at each size.
 import test_tabs { BoundingBox, BrowserTab, TestColor, css, open_blank_tab, wait }
 import ../camera { Camera }
 import ../geometry { Vec, vec }
@@ -16,19 +17,40 @@ fn on_screen(box: BoundingBox, corner: Vec, far_corner: Vec) -> BoundingBox {
   BoundingBox { x: box.x + at.x, y: box.y + at.y, width: size.x, height: size.y }
 }
 
-// The palm, the fingers and the bags are between `left` and `right`. The path has to show too.
-fn check_layout(tab: BrowserTab, width: Int, height: Int, left: F64, right: F64) {
+// The hand rests here at the car. The camera looks further ahead once that's behind, which puts the
+// hand to the left.
+const at_car: List<F64> = [66.0]
+const anywhere: List<F64> = [66.0, 32.0]
+
+// Every word and control is in the window, and off a hand that rests over any of `xs`.
+fn check_hand_is_clear(tab: BrowserTab, width: Int, height: Int, xs: [F64]) {
   tab.resize(width, height)
   picture = tab.bounding_box(stage())
-  hand_and_bags = on_screen(picture, vec(left, -133.0), vec(right, -48.0))
+  hand_and_bags = xs.flat_map(x => [
+    on_screen(picture, vec(x - 20.0, -138.0), vec(x + 14.0, -90.0)),
+    on_screen(picture, vec(x - bags_reach, -104.0), vec(x + bags_reach, -35.0)),
+  ])
+
   for box in tab.bounding_boxes(css("h1, h2, .advice, .tally, .tally div, button, select")) {
-    expect not box.overlaps(hand_and_bags)
+    if hand_and_bags.any(part => box.overlaps(part)) {
+      panic("it's covered at {width} by {height}")
+    }
+
     expect box.x >= 0.0 and box.x + box.width <= F64(width)
     expect box.y >= 0.0 and box.y + box.height <= F64(height)
   }
+}
 
-  expect not tab.bounding_box(css(".advice"))
-    .overlaps(on_screen(picture, vec(-20.0, -10.0), vec(110.0, 1.0)))
+// On a narrow screen the status line is below the path, and nothing else is over the picture.
+fn check_narrow_screen(tab: BrowserTab, width: Int, height: Int, xs: [F64]) {
+  check_hand_is_clear(tab, width, height, xs)
+  picture = tab.bounding_box(stage())
+  for box in tab.bounding_boxes(css("h1, h2, .tally, .tally div, button, select")) {
+    expect not box.overlaps(picture)
+  }
+
+  expect tab.bounding_box(css(".advice")).y
+    >= picture.y + camera_in(picture).to_pixel(vec(0.0, 1.0)).y
 
   // The title's second half is one line, of at most 17 pixels.
   line = tab.bounding_box(css("h1 em")).height
@@ -37,7 +59,7 @@ fn check_layout(tab: BrowserTab, width: Int, height: Int, left: F64, right: F64)
 
 test "on a short phone, nothing covers the hand or its bags" {
   (width, height) = each((375, 600), (320, 560))
-  check_layout(opened(), width, height, 36.0, 96.0)
+  check_narrow_screen(opened(), width, height, at_car)
 }
 
 test "nor on any narrow screen, with a long status line, wherever the hand is on the path" {
@@ -47,10 +69,7 @@ test "nor on any narrow screen, with a long status line, wherever the hand is on
   wait(100ms)
   expect status(tab).contains("first. Waiting")
   for width in [320, 360, 375, 414, 560, 700] {
-    for height in [560, 600, 667, 740, 900] {
-      // The camera looks further ahead once the car is behind, which puts the hand to the left.
-      check_layout(tab, width, height, 0.0, 96.0)
-    }
+    for height in [560, 600, 667, 740, 900] { check_narrow_screen(tab, width, height, anywhere) }
   }
 }
 
@@ -63,7 +82,7 @@ test "on a short phone, each finger's figures fit its button, and the advice on 
   wait_to_leave(tab)
   expect tab.is_visible(css(".finger small", text: "10.0 kg"))
   expect status(tab).contains("middle finger is overloaded")
-  check_layout(tab, width, height, 0.0, 96.0)
+  check_narrow_screen(tab, width, height, anywhere)
   expect tab.bounding_box(stage()) == stage_at_first
   for i, tile in tab.bounding_boxes(css(".finger .tile")) {
     var top = copy tile.y
@@ -86,22 +105,6 @@ fn with_big_shop(has_touch: Bool) -> BrowserTab {
   tab
 }
 
-// The hand may rest over any of `xs`.
-fn check_hand_is_clear(tab: BrowserTab, width: Int, height: Int, xs: [F64]) {
-  tab.resize(width, height)
-  picture = tab.bounding_box(stage())
-  parts = xs.flat_map(x => [
-    on_screen(picture, vec(x - 20.0, -138.0), vec(x + 14.0, -90.0)),
-    on_screen(picture, vec(x - bags_reach, -104.0), vec(x + bags_reach, -35.0)),
-  ])
-
-  for box in tab.bounding_boxes(css("h1, h2, .advice, .tally, button, select")) {
-    if parts.any(part => box.overlaps(part)) { panic("it's covered at {width} by {height}") }
-    expect box.x >= 0.0 and box.x + box.width <= F64(width)
-    expect box.y >= 0.0 and box.y + box.height <= F64(height)
-  }
-}
-
 // The middle of the palm on the stage, when the hand is this far uphill of where it rests.
 fn palm(tab: BrowserTab, across: F64) -> Vec {
   camera_in(tab.bounding_box(stage())).to_pixel(vec(70.0 + across, -118.0))
@@ -122,7 +125,7 @@ test "on a sideways phone, a tablet or a small window, the big shop is clear and
   )
 
   tab = with_big_shop(has_touch)
-  check_hand_is_clear(tab, width, height, [66.0])
+  check_hand_is_clear(tab, width, height, at_car)
   wait(500ms)
   (from, to) = (palm(tab, 0.0), palm(tab, -30.0))
   expect is_skin(tab, from) and not is_skin(tab, to)
@@ -153,8 +156,16 @@ test "at every size, with a mouse or touch, nothing covers the hand wherever it 
     for width in widths + [561 + height * 88 / 100] {
       if width < 640 and height < 560 { continue }
 
-      // The camera looks further ahead once the car is behind, which puts the hand to the left.
-      check_hand_is_clear(tab, width, height, [66.0, 32.0])
+      check_hand_is_clear(tab, width, height, anywhere)
     }
   }
+}
+
+test "the page fits a phone, either way up" {
+  tab = opened()
+  (width, height) = each((360, 700), (800, 370))
+  tab.resize(width, height)
+  expect not tab.overflows_horizontally(css("html"))
+  run = tab.bounding_box("Run")
+  expect run.y + run.height <= F64(height) and run.width >= 36.0
 }

@@ -1,6 +1,6 @@
 // Which keys the list of loads takes. A new load throws the trip away.
-import test_tabs { BrowserTab, becomes_true, role, wait }
-import ./screen { grocery_count, has_hand_at, opened, press_all, tally, wait_to_leave }
+import test_tabs { BrowserTab, becomes_true, css, role, wait }
+import ../screen { grocery_count, has_hand_at, opened, press_all, tally, wait_to_leave }
 
 with test_tabs
 
@@ -13,6 +13,46 @@ fn after_a_look_at_the_list() -> BrowserTab {
 
 fn is_under_way(tab: BrowserTab, weight: Str) -> Bool {
   tab.value("Shopping") == "usual" and tab.is_disabled("Pack can") and tally(tab)[0] == weight
+}
+
+test "a look at the list of loads doesn't let the next key throw the trip away" {
+  tab = opened()
+  tab.click("Pack melon")
+  tab.click("Shopping")
+  tab.press("escape")
+  tab.press(each("o", "right"))
+  wait(1s)
+  expect tab.value("Shopping") == "usual" and tab.has_text(css(".hook h2"), "4.")
+}
+
+test "whichever control has the focus, the keys pack and don't change the load" {
+  set_time_limit(120s)
+  tab = opened()
+  tab.focus(each("Shopping", "Start over", "Mute", "Pack can", "Hook on ring", "Walk"))
+  press_all(tab, "o c b m e a t")
+  wait(1.5s)
+  expect tab.value("Shopping") == "usual" and grocery_count(tab) == 21
+}
+
+test "the arrows swing the hand once the list of loads has been clicked and closed" {
+  tab = opened()
+  tab.click("Shopping")
+  tab.press(each("escape", "enter"))
+  tab.key_down("right")
+  wait(1s)
+  expect tab.value("Shopping") == "usual" and has_hand_at(tab, 37.0, 0.0)
+}
+
+test "the arrows choose a load while the list is open, or if it was reached by the keyboard" {
+  tab = opened()
+  if each(true, false) {
+    tab.click("Shopping")
+    press_all(tab, "down enter")
+  } else {
+    tab.press_in("Shopping", "down")
+  }
+
+  expect tab.value("Shopping") == "oranges" and grocery_count(tab) == 36
 }
 
 test "after the help, an arrow swings the hand, and no key ends the trip" {
