@@ -70,6 +70,11 @@ pub fn Bag.handle(self, side: Side) -> [Strand] {
 
 pub fn Bag.has_handle(self, side: Side) -> Bool { @handle(side).all(strand => not strand.is_torn) }
 
+// The handle to go by, for a bag that can hang. The tip of a snapped one lies wherever it fell.
+pub fn Bag.whole_handle(self) -> Side {
+  if @has_handle(:left) { :left } else { :right }
+}
+
 pub fn Bag.can_hang(self) -> Bool {
   spec left_is_whole = every i in 0..skin_start { not @strands[i].is_torn }
   spec right_is_whole = every i in skin_end..outline_end { not @strands[i].is_torn }

@@ -43,7 +43,7 @@ pub type Carrier {
 
   // The clock never runs while they stand at the car.
   claim every method {
-    if is_by_car(@x) and @x == old @x { identical(@seconds_out, old @seconds_out) }
+    if is_near_start(@x) and @x == old @x { identical(@seconds_out, old @seconds_out) }
   }
 
 pub fn Carrier.new() -> Carrier { Carrier {} }
@@ -55,12 +55,13 @@ pub fn Carrier.jiggle(edit self) {
   @jiggle_left = @jiggle_left.floor_mod(jiggle_seconds / 2.0) + jiggle_seconds
 }
 
-fn is_by_car(x: F64) -> Bool { x < start_x + 25.0 }
+fn is_near_start(x: F64) -> Bool { x < start_x + 25.0 }
 
-pub fn Carrier.is_at_car(self) -> Bool {
+// The world's tick records the leaving of the car from this. Other code asks `World.is_at_car`.
+pub fn Carrier.is_by_car(self) -> Bool {
   claim result == (@x < start_x + 25.0)
 
-  is_by_car(@x)
+  is_near_start(@x)
 }
 
 // Whether they've been told to go, and can't yet.
@@ -71,18 +72,18 @@ pub fn Carrier.is_at_door(self) -> Bool { @x >= path.door_x }
 pub fn Carrier.meters_to_go(self) -> Int { ((path.door_x - @x) / 100.0).ceil().to_int_clamped(0) }
 
 pub fn Carrier.tick(edit self, grams: Int, must_wait: Bool) {
-  claim if must_wait and old @is_at_car() { @is_at_car() }
+  claim if must_wait and old @is_by_car() { @is_by_car() }
 
   // They only wait at the car, and only when they're told to. The wait isn't timed.
-  claim @is_waiting() == (must_wait and old @is_at_car() and @pace != :stand)
+  claim @is_waiting() == (must_wait and old @is_by_car() and @pace != :stand)
   claim if @is_waiting() { identical(@seconds_out, old @seconds_out) }
 
   // Between the car and the door, every tick counts.
-  claim if not @is_at_car() and not old @is_at_door() {
+  claim if not @is_by_car() and not old @is_at_door() {
     identical(@seconds_out, old @seconds_out + tick_seconds)
   }
 
-  @is_kept_at_car = must_wait and @is_at_car()
+  @is_kept_at_car = must_wait and @is_by_car()
   @step_forward()
   @jiggle_left = max(@jiggle_left - tick_seconds, 0.0)
   turn = tau * @jiggle_left / jiggle_seconds
@@ -103,9 +104,9 @@ fn Carrier.step_forward(edit self) {
 
   // An order can come when they're already moving, and too fast to slow down in time.
   (last_x, next_x) = (copy @x, @x + @speed * tick_seconds)
-  if is_by_car(next_x) or not @is_kept_at_car { @x = next_x }
+  if is_near_start(next_x) or not @is_kept_at_car { @x = next_x }
   @strides += (1.3 + @speed / 110.0) * tick_seconds
-  if not @is_at_car() or (@x > last_x and not @is_waiting()) { @seconds_out += tick_seconds }
+  if not @is_by_car() or (@x > last_x and not @is_waiting()) { @seconds_out += tick_seconds }
 }
 
 // The hand bobs at each stride, and more the faster they go.

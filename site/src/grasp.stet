@@ -7,7 +7,7 @@ import ./hand { Chaser }
 import ./haul { Finger, Grip, Haul }
 import ./lining
 import ./motion { Motion }
-import ./net { Net }
+import ./net { Net, tip_of }
 import ./path
 import ./rack
 
@@ -101,7 +101,7 @@ pub fn pick(haul: Haul, motion: Motion, point: Vec) -> Lift? {
   for bag, net in reverse motion.nets {
     if haul.grips[bag] is :finger(_) or not haul.can_grip(bag, :lifted) { continue }
     if not lining.holds(net, point) and not is_near_handles(net, point) { continue }
-    tips = if haul.bags[bag].has_handle(:left) { net.at(0) } else { net.at(outline_end) }
+    tips = net.at(tip_of(haul.bags[bag].whole_handle()))
     middle = vec(lining.middle(net).x, tips.y)
     return :bag(LiftedBag {
       bag,

@@ -34,6 +34,8 @@ pub type Haul {
   pub readonly grips: List<Grip> = [],
   pub readonly staminas: [Stamina; 4] = [Stamina(); 4],  // These go from the index to the pinky.
   pub readonly chosen: Finger? = none,  // This is the finger that's about to pass a bag.
+
+  // The rules have only a Haul, and read this. Code that has a World asks `World.is_at_car`.
   pub readonly has_left_car: Bool = false,
   pub readonly has_reached_door: Bool = false,
 }

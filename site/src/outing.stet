@@ -32,7 +32,7 @@ pub type Outing { pub readonly world: World, packer: Packer }
   }
 
   // The record knows when the hand is away. Nothing is then packed at the rack, or hooked from it.
-  claim @world.carrier.is_at_car() or @world.haul.has_left_car
+  claim @world.haul.has_left_car == not @world.carrier.is_by_car()
   claim every method {
     if old @world.haul.has_left_car { @world.haul.has_left_rack_alone(old @world.haul) }
   }

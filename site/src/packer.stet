@@ -73,7 +73,7 @@ pub fn Packer.tick(edit self, edit world: World) -> Report? {
   // It keeps the rules of a World, which an Outing passes on.
   claim world.haul.follows(old world.haul) and world.carrier.x >= old world.carrier.x
   claim if old world.haul.has_left_car { world.haul.has_left_rack_alone(old world.haul) }
-  claim world.carrier.is_at_car() or world.haul.has_left_car
+  claim world.haul.has_left_car == (old world.haul.has_left_car or not world.carrier.is_by_car())
   claim world.has_filled_bags_from_air(old world.haul)
   claim world.haul.has_kept_bags_on_fingers(old world.haul)
   claim world.haul.tired_by(old world.haul)
@@ -93,14 +93,10 @@ pub fn Packer.tick(edit self, edit world: World) -> Report? {
   claim if result == :sold_out { world.haul.groceries.size == 64 }
   claim if result == :out_of_bags { world.haul.bags.size == 14 }
 
-  // The last bag is only hooked after the orders, for a hand that's been told to go.
+  // The last bag is only hooked when it's due, and the hand is then still at the car.
   spec was = old world
   claim if taker_in(result) is some(finger) {
-    queued.is_empty()
-      and was.carrier.pace != :stand
-      and last_bag.is_waiting(was.haul)
-      and last_bag.is_taker(was.haul, finger)
-      and world.is_at_car()
+    is_last_bag_due(old self, was, finger) and world.is_at_car()
   }
 
   // Nor is it hooked, or the car left, while the pointer holds a grocery.
@@ -139,6 +135,14 @@ spec fn taker_in(report: Report?) -> Finger? {
   if report is some(:took_last_bag(finger)) { finger } else { none }
 }
 
+// The last bag comes after the orders, for a hand that's been told to go, and to the right finger.
+spec fn is_last_bag_due(packer: Packer, world: World, finger: Finger) -> Bool {
+  packer.orders.is_empty()
+    and world.carrier.pace != :stand
+    and last_bag.is_waiting(world.haul)
+    and last_bag.is_taker(world.haul, finger)
+}
+
 // All that's done at the rack in one tick.
 fn Packer.work(edit self, edit world: World) -> Report? {
   proved require @is_in_reach(world)
@@ -159,12 +163,7 @@ fn Packer.work(edit self, edit world: World) -> Report? {
   claim world.is_at_car() == was.is_at_car()
   claim every bag, grip in was.haul.grips { grip == :rack or world.haul.grips[bag] == grip }
   claim if taker_in(result) is some(finger) {
-    (old @orders).is_empty()
-      and was.carrier.pace != :stand
-      and last_bag.is_waiting(was.haul)
-      and last_bag.is_taker(was.haul, finger)
-      and world.is_at_car()
-      and world.is_bag_rising()
+    is_last_bag_due(old self, was, finger) and world.is_at_car() and world.is_bag_rising()
   }
 
   claim if (old @orders).is_empty() {
@@ -306,8 +305,7 @@ fn restock(edit world: World) {
 
   if world.haul.bags_left() <= 0 { return }
   for bag, grip in world.haul.grips {
-    // The tip of a snapped handle lies wherever it fell.
-    tip = net.tip_of(if world.haul.bags[bag].has_handle(:left) { :left } else { :right })
+    tip = net.tip_of(world.haul.bags[bag].whole_handle())
     is_near = (world.motion.nets[bag].at(tip).x - rack.base.x).abs() < 26.0
     if grip is :rack | :lifted or (grip != :loose and is_near) { return }
   }

@@ -43,7 +43,7 @@ fn are_bags_on_fingers(world: World) -> Bool {
 fn run_checking(edit outing: Outing, ticks: Int) {
   for _ in 0..ticks {
     _ = outing.tick()
-    if outing.world.carrier.is_at_car() { continue }
+    if outing.world.is_at_car() { continue }
     expect not has_orders(outing) and are_bags_on_fingers(outing.world)
     expect outing.world.haul.count_at(:air) == 0
     expect outing.world.haul.carried().size == outing.world.haul.groceries.size
@@ -64,7 +64,7 @@ test "however orders and paces are mixed, the hand leaves, and only once it has 
 
   set_pace(edit outing, :walk)
   run_checking(edit outing, 6 * 120)
-  expect not outing.world.carrier.is_at_car()
+  expect not outing.world.is_at_car()
 }
 
 // Gives the orders once the hand has been running for `head_start` ticks.

@@ -70,7 +70,7 @@ fn advice(world: World, has_swung: Bool) -> Text {
   if world.haul.chosen is not none { return "Pass to which finger?" }
   if world.grasp.lifted is some(:bag(_)) { return "Bring it up to a finger, and let go." }
   if world.carrier.is_at_door() { return "Home at last. Start over for another trip." }
-  if world.carrier.is_at_car() { return advice_at_car(world, has_swung) }
+  if world.is_at_car() { return advice_at_car(world, has_swung) }
   if first_to_give_out(world.haul) is some(finger) {
     return "{your(finger)} is overloaded and tiring. Press it, then another, to pass a bag."
   }

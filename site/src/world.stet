@@ -81,8 +81,8 @@ pub fn World.add_hanging_bag(edit self, finger: Finger, kinds: [Kind]) {
   }
 }
 
-// The carrier is there, and the record agrees.
-pub fn World.is_at_car(self) -> Bool { @carrier.is_at_car() and not @haul.has_left_car }
+// This is the one to ask. It joins the carrier's place to the record, which an Outing proves agree.
+pub fn World.is_at_car(self) -> Bool { @carrier.is_by_car() and not @haul.has_left_car }
 
 pub fn World.add_grocery(edit self, kind: Kind, position: Vec) {
   proved require not @haul.has_left_car and not @haul.is_sold_out()
@@ -109,8 +109,7 @@ pub fn World.press_finger(edit self, finger: Finger) -> Snag? {
     if @haul.grips[bag] == was { continue }
 
     // A bag that was still on its way to its last finger keeps its speed.
-    side = if @haul.bags[bag].has_handle(:left) { Side.left } else { Side.right }
-    @start_glide(bag, @glides[bag].velocity_of(side))
+    @start_glide(bag, @glides[bag].velocity_of(@haul.bags[bag].whole_handle()))
   }
 
   snag
@@ -162,7 +161,7 @@ fn World.pins(self) -> List<Pin> {
 // The carrier doesn't leave the car while they `must_wait`, which waiting.stet decides.
 pub fn World.tick(edit self, must_wait: Bool = false) {
   claim never uses Haul.pull except [World.wear]
-  claim @carrier.is_at_car() or @haul.has_left_car
+  claim @haul.has_left_car == (old @haul.has_left_car or not @carrier.is_by_car())
   claim if must_wait and old @is_at_car() { @is_at_car() }
   claim @haul.has_reached_door == (old @haul.has_reached_door or @carrier.is_at_door())
   claim @carrier.x >= old @carrier.x
@@ -228,14 +227,14 @@ fn World.advanced(self, must_wait: Bool) -> World {
 fn World.advance(edit self, must_wait: Bool) {
   claim @haul.grips == old @haul.grips and @haul.groceries == old @haul.groceries
   claim @carrier.x >= old @carrier.x
-  claim @haul.has_left_car == (old @haul.has_left_car or not @carrier.is_at_car())
+  claim @haul.has_left_car == (old @haul.has_left_car or not @carrier.is_by_car())
   claim @haul.has_reached_door == (old @haul.has_reached_door or @carrier.is_at_door())
-  claim if must_wait and old @carrier.is_at_car() { @carrier.is_at_car() }
+  claim if must_wait and old @carrier.is_by_car() { @carrier.is_by_car() }
   claim if old @grasp.lifted is some(:grocery(held)) { @grasp.lifted == :grocery(held) }
 
   @ticks += 1
   @carrier.tick(@haul.carried_grams(), must_wait)
-  if not @carrier.is_at_car() { @haul.leave_car() }
+  if not @carrier.is_by_car() { @haul.leave_car() }
   if @carrier.is_at_door() { @haul.reach_door() }
   @grasp.tick(edit @motion, @haul, @carrier, @ticks)
   if copy @grabbed is some(grabbed) {

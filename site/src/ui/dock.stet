@@ -22,7 +22,7 @@ view Pack() {
     <h2>
       "Pack "
       <small>
-        if trip.outing.world.carrier.is_at_car() { {@spare_bags} } else { "No going back now" }
+        if trip.outing.world.is_at_car() { {@spare_bags} } else { "No going back now" }
       </small>
     </h2>
     for kind in Kind.all { <ShelfTile kind={kind}/> }
@@ -32,12 +32,12 @@ view Pack() {
 view Hook() {
   live open_grams =
     trip.outing.world.haul.find_bag(:rack).map(bag => trip.outing.world.haul.grams_in(bag))
-  live title = if trip.outing.world.haul.has_left_car { "Pass" } else { "Hook" }
+  live title = if trip.outing.world.is_at_car() { "Hook" } else { "Pass" }
 
   <section class="hook" aria-label={@title}>
     <h2>
       "{@title} "
-      if trip.outing.world.carrier.is_at_car() and @open_grams is some(grams) {
+      if trip.outing.world.is_at_car() and @open_grams is some(grams) {
         <small>"{kilos(grams)} in the open bag"</small>
       }
     </h2>

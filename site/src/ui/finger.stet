@@ -10,9 +10,9 @@ import ../words
 pub view FingerTile(finger: Finger) {
   live bags = trip.outing.world.haul.bags_on(finger)
   live is_overloaded = trip.outing.world.haul.grams_over(finger) > 0
-  live has_left_car = trip.outing.world.haul.has_left_car
+  live is_at_car = trip.outing.world.is_at_car()
   live is_chosen = trip.outing.world.haul.chosen == finger
-  live deed = if not @has_left_car {
+  live deed = if @is_at_car {
     "Hook on"
   } else if trip.outing.world.haul.chosen is none or @is_chosen {
     "Pass from"
@@ -28,7 +28,7 @@ pub view FingerTile(finger: Finger) {
       class.numb={trip.outing.world.haul.is_numb(finger)}
       aria-label="{@deed} {finger.label.lower_ascii()}"
       aria-describedby="state-of-{finger.name}"
-      aria-pressed={if @has_left_car { @is_chosen } else { none }}
+      aria-pressed={if @is_at_car { none } else { @is_chosen }}
       disabled={trip.outing.world.carrier.is_at_door()}
       on.click={trip.press_finger(finger)}
     >

@@ -50,7 +50,7 @@ pub view ShelfTile(kind: Kind) {
   <button
     class="tile shelf"
     aria-label="Pack {kind.label.lower_ascii()}"
-    disabled={not trip.outing.world.carrier.is_at_car()}
+    disabled={not trip.outing.world.is_at_car()}
     on.pointerdown={press(event)}
     on.pointermove={move(event)}
     on.pointerup={release(event)}
