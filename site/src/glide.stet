@@ -10,7 +10,8 @@ pub data Glide {
   right: Vec = vec(0.0, 0.0),
   velocity: Vec = vec(0.0, 0.0),
   progress: F64 = 0.0,
-  is_awaited: Bool = false,  // The carrier stays at the car until this one is over.
+  // It's going to a finger, so the hand waits at the car until it's over.
+  is_awaited: Bool = false,
 }
 
 fn Glide.seconds(self) -> F64 {

@@ -177,7 +177,6 @@ pub fn Haul.is_out_of_bags(self) -> Bool {
 }
 
 pub fn Haul.add_grocery(edit self, kind: Kind) {
-  require not @has_left_car
   proved require not @has_left_car and not @is_sold_out()
   claim @groceries == old @groceries + [Grocery { kind, place: :air }]
   claim @bags == old @bags

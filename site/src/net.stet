@@ -12,7 +12,10 @@ const skin_strand_length = 3.1
 const strands_per_side = skin_strands / 3
 
 pub const width = skin_strand_length * F64(strands_per_side)
-pub const height = width + handle_strand_length * F64(skin_start)
+
+// A new bag stands as a square of skin, with its handles on top.
+pub const mouth_height = width
+pub const height = mouth_height + handle_strand_length * F64(skin_start)
 
 // These are the weights, in kilograms, that new strands hold without stretching for good.
 const handle_holds = 3.1

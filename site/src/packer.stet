@@ -1,7 +1,7 @@
 // Works the rack by the car. It drops groceries into the open bag, hangs that on a finger, and
 // opens another. Orders wait their turn, so the player can press buttons as fast as they like. It
 // also grabs what fell, which is only an order while there's an open bag to come, and hooks the
-// last bag unasked when the hand is told to go.
+// last bag unasked when the hand is told to go. waiting.stet says what each of these waits for.
 import ./flight { Flight }
 import ./geometry { Vec, vec }
 import ./goods { Kind }
@@ -12,6 +12,14 @@ import ./net
 import ./rack
 import ./waiting { Waits }
 import ./world { World }
+
+// A grocery is let go within this many centimeters of the open bag's middle, edge and all. That's a
+// little under half the bag's width, so that it doesn't land on the rim.
+const drop_half_width = 13.2
+
+// A hanging bag is clear of the rack once its handle is this far to one side. That's about a bag's
+// width, so a new one won't open on top of it.
+const rack_clearance = 26.0
 
 pub type Order = pack(Kind) | hook(Finger) | grab
 
@@ -241,7 +249,6 @@ fn Packer.drop(edit self, edit world: World, bag: Int, kind: Kind) -> Report? {
 fn Packer.grab_in_turn(edit self, edit world: World) -> Report? {
   refusal = fetch(edit world)
   if refusal is none { @waits.note_drop(world.ticks + flight.ticks_until_let_fall) }
-
   refusal
 }
 
@@ -277,7 +284,7 @@ spec fn has_fetched(was: World, now: World, refusal: Report?) -> Bool {
 
 // A grocery is let go just above the mouth, over whichever part of the bag is emptiest.
 fn drop_point(world: World, bag: Int, kind: Kind) -> Vec {
-  room = 13.2 - kind.width / 2.0
+  room = drop_half_width - kind.width / 2.0
   columns = [-room, room, 0.0].map(across => {
     x = rack.base.x + across
     vec(x, heap_top(world, bag, x, kind.width))
@@ -306,7 +313,7 @@ fn restock(edit world: World) {
   if world.haul.bags_left() <= 0 { return }
   for bag, grip in world.haul.grips {
     tip = net.tip_of(world.haul.bags[bag].whole_handle())
-    is_near = (world.motion.nets[bag].at(tip).x - rack.base.x).abs() < 26.0
+    is_near = (world.motion.nets[bag].at(tip).x - rack.base.x).abs() < rack_clearance
     if grip is :rack | :lifted or (grip != :loose and is_near) { return }
   }
 

@@ -13,7 +13,7 @@ pub const half_width = 15.5
 pub fn peg(side: Side) -> Vec { base + vec(side.sign * net.width / 2.0, -net.height) }
 
 // This is negative for a grocery that's below the open bag's mouth.
-pub fn height_above(body: Body) -> F64 { base.y - net.width - body.position.y }
+pub fn height_above(body: Body) -> F64 { base.y - net.mouth_height - body.position.y }
 
 // Whether a grocery that's flying freely will come down in the open bag's mouth, or on its rim.
 pub fn may_catch(body: Body) -> Bool {
