@@ -7,6 +7,7 @@ import ./trip
 import ./ui/dock { Dock }
 import ./ui/heading { Heading }
 import ./ui/help { Help }
+import ./ui/list_of_loads
 import ./ui/stage { Stage }
 import ./ui/till { Till }
 
@@ -41,7 +42,7 @@ view Page() {
     on.pointerup={audio.wake()}
     on.keydown={
       audio.wake()
-      heading.note_key(event)
+      list_of_loads.watch_for_tab(event)
       keys.press(event)
       commands.press(event)
     }

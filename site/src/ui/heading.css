@@ -36,8 +36,8 @@ h1 em { color: var(--gold); font-style: normal; }
 
 .tools { grid-area: tools; display: flex; justify-self: end; gap: 0.35rem; pointer-events: auto; }
 .tools > * { border: 0; color: var(--cream); background-color: rgb(27 23 48 / 0.86); }
-.tools select { width: 9.6rem; text-overflow: ellipsis; }
-.tools option { background: var(--night); }
+.tools .loads { width: 9.6rem; text-overflow: ellipsis; }
+.loads :global(option) { background: var(--night); }
 .tools > :hover { background-color: var(--panel-lit); }
 .tools [aria-pressed="true"] { color: var(--night); background: var(--gold); }
 
@@ -82,7 +82,7 @@ h1 em { color: var(--gold); font-style: normal; }
   h1 em { display: block; }
   .tools { order: 1; flex: 1 1 16rem; gap: 0.25rem; }
   .tools > * { min-height: 2.25rem; background-color: var(--panel); }
-  .tools select { flex: 1; width: 0; padding-inline: 0.5rem 1.6rem; font-size: 0.8em; }
+  .tools .loads { flex: 1; width: 0; padding-inline: 0.5rem 1.6rem; font-size: 0.8em; }
   .tools button { width: 2.25rem; min-width: 0; }
   .tally { flex: 1; justify-content: space-around; gap: 0.3em; padding: 0; line-height: 1.15; }
   .tally dt { font-size: 0.62em; }
