@@ -161,6 +161,9 @@ fn Packer.work(edit self, edit world: World) -> Report? {
   // A load only changes here as a bag is hooked, and the carrier then waits for that bag.
   claim (world.is_at_car() and world.is_bag_rising()) or world.haul.has_same_loads(old world.haul)
 
+  // Nothing here ends the wait for a bag that was on its way already.
+  claim if old world.is_bag_rising() { world.is_bag_rising() }
+
   // A bag that's hooked unasked keeps its groceries and its wear.
   claim if taker_in(result) is not none {
     world.haul.groceries == old world.haul.groceries and world.haul.bags == old world.haul.bags

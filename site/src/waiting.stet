@@ -82,8 +82,8 @@ pub fn Waits.note_release(edit self, world: World, grocery: Int) {
   @anything_lands_at = world.ticks + ticks_to_land
 }
 
-// Puts off the landing in each tick in which something is flying into the open bag. It may be a
-// throw, or have been knocked up by one, if that wait lasted until this tick.
+// Puts off the landing in each tick in which something is flying into the open bag. It isn't known
+// which grocery was thrown, so any of them prolongs a wait for a throw that has lasted until now.
 pub fn Waits.watch(edit self, world: World) {
   if not world.is_at_car() or not is_anything_flying_in(world) { return }
   @anything_lands_at = world.ticks + ticks_to_land

@@ -81,7 +81,8 @@ pub fn World.add_hanging_bag(edit self, finger: Finger, kinds: [Kind]) {
   }
 }
 
-// This is the one to ask. It joins the carrier's place to the record, which an Outing proves agree.
+// Code that has a World asks this, and not the carrier or the record. An Outing claims that those
+// two always agree.
 pub fn World.is_at_car(self) -> Bool { @carrier.is_by_car() and not @haul.has_left_car }
 
 pub fn World.add_grocery(edit self, kind: Kind, position: Vec) {
@@ -158,7 +159,7 @@ fn World.pins(self) -> List<Pin> {
   pins
 }
 
-// The carrier doesn't leave the car while they `must_wait`, which waiting.stet decides.
+// The carrier doesn't leave the car while they `must_wait`, for an order or as waiting.stet says.
 pub fn World.tick(edit self, must_wait: Bool = false) {
   claim never uses Haul.pull except [World.wear]
   claim @haul.has_left_car == (old @haul.has_left_car or not @carrier.is_by_car())
