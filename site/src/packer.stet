@@ -195,6 +195,7 @@ fn Packer.work(edit self, edit world: World) -> Report? {
 // and this says why.
 fn Packer.take_next_order(edit self, edit world: World) -> Report? {
   proved require world.is_at_car()
+  claim world.is_bag_rising() or world.haul.has_same_loads(old world.haul)
 
   order = copy try @orders.first()
   must_wait = if order is :hook(_) {

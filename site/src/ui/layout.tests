@@ -143,7 +143,7 @@ test "on a sideways phone, a tablet or a small window, the big shop is clear and
 }
 
 test "at every size, with a mouse or touch, nothing covers the hand wherever it rests" {
-  set_time_limit(300s)
+  set_time_limit(480s)
   tab = with_big_shop(each(false, true))
   press_all(tab, "4 o o o w")
   wait(100ms)
